@@ -1,0 +1,61 @@
+// How the user describes an actuator, and what can be wrong with a description.
+import ./span { Span }
+
+// Numbers are kept between these sizes so that no product or quotient of them can overflow a float.
+const largest_number = 1e30
+const smallest_rate = 1e-30
+
+// Positions are in the actuator's own unit, such as percent open or kilowatts.
+pub data Actuator {
+  range: Span,
+  // The furthest that it can move in a second.
+  speed: F64,
+  // Where it prefers to be.
+  resting_point: F64,
+  // While it's in this band, the next slower actuator stays put. The default is just the resting
+  // point.
+  comfort: Span? = none,
+  // How much the measurement rises, once it has settled, when the position rises by 1. It's
+  // negative for an actuator that lowers the measurement.
+  effect: F64 = 1.0,
+  // Where it is when the chain takes over. The default is the resting point.
+  start: F64? = none,
+}
+
+pub table Flaw  | advice: Str {
+  range         | "its range must run from low to high, within 1e30 of zero"
+  speed         | "its speed must be from 1e-30 to 1e30"
+  effect        | "its effect must be from 1e-30 to 1e30, or the negative of that"
+  resting_point | "its resting point must be in its range"
+  comfort       | "its comfort band must be in its range, and include its resting point"
+  start         | "it must start in its range"
+}
+
+// Whether a number is one that the package can work with. A NaN isn't.
+pub fn is_usable(number: F64) -> Bool { -largest_number <= number <= largest_number }
+
+fn is_rate(number: F64) -> Bool { smallest_rate <= number <= largest_number }
+
+// Returns the first thing that's wrong with the description, if anything is.
+pub fn Actuator.flaw(self) -> Flaw? {
+  if not (is_usable(@range.low) and is_usable(@range.high) and @range.low < @range.high) {
+    return :range
+  }
+
+  if not is_rate(@speed) { return :speed }
+  if not is_rate(@effect.abs()) { return :effect }
+  if not @range.has(@resting_point) { return :resting_point }
+
+  band = @band()
+  if not (band.has(@resting_point) and @range.has(band.low) and @range.has(band.high)) {
+    return :comfort
+  }
+
+  if not @range.has(@first_position()) { return :start }
+  none
+}
+
+// The comfort band, with its default filled in.
+pub fn Actuator.band(self) -> Span { @comfort else Span(@resting_point, @resting_point) }
+
+pub fn Actuator.first_position(self) -> F64 { @start else @resting_point }

@@ -1,0 +1,8 @@
+// A closed interval of numbers, such as an actuator's range or its comfort band.
+
+// The numbers from low to high, including both.
+pub data Span { low: F64, high: F64 }
+
+pub fn Span.new(low: F64, high: F64) -> Span { Span { low, high } }
+
+pub fn Span.has(self, number: F64) -> Bool { @low <= number <= @high }
