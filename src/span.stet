@@ -6,3 +6,6 @@ pub data Span { low: F64, high: F64 }
 pub fn Span.new(low: F64, high: F64) -> Span { Span { low, high } }
 
 pub fn Span.has(self, number: F64) -> Bool { @low <= number <= @high }
+
+// Returns the number in the span that's closest to the given one.
+pub fn Span.nearest(self, number: F64) -> F64 { number.clamp(@low, @high) }
