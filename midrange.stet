@@ -2,9 +2,113 @@
 
 pub module
 
-import ./src/actuator
+import ./src/actuator { is_usable }
+import ./src/drive { Drive }
+import ./src/feedback { Feedback }
 import ./src/span
 
 pub type Actuator = actuator.Actuator
 pub type Flaw = actuator.Flaw
 pub type Span = span.Span
+pub type Tuning = feedback.Tuning
+
+// `bad_actuator` holds the actuator's index in the chain.
+pub type SetupError = no_actuators | bad_actuator(Int, Flaw) | bad_tuning
+
+SetupError is Shown {
+  fn text(self) -> Text {
+    match self {
+      :no_actuators => "a chain needs at least one actuator"
+      :bad_actuator(index, flaw) => "the actuator at index {index}: {flaw.advice}"
+      :bad_tuning => "the response time must be above zero, and the lag can't be negative"
+    }
+  }
+}
+
+pub type InputError = bad_setpoint | bad_reading | negative_time
+
+InputError is Shown {
+  fn text(self) -> Text {
+    match self {
+      :bad_setpoint => "the setpoint must be a number within 1e30 of zero"
+      :bad_reading => "the reading must be a number within 1e30 of zero"
+      :negative_time => "the time since the last reading can't be negative"
+    }
+  }
+}
+
+// Where to send one actuator.
+pub data Command { position: F64 }
+
+// The commands are in the same order as the actuators.
+pub data Output { commands: List<Command> }
+
+pub type Chain { drives: List<Drive>, feedback: Feedback, pub readonly setpoint: F64 }
+  claim @drives.size >= 1
+
+// The actuators are listed from the quickest to the slowest.
+pub fn Chain.new(actuators: [Actuator], setpoint: F64, tuning: Tuning) -> Chain
+    fails SetupError | InputError {
+  if actuators.is_empty() { fail SetupError.no_actuators }
+  if not tuning.is_valid() { fail SetupError.bad_tuning }
+  if not is_usable(setpoint) { fail InputError.bad_setpoint }
+
+  var drives = List<Drive>()
+  for index, each_actuator in actuators {
+    if each_actuator.flaw() is some(flaw) { fail SetupError.bad_actuator(index, flaw) }
+    drives.push(Drive.new(each_actuator))
+  }
+
+  Chain { feedback: Feedback.new(tuning, total_effort(drives)), drives, setpoint }
+}
+
+// Changes the value to steer toward, from the next reading on.
+pub fn Chain.aim_at(edit self, setpoint: F64) fails InputError {
+  claim fails == not is_usable(setpoint)
+  claim identical(self, if fails { old self } else { Chain { ..old self, setpoint } })
+
+  if not is_usable(setpoint) { fail :bad_setpoint }
+  @setpoint = setpoint
+}
+
+// Takes a reading of the measurement, and returns what every actuator should do now. `elapsed` is
+// the time since the last reading that was accepted, or since the chain was made.
+pub fn Chain.update(edit self, reading: F64, elapsed: Duration) -> Output fails InputError {
+  claim fails == (not is_usable(reading) or elapsed < 0s)
+  claim if fails or elapsed == 0s { identical(self, old self) }
+  claim if succeeds { @is_reported_by(result) }
+  claim @drives.size == old @drives.size
+  claim if succeeds and elapsed > 0s {
+    every i, drive in @drives { drive.may_follow((old @drives)[i], elapsed) }
+  }
+
+  if not is_usable(reading) { fail :bad_reading }
+  if elapsed < 0s { fail :negative_time }
+  if elapsed == 0s { return @output() }
+
+  demand = @feedback.demand(@setpoint - reading, elapsed)
+  target = (demand - total_effort(@drives[1..])) / @drives[0].actuator.effect
+  @drives = List.filled_by(@drives.size, i => {
+    @drives[i].toward(if i == 0 { target } else { @drives[i].command }, elapsed)
+  })
+
+  @feedback.record(total_effort(@drives))
+  @output()
+}
+
+// Returns the commands that are in force. Before the first reading, they're the starting positions.
+pub fn Chain.output(self) -> Output {
+  claim @is_reported_by(result)
+
+  Output { commands: @drives.map(drive => Command { position: drive.command }) }
+}
+
+fn total_effort(drives: [Drive]) -> F64 {
+  drives.sum(drive => drive.actuator.effect * drive.command)
+}
+
+// Whether the output has exactly the drives' commands, so that what's proved of them is true of it.
+spec fn Chain.is_reported_by(self, output: Output) -> Bool {
+  output.commands.size == @drives.size
+    and every i, drive in @drives { output.commands[i].position == drive.command }
+}

@@ -1,0 +1,64 @@
+import midrange { Actuator, Chain, Span, Tuning }
+import ./rig { Rig, small, tick }
+
+test "the quickest actuator answers an error in the same update" {
+  var chain = Chain.new([small], 10.0, Tuning { response: 1s })
+  expect chain.output().commands[0].position == 50.0
+  expect chain.update(0.0, tick).commands[0].position.is_near(50.9516, 1e-4)
+}
+
+test "an error fades in the response time, whatever the lag, the effect or the interval" {
+  // This only holds while the actuator keeps up, and here it's asked to jump by 10 in 10ms.
+  actuator = Actuator { ..small, speed: 2000.0, effect: each(1.0, -3.0) }
+  interval = each(10ms, 500ms, 2s)
+  var rig = Rig.new([actuator], Tuning { response: 2s, lag: each(0s, 1s, 20s) })
+  rig.chain.aim_at(1.0)
+  rig.step(interval)
+  _ = rig.run(2s, interval)
+  expect rig.reading.is_near(0.632, 0.001)
+  expect rig.run(60s, interval).high <= 1.0 + 1e-9
+  expect rig.reading.is_near(1.0, 1e-6)
+}
+
+test "a load is cancelled" {
+  var rig = Rig.new([small], Tuning { response: 1s, lag: each(0s, 5s) })
+  rig.load = 30.0
+  _ = rig.run(2m)
+  expect rig.reading.is_near(0.0, 1e-6) and rig.command(0).is_near(80.0, 1e-6)
+}
+
+test "a long overload doesn't delay the recovery" {
+  var rig = Rig.new([small])
+  rig.load = 500.0
+  _ = rig.run(10m)
+  expect rig.command(0) == 100.0
+  rig.load = 0.0
+  expect rig.run(7s).low >= 0.0
+  expect rig.reading < 0.1
+}
+
+test "a bad input changes nothing" {
+  var rig = Rig.new([small])
+  rig.load = 10.0
+  _ = rig.run(1s)
+  var twin = copy rig
+  bad = each(F64.nan(), F64.infinity(), -1e31)
+  expect rig.chain.update(bad, tick) fails :bad_reading
+  expect rig.chain.update(0.0, -1us) fails :negative_time
+  expect rig.chain.aim_at(bad) fails :bad_setpoint
+  expect rig.chain.update(99.0, 0s) == twin.chain.output()
+  expect rig.run(1s) == twin.run(1s)
+}
+
+test "a chain that can't work is refused, with a reason" {
+  tuning = Tuning { response: 1s }
+  expect Chain.new([], 0.0, tuning) fails :no_actuators
+  expect Chain.new([small], F64.nan(), tuning) fails :bad_setpoint
+  expect Chain.new([small], 0.0, Tuning { response: 0s }) fails :bad_tuning
+  expect Chain.new([small], 0.0, Tuning { response: 1s, lag: -1s }) fails :bad_tuning
+
+  stuck = Actuator { ..small, speed: 0.0 }
+  expect Chain.new([small, stuck], 0.0, tuning) fails :bad_actuator(1, :speed)
+  expect "{midrange.SetupError.bad_actuator(1, :speed)}"
+    == "the actuator at index 1: its speed must be from 1e-30 to 1e30"
+}
