@@ -3,8 +3,9 @@
 pub module
 
 import ./src/actuator { is_usable }
-import ./src/drive { Drive }
+import ./src/drive { Drive, total_effort }
 import ./src/feedback { Feedback }
+import ./src/handover { Planner }
 import ./src/span
 
 pub type Actuator = actuator.Actuator
@@ -43,7 +44,12 @@ pub data Command { position: F64 }
 // The commands are in the same order as the actuators.
 pub data Output { commands: List<Command> }
 
-pub type Chain { drives: List<Drive>, feedback: Feedback, pub readonly setpoint: F64 }
+pub type Chain {
+  drives: List<Drive>,
+  feedback: Feedback,
+  planner: Planner,
+  pub readonly setpoint: F64,
+}
   claim @drives.size >= 1
 
 // The actuators are listed from the quickest to the slowest.
@@ -56,10 +62,19 @@ pub fn Chain.new(actuators: [Actuator], setpoint: F64, tuning: Tuning) -> Chain
   var drives = List<Drive>()
   for index, each_actuator in actuators {
     if each_actuator.flaw() is some(flaw) { fail SetupError.bad_actuator(index, flaw) }
+    if index < actuators.size - 1 and not each_actuator.has_margin() {
+      fail SetupError.bad_actuator(index, :no_margin)
+    }
+
     drives.push(Drive.new(each_actuator))
   }
 
-  Chain { feedback: Feedback.new(tuning, total_effort(drives)), drives, setpoint }
+  Chain {
+    feedback: Feedback.new(tuning, total_effort(drives)),
+    planner: Planner.new(tuning.response),
+    drives,
+    setpoint,
+  }
 }
 
 // Changes the value to steer toward, from the next reading on.
@@ -82,14 +97,19 @@ pub fn Chain.update(edit self, reading: F64, elapsed: Duration) -> Output fails 
     every i, drive in @drives { drive.may_follow((old @drives)[i], elapsed) }
   }
 
+  claim every i in 1..@drives.size {
+    if is_in_band((old @drives)[i - 1]) { @drives[i].command == (old @drives)[i].command }
+  }
+
   if not is_usable(reading) { fail :bad_reading }
   if elapsed < 0s { fail :negative_time }
   if elapsed == 0s { return @output() }
 
   demand = @feedback.demand(@setpoint - reading, elapsed)
-  target = (demand - total_effort(@drives[1..])) / @drives[0].actuator.effect
+  targets = @planner.targets(@drives, demand, elapsed)
   @drives = List.filled_by(@drives.size, i => {
-    @drives[i].toward(if i == 0 { target } else { @drives[i].command }, elapsed)
+    stays_put = i > 0 and @drives[i - 1].is_comfortable()
+    @drives[i].toward(if stays_put { @drives[i].command } else { targets[i] }, elapsed)
   })
 
   @feedback.record(total_effort(@drives))
@@ -103,8 +123,12 @@ pub fn Chain.output(self) -> Output {
   Output { commands: @drives.map(drive => Command { position: drive.command }) }
 }
 
-fn total_effort(drives: [Drive]) -> F64 {
-  drives.sum(drive => drive.actuator.effect * drive.command)
+// This is written from the user's description, apart from the code that it judges.
+spec fn is_in_band(drive: Drive) -> Bool {
+  match drive.actuator.comfort {
+    some(band) => band.low <= drive.command <= band.high
+    none => drive.command == drive.actuator.resting_point
+  }
 }
 
 // Whether the output has exactly the drives' commands, so that what's proved of them is true of it.

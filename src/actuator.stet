@@ -18,6 +18,9 @@ pub data Actuator {
   // How much the measurement rises, once it has settled, when the position rises by 1. It's
   // negative for an actuator that lowers the measurement.
   effect: F64 = 1.0,
+  // How gradually it takes effort over from the next quicker actuator, as a time constant. The
+  // default is ten times the tuning's response time.
+  handover: Duration? = none,
   // Where it is when the chain takes over. The default is the resting point.
   start: F64? = none,
 }
@@ -28,6 +31,8 @@ pub table Flaw  | advice: Str {
   effect        | "its effect must be from 1e-30 to 1e30, or the negative of that"
   resting_point | "its resting point must be in its range"
   comfort       | "its comfort band must be in its range, and include its resting point"
+  no_margin     | "its comfort band must stop short of both ends of its range, or it can't get help"
+  handover      | "its handover time can't be negative"
   start         | "it must start in its range"
 }
 
@@ -51,11 +56,20 @@ pub fn Actuator.flaw(self) -> Flaw? {
     return :comfort
   }
 
+  if @handover is some(time) and time < 0s { return :handover }
   if not @range.has(@first_position()) { return :start }
   none
 }
+
+// Whether it can leave its comfort band on both sides. If it can't, then when it's stuck at that
+// end of its range a slower actuator would have to stay put, however wrong the measurement was.
+pub fn Actuator.has_margin(self) -> Bool { @range.low < @band().low and @band().high < @range.high }
 
 // The comfort band, with its default filled in.
 pub fn Actuator.band(self) -> Span { @comfort else Span(@resting_point, @resting_point) }
 
 pub fn Actuator.first_position(self) -> F64 { @start else @resting_point }
+
+pub fn Actuator.resting_effort(self) -> F64 { @resting_point * @effect }
+
+pub fn Actuator.comfortable_effort(self) -> Span { @band().times(@effect) }

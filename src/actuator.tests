@@ -11,6 +11,7 @@ test "each flaw is named" {
   expect Actuator { ..valve, resting_point: 101.0 }.flaw() == :resting_point
   expect Actuator { ..valve, comfort: Span(60.0, 70.0) }.flaw() == :comfort
   expect Actuator { ..valve, comfort: Span(-1.0, 70.0) }.flaw() == :comfort
+  expect Actuator { ..valve, handover: -1s }.flaw() == :handover
   expect Actuator { ..valve, start: -1.0 }.flaw() == :start
 }
 

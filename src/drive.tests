@@ -1,5 +1,3 @@
-import ./span { Span }
-
 const valve = Actuator { range: Span(0.0, 100.0), speed: 10.0, resting_point: 50.0 }
 
 expect Drive.new(valve).command == 50.0

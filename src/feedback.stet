@@ -15,6 +15,13 @@ pub data Tuning {
 
 pub fn Tuning.is_valid(self) -> Bool { @response > 0s and @lag >= 0s }
 
+pub data Demand {
+  // The effort to deliver now, which may overdo it for a while to hurry the measurement along.
+  now: F64,
+  // The effort that would hold the measurement at its setpoint, once it got there.
+  settled: F64,
+}
+
 pub type Feedback {
   tuning: Tuning,
   // The effort that's been delivered since the last reading.
@@ -28,8 +35,8 @@ pub fn Feedback.new(tuning: Tuning, effort: F64) -> Feedback {
   Feedback { tuning, delivered: effort, felt: effort }
 }
 
-// Returns the effort to deliver now. The error is the setpoint minus the reading.
-pub fn Feedback.demand(edit self, error: F64, elapsed: Duration) -> F64 {
+// The error is the setpoint minus the reading.
+pub fn Feedback.demand(edit self, error: F64, elapsed: Duration) -> Demand {
   require elapsed > 0s
 
   shown = share_done(elapsed, @tuning.lag)
@@ -38,7 +45,7 @@ pub fn Feedback.demand(edit self, error: F64, elapsed: Duration) -> F64 {
   // This is about lag / response for frequent readings. It tends to 1 for rare ones, so a long gap
   // doesn't cause an overshoot.
   gain = share_done(elapsed, @tuning.response) / shown
-  @felt + gain * error
+  Demand { now: @felt + gain * error, settled: @felt + error }
 }
 
 pub fn Feedback.record(edit self, delivered: F64) { @delivered = delivered }

@@ -9,3 +9,14 @@ pub fn Span.has(self, number: F64) -> Bool { @low <= number <= @high }
 
 // Returns the number in the span that's closest to the given one.
 pub fn Span.nearest(self, number: F64) -> F64 { number.clamp(@low, @high) }
+
+// Multiplies both ends, and swaps them if the factor is negative.
+pub fn Span.times(self, factor: F64) -> Span {
+  if factor < 0.0 {
+    Span(@high * factor, @low * factor)
+  } else {
+    Span(@low * factor, @high * factor)
+  }
+}
+
+pub fn Span.stretched_to(self, number: F64) -> Span { Span(min(@low, number), max(@high, number)) }

@@ -10,6 +10,13 @@ pub const small = Actuator {
   comfort: Span(40.0, 60.0),
 }
 
+pub const large = Actuator {
+  range: Span(0.0, 100.0),
+  speed: 1.0,
+  resting_point: 50.0,
+  effect: 10.0,
+}
+
 // The measurement follows the actuators' effort, minus the load.
 pub data Rig {
   chain: Chain,
