@@ -7,10 +7,12 @@ import ./src/drive { Drive, total_effort }
 import ./src/feedback { Feedback }
 import ./src/handover { Planner }
 import ./src/span
+import ./src/steps
 
 pub type Actuator = actuator.Actuator
 pub type Flaw = actuator.Flaw
 pub type Span = span.Span
+pub type Steps = steps.Steps
 pub type Tuning = feedback.Tuning
 
 // `bad_actuator` holds the actuator's index in the chain.
@@ -39,7 +41,11 @@ InputError is Shown {
 }
 
 // Where to send one actuator.
-pub data Command { position: F64 }
+pub data Command {
+  position: F64,
+  // For a stepped actuator, how many steps that is above the bottom of its range.
+  step: Int?,
+}
 
 // The commands are in the same order as the actuators.
 pub data Output { commands: List<Command> }
@@ -98,7 +104,7 @@ pub fn Chain.update(edit self, reading: F64, elapsed: Duration) -> Output fails 
   }
 
   claim every i in 1..@drives.size {
-    if is_in_band((old @drives)[i - 1]) { @drives[i].command == (old @drives)[i].command }
+    if (old @drives)[i - 1].is_in_band() { @drives[i].command == (old @drives)[i].command }
   }
 
   if not is_usable(reading) { fail :bad_reading }
@@ -109,7 +115,7 @@ pub fn Chain.update(edit self, reading: F64, elapsed: Duration) -> Output fails 
   targets = @planner.targets(@drives, demand, elapsed)
   @drives = List.filled_by(@drives.size, i => {
     stays_put = i > 0 and @drives[i - 1].is_comfortable()
-    @drives[i].toward(if stays_put { @drives[i].command } else { targets[i] }, elapsed)
+    if stays_put { @drives[i].held(elapsed) } else { @drives[i].toward(targets[i], elapsed) }
   })
 
   @feedback.record(total_effort(@drives))
@@ -120,14 +126,13 @@ pub fn Chain.update(edit self, reading: F64, elapsed: Duration) -> Output fails 
 pub fn Chain.output(self) -> Output {
   claim @is_reported_by(result)
 
-  Output { commands: @drives.map(drive => Command { position: drive.command }) }
+  Output { commands: @drives.map(drive => command_for(drive)) }
 }
 
-// This is written from the user's description, apart from the code that it judges.
-spec fn is_in_band(drive: Drive) -> Bool {
-  match drive.actuator.comfort {
-    some(band) => band.low <= drive.command <= band.high
-    none => drive.command == drive.actuator.resting_point
+fn command_for(drive: Drive) -> Command {
+  Command {
+    position: drive.command,
+    step: if drive.actuator.steps is none { none } else { drive.step },
   }
 }
 

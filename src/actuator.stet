@@ -1,5 +1,6 @@
 // How the user describes an actuator, and what can be wrong with a description.
 import ./span { Span }
+import ./steps { Steps }
 
 // Numbers are kept between these sizes so that no product or quotient of them can overflow a float.
 const largest_number = 1e30
@@ -18,6 +19,8 @@ pub data Actuator {
   // How much the measurement rises, once it has settled, when the position rises by 1. It's
   // negative for an actuator that lowers the measurement.
   effect: F64 = 1.0,
+  // This is for an actuator that only moves in whole steps.
+  steps: Steps? = none,
   // How gradually it takes effort over from the next quicker actuator, as a time constant. The
   // default is ten times the tuning's response time.
   handover: Duration? = none,
@@ -33,6 +36,9 @@ pub table Flaw  | advice: Str {
   comfort       | "its comfort band must be in its range, and include its resting point"
   no_margin     | "its comfort band must stop short of both ends of its range, or it can't get help"
   handover      | "its handover time can't be negative"
+  step_size     | "its range must be a whole number of steps, each at least 1e-9 of either end"
+  off_step      | "its resting point and its start must be on its steps"
+  rest_time     | "its rest time, and the time that it's been still, can't be negative"
   start         | "it must start in its range"
 }
 
@@ -58,18 +64,36 @@ pub fn Actuator.flaw(self) -> Flaw? {
 
   if @handover is some(time) and time < 0s { return :handover }
   if not @range.has(@first_position()) { return :start }
+  @flaw_in_steps(try @steps)
+}
+
+fn Actuator.flaw_in_steps(self, steps: Steps) -> Flaw? {
+  if not (is_rate(steps.size) and steps.divides(@range)) { return :step_size }
+  if not (steps.lands_on(@range, @resting_point) and steps.lands_on(@range, @first_position())) {
+    return :off_step
+  }
+
+  if steps.rest_time < 0s or steps.still_for < 0s { return :rest_time }
   none
 }
 
 // Whether it can leave its comfort band on both sides. If it can't, then when it's stuck at that
 // end of its range a slower actuator would have to stay put, however wrong the measurement was.
-pub fn Actuator.has_margin(self) -> Bool { @range.low < @band().low and @band().high < @range.high }
+pub fn Actuator.has_margin(self) -> Bool {
+  band = @comfortable_positions()
+  @range.low < band.low and band.high < @range.high
+}
 
 // The comfort band, with its default filled in.
-pub fn Actuator.band(self) -> Span { @comfort else Span(@resting_point, @resting_point) }
+fn Actuator.band(self) -> Span { @comfort else Span(@resting_point, @resting_point) }
+
+// A step on the edge of the band is in it, even if its position has been rounded outward.
+pub fn Actuator.comfortable_positions(self) -> Span {
+  if @steps is some(steps) { @band().widened(steps.rounding()) } else { @band() }
+}
 
 pub fn Actuator.first_position(self) -> F64 { @start else @resting_point }
 
 pub fn Actuator.resting_effort(self) -> F64 { @resting_point * @effect }
 
-pub fn Actuator.comfortable_effort(self) -> Span { @band().times(@effect) }
+pub fn Actuator.comfortable_effort(self) -> Span { @comfortable_positions().times(@effect) }

@@ -25,3 +25,14 @@ test "a number that can't be worked with is refused in every field" {
   expect Actuator { ..valve, comfort: Span(40.0, bad) }.flaw() == :comfort
   expect Actuator { ..valve, start: bad }.flaw() == :start
 }
+
+fn stepped(steps: Steps) -> Actuator { Actuator { ..valve, steps } }
+
+test "steps have to fit the range, the resting point and the start" {
+  expect stepped(Steps { size: each(0.1, 25.0, 50.0, 1e-6) }).flaw() is none
+  expect stepped(Steps { size: each(0.0, -25.0, 30.0, 1e9, 1e-8, F64.nan()) }).flaw() == :step_size
+  expect stepped(Steps { size: 20.0 }).flaw() == :off_step
+  expect Actuator { ..stepped(Steps { size: 25.0 }), start: 10.0 }.flaw() == :off_step
+  expect stepped(Steps { size: 25.0, rest_time: -1s }).flaw() == :rest_time
+  expect stepped(Steps { size: 25.0, still_for: -1s }).flaw() == :rest_time
+}

@@ -2,15 +2,35 @@
 // should go, and every command comes from here.
 import ./actuator { Actuator }
 import ./span { Span }
+import ./steps { Steps }
 
-pub type Drive { pub readonly actuator: Actuator, pub readonly command: F64 }
+pub type Drive {
+  pub readonly actuator: Actuator,
+  pub readonly command: F64,
+  // Where it's expected to be. A stepped actuator's command jumps, and this follows at its speed.
+  position: F64,
+  // The rest are for a stepped actuator: the number of the step that it's been sent to, how many
+  // steps that move was, and how long ago it was ordered.
+  pub readonly step: Size = 0,
+  last_move: Int = 0,
+  pub readonly since_move: Duration = 0s,
+}
   claim @actuator.flaw() is none
   claim @actuator.range.low <= @command <= @actuator.range.high
+  claim if @actuator.steps is none { @position == @command }
+  claim if @actuator.steps is some(steps) { steps.is_position_of(@actuator.range, @step, @command) }
 
 pub fn Drive.new(actuator: Actuator) -> Drive {
   proved require actuator.flaw() is none
 
-  Drive { actuator, command: actuator.first_position() }
+  claim identical(result.actuator, actuator)
+  claim if actuator.steps is some(steps) { result.since_move == steps.still_for }
+
+  start = actuator.first_position()
+  steps = actuator.steps else return Drive { actuator, command: start, position: start }
+  step = steps.nearest(actuator.range, start)
+  command = steps.position_of(actuator.range, step)
+  Drive { actuator, command, position: command, step, since_move: steps.still_for }
 }
 
 // Returns the drive as it is `elapsed` later, having gone as far toward `target` as it may.
@@ -18,14 +38,56 @@ pub fn Drive.toward(self, target: F64, elapsed: Duration) -> Drive {
   require not target.is_nan(), elapsed >= 0s
 
   claim result.may_follow(self, elapsed)
-  claim if target == @command { result.command == @command }
 
-  Drive { ..self, command: @positions_within(elapsed).nearest(target) }
+  if @actuator.steps is some(steps) { return @stepped_toward(steps, target, elapsed) }
+  command = @positions_within(elapsed).nearest(target)
+  Drive { ..self, command, position: command }
+}
+
+// Returns the drive as it is `elapsed` later, with the same command.
+pub fn Drive.held(self, elapsed: Duration) -> Drive {
+  require elapsed >= 0s
+
+  claim result.may_follow(self, elapsed) and result.command == @command
+
+  position = @positions_within(elapsed).nearest(@command)
+  Drive { ..self, position, since_move: @since_move + elapsed }
+}
+
+fn Drive.stepped_toward(self, steps: Steps, target: F64, elapsed: Duration) -> Drive {
+  proved require identical(@actuator.steps, some(steps))
+
+  waited = @since_move + elapsed
+  has_rested =
+    waited >= steps.rest_time and @steps_in(steps, waited - steps.rest_time) >= F64(@last_move)
+  if not has_rested { return @held(elapsed) }
+
+  wanted = steps.nearest(@actuator.range, target)
+  count = whole_steps(@steps_in(steps, waited), (wanted - @step).abs())
+  if count == 0 { return @held(elapsed) }
+
+  step = if wanted > @step { @step + count } else { @step - count }
+  command = steps.position_of(@actuator.range, step)
+  position = @positions_within(elapsed).nearest(command)
+  Drive { ..self, command, position, step, last_move: count, since_move: 0s }
+}
+
+// Rounds down, to no more than `most`.
+fn whole_steps(count: F64, most: Size) -> Size {
+  claim result <= most
+  claim result == 0 or F64(result) <= count
+
+  count.to_int_clamped(0, most)
+}
+
+// How many steps its speed covers in this time.
+fn Drive.steps_in(self, steps: Steps, time: Duration) -> F64 {
+  @actuator.speed * time.float_seconds() / steps.size
 }
 
 fn Drive.positions_within(self, elapsed: Duration) -> Span {
   reach = @actuator.speed * elapsed.float_seconds()
-  Span(@actuator.range.nearest(@command - reach), @actuator.range.nearest(@command + reach))
+  Span(@actuator.range.nearest(@position - reach), @actuator.range.nearest(@position + reach))
 }
 
 // The efforts that it could deliver after `elapsed`.
@@ -33,15 +95,49 @@ pub fn Drive.effort_within(self, elapsed: Duration) -> Span {
   @positions_within(elapsed).times(@actuator.effect)
 }
 
-pub fn Drive.effort(self) -> F64 { @command * @actuator.effect }
+pub fn Drive.effort(self) -> F64 { @position * @actuator.effect }
 
 pub fn total_effort(drives: [Drive]) -> F64 { drives.sum(drive => drive.effort()) }
 
-pub fn Drive.is_comfortable(self) -> Bool { @actuator.band().has(@command) }
+pub fn Drive.is_comfortable(self) -> Bool {
+  claim if @is_in_band() { result }
+
+  @actuator.comfortable_positions().has(@command)
+}
+
+// This is written from the user's description, apart from the code that it judges.
+pub spec fn Drive.is_in_band(self) -> Bool {
+  match @actuator.comfort {
+    some(band) => band.low <= @command <= band.high
+    none => @command == @actuator.resting_point
+  }
+}
 
 // Whether an actuator that was as `before` may be like this after `elapsed`.
 pub spec fn Drive.may_follow(self, before: Drive, elapsed: Duration) -> Bool {
-  reach = before.actuator.speed * elapsed.float_seconds()
-  identical(@actuator, before.actuator)
-    and before.command - reach <= @command <= before.command + reach
+  identical(@actuator, before.actuator) and match @actuator.steps {
+    none => {
+      reach = @actuator.speed * elapsed.float_seconds()
+      before.command - reach <= @command <= before.command + reach
+    }
+    some(steps) => @has_waited(before, elapsed) or @has_stepped(before, steps, elapsed)
+  }
+}
+
+spec fn Drive.has_waited(self, before: Drive, elapsed: Duration) -> Bool {
+  @command == before.command
+    and @step == before.step
+    and @last_move == before.last_move
+    and @since_move == before.since_move + elapsed
+}
+
+// A move waits for the last one's travel and rest, and is no longer than that wait allows.
+spec fn Drive.has_stepped(self, before: Drive, steps: Steps, elapsed: Duration) -> Bool {
+  waited = before.since_move + elapsed
+  travel_time = waited - steps.rest_time
+  travel_time >= 0s
+    and F64(before.last_move) <= @actuator.speed * travel_time.float_seconds() / steps.size
+    and @last_move == (@step - before.step).abs()
+    and F64(@last_move) <= @actuator.speed * waited.float_seconds() / steps.size
+    and @since_move == 0s
 }

@@ -20,3 +20,5 @@ pub fn Span.times(self, factor: F64) -> Span {
 }
 
 pub fn Span.stretched_to(self, number: F64) -> Span { Span(min(@low, number), max(@high, number)) }
+
+pub fn Span.widened(self, margin: F64) -> Span { Span(@low - margin, @high + margin) }
