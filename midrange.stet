@@ -77,7 +77,7 @@ pub fn Chain.new(actuators: [Actuator], setpoint: F64, tuning: Tuning) -> Chain
 
   Chain {
     feedback: Feedback.new(tuning, total_effort(drives)),
-    planner: Planner.new(tuning.response),
+    planner: Planner.new(drives.size, tuning.response),
     drives,
     setpoint,
   }

@@ -97,3 +97,5 @@ pub fn Actuator.first_position(self) -> F64 { @start else @resting_point }
 pub fn Actuator.resting_effort(self) -> F64 { @resting_point * @effect }
 
 pub fn Actuator.comfortable_effort(self) -> Span { @comfortable_positions().times(@effect) }
+
+pub fn Actuator.effort_range(self) -> Span { @range.times(@effect) }

@@ -95,7 +95,11 @@ pub fn Drive.effort_within(self, elapsed: Duration) -> Span {
   @positions_within(elapsed).times(@actuator.effect)
 }
 
+// The effort that it's delivering now.
 pub fn Drive.effort(self) -> F64 { @position * @actuator.effect }
+
+// The effort that it will deliver once it has arrived.
+pub fn Drive.commanded_effort(self) -> F64 { @command * @actuator.effect }
 
 pub fn total_effort(drives: [Drive]) -> F64 { drives.sum(drive => drive.effort()) }
 

@@ -3,18 +3,26 @@
 import ./drive { Drive, total_effort }
 import ./feedback { Demand, share_done }
 import ./span { Span }
+import ./steps { Steps }
+import ./strain { Strain, strains_of }
 
-pub type Planner { default_handover: Duration }
+pub type Planner {
+  default_handover: Duration,
+  // For each stepped drive, the effort that it would have taken over by now if it moved smoothly.
+  owed: List<F64>,
+}
 
-pub fn Planner.new(response: Duration) -> Planner { Planner { default_handover: response * 10 } }
+pub fn Planner.new(drive_count: Size, response: Duration) -> Planner {
+  Planner { default_handover: response * 10, owed: List.filled(drive_count, 0.0) }
+}
 
 // Returns a target position for each drive.
-pub fn Planner.targets(self, drives: [Drive], demand: Demand, elapsed: Duration) -> List<F64> {
-  require drives.size >= 1, elapsed >= 0s
+pub fn Planner.targets(edit self, drives: [Drive], demand: Demand, elapsed: Duration) -> List<F64> {
+  require drives.size >= 1, drives.size == @owed.size, elapsed >= 0s
 
   claim result.size == drives.size
 
-  excesses = excesses_to_take(drives, demand.settled)
+  strains = strains_of(drives, demand.settled)
   var targets = drives.map(drive => drive.command)
   var slower_effort = total_effort(drives[1..])
 
@@ -23,12 +31,26 @@ pub fn Planner.targets(self, drives: [Drive], demand: Demand, elapsed: Duration)
   cover = drives[0].effort_within(elapsed)
   allowed = Span(demand.now - cover.high, demand.now - cover.low).stretched_to(slower_effort)
 
+  // The stepped ones go first, since a step can't be slowed down once it's ordered.
   for i in 1..drives.size {
-    if drives[i - 1].is_comfortable() { continue }
     drive = drives[i]
-    share = share_done(elapsed, drive.actuator.handover else @default_handover)
-    change = allowed.nearest(slower_effort + share * excesses[i]) - slower_effort
-    targets[i] = drive.command + change / drive.actuator.effect
+    steps = drive.actuator.steps else continue
+    change = @steps_due(i, drive, steps, strains[i - 1], elapsed)
+    if allowed.nearest(slower_effort + change) != slower_effort {
+      targets[i] += change / drive.actuator.effect
+    }
+
+    moved = drive.toward(targets[i], elapsed)
+    @owed[i] -= moved.commanded_effort() - drive.commanded_effort()
+    slower_effort += moved.effort() - drive.effort()
+  }
+
+  // If that's more than the quickest can make up for, these are drawn in to make up the rest.
+  for i in 1..drives.size {
+    drive = drives[i]
+    if drive.actuator.steps is not none or drives[i - 1].is_comfortable() { continue }
+    due = share_done(elapsed, @handover_of(drive)) * (strains[i - 1]?.excess else 0.0)
+    targets[i] += (allowed.nearest(slower_effort + due) - slower_effort) / drive.actuator.effect
     slower_effort += drive.toward(targets[i], elapsed).effort() - drive.effort()
   }
 
@@ -37,29 +59,32 @@ pub fn Planner.targets(self, drives: [Drive], demand: Demand, elapsed: Duration)
   targets
 }
 
-// Returns the effort that each drive ought to take over from the one before it.
-//
-// It goes by where that one is heading and not by where it is. Otherwise a slow actuator would
-// chase a brief kick, or keep going while the ones before it catch up, and then have to come back.
-fn excesses_to_take(drives: [Drive], settled_demand: F64) -> List<F64> {
-  claim result.size == drives.size
+// Returns the effort that a stepped drive should take over now, which is a whole number of steps.
+// It waits until it owes a step, so a brief strain passes without one and a heavy one gets it soon.
+fn Planner.steps_due(
+  edit self,
+  index: Int,
+  drive: Drive,
+  steps: Steps,
+  strain: Strain?,
+  elapsed: Duration,
+) -> F64 {
+  step = steps.size * drive.actuator.effect.abs()
+  best = strain?.best_relief(step) else 0.0
+  excess = strain?.excess else 0.0
+  handover = @handover_of(drive)
 
-  var excesses = List.filled(drives.size, 0.0)
-  var passed_on = settled_demand - total_effort(drives)
-  for i in 1..drives.size {
-    quicker = drives[i - 1]
-    heading = quicker.effort() + passed_on
-    passed_on = heading - quicker.actuator.comfortable_effort().nearest(heading)
-    excesses[i] = excess_of(quicker, heading)
-  }
+  // What's owed lapses as soon as a step that way would no longer help.
+  useful = Span(0.0, 0.0).stretched_to(best)
+  owed = useful.nearest(useful.nearest(@owed[index]) + share_done(elapsed, handover) * excess)
+  @owed[index] = owed
+  if owed.abs() < step { return 0.0 }
 
-  excesses
+  // It also takes the steps that would fall due while it rests.
+  ahead = share_done(steps.rest_time, handover) * excess
+  useful.nearest(((owed + ahead) / step).trunc() * step)
 }
 
-// Returns how far from its resting point a drive is heading, or 0 unless it's both outside its
-// comfort band and set to stay out on that side.
-fn excess_of(drive: Drive, heading: F64) -> F64 {
-  if drive.is_comfortable() or drive.actuator.comfortable_effort().has(heading) { return 0.0 }
-  resting = drive.actuator.resting_effort()
-  if (heading > resting) == (drive.effort() > resting) { heading - resting } else { 0.0 }
+fn Planner.handover_of(self, drive: Drive) -> Duration {
+  drive.actuator.handover else @default_handover
 }

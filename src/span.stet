@@ -22,3 +22,10 @@ pub fn Span.times(self, factor: F64) -> Span {
 pub fn Span.stretched_to(self, number: F64) -> Span { Span(min(@low, number), max(@high, number)) }
 
 pub fn Span.widened(self, margin: F64) -> Span { Span(@low - margin, @high + margin) }
+
+pub fn Span.shifted(self, amount: F64) -> Span { Span(@low + amount, @high + amount) }
+
+// Returns the span of the sums of one number from each.
+pub fn Span.plus(self, other: Span) -> Span { Span(@low + other.low, @high + other.high) }
+
+pub fn Span.distance_to(self, number: F64) -> F64 { (number - @nearest(number)).abs() }

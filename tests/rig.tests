@@ -21,6 +21,8 @@ pub const large = Actuator {
 pub data Rig {
   chain: Chain,
   actuators: List<Actuator>,
+  // Where the actuators really are. Each follows its command at its speed.
+  positions: List<F64>,
   lag: Duration,
   // What the load is when the measurement is 0 and the actuators haven't moved.
   idle_effort: F64,
@@ -32,7 +34,13 @@ pub data Rig {
 pub fn Rig.new(actuators: [Actuator], tuning: Tuning = Tuning { response: 1s }) -> Rig {
   chain = Chain.new(actuators, 0.0, tuning)
   idle_effort = actuators.sum(actuator => actuator.effect * actuator.first_position())
-  Rig { chain, actuators, lag: tuning.lag, idle_effort }
+  Rig {
+    chain,
+    actuators,
+    positions: actuators.map(actuator => actuator.first_position()),
+    lag: tuning.lag,
+    idle_effort,
+  }
 }
 
 pub fn Rig.command(self, index: Int) -> F64 { @chain.output().commands[index].position }
@@ -40,7 +48,13 @@ pub fn Rig.command(self, index: Int) -> F64 { @chain.output().commands[index].po
 // Lets the process run under the commands in force, and then gives the chain a reading.
 pub fn Rig.step(edit self, elapsed: Duration = tick) {
   var effort = -@idle_effort
-  for i, actuator in @actuators { effort += actuator.effect * @command(i) }
+  commands = @chain.output().commands
+  for i, actuator in @actuators {
+    reach = actuator.speed * elapsed.float_seconds()
+    @positions[i] = commands[i].position.clamp(@positions[i] - reach, @positions[i] + reach)
+    effort += actuator.effect * @positions[i]
+  }
+
   kept = if @lag == 0s { 0.0 } else { (-elapsed.float_seconds() / @lag.float_seconds()).exp() }
   @reading = kept * @reading + (1.0 - kept) * (effort - @load)
   _ = @chain.update(@reading, elapsed)
@@ -55,4 +69,16 @@ pub fn Rig.run(edit self, time: Duration, interval: Duration = tick) -> Span {
   }
 
   seen
+}
+
+// Returns how many times one actuator's command changed.
+pub fn Rig.count_moves(edit self, index: Int, time: Duration) -> Int {
+  var moves = 0
+  for _ in 0..time / tick {
+    before = @command(index)
+    @step()
+    if @command(index) != before { moves += 1 }
+  }
+
+  moves
 }
