@@ -5,7 +5,7 @@ pub module
 import ./src/actuator { is_usable }
 import ./src/drive { Drive, total_effort }
 import ./src/feedback { Feedback }
-import ./src/handover { Planner }
+import ./src/handover { Planner, accepted_effort }
 import ./src/span
 import ./src/steps
 
@@ -118,7 +118,7 @@ pub fn Chain.update(edit self, reading: F64, elapsed: Duration) -> Output fails 
     if stays_put { @drives[i].held(elapsed) } else { @drives[i].toward(targets[i], elapsed) }
   })
 
-  @feedback.record(total_effort(@drives))
+  @feedback.record(total_effort(@drives), accepted_effort(@drives, demand))
   @output()
 }
 

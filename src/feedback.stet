@@ -24,15 +24,21 @@ pub data Demand {
 
 pub type Feedback {
   tuning: Tuning,
-  // The effort that's been delivered since the last reading.
-  delivered: F64,
-  // How much effort the measurement shows so far.
-  felt: F64,
+  delivered: Lagged,
+  // This is the same, but as if the quickest actuator had no steps. If the integral followed those,
+  // a correction of less than a step would be forgotten at each reading, and never add up to one.
+  accepted: Lagged,
 }
+
+// The effort since the last reading, and how much of it the measurement shows so far.
+type Lagged { effort: F64, felt: F64 }
+
+fn Lagged.advance(edit self, share: F64) { @felt += share * (@effort - @felt) }
 
 // The measurement is taken to have settled under the given effort.
 pub fn Feedback.new(tuning: Tuning, effort: F64) -> Feedback {
-  Feedback { tuning, delivered: effort, felt: effort }
+  settled = Lagged { effort, felt: effort }
+  Feedback { tuning, delivered: settled, accepted: settled }
 }
 
 // The error is the setpoint minus the reading.
@@ -40,15 +46,21 @@ pub fn Feedback.demand(edit self, error: F64, elapsed: Duration) -> Demand {
   require elapsed > 0s
 
   shown = share_done(elapsed, @tuning.lag)
-  @felt += shown * (@delivered - @felt)
+  @delivered.advance(shown)
+  @accepted.advance(shown)
 
   // This is about lag / response for frequent readings. It tends to 1 for rare ones, so a long gap
   // doesn't cause an overshoot.
   gain = share_done(elapsed, @tuning.response) / shown
-  Demand { now: @felt + gain * error, settled: @felt + error }
+  settled = @delivered.felt + error
+  Demand { now: @accepted.felt + gain * (settled - @accepted.felt), settled }
 }
 
-pub fn Feedback.record(edit self, delivered: F64) { @delivered = delivered }
+// Says what became of the last demand.
+pub fn Feedback.record(edit self, delivered: F64, accepted: F64) {
+  @delivered.effort = delivered
+  @accepted.effort = accepted
+}
 
 // How much of a change with this time constant happens in `elapsed`, from 0 to 1.
 pub fn share_done(elapsed: Duration, time_constant: Duration) -> F64 {

@@ -6,6 +6,10 @@ import ./span { Span }
 import ./steps { Steps }
 import ./strain { Strain, strains_of }
 
+// A stepped quickest actuator moves when it's this share of a step from where it's wanted. At a
+// half, the slightest noise would send it back and forth.
+const stepping_point = 0.6
+
 pub type Planner {
   default_handover: Duration,
   // For each stepped drive, the effort that it would have taken over by now if it moved smoothly.
@@ -28,7 +32,7 @@ pub fn Planner.targets(edit self, drives: [Drive], demand: Demand, elapsed: Dura
 
   // The slower ones may move as far as the quickest can make up for in this same update. If it's
   // already short of the demand, they may help it, but not add to the shortfall.
-  cover = drives[0].effort_within(elapsed)
+  cover = cover_of(drives[0], elapsed)
   allowed = Span(demand.now - cover.high, demand.now - cover.low).stretched_to(slower_effort)
 
   // The stepped ones go first, since a step can't be slowed down once it's ordered.
@@ -55,8 +59,35 @@ pub fn Planner.targets(edit self, drives: [Drive], demand: Demand, elapsed: Dura
   }
 
   // The quickest takes whatever is left, which both absorbs the error and offsets those moves.
-  targets[0] = (demand.now - slower_effort) / drives[0].actuator.effect
+  targets[0] = quickest_target(drives[0], demand.now - slower_effort)
   targets
+}
+
+// The efforts that the quickest drive can be counted on for. If it's stepped, that's the next
+// step each way, even while it rests, since the slower ones have to move first to make a step due.
+fn cover_of(quickest: Drive, elapsed: Duration) -> Span {
+  steps = quickest.actuator.steps else return quickest.effort_within(elapsed)
+  step = steps.size * quickest.actuator.effect.abs()
+  range = quickest.actuator.effort_range()
+  Span(range.nearest(quickest.effort() - step), range.nearest(quickest.effort() + step))
+}
+
+fn quickest_target(quickest: Drive, effort: F64) -> F64 {
+  target = effort / quickest.actuator.effect
+  steps = quickest.actuator.steps else return target
+  if target.is_near(quickest.command, stepping_point * steps.size) {
+    quickest.command
+  } else {
+    target
+  }
+}
+
+// Returns the effort that the drives would be delivering if the quickest had no steps.
+pub fn accepted_effort(drives: [Drive], demand: Demand) -> F64 {
+  require drives.size >= 1
+
+  if drives[0].actuator.steps is none { return total_effort(drives) }
+  drives[0].actuator.effort_range().shifted(total_effort(drives[1..])).nearest(demand.now)
 }
 
 // Returns the effort that a stepped drive should take over now, which is a whole number of steps.

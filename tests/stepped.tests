@@ -1,5 +1,5 @@
-import midrange { Actuator, Span, Steps }
-import ./rig { Rig, small }
+import midrange { Actuator, Span, Steps, Tuning }
+import ./rig { Rig, large, small }
 
 fn generator(size: F64, rest_time: Duration = 1m) -> Actuator {
   Actuator {
@@ -77,4 +77,21 @@ test "the middle one helps to offset a step that's too large for the quickest" {
   seen = rig.run(5m)
   expect step_of(rig, 2) == 6
   expect seen.low > -1e-6 and seen.high < 1e-6
+}
+
+test "a stepped quickest actuator settles on the nearest step, however slow the tuning" {
+  quick = Actuator { ..small, steps: Steps { size: 2.0, rest_time: each(0s, 3s) } }
+  var rig = Rig.new([quick], Tuning { response: each(1s, 20s), lag: each(0s, 5s) })
+  rig.load = 23.5
+  _ = rig.run(4m)
+  expect rig.command(0) == 74.0
+  expect rig.count_moves(0, 2m) == 0
+}
+
+test "a stepped quickest actuator hands its effort down too" {
+  quick = Actuator { ..small, steps: Steps { size: 5.0, rest_time: 2s }, start: 90.0 }
+  var rig = Rig.new([quick, Actuator { ..large, handover: 1m }])
+  seen = rig.run(10m)
+  expect rig.command(0) == 60.0
+  expect seen.low >= -5.0 and seen.high <= 5.0
 }
