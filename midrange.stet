@@ -40,15 +40,24 @@ InputError is Shown {
   }
 }
 
+// The distance to each limit, which is never negative. It takes no account of speeds or rests.
+pub data Room { down: F64, up: F64 }
+
 // Where to send one actuator.
 pub data Command {
   position: F64,
   // For a stepped actuator, how many steps that is above the bottom of its range.
   step: Int?,
+  // The room left in its range, in its own unit.
+  room: Room,
 }
 
-// The commands are in the same order as the actuators.
-pub data Output { commands: List<Command> }
+pub data Output {
+  // These are in the same order as the actuators.
+  commands: List<Command>,
+  // How much further the whole chain could lower or raise the measurement, in its unit.
+  room: Room,
+}
 
 pub type Chain {
   drives: List<Drive>,
@@ -126,18 +135,33 @@ pub fn Chain.update(edit self, reading: F64, elapsed: Duration) -> Output fails 
 pub fn Chain.output(self) -> Output {
   claim @is_reported_by(result)
 
-  Output { commands: @drives.map(drive => command_for(drive)) }
+  efforts = @drives.map(drive => room_in(drive.actuator.effort_range(), drive.commanded_effort()))
+  Output {
+    commands: @drives.map(drive => command_for(drive)),
+    room: Room { down: efforts.sum(room => room.down), up: efforts.sum(room => room.up) },
+  }
 }
 
 fn command_for(drive: Drive) -> Command {
   Command {
     position: drive.command,
     step: if drive.actuator.steps is none { none } else { drive.step },
+    room: room_in(drive.actuator.range, drive.command),
   }
 }
+
+fn room_in(range: Span, at: F64) -> Room { Room { down: at - range.low, up: range.high - at } }
 
 // Whether the output has exactly the drives' commands, so that what's proved of them is true of it.
 spec fn Chain.is_reported_by(self, output: Output) -> Bool {
   output.commands.size == @drives.size
-    and every i, drive in @drives { output.commands[i].position == drive.command }
+    and every i, drive in @drives { describes(output.commands[i], drive) }
+}
+
+spec fn describes(command: Command, drive: Drive) -> Bool {
+  range = drive.actuator.range
+  command.position == drive.command
+    and (drive.actuator.steps is none or command.step == drive.step)
+    and identical(command.room.down, drive.command - range.low)
+    and identical(command.room.up, range.high - drive.command)
 }
