@@ -4,7 +4,7 @@ import ./drive { Drive, total_effort }
 import ./feedback { Demand, share_done }
 import ./span { Span }
 import ./steps { Steps }
-import ./strain { Strain, strains_of }
+import ./strain { Course, Strain, strains_of }
 
 // A stepped quickest actuator moves when it's this share of a step from where it's wanted. At a
 // half, the slightest noise would send it back and forth.
@@ -14,19 +14,29 @@ pub type Planner {
   default_handover: Duration,
   // For each stepped drive, the effort that it would have taken over by now if it moved smoothly.
   owed: List<F64>,
+  courses: List<Course>,
 }
 
 pub fn Planner.new(drive_count: Size, response: Duration) -> Planner {
-  Planner { default_handover: response * 10, owed: List.filled(drive_count, 0.0) }
+  Planner {
+    default_handover: response * 10,
+    owed: List.filled(drive_count, 0.0),
+    courses: List.filled(drive_count, Course.new()),
+  }
 }
 
 // Returns a target position for each drive.
 pub fn Planner.targets(edit self, drives: [Drive], demand: Demand, elapsed: Duration) -> List<F64> {
-  require drives.size >= 1, drives.size == @owed.size, elapsed >= 0s
+  require drives.size >= 1, drives.size == @owed.size == @courses.size, elapsed >= 0s
 
   claim result.size == drives.size
 
-  strains = strains_of(drives, demand.settled)
+  var strains = strains_of(drives, demand.settled)
+  for i in 1..drives.size {
+    strain = strains[i - 1] else continue
+    if not @courses[i].accepts(strain, drives[i].commanded_effort()) { strains[i - 1] = none }
+  }
+
   var targets = drives.map(drive => drive.command)
   var slower_effort = total_effort(drives[1..])
 
@@ -49,12 +59,14 @@ pub fn Planner.targets(edit self, drives: [Drive], demand: Demand, elapsed: Dura
     slower_effort += moved.effort() - drive.effort()
   }
 
-  // If that's more than the quickest can make up for, these are drawn in to make up the rest.
+  // If that's more than the quickest can make up for, these are hurried to make up the rest.
   for i in 1..drives.size {
     drive = drives[i]
-    if drive.actuator.steps is not none or drives[i - 1].is_comfortable() { continue }
-    due = share_done(elapsed, @handover_of(drive)) * (strains[i - 1]?.excess else 0.0)
-    targets[i] += (allowed.nearest(slower_effort + due) - slower_effort) / drive.actuator.effect
+    if drive.actuator.steps is not none { continue }
+    strain = strains[i - 1] else continue
+    due = share_done(elapsed, @handover_of(drive)) * strain.excess
+    change = allowed.nearest(slower_effort + due) - slower_effort
+    targets[i] += Span.from_zero(strain.relief).nearest(change) / drive.actuator.effect
     slower_effort += drive.toward(targets[i], elapsed).effort() - drive.effort()
   }
 
@@ -106,7 +118,7 @@ fn Planner.steps_due(
   handover = @handover_of(drive)
 
   // What's owed lapses as soon as a step that way would no longer help.
-  useful = Span(0.0, 0.0).stretched_to(best)
+  useful = Span.from_zero(best)
   owed = useful.nearest(useful.nearest(@owed[index]) + share_done(elapsed, handover) * excess)
   @owed[index] = owed
   if owed.abs() < step { return 0.0 }

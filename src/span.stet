@@ -5,6 +5,9 @@ pub data Span { low: F64, high: F64 }
 
 pub fn Span.new(low: F64, high: F64) -> Span { Span { low, high } }
 
+// The numbers between 0 and this one, which may be negative.
+pub fn Span.from_zero(end: F64) -> Span { Span(0.0, 0.0).stretched_to(end) }
+
 pub fn Span.has(self, number: F64) -> Bool { @low <= number <= @high }
 
 // Returns the number in the span that's closest to the given one.

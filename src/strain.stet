@@ -10,10 +10,17 @@ import ./span { Span }
 // steps.
 const worthwhile_share = 0.25
 
+// An actuator only turns back for comfort's sake if a change in its load explains this share of the
+// quicker one's excess.
+const explained_share = 0.25
+
 // The state of an actuator that needs help.
 pub type Strain {
   // How far from its resting point it's heading, which is how much the next one ought to take over.
   pub readonly excess: F64,
+  // As much of that as the next one can spare. It gives up its own comfort only to bring this one
+  // to the edge of its band, and not all the way home.
+  pub readonly relief: F64,
   // The excesses that would be within its comfort band.
   comfort: Span,
   // The effort that's left to it and all the quicker ones, and what they can deliver together.
@@ -29,7 +36,7 @@ pub fn strains_of(drives: [Drive], settled_demand: F64) -> List<Strain?> {
   var strains = List<Strain?>(), capacity = Span(0.0, 0.0)
   var burden = settled_demand - drives.sum(drive => drive.commanded_effort())
   var passed_on = burden
-  for drive in drives {
+  for i, drive in drives {
     resting = drive.actuator.resting_effort()
     comfort = drive.actuator.comfortable_effort().shifted(-resting)
     offset = drive.commanded_effort() - resting
@@ -40,16 +47,54 @@ pub fn strains_of(drives: [Drive], settled_demand: F64) -> List<Strain?> {
 
     needs_help =
       not drive.is_comfortable() and not comfort.has(excess) and excess.sign() == offset.sign()
-    strains.push(if needs_help { Strain { excess, comfort, burden, capacity } } else { none })
+
+    // The slowest has nobody to call on, so its comfort costs nothing.
+    relief = if i + 2 < drives.size {
+      spare_effort(drives[i + 1]).stretched_to(passed_on).nearest(excess)
+    } else {
+      excess
+    }
+
+    strains.push(
+      if needs_help { Strain { excess, relief, comfort, burden, capacity } } else { none }
+    )
   }
 
   strains
 }
 
+// The changes of effort that would take a drive no further from its comfort band.
+fn spare_effort(drive: Drive) -> Span {
+  drive.actuator.comfortable_effort().shifted(-drive.commanded_effort()).stretched_to(0.0)
+}
+
+// The way that a drive was last asked to go, as 1 or -1, and the load on it and the quicker ones at
+// the time.
+//
+// In a chain of three or more, a handover can overshoot, since the actuators in between have bands
+// and steps of their own. Correcting that can overshoot in turn, forever. So under a steady load,
+// each drive only goes one way. The slowest then has to stop, which steadies the load on the next.
+pub type Course { direction: F64 = 0.0, load: F64 = 0.0 }
+
+pub fn Course.new() -> Course { Course {} }
+
+// Returns whether a drive that's been told to deliver `effort` should act on the strain.
+pub fn Course.accepts(edit self, strain: Strain, effort: F64) -> Bool {
+  direction = strain.excess.sign()
+  load = strain.burden + effort
+  is_explained = (load - @load) * direction >= explained_share * strain.excess.abs()
+  if direction == -@direction and not is_explained and strain.capacity.has(strain.burden) {
+    return false
+  }
+
+  self = Course { direction, load }
+  true
+}
+
 // Returns the effort that's best taken over in whole steps of this size, or 0 if no step is worth
 // it. Holding the measurement comes first, then comfort, and then the resting point.
 pub fn Strain.best_relief(self, step: F64) -> F64 {
-  below = (@excess / step).floor() * step
+  below = (@relief / step).floor() * step
   above = below + step
   relief = if @cost_after(above) < @cost_after(below) { above } else { below }
 
@@ -64,8 +109,11 @@ pub fn Strain.best_relief(self, step: F64) -> F64 {
 }
 
 fn Strain.cost_after(self, relief: F64) -> (F64, F64, F64) {
-  excess = @excess - relief
-  (@capacity.distance_to(@burden - relief), @comfort.distance_to(excess), excess.abs())
+  (
+    @capacity.distance_to(@burden - relief),
+    @comfort.distance_to(@excess - relief),
+    (@relief - relief).abs(),
+  )
 }
 
 // Whether taking `relief` off an amount brings it into the goal, or at least `margin` closer.

@@ -1,0 +1,66 @@
+// Under a steady load, the measurement reaches its setpoint and the actuators stop hunting.
+import midrange { Actuator, Tuning }
+import random
+import ./chains { between, random_chain }
+import ./rig { Rig }
+
+const interval = 500ms
+
+// Returns a random chain that has had an hour under a load that it can meet.
+fn settled_rig(seed: Int) -> Rig {
+  var rng = random.new(seed)
+  actuators = random_chain(edit rng)
+  var rig = Rig.new(actuators, Tuning { response: 1s * rng.between(1, 4), lag: 2s * rng.below(5) })
+  room = rig.chain.output().room
+  rig.load = between(edit rng, -room.down, room.up)
+  _ = rig.run(1h, interval)
+  rig
+}
+
+// A stepped quickest actuator leaves up to 0.6 of a step.
+fn tolerance_of(quickest: Actuator) -> F64 {
+  0.6 * (quickest.steps?.size else 0.0) * quickest.effect.abs() + 1e-3
+}
+
+// A narrow band can leave an actuator creeping one way for hours, so this looks for one that turns.
+fn holds_steady(take rig: Rig) -> Bool {
+  var directions = List.filled(rig.actuators.size, 0.0)
+  for _ in 0..20m / interval {
+    before = rig.chain.output().commands
+    rig.step(interval)
+    if rig.reading.abs() > tolerance_of(rig.actuators[0]) { return false }
+
+    for i, command in rig.chain.output().commands {
+      change = command.position - before[i].position
+      if change.abs() < 1e-9 { continue }
+      if change.sign() == -directions[i] { return false }
+      directions[i] = change.sign()
+    }
+  }
+
+  true
+}
+
+// Whether each actuator is in its band, unless the next one has no room left.
+fn is_comfortable(rig: Rig) -> Bool {
+  commands = rig.chain.output().commands
+  (commands.size - 1).all_below(i => {
+    room = commands[i + 1].room
+    min(room.down, room.up) == 0.0
+      or rig.actuators[i].comfortable_positions().widened(0.01).has(commands[i].position)
+  })
+}
+
+test "a random chain settles" {
+  set_time_limit(120s)
+  rig = settled_rig(each(0..300))
+  if rig.actuators.size <= 3 and rig.actuators.all(actuator => actuator.steps is none) {
+    expect is_comfortable(rig)
+  }
+
+  expect holds_steady(rig)
+}
+
+test "chains that once hunted forever settle" {
+  expect holds_steady(settled_rig(each(53, 111, 137, 157, 216, 283, 370, 374, 516, 1873)))
+}
