@@ -92,11 +92,13 @@ pub fn Course.accepts(edit self, strain: Strain, effort: F64) -> Bool {
 }
 
 // Returns the effort that's best taken over in whole steps of this size, or 0 if no step is worth
-// it. Holding the measurement comes first, then comfort, and then the resting point.
+// it. Holding the measurement comes first, and then comfort. Other things being equal it stops
+// short of the resting point, so that a step that's stronger than described doesn't have to be
+// undone.
 pub fn Strain.best_relief(self, step: F64) -> F64 {
-  below = (@relief / step).floor() * step
-  above = below + step
-  relief = if @cost_after(above) < @cost_after(below) { above } else { below }
+  short = (@relief / step).trunc() * step
+  long = short + step.copysign(@excess)
+  relief = if @cost_after(long) < @cost_after(short) { long } else { short }
 
   margin = worthwhile_share * step
   is_worthwhile = if @capacity.has(@burden) {
@@ -108,12 +110,8 @@ pub fn Strain.best_relief(self, step: F64) -> F64 {
   if is_worthwhile { relief } else { 0.0 }
 }
 
-fn Strain.cost_after(self, relief: F64) -> (F64, F64, F64) {
-  (
-    @capacity.distance_to(@burden - relief),
-    @comfort.distance_to(@excess - relief),
-    (@relief - relief).abs(),
-  )
+fn Strain.cost_after(self, relief: F64) -> (F64, F64) {
+  (@capacity.distance_to(@burden - relief), @comfort.distance_to(@excess - relief))
 }
 
 // Whether taking `relief` off an amount brings it into the goal, or at least `margin` closer.

@@ -1,5 +1,6 @@
 // A simulated process for the tests to steer. It uses only what the package's users can.
-import midrange { Actuator, Chain, Output, Span, Tuning }
+import midrange { Actuator, Chain, Span, Tuning }
+import random { Rng }
 
 pub const tick = 100ms
 
@@ -27,7 +28,12 @@ pub data Rig {
   // What the load is when the measurement is 0 and the actuators haven't moved.
   idle_effort: F64,
   load: F64 = 0.0,
+  // This is the true value. What the chain sees is `delay` steps old, with up to `noise` added.
   reading: F64 = 0.0,
+  delay: Size = 0,
+  in_transit: Deque<F64> = Deque(),
+  noise: F64 = 0.0,
+  rng: Rng = random.new(1),
 }
 
 // It starts settled, at a setpoint of 0.
@@ -57,7 +63,16 @@ pub fn Rig.step(edit self, elapsed: Duration = tick) {
 
   kept = if @lag == 0s { 0.0 } else { (-elapsed.float_seconds() / @lag.float_seconds()).exp() }
   @reading = kept * @reading + (1.0 - kept) * (effort - @load)
-  _ = @chain.update(@reading, elapsed)
+  @in_transit.push_back(@reading + @noise * (2.0 * @rng.float() - 1.0))
+  seen = @in_transit[0]
+  if @in_transit.size > @delay { _ = @in_transit.pop_front() }
+  _ = @chain.update(seen, elapsed)
+}
+
+// Makes an actuator's real effect differ from what the chain was told.
+pub fn Rig.misjudge(edit self, index: Int, factor: F64) {
+  @idle_effort += (factor - 1.0) * @actuators[index].effect * @positions[index]
+  @actuators[index].effect *= factor
 }
 
 // Returns the lowest and highest readings along the way.

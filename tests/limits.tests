@@ -1,0 +1,88 @@
+// Watches a chain from outside while it's fed wild input, and checks each command against the
+// user's own description. It shares no logic with the package.
+import midrange { Actuator, Chain, Command, Span, Steps, Tuning }
+import random { Rng }
+import ./chains { between, random_chain }
+
+// What the watcher knows of one actuator.
+data Watch { position: F64, since_move: Duration = 0s, travel_seconds: F64 = 0.0 }
+
+fn Watch.see(edit self, actuator: Actuator, command: Command, elapsed: Duration) {
+  range = actuator.range
+  expect range.low <= command.position <= range.high
+  expect command.room.down >= 0.0 and command.room.up >= 0.0
+
+  rounding = 1e-12 * max(range.low.abs(), range.high.abs())
+  distance = (command.position - @position).abs()
+  @position = command.position
+  @since_move += elapsed
+  steps = actuator.steps else {
+    expect distance <= actuator.speed * elapsed.float_seconds() + rounding
+    return
+  }
+
+  step = command.step else panic("a stepped actuator has a step")
+  expect ((command.position - range.low) / steps.size).is_near(F64(step), 1e-5)
+  if distance == 0.0 { return }
+
+  waited = @since_move.float_seconds()
+  expect @since_move >= steps.rest_time
+  expect waited >= @travel_seconds + steps.rest_time.float_seconds() - 1e-6
+  expect distance <= actuator.speed * waited + rounding
+  @since_move = 0s
+  @travel_seconds = (distance - rounding) / actuator.speed
+}
+
+fn is_in_band(actuator: Actuator, position: F64) -> Bool {
+  band = actuator.comfort else return position == actuator.resting_point
+  band.low <= position <= band.high
+}
+
+fn watch_wild_run(actuators: [Actuator], tuning: Tuning, edit rng: Rng) {
+  var chain = Chain.new(actuators, 0.0, tuning), reading = 0.0
+  var watches = chain.output().commands.map(command => Watch { position: command.position })
+  for _ in 0..400 {
+    if rng.chance(0.1) {
+      reading = between(edit rng, -1.0, 1.0) * pick(edit rng, [1e-300, 1.0, 100.0, 1e4, 1e30])
+    }
+
+    elapsed = pick(edit rng, [0s, 1us, 100ms, 100ms, 1s, 1s, 7s, 1h])
+    before = watches.map(watch => watch.position)
+    output = chain.update(reading, elapsed)
+    expect output.room.down >= 0.0 and output.room.up >= 0.0
+    for i, command in output.commands {
+      watches[i].see(actuators[i], command, elapsed)
+      if i > 0 and is_in_band(actuators[i - 1], before[i - 1]) {
+        expect command.position == before[i]
+      }
+    }
+  }
+}
+
+fn pick<T: Copy>(edit rng: Rng, choices: [T]) -> T { choices[rng.below(choices.size)] }
+
+test "no readings make a chain break a limit" (seed: u32) {
+  var rng = random.new(seed)
+  tuning = Tuning { response: pick(edit rng, [1us, 1s, 1h]), lag: pick(edit rng, [0s, 5s, 1h]) }
+  watch_wild_run(random_chain(edit rng), tuning, edit rng)
+}
+
+fn extreme_actuator(edit rng: Rng) -> Actuator {
+  size = pick(edit rng, [1e-21, 1.0, 1e30])
+  Actuator {
+    range: Span(-size, size),
+    speed: pick(edit rng, [1e-30, 1.0, 1e30]),
+    resting_point: 0.0,
+    effect: pick(edit rng, [1e-30, -1e-30, 1.0, 1e30, -1e30]),
+    steps: if rng.chance(0.5) { Steps { size: size / pick(edit rng, [1.0, 5e8]) } } else { none },
+    handover: pick(edit rng, [0s, 1s, 100_000_000h]),
+    start: pick(edit rng, [-size, 0.0, size]),
+  }
+}
+
+test "the largest and smallest numbers that are accepted don't overflow" (seed: u32) {
+  var rng = random.new(seed)
+  times = [1us, 1s, 100_000_000h]
+  tuning = Tuning { response: pick(edit rng, times), lag: pick(edit rng, times) }
+  watch_wild_run(List.filled_by(4, _ => extreme_actuator(edit rng)), tuning, edit rng)
+}
