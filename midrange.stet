@@ -70,12 +70,19 @@ pub type Chain {
 // The actuators are listed from the quickest to the slowest.
 pub fn Chain.new(actuators: [Actuator], setpoint: F64, tuning: Tuning) -> Chain
     fails SetupError | InputError {
+  claim if succeeds {
+    result.drives.size == actuators.size
+      and every i, drive in result.drives { drive.starts_as(actuators[i]) }
+  }
+
   if actuators.is_empty() { fail SetupError.no_actuators }
   if not tuning.is_valid() { fail SetupError.bad_tuning }
   if not is_usable(setpoint) { fail InputError.bad_setpoint }
 
   var drives = List<Drive>()
   for index, each_actuator in actuators {
+    invariant drives.size == index and every i, drive in drives { drive.starts_as(actuators[i]) }
+
     if each_actuator.flaw() is some(flaw) { fail SetupError.bad_actuator(index, flaw) }
     if index < actuators.size - 1 and not each_actuator.has_margin() {
       fail SetupError.bad_actuator(index, :no_margin)

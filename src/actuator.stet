@@ -88,14 +88,14 @@ pub fn Actuator.has_margin(self) -> Bool {
 fn Actuator.band(self) -> Span { @comfort else Span(@resting_point, @resting_point) }
 
 // A step on the edge of the band is in it, even if its position has been rounded outward.
-pub fn Actuator.comfortable_positions(self) -> Span {
+internal fn Actuator.comfortable_positions(self) -> Span {
   if @steps is some(steps) { @band().widened(steps.rounding()) } else { @band() }
 }
 
 pub fn Actuator.first_position(self) -> F64 { @start else @resting_point }
 
-pub fn Actuator.resting_effort(self) -> F64 { @resting_point * @effect }
+internal fn Actuator.resting_effort(self) -> F64 { @resting_point * @effect }
 
-pub fn Actuator.comfortable_effort(self) -> Span { @comfortable_positions().times(@effect) }
+internal fn Actuator.comfortable_effort(self) -> Span { @comfortable_positions().times(@effect) }
 
 pub fn Actuator.effort_range(self) -> Span { @range.times(@effect) }

@@ -23,8 +23,7 @@ pub type Drive {
 pub fn Drive.new(actuator: Actuator) -> Drive {
   proved require actuator.flaw() is none
 
-  claim identical(result.actuator, actuator)
-  claim if actuator.steps is some(steps) { result.since_move == steps.still_for }
+  claim result.starts_as(actuator)
 
   start = actuator.first_position()
   steps = actuator.steps else return Drive { actuator, command: start, position: start }
@@ -114,6 +113,13 @@ pub spec fn Drive.is_in_band(self) -> Bool {
   match @actuator.comfort {
     some(band) => band.low <= @command <= band.high
     none => @command == @actuator.resting_point
+  }
+}
+
+pub spec fn Drive.starts_as(self, actuator: Actuator) -> Bool {
+  identical(@actuator, actuator) and match actuator.steps {
+    none => @command == (actuator.start else actuator.resting_point)
+    some(steps) => @since_move == steps.still_for
   }
 }
 

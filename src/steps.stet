@@ -17,24 +17,24 @@ pub data Steps {
 }
 
 // Whether the range is made of one or more whole steps.
-pub fn Steps.divides(self, range: Span) -> Bool {
+internal fn Steps.divides(self, range: Span) -> Bool {
   @size >= finest_step * max(range.low.abs(), range.high.abs())
     and @lands_on(range, range.high)
     and @count_to(range, range.high) > 0.5
 }
 
-pub fn Steps.lands_on(self, range: Span, position: F64) -> Bool {
+internal fn Steps.lands_on(self, range: Span, position: F64) -> Bool {
   count = @count_to(range, position)
   count.is_near(count.round(), tolerance)
 }
 
 // Returns the number of the step that's closest to a position. Beyond the range, that's its end.
-pub fn Steps.nearest(self, range: Span, position: F64) -> Size {
+internal fn Steps.nearest(self, range: Span, position: F64) -> Size {
   @count_to(range, range.nearest(position)).round().to_int(0, 1 << 32)
     else panic("a range has at most 2 / finest_step steps")
 }
 
-pub fn Steps.position_of(self, range: Span, step: Size) -> F64 {
+internal fn Steps.position_of(self, range: Span, step: Size) -> F64 {
   proved require 0.0 < @size <= 1e30, -1e30 <= range.low <= range.high <= 1e30
 
   claim range.low <= result <= range.high
@@ -45,7 +45,7 @@ pub fn Steps.position_of(self, range: Span, step: Size) -> F64 {
 }
 
 // How far a step's position may be from the number that the user would write for it.
-pub fn Steps.rounding(self) -> F64 { 2.0 * tolerance * @size }
+internal fn Steps.rounding(self) -> F64 { 2.0 * tolerance * @size }
 
 fn Steps.is_last(self, range: Span, step: Int) -> Bool {
   F64(step) == @count_to(range, range.high).round()
@@ -55,7 +55,7 @@ fn Steps.count_to(self, range: Span, position: F64) -> F64 { (position - range.l
 
 // A step's position is that many steps above the bottom of the range. The last is exactly the top,
 // however the sum is rounded.
-pub spec fn Steps.is_position_of(self, range: Span, step: Int, position: F64) -> Bool {
+internal spec fn Steps.is_position_of(self, range: Span, step: Int, position: F64) -> Bool {
   sum = range.low + F64(step) * @size
   position == sum or (position == range.high and (sum > range.high or @is_last(range, step)))
 }

@@ -1,5 +1,5 @@
 // Under a steady load, the measurement reaches its setpoint and the actuators stop hunting.
-import midrange { Actuator, Tuning }
+import midrange { Actuator, Span, Tuning }
 import random
 import ./chains { between, random_chain }
 import ./rig { Rig }
@@ -45,9 +45,10 @@ fn holds_steady(take rig: Rig) -> Bool {
 fn is_comfortable(rig: Rig) -> Bool {
   commands = rig.chain.output().commands
   (commands.size - 1).all_below(i => {
+    actuator = rig.actuators[i]
+    band = actuator.comfort else Span(actuator.resting_point, actuator.resting_point)
     room = commands[i + 1].room
-    min(room.down, room.up) == 0.0
-      or rig.actuators[i].comfortable_positions().widened(0.01).has(commands[i].position)
+    min(room.down, room.up) == 0.0 or band.low - 0.01 <= commands[i].position <= band.high + 0.01
   })
 }
 
