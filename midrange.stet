@@ -142,7 +142,7 @@ pub fn Chain.update(edit self, reading: F64, elapsed: Duration) -> Output fails 
 pub fn Chain.output(self) -> Output {
   claim @is_reported_by(result)
 
-  efforts = @drives.map(drive => room_in(drive.actuator.effort_range(), drive.commanded_effort()))
+  efforts = @drives.map(drive => room_in(drive.actuator.effort_range(), drive.effort()))
   Output {
     commands: @drives.map(drive => command_for(drive)),
     room: Room { down: efforts.sum(room => room.down), up: efforts.sum(room => room.up) },

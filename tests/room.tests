@@ -1,4 +1,4 @@
-import midrange { Actuator, Room }
+import midrange { Actuator, Room, Steps }
 import ./rig { Rig, large, small }
 
 test "an actuator's room is in its own unit, and the chain's is in the measurement's" {
@@ -22,4 +22,15 @@ test "the chain's room is just how far the measurement can still be moved" {
   rig.chain.aim_at(-1e6)
   _ = rig.run(5m)
   expect rig.reading.is_near(-room.down, 1e-6) and rig.chain.output().room.down == 0.0
+}
+
+test "a handover doesn't change the chain's room, even while a step is on its way" {
+  stepped = Actuator { ..large, speed: 0.1, steps: Steps { size: 2.0 } }
+  var rig = Rig.new([Actuator { ..small, start: 95.0 }, stepped])
+  for _ in 0..1200 {
+    rig.step()
+    expect rig.chain.output().room.up.is_near(5.0 + 500.0, 1e-6)
+  }
+
+  expect rig.command(1) > 50.0
 }
