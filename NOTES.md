@@ -13,3 +13,15 @@
 5. Handing effort down doesn't disturb the measurement, as long as the quicker ones can keep up.
 6. Under a steady load that the chain can meet, the measurement reaches its setpoint and the actuators stop hunting.
 7. A bad reading moves nothing, and leaves nothing behind.
+
+## Other rules that a user would notice
+- "The quicker one" is the actuator just before it in the chain, judged by its last command. A step that's already ordered carries on to its end.
+- The order of the chain is the user's, and isn't checked against the speeds.
+- A slow actuator ignores a kick that only hurries the measurement along. It moves when the quicker one would have to stay outside its band.
+- A stepped actuator waits longer for a mild strain than for a heavy one, and brief strains don't add up. It may then take several steps at once.
+- A step is only taken if it ends a problem, or shrinks it by a quarter of the step. Holding the measurement comes before comfort. So a quick actuator can stay outside a band that's narrower than the next one's step.
+- A stepped quickest actuator can leave an error of up to 0.6 of a step.
+- A slow actuator only turns back if its load has changed, or the quicker ones can't hold the measurement. This stops hunting, but in a long or stepped chain it can leave a middle actuator outside its band until the load changes.
+- A middle actuator only gets back into its band once the one before it has been pushed across its own band. If the middle one is barely outside a very narrow band, the next one can creep for hours. The measurement doesn't show it.
+- A reading with no elapsed time is ignored, and the commands in force are returned.
+- So that floats neither overflow nor lose a step, numbers must be within 1e30 of zero, speeds, effects and steps at least 1e-30 in size, and a step at least 1e-9 of either end of its range. A stepped actuator's range, resting point and start must be on its steps.
