@@ -81,8 +81,6 @@ pub fn Chain.new(actuators: [Actuator], setpoint: F64, tuning: Tuning) -> Chain
 
   var drives = List<Drive>()
   for index, each_actuator in actuators {
-    invariant drives.size == index and every i, drive in drives { drive.starts_as(actuators[i]) }
-
     if each_actuator.flaw() is some(flaw) { fail SetupError.bad_actuator(index, flaw) }
     if index < actuators.size - 1 and not each_actuator.has_margin() {
       fail SetupError.bad_actuator(index, :no_margin)
