@@ -1,10 +1,5 @@
 # Notes
 
-## Open questions about the spec
-- **Should a handover carry on until the quicker actuator is back at its resting point?** The spec says that a slow actuator stays put while the quicker one is within its comfort band, and that's taken literally. A handover aims at the resting point, but stops once the quicker one is back in its band. To have it come all the way home, give it a narrow band.
-- **May a comfort band reach the end of its range?** An actuator that's stuck at that end would count as comfortable, so the next one could never help it, and the measurement would stay wrong. Such a description is refused, except for the slowest actuator. So an on/off actuator can only come last.
-- **What is a stepped actuator's speed?** Its command has to jump. Here the jump is no more than its speed allows for the time since its last move, it's taken to travel there at that speed, and its rest time starts when it arrives.
-
 ## Rules that must always hold
 1. No actuator is told to leave its range.
 2. No actuator is told to move faster than it can.
@@ -16,6 +11,9 @@
 
 ## Other rules that a user would notice
 - "The quicker one" is the actuator just before it in the chain, judged by its last command. A step that's already ordered carries on to its end.
+- A handover aims at the quicker actuator's resting point, and stops once that one is back in its band.
+- Only the slowest actuator's band may touch an end of its range. Any other would count as comfortable while stuck at that end, and never get help. So an on/off actuator can only come last.
+- A stepped actuator travels at its speed, and its rest starts on arrival. Its command jumps no further than its speed allows for the time since its last move.
 - The order of the chain is the user's, and isn't checked against the speeds.
 - A slow actuator ignores a kick that only hurries the measurement along. It moves when the quicker one would have to stay outside its band.
 - A stepped actuator waits longer for a mild strain than for a heavy one, and brief strains don't add up. It may then take several steps at once.
