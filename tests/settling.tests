@@ -65,3 +65,22 @@ test "a random chain settles" {
 test "chains that once hunted forever settle" {
   expect holds_steady(settled_rig(each(53, 111, 137, 157, 216, 283, 370, 374, 516, 1873)))
 }
+
+// Where a long chain ends up depends on the timing of every handover, so these show any delay.
+test "on clean readings, chains settle where they were recorded to" {
+  (seed, positions) = each(
+    (53, "-43.1761 56.1186 79.1778 51.6975"),
+    (111, "12.0114 3.1327 0.1872 92.6997"),
+    (116, "-15.1622 -4.0766 61.8450 47.9391"),
+    (232, "38.7457 -30.3369 -6.1787 136.7339"),
+    (334, "34.5059 16.5198 68.9724 83.1580"),
+    (500, "55.1887 16.4001 104.3129 -24.7353"),
+    (1057, "-31.8267 41.2065 73.4899 -15.1720"),
+    (1240, "29.0429 16.2225"),
+    (1339, "-10.6384 52.8857 63.3510 84.0472"),
+    (1425, "-0.6061 30.1025 48.5043 116.8111"),
+  )
+
+  commands = settled_rig(seed).chain.output().commands
+  expect commands.map(command => command.position.to_fixed(4)).join(" ") == positions
+}
