@@ -1,6 +1,7 @@
 // A simulated process for the tests to steer. It uses only what the package's users can.
 import midrange { Actuator, Chain, Span, Tuning }
 import random { Rng }
+import ./meter { Shape }
 
 pub const tick = 100ms
 
@@ -28,11 +29,13 @@ pub data Rig {
   // What the load is when the measurement is 0 and the actuators haven't moved.
   idle_effort: F64,
   load: F64 = 0.0,
-  // This is the true value. What the chain sees is `delay` steps old, with up to `noise` added.
+  // This is the true value. What the chain sees is `delay` steps old, with noise added.
   reading: F64 = 0.0,
   delay: Size = 0,
   in_transit: Deque<F64> = Deque(),
   noise: F64 = 0.0,
+  noise_shape: Shape = :uniform,
+  readings_taken: Size = 0,
   rng: Rng = random.new(1),
 }
 
@@ -63,7 +66,8 @@ pub fn Rig.step(edit self, elapsed: Duration = tick) {
 
   kept = if @lag == 0s { 0.0 } else { (-elapsed.float_seconds() / @lag.float_seconds()).exp() }
   @reading = kept * @reading + (1.0 - kept) * (effort - @load)
-  @in_transit.push_back(@reading + @noise * (2.0 * @rng.float() - 1.0))
+  @in_transit.push_back(@reading + @noise * @noise_shape.sample(@readings_taken, edit @rng))
+  @readings_taken += 1
   seen = @in_transit[0]
   if @in_transit.size > @delay { _ = @in_transit.pop_front() }
   _ = @chain.update(seen, elapsed)
@@ -84,6 +88,17 @@ pub fn Rig.run(edit self, time: Duration, interval: Duration = tick) -> Span {
   }
 
   seen
+}
+
+// Runs until one actuator's command changes, and returns how long that took.
+pub fn Rig.time_to_move(edit self, index: Int, limit: Duration) -> Duration? {
+  before = @command(index)
+  for count in 1..=limit / tick {
+    @step()
+    if @command(index) != before { return tick * count }
+  }
+
+  none
 }
 
 // Returns how many times one actuator's command changed.

@@ -1,0 +1,105 @@
+// Examples of chains with a noisy meter.
+import midrange { Actuator, Span, Steps, Tuning }
+import random
+import ./meter { Shape }
+import ./rig { Rig }
+
+const battery = Actuator {
+  range: Span(-100.0, 100.0),
+  speed: 200.0,
+  resting_point: 0.0,
+  comfort: Span(-30.0, 30.0),
+}
+
+const fussy_battery = Actuator { ..battery, comfort: Span(-10.0, 10.0) }
+
+const generator = Actuator {
+  range: Span(0.0, 400.0),
+  speed: 2.0,
+  resting_point: 100.0,
+  steps: Steps { size: 50.0, rest_time: 90s },
+  handover: 30s,
+}
+
+fn plant(load: F64, noise_shape: Shape, noise: F64, quick: Actuator = battery) -> Rig {
+  Rig { ..Rig.new([quick, generator]), load, noise_shape, noise }
+}
+
+fn expect_one_step(edit rig: Rig, position: F64) {
+  expect rig.time_to_move(1, 180s) is some(time) and time >= 90s
+  expect rig.command(1) == position
+  expect rig.count_moves(1, 1h) == 0
+}
+
+test "on clean readings, the generator takes over as soon as it has rested" {
+  var rig = plant(40.0, :uniform, 0.0)
+  expect rig.time_to_move(1, 180s) == 90s and rig.command(1) == 150.0
+  expect rig.count_moves(1, 1h) == 0
+  expect rig.command(0).is_near(-10.0, 1e-6)
+}
+
+test "alternating noise doesn't keep the generator from taking over" {
+  direction = each(1.0, -1.0)
+  var rig = plant(40.0 * direction, :alternating, 12.0)
+  expect_one_step(edit rig, 100.0 + 50.0 * direction)
+  expect rig.command(0).is_near(-10.0 * direction, 1.0)
+}
+
+test "random noise doesn't keep the generator from taking over" {
+  var rig = plant(40.0, :normal, 8.0)
+  rig.rng = random.new(each(1..=5))
+  expect_one_step(edit rig, 150.0)
+}
+
+test "noise doesn't move the generator while the battery is comfortable" {
+  var rig = plant(20.0, :alternating, 12.0)
+  for _ in 0..36_000 {
+    rig.step()
+    expect rig.command(0).abs() <= 30.0 and rig.command(1) == 100.0
+  }
+}
+
+test "brief loads don't add up under noise, even if the battery is never comfortable" {
+  (quick, base_load) = each((battery, 0.0), (fussy_battery, 25.0))
+  var rig = plant(0.0, :alternating, 12.0, quick)
+  for _ in 0..60 {
+    rig.load = 40.0
+    expect rig.count_moves(1, 5s) == 0
+    rig.load = base_load
+    expect rig.count_moves(1, 55s) == 0
+  }
+}
+
+test "noise doesn't rattle the generator under a load halfway between two steps" {
+  var rig = plant(25.0, :normal, 8.0, fussy_battery)
+  rig.rng = random.new(each(1..=5))
+  expect rig.count_moves(1, 1h) <= 1
+}
+
+test "noise doesn't keep the README's large valve from taking over" {
+  small_valve = Actuator {
+    range: Span(0.0, 100.0),
+    speed: 50.0,
+    resting_point: 50.0,
+    comfort: Span(35.0, 65.0),
+    effect: 0.1,
+  }
+
+  large_valve = Actuator {
+    range: Span(0.0, 100.0),
+    speed: 1.0,
+    resting_point: 20.0,
+    steps: Steps { size: 2.0, rest_time: 10s },
+  }
+
+  valves = Rig.new([small_valve, large_valve], Tuning { response: 2s })
+  var rig = Rig { ..valves, idle_effort: 0.0, noise_shape: :alternating, noise: 0.6 }
+  rig.chain.aim_at(27.0)
+  _ = rig.run(47s, 500ms)
+  for _ in 0..1h / 500ms {
+    expect rig.command(1) == 22.0
+    rig.step(500ms)
+  }
+
+  expect rig.command(0).is_near(50.0, 1.0)
+}
