@@ -1,0 +1,94 @@
+// Random chains with every shape of noise. A twin with a clean meter says what each should do.
+import midrange { Actuator, Span, Steps, Tuning }
+import random { Rng }
+import ./chains { between }
+import ./meter { Shape }
+import ./rig { Rig, tick }
+
+fn random_sign(edit rng: Rng) -> F64 {
+  if rng.chance(0.5) { 1.0 } else { -1.0 }
+}
+
+// One to three smooth actuators, and then a stepped one. They all rest at 0.
+fn chain_ending_in_steps(edit rng: Rng) -> List<Actuator> {
+  var actuators = List<Actuator>()
+  for _ in 0..rng.between(1, 3) {
+    actuators.push(Actuator {
+      range: Span(-100.0, 100.0),
+      speed: 200.0,
+      resting_point: 0.0,
+      comfort: Span(-between(edit rng, 2.0, 30.0), between(edit rng, 2.0, 30.0)),
+      effect: random_sign(edit rng),
+    })
+  }
+
+  actuators.push(Actuator {
+    range: Span(-400.0, 400.0),
+    speed: 2.0,
+    resting_point: 0.0,
+    effect: random_sign(edit rng),
+    steps: Steps { size: 400.0 / F64(rng.between(5, 20)), rest_time: 1s * rng.below(90) },
+    handover: 1s * rng.below(60),
+  })
+
+  actuators
+}
+
+// Whether an actuator's commands are all outside its band between these times.
+fn stays_uncomfortable(take rig: Rig, index: Int, from: Duration, until: Duration) -> Bool {
+  band = rig.actuators[index].comfort else panic("these actuators have bands")
+  _ = rig.run(from)
+  for _ in 0..(until - from) / tick {
+    if band.has(rig.command(index)) { return false }
+    rig.step()
+  }
+
+  true
+}
+
+// When an actuator first moves under this load, and which way.
+fn first_move(take rig: Rig, index: Int, load: F64, limit: Duration) -> (Duration, F64)? {
+  rig.load = load
+  time = try rig.time_to_move(index, limit)
+  (time, rig.command(index).sign())
+}
+
+// Returns whether a random chain takes its step in time despite the noise, or none if it's not a
+// case in which README.md promises that.
+fn steps_in_time(seed: Int, noise_shape: Shape) -> Bool? {
+  var rng = random.new(seed)
+  actuators = chain_ending_in_steps(edit rng)
+  last = actuators.size - 1
+  response = 500ms * rng.between(1, 4)
+  clean = Rig.new(actuators, Tuning { response, lag: response * rng.below(5) / 2 })
+  load = random_sign(edit rng) * between(edit rng, 10.0, 30.0 + 20.0 * F64(last))
+  noise = between(edit rng, 1.0, 20.0)
+  (time, direction) = try first_move(clean, last, load, 5m)
+
+  // The noise may have been there long before the load.
+  var noisy = Rig { ..clean, noise_shape, noise, rng }
+  if rng.chance(0.5) and noisy.count_moves(last, 1m) > 0 { return false }
+
+  // The load has to be clear of the least that calls for the step, and keep the quicker one out.
+  limit = time + max(time, response * 20)
+  if first_move(clean, last, load - (noise / 5.0).copysign(load), time * 3 / 2) is none {
+    return none
+  }
+
+  if first_move(noisy, last, load, limit) is some((_, way)) { return way == direction }
+  if stays_uncomfortable(Rig { ..noisy, load }, last - 1, time / 2, limit) { false } else { none }
+}
+
+test "noise doesn't keep a lasting load from being handed down" {
+  set_time_limit(120s)
+  shape = each(Shape.all)
+  var judged = 0, late_seeds = List<Int>()
+  for seed in 0..200 {
+    is_in_time = steps_in_time(seed, shape) else continue
+    judged += 1
+    if not is_in_time { late_seeds.push(seed) }
+  }
+
+  expect late_seeds == []
+  expect judged >= 60
+}
