@@ -8,6 +8,7 @@
 5. Handing effort down doesn't disturb the measurement, as long as the quicker ones can keep up.
 6. Under a steady load that the chain can meet, the measurement reaches its setpoint and the actuators stop hunting.
 7. A bad reading moves nothing, and leaves nothing behind.
+8. Noise on the meter doesn't keep a lasting load from being handed down. README.md gives the limits.
 
 ## Other rules that a user would notice
 - "The quicker one" is the actuator just before it in the chain, judged by its last command. A step that's already ordered carries on to its end.
@@ -17,6 +18,7 @@
 - The order of the chain is the user's, and isn't checked against the speeds.
 - A slow actuator ignores a kick that only hurries the measurement along. It moves when the quicker one would have to stay outside its band.
 - A stepped actuator waits longer for a mild strain than for a heavy one, and brief strains don't add up. It may then take several steps at once.
+- That wait starts again once the quicker one is in its band, or a step would no longer help. If the readings have glitched in the last 100 response times, a step has to be of no help for over two response times.
 - A step is only taken if it ends a problem, or shrinks it by a quarter of the step. Holding the measurement comes before comfort. So a quick actuator can stay outside a band that's narrower than the next one's step.
 - A stepped quickest actuator can leave an error of up to 0.6 of a step.
 - A slow actuator only turns back if its load has changed, or the quicker ones can't hold the measurement. This stops hunting, but in a long or stepped chain it can leave a middle actuator outside its band until the load changes.

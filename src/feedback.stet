@@ -3,6 +3,7 @@
 //
 // This is a PI controller whose integral is a lagged copy of the effort that was really delivered.
 // So it can't wind up while the actuators are at their limits.
+import ./noise { NoiseFilter, longest_glitch, time_scale }
 
 pub data Tuning {
   // How soon an error should fade, as a time constant. Make it at least twice any delay between a
@@ -18,8 +19,11 @@ pub fn Tuning.is_valid(self) -> Bool { @response > 0s and @lag >= 0s }
 pub data Demand {
   // The effort to deliver now, which may overdo it for a while to hurry the measurement along.
   now: F64,
-  // The effort that would hold the measurement at its setpoint, once it got there.
+  // The effort that would hold the measurement at its setpoint, once it got there, with the
+  // meter's noise taken out.
   settled: F64,
+  // How long a glitch that's too rare to count as noise could have put `settled` out for.
+  glitch_time: Duration,
 }
 
 pub type Feedback {
@@ -28,6 +32,7 @@ pub type Feedback {
   // This is the same, but as if the quickest actuator had no steps. If the integral followed those,
   // a correction of less than a step would be forgotten at each reading, and never add up to one.
   accepted: Lagged,
+  filter: NoiseFilter,
 }
 
 // The effort since the last reading, and how much of it the measurement shows so far.
@@ -38,7 +43,7 @@ fn Lagged.advance(edit self, share: F64) { @felt += share * (@effort - @felt) }
 // The measurement is taken to have settled under the given effort.
 pub fn Feedback.new(tuning: Tuning, effort: F64) -> Feedback {
   settled = Lagged { effort, felt: effort }
-  Feedback { tuning, delivered: settled, accepted: settled }
+  Feedback { tuning, delivered: settled, accepted: settled, filter: NoiseFilter.new(effort) }
 }
 
 // The error is the setpoint minus the reading.
@@ -52,8 +57,14 @@ pub fn Feedback.demand(edit self, error: F64, elapsed: Duration) -> Demand {
   // This is about lag / response for frequent readings. It tends to 1 for rare ones, so a long gap
   // doesn't cause an overshoot.
   gain = share_done(elapsed, @tuning.response) / shown
-  settled = @delivered.felt + error
-  Demand { now: @accepted.felt + gain * (settled - @accepted.felt), settled }
+  needed = @delivered.felt + error
+  scale = time_scale(@tuning.response, elapsed)
+  settled = @filter.estimate(needed, elapsed.float_seconds() / scale.float_seconds())
+  Demand {
+    now: @accepted.felt + gain * (needed - @accepted.felt),
+    settled,
+    glitch_time: if @filter.has_glitches() { scale * longest_glitch } else { 0s },
+  }
 }
 
 // Says what became of the last demand.

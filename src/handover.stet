@@ -10,24 +10,23 @@ import ./strain { Course, Strain, strains_of }
 // half, the slightest noise would send it back and forth.
 const stepping_point = 0.6
 
-pub type Planner {
-  default_handover: Duration,
-  // For each stepped drive, the effort that it would have taken over by now if it moved smoothly.
-  owed: List<F64>,
-  courses: List<Course>,
-}
+pub type Planner { default_handover: Duration, debts: List<Debt>, courses: List<Course> }
+
+// The effort that a stepped drive would have taken over by now if it moved smoothly, and how long
+// it's been since a step would have helped.
+type Debt { owed: F64 = 0.0, unneeded_for: Duration = 0s }
 
 pub fn Planner.new(drive_count: Size, response: Duration) -> Planner {
   Planner {
     default_handover: response * 10,
-    owed: List.filled(drive_count, 0.0),
+    debts: List.filled(drive_count, Debt {}),
     courses: List.filled(drive_count, Course.new()),
   }
 }
 
 // Returns a target position for each drive.
 pub fn Planner.targets(edit self, drives: [Drive], demand: Demand, elapsed: Duration) -> List<F64> {
-  require drives.size >= 1, drives.size == @owed.size == @courses.size, elapsed >= 0s
+  require drives.size >= 1, drives.size == @debts.size == @courses.size, elapsed >= 0s
 
   claim result.size == drives.size
 
@@ -49,13 +48,14 @@ pub fn Planner.targets(edit self, drives: [Drive], demand: Demand, elapsed: Dura
   for i in 1..drives.size {
     drive = drives[i]
     steps = drive.actuator.steps else continue
-    change = @steps_due(i, drive, steps, strains[i - 1], elapsed)
+    grace = if drives[i - 1].is_comfortable() { 0s } else { demand.glitch_time }
+    change = @steps_due(i, drive, steps, strains[i - 1], grace, elapsed)
     if allowed.nearest(slower_effort + change) != slower_effort {
       targets[i] += change / drive.actuator.effect
     }
 
     moved = drive.toward(targets[i], elapsed)
-    @owed[i] -= moved.commanded_effort() - drive.commanded_effort()
+    @debts[i].owed -= moved.commanded_effort() - drive.commanded_effort()
     slower_effort += moved.effort() - drive.effort()
   }
 
@@ -110,6 +110,7 @@ fn Planner.steps_due(
   drive: Drive,
   steps: Steps,
   strain: Strain?,
+  grace: Duration,
   elapsed: Duration,
 ) -> F64 {
   step = steps.size * drive.actuator.effect.abs()
@@ -117,10 +118,15 @@ fn Planner.steps_due(
   excess = strain?.excess else 0.0
   handover = @handover_of(drive)
 
-  // What's owed lapses as soon as a step that way would no longer help.
+  // What's owed lapses when a step that way would no longer help. But a glitch in the readings
+  // looks like that too, so it's kept for the time of grace.
+  edit debt = @debts[index]
+  debt.unneeded_for = if best == 0.0 { debt.unneeded_for + elapsed } else { 0s }
+  if best == 0.0 and debt.unneeded_for <= grace { return 0.0 }
+
   useful = Span.from_zero(best)
-  owed = useful.nearest(useful.nearest(@owed[index]) + share_done(elapsed, handover) * excess)
-  @owed[index] = owed
+  owed = useful.nearest(useful.nearest(debt.owed) + share_done(elapsed, handover) * excess)
+  debt.owed = owed
   if owed.abs() < step { return 0.0 }
 
   // It also takes the steps that would fall due while it rests.
