@@ -76,6 +76,24 @@ test "noise doesn't rattle the generator under a load halfway between two steps"
   expect rig.count_moves(1, 1h) <= 1
 }
 
+test "noise doesn't rattle a generator that takes over at once" {
+  eager = Actuator { ..generator, handover: 0s }
+  var rig = Rig { ..Rig.new([fussy_battery, eager]), load: 25.0, noise_shape: :normal, noise: 12.0 }
+  rig.rng = random.new(each(1..=5))
+  expect rig.count_moves(1, 1h) <= 1
+}
+
+test "noise doesn't send a smooth generator back and forth, even if the battery has no band" {
+  pair = Rig.new([Actuator { ..battery, comfort: none }, Actuator { ..generator, steps: none }])
+  var rig = Rig { ..pair, load: 40.0, noise_shape: :normal, noise: 8.0 }
+  _ = rig.run(10m)
+  for _ in 0..6000 {
+    before = rig.command(1)
+    rig.step()
+    expect rig.command(1) >= before and rig.command(1).is_near(140.0, 2.0)
+  }
+}
+
 test "noise doesn't keep the README's large valve from taking over" {
   small_valve = Actuator {
     range: Span(0.0, 100.0),
