@@ -2,17 +2,23 @@
 import midrange { Actuator, Span, Tuning }
 import random
 import ./chains { between, random_chain }
+import ./meter { Shape }
 import ./rig { Rig }
 
 const interval = 500ms
 
 // Returns a random chain that has had an hour under a load that it can meet.
-fn settled_rig(seed: Int) -> Rig {
+fn settled_rig(seed: Int, noise_shape: Shape? = none) -> Rig {
   var rng = random.new(seed)
   actuators = random_chain(edit rng)
   var rig = Rig.new(actuators, Tuning { response: 1s * rng.between(1, 4), lag: 2s * rng.below(5) })
   room = rig.chain.output().room
   rig.load = between(edit rng, -room.down, room.up)
+  if noise_shape is some(shape) {
+    noise = between(edit rng, 0.1, 15.0)
+    rig = Rig { ..rig, noise_shape: shape, noise, rng }
+  }
+
   _ = rig.run(1h, interval)
   rig
 }
@@ -64,6 +70,29 @@ test "a random chain settles" {
 
 test "chains that once hunted forever settle" {
   expect holds_steady(settled_rig(each(53, 111, 137, 157, 216, 283, 370, 374, 516, 1873)))
+}
+
+// The quickest always follows the noise, so this only watches the others.
+fn slower_one_turns(take rig: Rig) -> Bool {
+  var directions = List.filled(rig.actuators.size, 0.0)
+  for _ in 0..20m / interval {
+    before = rig.positions
+    rig.step(interval)
+    for i in 1..before.size {
+      change = rig.positions[i] - before[i]
+      if change.abs() < 1e-9 { continue }
+      if change.sign() == -directions[i] { return true }
+      directions[i] = change.sign()
+    }
+  }
+
+  false
+}
+
+test "noise doesn't keep a random chain hunting" {
+  set_time_limit(120s)
+  shape = each(Shape.all)
+  expect not slower_one_turns(settled_rig(each(0..60), shape))
 }
 
 // Where a long chain ends up depends on the timing of every handover, so these show any delay.
