@@ -6,7 +6,7 @@
 3. A stepped actuator is only given whole steps, and never moves again before its rest time ends.
 4. A slow actuator stays put while the next quicker one is within its comfort band.
 5. Handing effort down doesn't disturb the measurement, as long as the quicker ones can keep up.
-6. Under a steady load that the chain can meet, the measurement reaches its setpoint and the actuators stop hunting.
+6. Under a steady load that the chain can meet, noisy or not, the measurement reaches its setpoint and the actuators stop hunting.
 7. A bad reading moves nothing, and leaves nothing behind.
 8. Noise on the meter doesn't keep a lasting load from being handed down. README.md gives the limits.
 
@@ -21,7 +21,7 @@
 - That wait starts again once the quicker one is in its band, or a step would no longer help. If the readings have glitched in the last 100 response times, a step has to be of no help for over two response times.
 - A step is only taken if it ends a problem, or shrinks it by a quarter of the step. Holding the measurement comes before comfort. So a quick actuator can stay outside a band that's narrower than the next one's step.
 - A stepped quickest actuator can leave an error of up to 0.6 of a step.
-- A slow actuator only turns back if its load has changed, or the quicker ones can't hold the measurement. This stops hunting, but in a long or stepped chain it can leave a middle actuator outside its band until the load changes.
+- A slow actuator only turns back if its load has changed, or the quicker ones can't hold the measurement, and in either case only for more than noise could explain. This stops hunting, but in a long or stepped chain it can leave a middle actuator outside its band until the load changes.
 - A middle actuator only gets back into its band once the one before it has been pushed across its own band. If the middle one is barely outside a very narrow band, the next one can creep for hours. The measurement doesn't show it.
 - A reading with no elapsed time is ignored, and the commands in force are returned.
 - So that floats neither overflow nor lose a step, numbers must be within 1e30 of zero, speeds, effects and steps at least 1e-30 in size, and a step at least 1e-9 of either end of its range. A stepped actuator's range, resting point and start must be on its steps.

@@ -3,7 +3,7 @@
 //
 // This is a PI controller whose integral is a lagged copy of the effort that was really delivered.
 // So it can't wind up while the actuators are at their limits.
-import ./noise { NoiseFilter, longest_glitch, time_scale }
+import ./noise { Estimate, NoiseFilter, longest_glitch, time_scale }
 
 pub data Tuning {
   // How soon an error should fade, as a time constant. Make it at least twice any delay between a
@@ -21,7 +21,7 @@ pub data Demand {
   now: F64,
   // The effort that would hold the measurement at its setpoint, once it got there, with the
   // meter's noise taken out.
-  settled: F64,
+  settled: Estimate,
   // How long a glitch that's too rare to count as noise could have put `settled` out for.
   glitch_time: Duration,
 }

@@ -30,10 +30,10 @@ pub fn Planner.targets(edit self, drives: [Drive], demand: Demand, elapsed: Dura
 
   claim result.size == drives.size
 
-  var strains = strains_of(drives, demand.settled)
+  var strains = strains_of(drives, demand.settled.value)
   for i in 1..drives.size {
     strain = strains[i - 1] else continue
-    if not @courses[i].accepts(strain, drives[i].commanded_effort()) { strains[i - 1] = none }
+    if not @courses[i].accepts(strain, drives[i], demand.settled.doubt) { strains[i - 1] = none }
   }
 
   var targets = drives.map(drive => drive.command)

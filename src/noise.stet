@@ -19,7 +19,8 @@ pub const longest_glitch = 2
 const glitch_memory = 100.0
 
 // How quickly the widest swing is forgotten while narrower ones keep coming, as a time constant.
-const width_memory = 100.0
+// It's long, since random noise only shows its full width now and then.
+const width_memory = 400.0
 
 // A signal is taken to be within this many of its widest swings of the truth. With less, random
 // noise would get through, and with more, a change of load would be seen later.
@@ -32,6 +33,12 @@ const rounding_share = 1e-9
 
 // This is the response time, unless readings are so rare that an average would take in too few.
 pub fn time_scale(response: Duration, elapsed: Duration) -> Duration { max(response, elapsed * 4) }
+
+pub data Estimate {
+  value: F64,
+  // How far the noise might still have put it out.
+  doubt: F64,
+}
 
 pub type NoiseFilter {
   stages: [Stage; 3],
@@ -50,9 +57,9 @@ pub fn NoiseFilter.new(signal: F64) -> NoiseFilter {
 pub fn NoiseFilter.has_glitches(self) -> Bool { @since_glitch < glitch_memory }
 
 // Takes the signal's next value, and returns what that would be without the noise.
-pub fn NoiseFilter.estimate(edit self, raw: F64, time: F64) -> F64 {
+pub fn NoiseFilter.estimate(edit self, raw: F64, time: F64) -> Estimate {
   @advance(raw, time)
-  if @stages[0].swings.turns < noisy_turns { return raw }
+  if @stages[0].swings.turns < noisy_turns { return Estimate { value: raw, doubt: 0.0 } }
 
   // Each stage narrows down where the truth can be. If they disagree, the quicker one is right.
   noise = @stages[0].swings.margin()
@@ -66,7 +73,9 @@ pub fn NoiseFilter.estimate(edit self, raw: F64, time: F64) -> F64 {
   // The lead only fades as the slowest average catches up, so the estimate doesn't slip back.
   value = bounds.nearest(signal + @lead * (1.0 - time / averaging_times[2]))
   @lead = value - signal
-  value
+
+  // What looks like a change of load may be an outlier, until the slowest average bears it out.
+  Estimate { value, doubt: min(margin + @lead.abs(), noise) }
 }
 
 fn NoiseFilter.advance(edit self, raw: F64, time: F64) {

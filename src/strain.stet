@@ -14,6 +14,9 @@ const worthwhile_share = 0.25
 // quicker one's excess.
 const explained_share = 0.25
 
+// Noise alone doesn't leave an actuator outside its band by this many times the doubt in its load.
+const plain_need = 4.0
+
 // The state of an actuator that needs help.
 pub type Strain {
   // How far from its resting point it's heading, which is how much the next one ought to take over.
@@ -69,26 +72,35 @@ fn spare_effort(drive: Drive) -> Span {
 }
 
 // The way that a drive was last asked to go, as 1 or -1, and the load on it and the quicker ones at
-// the time.
+// the time, give or take the doubt that noise left.
 //
 // In a chain of three or more, a handover can overshoot, since the actuators in between have bands
 // and steps of their own. Correcting that can overshoot in turn, forever. So under a steady load,
 // each drive only goes one way. The slowest then has to stop, which steadies the load on the next.
-pub type Course { direction: F64 = 0.0, load: F64 = 0.0 }
+pub type Course { direction: F64 = 0.0, load: F64 = 0.0, doubt: F64 = 0.0 }
 
 pub fn Course.new() -> Course { Course {} }
 
-// Returns whether a drive that's been told to deliver `effort` should act on the strain.
-pub fn Course.accepts(edit self, strain: Strain, effort: F64) -> Bool {
+// Returns whether the drive should act on the strain, which noise may have put out by `doubt`.
+pub fn Course.accepts(edit self, strain: Strain, drive: Drive, doubt: F64) -> Bool {
   direction = strain.excess.sign()
-  load = strain.burden + effort
-  is_explained = (load - @load) * direction >= explained_share * strain.excess.abs()
-  if direction == -@direction and not is_explained and strain.capacity.has(strain.burden) {
-    return false
+  load = strain.burden + drive.commanded_effort()
+  if direction == -@direction and strain.capacity.widened(doubt).has(strain.burden) {
+    change = (load - @load) * direction
+    if change < explained_share * strain.excess.abs() { return false }
+
+    // A passing load is gone before it's known well, so a plain need is enough to undo its move.
+    if change < @doubt + doubt and not strain.plainly_needs(drive, doubt) { return false }
   }
 
-  self = Course { direction, load }
+  self = Course { direction, load, doubt }
   true
+}
+
+fn Strain.plainly_needs(self, drive: Drive, doubt: F64) -> Bool {
+  if @comfort.distance_to(@excess) < plain_need * doubt { return false }
+  steps = drive.actuator.steps else return true
+  @best_relief(steps.size * drive.actuator.effect.abs()) != 0.0
 }
 
 // Returns the effort that's best taken over in whole steps of this size, or 0 if no step is worth

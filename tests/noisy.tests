@@ -51,6 +51,27 @@ test "random noise doesn't keep the generator from taking over" {
   expect_one_step(edit rig, 150.0)
 }
 
+test "noise doesn't keep the generator from stepping back once the load has fallen" {
+  var rig = plant(40.0, each(Shape.all), 8.0)
+  _ = rig.run(5m)
+  expect rig.command(1) == 150.0
+
+  // On clean readings this takes 45s.
+  rig.load = 15.0
+  expect rig.time_to_move(1, 90s) is not none and rig.command(1) == 100.0
+}
+
+test "a step for a passing load is undone, though noise hid how large that load was" {
+  eager = Actuator { ..generator, handover: 0s }
+  var rig = Rig { ..Rig.new([fussy_battery, eager]), load: 15.0, noise_shape: :normal, noise: 8.0 }
+  rig.rng = random.new(each(1..=5))
+  expect rig.count_moves(1, 2m) == 0
+  rig.load = 40.0
+  expect rig.time_to_move(1, 20s) is not none
+  rig.load = 15.0
+  expect rig.time_to_move(1, 2m) is not none and rig.command(1) == 100.0
+}
+
 test "noise doesn't move the generator while the battery is comfortable" {
   var rig = plant(20.0, :alternating, 12.0)
   for _ in 0..36_000 {

@@ -92,3 +92,7 @@ test "noise doesn't keep a lasting load from being handed down" {
   expect late_seeds == []
   expect judged >= 60
 }
+
+// This chain's last actuator is briefly asked to go the wrong way, while the load is still in
+// doubt.
+expect steps_in_time(1562, :wave) == true
