@@ -1,5 +1,8 @@
 # Notes
 
+## Open questions about the spec
+- **Do readings count as clean if they swing quickly for a reason other than the meter?** Here they don't, since the chain can't tell why they swing. A load that cycles quickly is averaged like noise, and so is the ringing from readings that come late. That can alter where a chain comes to rest, chiefly one of three or more.
+
 ## Rules that must always hold
 1. No actuator is told to leave its range.
 2. No actuator is told to move faster than it can.
@@ -23,5 +26,6 @@
 - A stepped quickest actuator can leave an error of up to 0.6 of a step.
 - A slow actuator only turns back if its load has changed, or the quicker ones can't hold the measurement, and in either case only for more than noise could explain. This stops hunting, but in a long or stepped chain it can leave a middle actuator outside its band until the load changes.
 - A middle actuator only gets back into its band once the one before it has been pushed across its own band. If the middle one is barely outside a very narrow band, the next one can creep for hours. The measurement doesn't show it.
+- Readings go on being averaged for up to 100 response times after the noise has stopped.
 - A reading with no elapsed time is ignored, and the commands in force are returned.
 - So that floats neither overflow nor lose a step, numbers must be within 1e30 of zero, speeds, effects and steps at least 1e-30 in size, and a step at least 1e-9 of either end of its range. A stepped actuator's range, resting point and start must be on its steps.
