@@ -27,5 +27,6 @@
 - A slow actuator only turns back if its load has changed, or the quicker ones can't hold the measurement, and in either case only for more than noise could explain. This stops hunting, but in a long or stepped chain it can leave a middle actuator outside its band until the load changes.
 - A middle actuator only gets back into its band once the one before it has been pushed across its own band. If the middle one is barely outside a very narrow band, the next one can creep for hours. The measurement doesn't show it.
 - Readings go on being averaged for up to 100 response times after the noise has stopped.
+- After a long gap between readings, the next is expected to be as long. So for up to a `lag`, a sluggish measurement is hurried less.
 - A reading with no elapsed time is ignored, and the commands in force are returned.
 - So that floats neither overflow nor lose a step, numbers must be within 1e30 of zero, speeds, effects and steps at least 1e-30 in size, and a step at least 1e-9 of either end of its range. A stepped actuator's range, resting point and start must be on its steps.

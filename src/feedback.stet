@@ -33,6 +33,8 @@ pub type Feedback {
   // a correction of less than a step would be forgotten at each reading, and never add up to one.
   accepted: Lagged,
   filter: NoiseFilter,
+  // How long the next reading may take to come. A long gap is remembered for up to a lag.
+  expected_gap: Duration = 0s,
 }
 
 // The effort since the last reading, and how much of it the measurement shows so far.
@@ -54,9 +56,8 @@ pub fn Feedback.demand(edit self, error: F64, elapsed: Duration) -> Demand {
   @delivered.advance(shown)
   @accepted.advance(shown)
 
-  // This is about lag / response for frequent readings. It tends to 1 for rare ones, so a long gap
-  // doesn't cause an overshoot.
-  gain = share_done(elapsed, @tuning.response) / shown
+  @expected_gap = max(elapsed, min(@expected_gap, @tuning.lag) - elapsed)
+  gain = @gain(elapsed, shown)
   needed = @delivered.felt + error
   scale = time_scale(@tuning.response, elapsed)
   settled = @filter.estimate(needed, elapsed.float_seconds() / scale.float_seconds())
@@ -65,6 +66,17 @@ pub fn Feedback.demand(edit self, error: F64, elapsed: Duration) -> Demand {
     settled,
     glitch_time: if @filter.has_glitches() { scale * longest_glitch } else { 0s },
   }
+}
+
+// This is about lag / response for frequent readings. It tends to 1 for rare ones, so a long gap
+// doesn't cause an overshoot.
+fn Feedback.gain(self, elapsed: Duration, shown: F64) -> F64 {
+  gain = share_done(elapsed, @tuning.response) / shown
+  if @expected_gap == elapsed { return gain }
+
+  // The last reading of a burst comes soon after the others, but its kick stays in force for a
+  // whole gap. At the gain for frequent readings, each burst would overshoot more than the last.
+  min(gain, share_done(@expected_gap, @tuning.response) / share_done(@expected_gap, @tuning.lag))
 }
 
 // Says what became of the last demand.

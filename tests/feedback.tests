@@ -10,14 +10,38 @@ test "the quickest actuator answers an error in the same update" {
 test "an error fades in the response time, whatever the lag, the effect or the interval" {
   // This only holds while the actuator keeps up, and here it's asked to jump by 10 in 10ms.
   actuator = Actuator { ..small, speed: 2000.0, effect: each(1.0, -3.0) }
-  interval = each(10ms, 500ms, 2s)
   var rig = Rig.new([actuator], Tuning { response: 2s, lag: each(0s, 1s, 20s) })
+  rig.interval = each(10ms, 500ms, 2s)
   rig.chain.aim_at(1.0)
-  rig.step(interval)
-  _ = rig.run(2s, interval)
+  rig.step()
+  _ = rig.run(2s)
   expect rig.reading.is_near(0.632, 0.001)
-  expect rig.run(60s, interval).high <= 1.0 + 1e-9
+  expect rig.run(60s).high <= 1.0 + 1e-9
   expect rig.reading.is_near(1.0, 1e-6)
+}
+
+test "readings that come in bursts don't make the measurement swing" {
+  var rig = Rig.new([Actuator { ..small, speed: 1e6 }], Tuning { response: 1s, lag: 6s })
+  rig.load = 1.0
+  for _ in 0..50 {
+    for gap in [10s, 1ms] {
+      rig.interval = gap
+      rig.step()
+      expect rig.reading.abs() <= 1.0
+    }
+  }
+
+  expect rig.reading.is_near(0.0, 1e-6)
+}
+
+test "after an outage, errors soon fade in the response time again" {
+  var rig = Rig { ..Rig.new([small], Tuning { response: 2s, lag: 6s }), interval: 1h }
+  rig.step()
+  rig.interval = tick
+  _ = rig.run(6s)
+  rig.chain.aim_at(1.0)
+  _ = rig.run(2s + tick)
+  expect rig.reading.is_near(0.632, 0.001)
 }
 
 test "a load is cancelled" {

@@ -1,4 +1,4 @@
-// Noise for the simulated process's meter. Every shape averages to zero.
+// The simulated process's meter: its noise, which always averages to zero, and when it's read.
 import math { tau }
 import random { Rng }
 
@@ -21,4 +21,16 @@ pub fn Shape.sample(self, reading: Int, edit rng: Rng) -> F64 {
 // This is 1 on the last reading of each period, and the others make up for that.
 fn spike(reading: Int, period: Int) -> F64 {
   if reading % period == period - 1 { 1.0 } else { -1.0 / F64(period - 1) }
+}
+
+pub type Spacing = even | jittery | bursts | dropouts
+
+// Returns the time from one reading to the next, which is about `interval` on average.
+pub fn Spacing.gap(self, interval: Duration, edit rng: Rng) -> Duration {
+  match self {
+    :even => interval
+    :jittery => interval * rng.between(1, 199) / 100
+    :bursts => if rng.chance(0.75) { 1ms } else { interval * 4 }
+    :dropouts => if rng.chance(0.02) { interval * 20 } else { interval * 6 / 10 }
+  }
 }

@@ -132,12 +132,19 @@ test "noise doesn't keep the README's large valve from taking over" {
   }
 
   valves = Rig.new([small_valve, large_valve], Tuning { response: 2s })
-  var rig = Rig { ..valves, idle_effort: 0.0, noise_shape: :alternating, noise: 0.6 }
+  var rig = Rig {
+    ..valves,
+    idle_effort: 0.0,
+    interval: 500ms,
+    noise_shape: :alternating,
+    noise: 0.6,
+  }
+
   rig.chain.aim_at(27.0)
-  _ = rig.run(47s, 500ms)
+  _ = rig.run(47s)
   for _ in 0..1h / 500ms {
     expect rig.command(1) == 22.0
-    rig.step(500ms)
+    rig.step()
   }
 
   expect rig.command(0).is_near(50.0, 1.0)

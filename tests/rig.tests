@@ -1,7 +1,7 @@
 // A simulated process for the tests to steer. It uses only what the package's users can.
 import midrange { Actuator, Chain, Span, Tuning }
 import random { Rng }
-import ./meter { Shape }
+import ./meter { Shape, Spacing }
 
 pub const tick = 100ms
 
@@ -37,6 +37,12 @@ pub data Rig {
   noise_shape: Shape = :uniform,
   readings_taken: Size = 0,
   rng: Rng = random.new(1),
+  interval: Duration = tick,
+  spacing: Spacing = :even,
+  // This is apart from the noise's generator, so that a twin with a clean meter is read at the same
+  // times.
+  timing: Rng = random.new(2),
+  clock: Duration = 0s,
 }
 
 // It starts settled, at a setpoint of 0.
@@ -55,7 +61,10 @@ pub fn Rig.new(actuators: [Actuator], tuning: Tuning = Tuning { response: 1s }) 
 pub fn Rig.command(self, index: Int) -> F64 { @chain.output().commands[index].position }
 
 // Lets the process run under the commands in force, and then gives the chain a reading.
-pub fn Rig.step(edit self, elapsed: Duration = tick) {
+pub fn Rig.step(edit self) {
+  elapsed = @spacing.gap(@interval, edit @timing)
+  @clock += elapsed
+
   var effort = -@idle_effort
   commands = @chain.output().commands
   for i, actuator in @actuators {
@@ -80,10 +89,11 @@ pub fn Rig.misjudge(edit self, index: Int, factor: F64) {
 }
 
 // Returns the lowest and highest readings along the way.
-pub fn Rig.run(edit self, time: Duration, interval: Duration = tick) -> Span {
+pub fn Rig.run(edit self, time: Duration) -> Span {
   var seen = Span(F64.infinity(), -F64.infinity())
-  for _ in 0..time / interval {
-    @step(interval)
+  end = @clock + time
+  while @clock < end {
+    @step()
     seen = Span(min(seen.low, @reading), max(seen.high, @reading))
   }
 
@@ -93,9 +103,10 @@ pub fn Rig.run(edit self, time: Duration, interval: Duration = tick) -> Span {
 // Runs until one actuator's command changes, and returns how long that took.
 pub fn Rig.time_to_move(edit self, index: Int, limit: Duration) -> Duration? {
   before = @command(index)
-  for count in 1..=limit / tick {
+  start = @clock
+  while @clock < start + limit {
     @step()
-    if @command(index) != before { return tick * count }
+    if @command(index) != before { return @clock - start }
   }
 
   none
@@ -104,7 +115,8 @@ pub fn Rig.time_to_move(edit self, index: Int, limit: Duration) -> Duration? {
 // Returns how many times one actuator's command changed.
 pub fn Rig.count_moves(edit self, index: Int, time: Duration) -> Int {
   var moves = 0
-  for _ in 0..time / tick {
+  end = @clock + time
+  while @clock < end {
     before = @command(index)
     @step()
     if @command(index) != before { moves += 1 }

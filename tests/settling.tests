@@ -2,24 +2,31 @@
 import midrange { Actuator, Span, Tuning }
 import random
 import ./chains { between, random_chain }
-import ./meter { Shape }
+import ./meter { Shape, Spacing }
 import ./rig { Rig }
 
-const interval = 500ms
-
-// Returns a random chain that has had an hour under a load that it can meet.
-fn settled_rig(seed: Int, noise_shape: Shape? = none) -> Rig {
+// Returns a random chain that has just been given a load that it can meet.
+fn loaded_rig(seed: Int) -> Rig {
   var rng = random.new(seed)
   actuators = random_chain(edit rng)
-  var rig = Rig.new(actuators, Tuning { response: 1s * rng.between(1, 4), lag: 2s * rng.below(5) })
+  rig = Rig.new(actuators, Tuning { response: 1s * rng.between(1, 4), lag: 2s * rng.below(5) })
   room = rig.chain.output().room
-  rig.load = between(edit rng, -room.down, room.up)
-  if noise_shape is some(shape) {
-    noise = between(edit rng, 0.1, 15.0)
-    rig = Rig { ..rig, noise_shape: shape, noise, rng }
-  }
+  load = between(edit rng, -room.down, room.up)
+  Rig { ..rig, load, interval: 500ms, rng }
+}
 
-  _ = rig.run(1h, interval)
+fn noisy_rig(seed: Int, noise_shape: Shape) -> Rig {
+  var rig = Rig { ..loaded_rig(seed), noise_shape }
+  rig.noise = between(edit rig.rng, 0.1, 15.0)
+  rig
+}
+
+// At the usual interval, a chain has an hour to settle, and is then watched for 20 minutes.
+const readings_to_settle = 7200
+const readings_to_watch = 2400
+
+fn settled(take rig: Rig) -> Rig {
+  for _ in 0..readings_to_settle { rig.step() }
   rig
 }
 
@@ -31,9 +38,9 @@ fn tolerance_of(quickest: Actuator) -> F64 {
 // A narrow band can leave an actuator creeping one way for hours, so this looks for one that turns.
 fn holds_steady(take rig: Rig) -> Bool {
   var directions = List.filled(rig.actuators.size, 0.0)
-  for _ in 0..20m / interval {
+  for _ in 0..readings_to_watch {
     before = rig.chain.output().commands
-    rig.step(interval)
+    rig.step()
     if rig.reading.abs() > tolerance_of(rig.actuators[0]) { return false }
 
     for i, command in rig.chain.output().commands {
@@ -60,7 +67,7 @@ fn is_comfortable(rig: Rig) -> Bool {
 
 test "a random chain settles" {
   set_time_limit(120s)
-  rig = settled_rig(each(0..300))
+  rig = settled(loaded_rig(each(0..300)))
   if rig.actuators.size <= 3 and rig.actuators.all(actuator => actuator.steps is none) {
     expect is_comfortable(rig)
   }
@@ -69,15 +76,22 @@ test "a random chain settles" {
 }
 
 test "chains that once hunted forever settle" {
-  expect holds_steady(settled_rig(each(53, 111, 137, 157, 216, 283, 370, 374, 516, 1873)))
+  seed = each(53, 111, 137, 157, 216, 283, 370, 374, 516, 1873)
+  expect holds_steady(settled(loaded_rig(seed)))
+}
+
+test "a random chain settles, however unevenly or rarely it's read" {
+  set_time_limit(120s)
+  rig = Rig { ..loaded_rig(each(0..40)), spacing: each(Spacing.all), interval: each(500ms, 10s) }
+  expect holds_steady(settled(rig))
 }
 
 // The quickest always follows the noise, so this only watches the others.
 fn slower_one_turns(take rig: Rig) -> Bool {
   var directions = List.filled(rig.actuators.size, 0.0)
-  for _ in 0..20m / interval {
+  for _ in 0..readings_to_watch {
     before = rig.positions
-    rig.step(interval)
+    rig.step()
     for i in 1..before.size {
       change = rig.positions[i] - before[i]
       if change.abs() < 1e-9 { continue }
@@ -92,7 +106,7 @@ fn slower_one_turns(take rig: Rig) -> Bool {
 test "noise doesn't keep a random chain hunting" {
   set_time_limit(120s)
   shape = each(Shape.all)
-  expect not slower_one_turns(settled_rig(each(0..60), shape))
+  expect not slower_one_turns(settled(noisy_rig(each(0..60), shape)))
 }
 
 // Where a long chain ends up depends on the timing of every handover, so these show any delay.
@@ -110,6 +124,6 @@ test "on clean readings, chains settle where they were recorded to" {
     (1425, "-0.6061 30.1025 48.5043 116.8111"),
   )
 
-  commands = settled_rig(seed).chain.output().commands
+  commands = settled(loaded_rig(seed)).chain.output().commands
   expect commands.map(command => command.position.to_fixed(4)).join(" ") == positions
 }
