@@ -26,6 +26,7 @@
 - A stepped quickest actuator can leave an error of up to 0.6 of a step.
 - A slow actuator only turns back if its load has changed, or the quicker ones can't hold the measurement, and in either case only for more than noise could explain. This stops hunting, but in a long or stepped chain it can leave a middle actuator outside its band until the load changes.
 - A middle actuator only gets back into its band once the one before it has been pushed across its own band. If the middle one is barely outside a very narrow band, the next one can creep for hours. The measurement doesn't show it.
+- If noise is more than the quickest actuator can follow, the shift that this would cause in the measurement is trimmed away, with a time constant of 20 response times. Clean readings get no trim.
 - Readings go on being averaged for up to 100 response times after the noise has stopped.
 - After a long gap between readings, the next is expected to be as long. So for up to a `lag`, a sluggish measurement is hurried less.
 - A reading with no elapsed time is ignored, and the commands in force are returned.

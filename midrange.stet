@@ -8,6 +8,7 @@ import ./src/feedback { Feedback }
 import ./src/handover { Planner, accepted_effort }
 import ./src/span
 import ./src/steps
+import ./src/trim { unanswered_error }
 
 pub type Actuator = actuator.Actuator
 pub type Flaw = actuator.Flaw
@@ -132,7 +133,8 @@ pub fn Chain.update(edit self, reading: F64, elapsed: Duration) -> Output fails 
     if stays_put { @drives[i].held(elapsed) } else { @drives[i].toward(targets[i], elapsed) }
   })
 
-  @feedback.record(total_effort(@drives), accepted_effort(@drives, demand))
+  unanswered = unanswered_error(@drives, demand)
+  @feedback.record(total_effort(@drives), accepted_effort(@drives, demand), unanswered)
   @output()
 }
 

@@ -5,6 +5,10 @@
 // So it can't wind up while the actuators are at their limits.
 import ./noise { Estimate, NoiseFilter, longest_glitch, time_scale }
 
+// The trim's time constant, in units of `time_scale`. With a shorter one, the errors that go
+// unanswered just after a change of load would cause an overshoot.
+const trim_time = 20.0
+
 pub data Tuning {
   // How soon an error should fade, as a time constant. Make it at least twice any delay between a
   // command and the first sign of it in the readings.
@@ -24,6 +28,12 @@ pub data Demand {
   settled: Estimate,
   // How long a glitch that's too rare to count as noise could have put `settled` out for.
   glitch_time: Duration,
+  // The error in the measurement, with the noise taken out.
+  error: F64,
+  // How far noise may have put the reading out, which is 0 for clean readings.
+  noise: F64,
+  // How much `now` rises with the error.
+  gain: F64,
 }
 
 pub type Feedback {
@@ -35,6 +45,9 @@ pub type Feedback {
   filter: NoiseFilter,
   // How long the next reading may take to come. A long gap is remembered for up to a lag.
   expected_gap: Duration = 0s,
+  // The last error that noise left unanswered, and the average of those. See trim.stet.
+  unanswered: F64 = 0.0,
+  trim: F64 = 0.0,
 }
 
 // The effort since the last reading, and how much of it the measurement shows so far.
@@ -60,11 +73,19 @@ pub fn Feedback.demand(edit self, error: F64, elapsed: Duration) -> Demand {
   gain = @gain(elapsed, shown)
   needed = @delivered.felt + error
   scale = time_scale(@tuning.response, elapsed)
-  settled = @filter.estimate(needed, elapsed.float_seconds() / scale.float_seconds())
+  time = elapsed.float_seconds() / scale.float_seconds()
+  settled = @filter.estimate(needed, time)
+
+  // The trim is never more than the noise could explain, so clean readings get none.
+  noise = @filter.noise()
+  @trim = (@trim + time / trim_time * (@unanswered - @trim)).clamp(-noise, noise)
   Demand {
-    now: @accepted.felt + gain * (needed - @accepted.felt),
+    now: @accepted.felt + gain * (needed + @trim - @accepted.felt),
     settled,
     glitch_time: if @filter.has_glitches() { scale * longest_glitch } else { 0s },
+    error: settled.value - @delivered.felt,
+    noise,
+    gain,
   }
 }
 
@@ -80,9 +101,10 @@ fn Feedback.gain(self, elapsed: Duration, shown: F64) -> F64 {
 }
 
 // Says what became of the last demand.
-pub fn Feedback.record(edit self, delivered: F64, accepted: F64) {
+pub fn Feedback.record(edit self, delivered: F64, accepted: F64, unanswered: F64) {
   @delivered.effort = delivered
   @accepted.effort = accepted
+  @unanswered = unanswered
 }
 
 // How much of a change with this time constant happens in `elapsed`, from 0 to 1.

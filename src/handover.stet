@@ -8,7 +8,7 @@ import ./strain { Course, Strain, strains_of }
 
 // A stepped quickest actuator moves when it's this share of a step from where it's wanted. At a
 // half, the slightest noise would send it back and forth.
-const stepping_point = 0.6
+pub const stepping_point = 0.6
 
 pub type Planner { default_handover: Duration, debts: List<Debt>, courses: List<Course> }
 

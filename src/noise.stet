@@ -56,13 +56,20 @@ pub fn NoiseFilter.new(signal: F64) -> NoiseFilter {
 
 pub fn NoiseFilter.has_glitches(self) -> Bool { @since_glitch < glitch_memory }
 
+// How far the signal may be from the truth, which is 0 unless it's noisy.
+pub fn NoiseFilter.noise(self) -> F64 {
+  if @is_noisy() { @stages[0].swings.margin() } else { 0.0 }
+}
+
+fn NoiseFilter.is_noisy(self) -> Bool { @stages[0].swings.turns >= noisy_turns }
+
 // Takes the signal's next value, and returns what that would be without the noise.
 pub fn NoiseFilter.estimate(edit self, raw: F64, time: F64) -> Estimate {
   @advance(raw, time)
-  if @stages[0].swings.turns < noisy_turns { return Estimate { value: raw, doubt: 0.0 } }
+  if not @is_noisy() { return Estimate { value: raw, doubt: 0.0 } }
 
   // Each stage narrows down where the truth can be. If they disagree, the quicker one is right.
-  noise = @stages[0].swings.margin()
+  noise = @noise()
   var signal = raw, margin = noise, bounds = Span(raw - noise, raw + noise)
   for stage in @stages {
     margin = min(margin, stage.swings.margin())

@@ -33,4 +33,7 @@ internal fn Span.shifted(self, amount: F64) -> Span { Span(@low + amount, @high 
 // Returns the span of the sums of one number from each.
 internal fn Span.plus(self, other: Span) -> Span { Span(@low + other.low, @high + other.high) }
 
-internal fn Span.distance_to(self, number: F64) -> F64 { (number - @nearest(number)).abs() }
+// How far the number is outside the span, which is negative if it's below.
+internal fn Span.excess_of(self, number: F64) -> F64 { number - @nearest(number) }
+
+internal fn Span.distance_to(self, number: F64) -> F64 { @excess_of(number).abs() }

@@ -149,3 +149,33 @@ test "noise doesn't keep the README's large valve from taking over" {
 
   expect rig.command(0).is_near(50.0, 1.0)
 }
+
+fn lone_battery(speed: F64, lag: Duration, noise_shape: Shape) -> Rig {
+  rig = Rig.new([Actuator { ..battery, speed }], Tuning { response: 1s, lag })
+  Rig { ..rig, noise_shape, noise: 3.0 }
+}
+
+test "noise that's too quick for the battery doesn't shift the measurement" {
+  var rig = lone_battery(5.0, 4s, each(Shape.alternating, :dips, :spikes))
+  rig.load = each(40.0, -40.0)
+  _ = rig.run(5m)
+  expect rig.mean_reading(600).abs() < 0.01
+}
+
+test "noise doesn't shift the measurement when the battery is near the end of its range" {
+  var rig = lone_battery(1000.0, 4s, :alternating)
+  rig.load = each(98.0, -98.0)
+  _ = rig.run(5m)
+  expect rig.mean_reading(600).abs() < 0.01
+}
+
+test "under noise, a slow battery doesn't overshoot a change of load or the end of an overload" {
+  var rig = lone_battery(5.0, 0s, :alternating)
+  _ = rig.run(1m)
+  rig.load = 40.0
+  expect rig.run(2m).high < 0.3
+  rig.load = each(103.0, 500.0)
+  _ = rig.run(10m)
+  rig.load = 0.0
+  expect rig.run(2m).low > -0.3
+}

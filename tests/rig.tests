@@ -100,6 +100,17 @@ pub fn Rig.run(edit self, time: Duration) -> Span {
   seen
 }
 
+// Returns the average of this many readings, without their noise.
+pub fn Rig.mean_reading(edit self, count: Int) -> F64 {
+  var total = 0.0
+  for _ in 0..count {
+    @step()
+    total += @reading
+  }
+
+  total / F64(count)
+}
+
 // Runs until one actuator's command changes, and returns how long that took.
 pub fn Rig.time_to_move(edit self, index: Int, limit: Duration) -> Duration? {
   before = @command(index)

@@ -109,6 +109,23 @@ test "noise doesn't keep a random chain hunting" {
   expect not slower_one_turns(settled(noisy_rig(each(0..60), shape)))
 }
 
+// The tenth allows for random noise, whose own average over the watch isn't quite zero.
+test "under noise, a random chain's measurement averages its setpoint" {
+  set_time_limit(120s)
+  var rig = settled(noisy_rig(each(0..60), each(Shape.all)))
+  tolerance = tolerance_of(rig.actuators[0]) + rig.noise / 10.0
+  expect rig.mean_reading(readings_to_watch).abs() <= tolerance
+}
+
+// README.md gives both of these as limits. The first needs an actuator to turn back by less than
+// the noise could explain, and in the second a stepped quickest one is thrown about.
+test "where noise does shift the measurement, it's by no more than was recorded" {
+  (seed, shape, share_of_noise) = each((1169, Shape.wave, 0.8), (688, Shape.spikes, 1.5))
+  var rig = settled(noisy_rig(seed, shape))
+  tolerance = tolerance_of(rig.actuators[0]) + share_of_noise * rig.noise
+  expect rig.mean_reading(readings_to_watch).abs() <= tolerance
+}
+
 // Where a long chain ends up depends on the timing of every handover, so these show any delay.
 test "on clean readings, chains settle where they were recorded to" {
   (seed, positions) = each(

@@ -1,0 +1,30 @@
+// Keeps noise from shifting the measurement. If the quickest actuator is too slow for the noise, or
+// too near an end of its range, it answers some errors less than others, and the rest no longer
+// average to zero. So the feedback adds a trim to each error: the average that went unanswered.
+import ./drive { Drive, total_effort }
+import ./feedback { Demand }
+import ./handover { accepted_effort, stepping_point }
+import ./span { Span }
+
+// Returns the part of the error that noise kept the drives from answering in their last move.
+pub fn unanswered_error(drives: [Drive], demand: Demand) -> F64 {
+  require drives.size >= 1
+
+  if demand.noise == 0.0 { return 0.0 }
+
+  // A stepped actuator isn't expected to answer the last part of a step.
+  quickest = drives[0].actuator
+  slack = stepping_point * (quickest.steps?.size else 0.0) * quickest.effect.abs()
+
+  // A larger error than noise could cause is a change of load, and counting that would lead to an
+  // overshoot. A stepped actuator holds a kick through its rest, so there the gain magnifies it.
+  magnified = if quickest.steps is none { 1.0 } else { max(demand.gain, 1.0) }
+  if demand.error.abs() > slack + magnified * demand.noise { return 0.0 }
+
+  // Nor does a load that's beyond its range count, or that would delay the recovery.
+  capacity = quickest.effort_range().shifted(total_effort(drives[1..]))
+  overload = capacity.excess_of(demand.settled.value)
+  accepted = accepted_effort(drives, demand)
+  overdue = Span(-slack, slack).excess_of(accepted - total_effort(drives))
+  (demand.now - accepted) / demand.gain + overdue - overload
+}
