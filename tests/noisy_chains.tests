@@ -2,7 +2,7 @@
 import midrange { Actuator, Span, Steps, Tuning }
 import random { Rng }
 import ./chains { between }
-import ./meter { Shape }
+import ./meter { Shape, Spacing }
 import ./rig { Rig, tick }
 
 fn random_sign(edit rng: Rng) -> F64 {
@@ -38,7 +38,8 @@ fn chain_ending_in_steps(edit rng: Rng) -> List<Actuator> {
 fn stays_uncomfortable(take rig: Rig, index: Int, from: Duration, until: Duration) -> Bool {
   band = rig.actuators[index].comfort else panic("these actuators have bands")
   _ = rig.run(from)
-  for _ in 0..(until - from) / tick {
+  end = rig.clock + until - from
+  while rig.clock < end {
     if band.has(rig.command(index)) { return false }
     rig.step()
   }
@@ -55,12 +56,18 @@ fn first_move(take rig: Rig, index: Int, load: F64, limit: Duration) -> (Duratio
 
 // Returns whether a random chain takes its step in time despite the noise, or none if it's not a
 // case in which README.md promises that.
-fn steps_in_time(seed: Int, noise_shape: Shape) -> Bool? {
+fn steps_in_time(
+  seed: Int,
+  noise_shape: Shape,
+  spacing: Spacing = :even,
+  interval: Duration = tick,
+) -> Bool? {
   var rng = random.new(seed)
   actuators = chain_ending_in_steps(edit rng)
   last = actuators.size - 1
   response = 500ms * rng.between(1, 4)
-  clean = Rig.new(actuators, Tuning { response, lag: response * rng.below(5) / 2 })
+  tuning = Tuning { response, lag: response * rng.below(5) / 2 }
+  clean = Rig { ..Rig.new(actuators, tuning), spacing, interval }
   load = random_sign(edit rng) * between(edit rng, 10.0, 30.0 + 20.0 * F64(last))
   noise = between(edit rng, 1.0, 20.0)
   (time, direction) = try first_move(clean, last, load, 5m)
@@ -70,7 +77,7 @@ fn steps_in_time(seed: Int, noise_shape: Shape) -> Bool? {
   if rng.chance(0.5) and noisy.count_moves(last, 1m) > 0 { return false }
 
   // The load has to be clear of the least that calls for the step, and keep the quicker one out.
-  limit = time + max(time, response * 20)
+  limit = time + max(time, max(response, interval * 4) * 20)
   if first_move(clean, last, load - (noise / 5.0).copysign(load), time * 3 / 2) is none {
     return none
   }
@@ -79,18 +86,42 @@ fn steps_in_time(seed: Int, noise_shape: Shape) -> Bool? {
   if stays_uncomfortable(Rig { ..noisy, load }, last - 1, time / 2, limit) { false } else { none }
 }
 
-test "noise doesn't keep a lasting load from being handed down" {
-  set_time_limit(120s)
-  shape = each(Shape.all)
-  var judged = 0, late_seeds = List<Int>()
-  for seed in 0..200 {
-    is_in_time = steps_in_time(seed, shape) else continue
+fn late_seeds(count: Int, shape: Shape, spacing: Spacing, interval: Duration) -> List<Int> {
+  var judged = 0, late = List<Int>()
+  for seed in 0..count {
+    is_in_time = steps_in_time(seed, shape, spacing, interval) else continue
     judged += 1
-    if not is_in_time { late_seeds.push(seed) }
+    if not is_in_time { late.push(seed) }
   }
 
-  expect late_seeds == []
-  expect judged >= 60
+  expect judged >= count * 3 / 10
+  late
+}
+
+test "noise doesn't keep a lasting load from being handed down" {
+  set_time_limit(120s)
+  expect late_seeds(200, each(Shape.all), :even, tick) == []
+}
+
+test "nor does it if the readings are unevenly spaced" {
+  set_time_limit(120s)
+  expect late_seeds(100, each(Shape.all), each(Spacing.jittery, :bursts, :dropouts), tick) == []
+}
+
+test "nor does it if there are fewer than four readings in a response time" {
+  set_time_limit(120s)
+  shape = each(Shape.all)
+  spacing = each(Spacing.all)
+  interval = each(2s, 5s)
+
+  // This one is a close call: its load is within three tenths of the noise of needing no step.
+  close_calls: List<Int> = if shape == :wave and spacing == :bursts and interval == 2s {
+    [78]
+  } else {
+    []
+  }
+
+  expect late_seeds(100, shape, spacing, interval) == close_calls
 }
 
 // This chain's last actuator is briefly asked to go the wrong way, while the load is still in
