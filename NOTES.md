@@ -2,6 +2,7 @@
 
 ## Open questions about the spec
 - **Do readings count as clean if they swing quickly for a reason other than the meter?** Here they don't, since the chain can't tell why they swing. A load that cycles quickly is averaged like noise, and so is the ringing from readings that come late. That can alter where a chain comes to rest, chiefly one of three or more.
+- **Does rule 6 have to hold if the effects are described wrongly, or if noisy readings are also unevenly spaced?** Today a few such chains hunt, and README.md says how many. The chain can't tell the error in its own model from a change of load. To stop that, it would have to learn each effect, or turn back less readily after a real change of load.
 
 ## Rules that must always hold
 1. No actuator is told to leave its range.

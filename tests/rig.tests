@@ -25,6 +25,7 @@ pub data Rig {
   actuators: List<Actuator>,
   // Where the actuators really are. Each follows its command at its speed.
   positions: List<F64>,
+  response: Duration,
   lag: Duration,
   // What the load is when the measurement is 0 and the actuators haven't moved.
   idle_effort: F64,
@@ -53,6 +54,7 @@ pub fn Rig.new(actuators: [Actuator], tuning: Tuning = Tuning { response: 1s }) 
     chain,
     actuators,
     positions: actuators.map(actuator => actuator.first_position()),
+    response: tuning.response,
     lag: tuning.lag,
     idle_effort,
   }

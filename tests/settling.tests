@@ -86,6 +86,41 @@ test "a random chain settles, however unevenly or rarely it's read" {
   expect holds_steady(settled(rig))
 }
 
+// The readings are as late as README.md allows, the lag is wrong by up to half, and
+// each effect is wrong by up to `share`. The load is still within the chain's reach.
+fn imperfect_rig(seed: Int, share: F64) -> Rig {
+  var rig = loaded_rig(seed)
+  rig.delay = Size(rig.response / 2 / rig.interval)
+  rig.lag = rig.lag * rig.rng.between(2, 6) / 4
+  rig.load *= 1.0 - share
+  for i in 0..rig.actuators.size {
+    rig.misjudge(i, between(edit rig.rng, 1.0 - share, 1.0 + share))
+  }
+
+  rig
+}
+
+fn unsettled_seeds(count: Int, share: F64) -> List<Int> {
+  var seeds = List<Int>()
+  for seed in 0..count {
+    if not holds_steady(settled(imperfect_rig(seed, share))) { seeds.push(seed) }
+  }
+
+  seeds
+}
+
+test "a random chain settles despite late readings, a wrong lag and effects that are 5% off" {
+  set_time_limit(120s)
+  expect unsettled_seeds(150, each(0.0, 0.05)) == []
+}
+
+// A chain takes the surprise from its own move for a change of load, and so may undo that move
+// again and again. README.md gives this as a limit, and NOTES.md as an open question.
+test "with effects that are 30% off, only the chains that were recorded hunt" {
+  set_time_limit(120s)
+  expect unsettled_seeds(150, 0.3) == [38, 50, 66, 80, 88]
+}
+
 // The quickest always follows the noise, so this only watches the others.
 fn slower_one_turns(take rig: Rig) -> Bool {
   var directions = List.filled(rig.actuators.size, 0.0)
@@ -107,6 +142,27 @@ test "noise doesn't keep a random chain hunting" {
   set_time_limit(120s)
   shape = each(Shape.all)
   expect not slower_one_turns(settled(noisy_rig(each(0..60), shape)))
+}
+
+// README.md gives the exceptions as a limit.
+test "with noisy readings that are uneven or rare, only the chains that were recorded hunt" {
+  set_time_limit(120s)
+  (spacing, interval, recorded) = each(
+    (Spacing.even, 10s, ""),
+    (Spacing.jittery, 500ms, "23 alternating"),
+    (Spacing.bursts, 500ms, ""),
+    (Spacing.dropouts, 500ms, "10 alternating, 23 alternating"),
+  )
+
+  var hunting = List<Text>()
+  for seed in 0..25 {
+    for shape in Shape.all {
+      rig = Rig { ..noisy_rig(seed, shape), spacing, interval }
+      if slower_one_turns(settled(rig)) { hunting.push("{seed} {shape}") }
+    }
+  }
+
+  expect hunting.join(", ") == recorded
 }
 
 // The tenth allows for random noise, whose own average over the watch isn't quite zero.
