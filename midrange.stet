@@ -71,6 +71,11 @@ pub type Chain {
 // The actuators are listed from the quickest to the slowest.
 pub fn Chain.new(actuators: [Actuator], setpoint: F64, tuning: Tuning) -> Chain
     fails SetupError | InputError {
+  claim succeeds == can_work(actuators, setpoint, tuning)
+  claim if succeeds {
+    result.setpoint == setpoint and result.feedback.tuning == tuning
+  }
+
   claim if succeeds {
     result.drives.size == actuators.size
       and every i, drive in result.drives { drive.starts_as(actuators[i]) }
@@ -114,6 +119,7 @@ pub fn Chain.update(edit self, reading: F64, elapsed: Duration) -> Output fails 
   claim if fails or elapsed == 0s { identical(self, old self) }
   claim if succeeds { @is_reported_by(result) }
   claim @drives.size == old @drives.size
+  claim identical(@setpoint, old @setpoint) and @feedback.tuning == old @feedback.tuning
   claim if succeeds and elapsed > 0s {
     every i, drive in @drives { drive.may_follow((old @drives)[i], elapsed) }
   }
@@ -159,6 +165,16 @@ fn command_for(drive: Drive) -> Command {
 
 fn room_in(range: Span, at: F64) -> Room { Room { down: at - range.low, up: range.high - at } }
 
+spec fn can_work(actuators: [Actuator], setpoint: F64, tuning: Tuning) -> Bool {
+  actuators.size >= 1
+    and -1e30 <= setpoint <= 1e30
+    and tuning.response > 0s
+    and tuning.lag >= 0s
+    and every i, described in actuators {
+      described.is_sound() and (i == actuators.size - 1 or described.can_leave_band())
+    }
+}
+
 // Whether the output has exactly the drives' commands, so that what's proved of them is true of it.
 spec fn Chain.is_reported_by(self, output: Output) -> Bool {
   output.commands.size == @drives.size
@@ -168,7 +184,11 @@ spec fn Chain.is_reported_by(self, output: Output) -> Bool {
 spec fn describes(command: Command, drive: Drive) -> Bool {
   range = drive.actuator.range
   command.position == drive.command
-    and (drive.actuator.steps is none or command.step == drive.step)
+    and (if drive.actuator.steps is none {
+      command.step is none
+    } else {
+      command.step == drive.step
+    })
     and identical(command.room.down, drive.command - range.low)
     and identical(command.room.up, range.high - drive.command)
 }

@@ -43,12 +43,18 @@ pub table Flaw  | advice: Str {
 }
 
 // Whether a number is one that the package can work with. A NaN isn't.
-pub fn is_usable(number: F64) -> Bool { -largest_number <= number <= largest_number }
+pub fn is_usable(number: F64) -> Bool {
+  claim result == (-1e30 <= number <= 1e30)
+
+  -largest_number <= number <= largest_number
+}
 
 fn is_rate(number: F64) -> Bool { smallest_rate <= number <= largest_number }
 
 // Returns the first thing that's wrong with the description, if anything is.
 pub fn Actuator.flaw(self) -> Flaw? {
+  claim (result is none) == @is_sound()
+
   if not (is_usable(@range.low) and is_usable(@range.high) and @range.low < @range.high) {
     return :range
   }
@@ -80,6 +86,8 @@ fn Actuator.flaw_in_steps(self, steps: Steps) -> Flaw? {
 // Whether it can leave its comfort band on both sides. If it can't, then when it's stuck at that
 // end of its range a slower actuator would have to stay put, however wrong the measurement was.
 pub fn Actuator.has_margin(self) -> Bool {
+  claim if @is_sound() { result == @can_leave_band() }
+
   band = @comfortable_positions()
   @range.low < band.low and band.high < @range.high
 }
@@ -99,3 +107,29 @@ internal fn Actuator.resting_effort(self) -> F64 { @resting_point * @effect }
 internal fn Actuator.comfortable_effort(self) -> Span { @comfortable_positions().times(@effect) }
 
 pub fn Actuator.effort_range(self) -> Span { @range.times(@effect) }
+
+// The rest is written from README.md and NOTES.md, apart from the code that it judges.
+
+// Whether a chain has to accept this description, for its slowest actuator at least.
+pub spec fn Actuator.is_sound(self) -> Bool {
+  band = @comfort else Span { low: @resting_point, high: @resting_point }
+  start = @start else @resting_point
+  -1e30 <= @range.low < @range.high <= 1e30
+    and 1e-30 <= @speed <= 1e30
+    and 1e-30 <= @effect.abs() <= 1e30
+    and @range.low <= band.low <= @resting_point <= band.high <= @range.high
+    and @range.low <= start <= @range.high
+    and (@handover else 0s) >= 0s
+    and if @steps is some(steps) { steps.suits(@range, @resting_point, start) }
+}
+
+// Whether its band stops short of both ends of its range, by two millionths of any step.
+pub spec fn Actuator.can_leave_band(self) -> Bool {
+  band = @comfort else Span { low: @resting_point, high: @resting_point }
+  match @steps {
+    none => @range.low < band.low and band.high < @range.high
+    some(steps) => {
+      @range.low < band.low - 2e-6 * steps.size and band.high + 2e-6 * steps.size < @range.high
+    }
+  }
+}

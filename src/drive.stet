@@ -15,13 +15,13 @@ pub type Drive {
   last_move: Int = 0,
   pub readonly since_move: Duration = 0s,
 }
-  claim @actuator.flaw() is none
+  claim @actuator.is_sound()
   claim @actuator.range.low <= @command <= @actuator.range.high
   claim if @actuator.steps is none { @position == @command }
   claim if @actuator.steps is some(steps) { steps.is_position_of(@actuator.range, @step, @command) }
 
 pub fn Drive.new(actuator: Actuator) -> Drive {
-  proved require actuator.flaw() is none
+  proved require actuator.is_sound()
 
   claim result.starts_as(actuator)
 
@@ -29,6 +29,7 @@ pub fn Drive.new(actuator: Actuator) -> Drive {
   steps = actuator.steps else return Drive { actuator, command: start, position: start }
   step = steps.nearest(actuator.range, start)
   command = steps.position_of(actuator.range, step)
+  proof steps.starts_close(actuator.range, actuator.resting_point, start, step, command)
   Drive { actuator, command, position: command, step, since_move: steps.still_for }
 }
 
@@ -54,7 +55,7 @@ pub fn Drive.held(self, elapsed: Duration) -> Drive {
 }
 
 fn Drive.stepped_toward(self, steps: Steps, target: F64, elapsed: Duration) -> Drive {
-  proved require identical(@actuator.steps, some(steps))
+  proved require identical(@actuator.steps, some(steps)), not target.is_nan()
 
   waited = @since_move + elapsed
   has_rested =
@@ -117,9 +118,15 @@ pub spec fn Drive.is_in_band(self) -> Bool {
 }
 
 pub spec fn Drive.starts_as(self, actuator: Actuator) -> Bool {
-  identical(@actuator, actuator) and match actuator.steps {
-    none => @command == (actuator.start else actuator.resting_point)
-    some(steps) => @since_move == steps.still_for
+  start = actuator.start else actuator.resting_point
+  identical(@actuator, actuator) and @position == @command and match actuator.steps {
+    none => @command == start
+    some(steps) => {
+      F64(@step) == steps.number_at(actuator.range, start)
+        and @command.is_near(start, 1e-5 * steps.size)
+        and @since_move == steps.still_for
+        and @last_move == 0
+    }
   }
 }
 

@@ -37,7 +37,7 @@ pub data Demand {
 }
 
 pub type Feedback {
-  tuning: Tuning,
+  pub readonly tuning: Tuning,
   delivered: Lagged,
   // This is the same, but as if the quickest actuator had no steps. If the integral followed those,
   // a correction of less than a step would be forgotten at each reading, and never add up to one.

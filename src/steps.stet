@@ -1,4 +1,6 @@
 // The positions that a stepped actuator can take, which are counted from the bottom of its range.
+part proofs/steps
+
 import ./span { Span }
 
 // Floats can't hold a step such as 0.1 exactly, so a number within this share of a step is on it.
@@ -30,6 +32,12 @@ internal fn Steps.lands_on(self, range: Span, position: F64) -> Bool {
 
 // Returns the number of the step that's closest to a position. Beyond the range, that's its end.
 internal fn Steps.nearest(self, range: Span, position: F64) -> Size {
+  proved require -1e30 <= range.low <= range.high <= 1e30, 1e-30 <= @size <= 1e30
+  proved require @size >= 1e-9 * max(range.low.abs(), range.high.abs()), not position.is_nan()
+
+  claim result <= 4_000_000_000
+  claim F64(result) == @number_at(range, position.clamp(range.low, range.high))
+
   @count_to(range, range.nearest(position)).round().to_int(0, 1 << 32)
     else panic("a range has at most 2 / finest_step steps")
 }
@@ -53,9 +61,33 @@ fn Steps.is_last(self, range: Span, step: Int) -> Bool {
 
 fn Steps.count_to(self, range: Span, position: F64) -> F64 { (position - range.low) / @size }
 
+// The rest is written from README.md and NOTES.md, apart from the code that it judges.
+
+// Whether an actuator with this range, resting point and start can have these steps.
+internal spec fn Steps.suits(self, range: Span, resting_point: F64, start: F64) -> Bool {
+  1e-30 <= @size <= 1e30
+    and @size >= 1e-9 * max(range.low.abs(), range.high.abs())
+    and (range.high - range.low) / @size > 0.5
+    and @has_step_at(range, range.high)
+    and @has_step_at(range, resting_point)
+    and @has_step_at(range, start)
+    and @rest_time >= 0s
+    and @still_for >= 0s
+}
+
+spec fn Steps.has_step_at(self, range: Span, position: F64) -> Bool {
+  ((position - range.low) / @size).is_near(@number_at(range, position), 1e-6)
+}
+
+// The number of the step that's closest to a position.
+internal spec fn Steps.number_at(self, range: Span, position: F64) -> F64 {
+  ((position - range.low) / @size).round()
+}
+
 // A step's position is that many steps above the bottom of the range. The last is exactly the top,
 // however the sum is rounded.
 internal spec fn Steps.is_position_of(self, range: Span, step: Int, position: F64) -> Bool {
   sum = range.low + F64(step) * @size
-  position == sum or (position == range.high and (sum > range.high or @is_last(range, step)))
+  is_top = sum > range.high or F64(step) == @number_at(range, range.high)
+  position == if is_top { range.high } else { sum }
 }
