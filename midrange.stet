@@ -148,22 +148,31 @@ pub fn Chain.update(edit self, reading: F64, elapsed: Duration) -> Output fails 
 pub fn Chain.output(self) -> Output {
   claim @is_reported_by(result)
 
-  efforts = @drives.map(drive => room_in(drive.actuator.effort_range(), drive.effort()))
-  Output {
-    commands: @drives.map(drive => command_for(drive)),
-    room: Room { down: efforts.sum(room => room.down), up: efforts.sum(room => room.up) },
+  Output { commands: @drives.map(drive => command_for(drive)), room: room_of(@drives) }
+}
+
+fn room_of(drives: [Drive]) -> Room {
+  claim is_room_of(result, drives)
+
+  var down = 0.0, up = 0.0
+  for i, drive in drives {
+    invariant is_room_of(Room { down, up }, drives[..i])
+
+    down += drive.effort_to_lower()
+    up += drive.effort_to_raise()
   }
+
+  Room { down, up }
 }
 
 fn command_for(drive: Drive) -> Command {
+  range = drive.actuator.range
   Command {
     position: drive.command,
     step: if drive.actuator.steps is none { none } else { drive.step },
-    room: room_in(drive.actuator.range, drive.command),
+    room: Room { down: drive.command - range.low, up: range.high - drive.command },
   }
 }
-
-fn room_in(range: Span, at: F64) -> Room { Room { down: at - range.low, up: range.high - at } }
 
 spec fn can_work(actuators: [Actuator], setpoint: F64, tuning: Tuning) -> Bool {
   actuators.size >= 1
@@ -179,6 +188,14 @@ spec fn can_work(actuators: [Actuator], setpoint: F64, tuning: Tuning) -> Bool {
 spec fn Chain.is_reported_by(self, output: Output) -> Bool {
   output.commands.size == @drives.size
     and every i, drive in @drives { describes(output.commands[i], drive) }
+    and is_room_of(output.room, @drives)
+}
+
+spec fn is_room_of(room: Room, drives: [Drive]) -> Bool {
+  room.down >= 0.0
+    and room.up >= 0.0
+    and identical(room.down, drives.sum(drive => drive.effort_to_lower()))
+    and identical(room.up, drives.sum(drive => drive.effort_to_raise()))
 }
 
 spec fn describes(command: Command, drive: Drive) -> Bool {
@@ -191,4 +208,6 @@ spec fn describes(command: Command, drive: Drive) -> Bool {
     })
     and identical(command.room.down, drive.command - range.low)
     and identical(command.room.up, range.high - drive.command)
+    and command.room.down >= 0.0
+    and command.room.up >= 0.0
 }

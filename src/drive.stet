@@ -17,6 +17,7 @@ pub type Drive {
 }
   claim @actuator.is_sound()
   claim @actuator.range.low <= @command <= @actuator.range.high
+  claim @actuator.range.low <= @position <= @actuator.range.high
   claim if @actuator.steps is none { @position == @command }
   claim if @actuator.steps is some(steps) { steps.is_position_of(@actuator.range, @step, @command) }
 
@@ -100,6 +101,32 @@ pub fn Drive.effort(self) -> F64 { @position * @actuator.effect }
 
 // The effort that it will deliver once it has arrived.
 pub fn Drive.commanded_effort(self) -> F64 { @command * @actuator.effect }
+
+// How much further it could raise the measurement, from where it is now.
+pub fn Drive.effort_to_raise(self) -> F64 {
+  claim result >= 0.0
+  claim result
+    == @effort_to(if @actuator.effect > 0.0 { @actuator.range.high } else { @actuator.range.low })
+
+  range = @actuator.range
+  distance = if @actuator.effect < 0.0 { @position - range.low } else { range.high - @position }
+  distance * @actuator.effect.abs()
+}
+
+pub fn Drive.effort_to_lower(self) -> F64 {
+  claim result >= 0.0
+  claim result
+    == @effort_to(if @actuator.effect > 0.0 { @actuator.range.low } else { @actuator.range.high })
+
+  range = @actuator.range
+  distance = if @actuator.effect < 0.0 { range.high - @position } else { @position - range.low }
+  distance * @actuator.effect.abs()
+}
+
+// How much a move to this position would change the measurement, in either direction.
+spec fn Drive.effort_to(self, end: F64) -> F64 {
+  (if end < @position { @position - end } else { end - @position }) * @actuator.effect.abs()
+}
 
 pub fn total_effort(drives: [Drive]) -> F64 { drives.sum(drive => drive.effort()) }
 
