@@ -2,8 +2,11 @@
 
 pub module
 
+// This runs inside other people's control loops, so no index or contract is left to chance.
+must only panic explicitly
+
 import ./src/actuator { is_usable }
-import ./src/drive { Drive, total_effort }
+import ./src/drive { Drive, total_effort, overflowed }
 import ./src/feedback { Feedback }
 import ./src/handover { Planner, accepted_effort }
 import ./src/span
@@ -67,10 +70,12 @@ pub type Chain {
   pub readonly setpoint: F64,
 }
   claim @drives.size >= 1
+  claim @planner.drive_count() == @drives.size
 
 // The actuators are listed from the quickest to the slowest.
 pub fn Chain.new(actuators: [Actuator], setpoint: F64, tuning: Tuning) -> Chain
     fails SetupError | InputError {
+  claim never panics
   claim succeeds == can_work(actuators, setpoint, tuning)
   claim if succeeds {
     result.setpoint == setpoint and result.feedback.tuning == tuning
@@ -105,6 +110,7 @@ pub fn Chain.new(actuators: [Actuator], setpoint: F64, tuning: Tuning) -> Chain
 
 // Changes the value to steer toward, from the next reading on.
 pub fn Chain.aim_at(edit self, setpoint: F64) fails InputError {
+  claim never panics
   claim fails == not is_usable(setpoint)
   claim identical(self, if fails { old self } else { Chain { ..old self, setpoint } })
 
@@ -115,6 +121,7 @@ pub fn Chain.aim_at(edit self, setpoint: F64) fails InputError {
 // Takes a reading of the measurement, and returns what every actuator should do now. `elapsed` is
 // the time since the last reading that was accepted, or since the chain was made.
 pub fn Chain.update(edit self, reading: F64, elapsed: Duration) -> Output fails InputError {
+  claim never panics except [overflowed]
   claim fails == (not is_usable(reading) or elapsed < 0s)
   claim if fails or elapsed == 0s { identical(self, old self) }
   claim if succeeds { @is_reported_by(result) }
@@ -134,18 +141,31 @@ pub fn Chain.update(edit self, reading: F64, elapsed: Duration) -> Output fails 
 
   demand = @feedback.demand(@setpoint - reading, elapsed)
   targets = @planner.targets(@drives, demand, elapsed)
-  @drives = List.filled_by(@drives.size, i => {
-    stays_put = i > 0 and @drives[i - 1].is_comfortable()
-    if stays_put { @drives[i].held(elapsed) } else { @drives[i].toward(targets[i], elapsed) }
-  })
+  @drives = moved(@drives, targets, elapsed)
 
   unanswered = unanswered_error(@drives, demand)
   @feedback.record(total_effort(@drives), accepted_effort(@drives, demand), unanswered)
   @output()
 }
 
+fn moved(drives: [Drive], targets: [F64], elapsed: Duration) -> List<Drive> {
+  require targets.size == drives.size, elapsed >= 0s
+
+  claim result.size == drives.size
+
+  var next = List<Drive>()
+  next.reserve(drives.size)
+  for i, drive in drives {
+    stays_put = i > 0 and drives[i - 1].is_comfortable()
+    next.push(if stays_put { drive.held(elapsed) } else { drive.toward(targets[i], elapsed) })
+  }
+
+  next
+}
+
 // Returns the commands that are in force. Before the first reading, they're the starting positions.
 pub fn Chain.output(self) -> Output {
+  claim never panics
   claim @is_reported_by(result)
 
   Output { commands: @drives.map(drive => command_for(drive)), room: room_of(@drives) }

@@ -36,13 +36,21 @@ pub fn Drive.new(actuator: Actuator) -> Drive {
 
 // Returns the drive as it is `elapsed` later, having gone as far toward `target` as it may.
 pub fn Drive.toward(self, target: F64, elapsed: Duration) -> Drive {
-  require not target.is_nan(), elapsed >= 0s
+  require elapsed >= 0s
 
   claim result.may_follow(self, elapsed)
 
+  if target.is_nan() { overflowed() }
   if @actuator.steps is some(steps) { return @stepped_toward(steps, target, elapsed) }
   command = @positions_within(elapsed).nearest(target)
   Drive { ..self, command, position: command }
+}
+
+// This is the package's only panic. The limits on its numbers keep the working far from overflow,
+// but the prover can't follow floats beyond 1e60, so midrange.tests checks that instead. Holding
+// the actuator still would hide a chain that had stopped steering.
+pub fn overflowed() -> never {
+  panic("the limits on a chain's numbers keep a target from being NaN")
 }
 
 // Returns the drive as it is `elapsed` later, with the same command.
@@ -56,6 +64,7 @@ pub fn Drive.held(self, elapsed: Duration) -> Drive {
 }
 
 fn Drive.stepped_toward(self, steps: Steps, target: F64, elapsed: Duration) -> Drive {
+  require elapsed >= 0s
   proved require identical(@actuator.steps, some(steps)), not target.is_nan()
 
   waited = @since_move + elapsed

@@ -11,6 +11,7 @@ import ./strain { Course, Strain, strains_of }
 pub const stepping_point = 0.6
 
 pub type Planner { default_handover: Duration, debts: List<Debt>, courses: List<Course> }
+  claim @debts.size == @courses.size
 
 // The effort that a stepped drive would have taken over by now if it moved smoothly, and how long
 // it's been since a step would have helped.
@@ -24,11 +25,13 @@ pub fn Planner.new(drive_count: Size, response: Duration) -> Planner {
   }
 }
 
+pub spec fn Planner.drive_count(self) -> Int { @debts.size }
+
 // Returns a target position for each drive.
 pub fn Planner.targets(edit self, drives: [Drive], demand: Demand, elapsed: Duration) -> List<F64> {
   require drives.size >= 1, drives.size == @debts.size == @courses.size, elapsed >= 0s
 
-  claim result.size == drives.size
+  claim result.size == drives.size == @drive_count()
 
   var strains = strains_of(drives, demand.settled.value)
   for i in 1..drives.size {
@@ -113,6 +116,8 @@ fn Planner.steps_due(
   grace: Duration,
   elapsed: Duration,
 ) -> F64 {
+  require 0 <= index < @debts.size
+
   step = steps.size * drive.actuator.effect.abs()
   best = strain?.best_relief(step) else 0.0
   excess = strain?.excess else 0.0

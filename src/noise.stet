@@ -99,7 +99,8 @@ fn NoiseFilter.advance(edit self, raw: F64, time: F64) {
   }
 
   after = @stages[0].swings
-  is_glitch = 0 < before.turns < after.turns and before.since_turn < F64(longest_glitch)
+  has_turned = after.since_turn == 0.0
+  is_glitch = has_turned and before.turns > 0 and before.since_turn < F64(longest_glitch)
   @since_glitch = if is_glitch { 0.0 } else { @since_glitch + time }
   if after.since_turn > lull and not @has_glitches() { self = NoiseFilter.new(raw) }
 }
@@ -114,6 +115,7 @@ type Swings {
   earlier: F64 = 0.0,
   // The most that three swings in a row have all covered lately. A brief load only makes two.
   widest: F64 = 0.0,
+  // These are only counted as far as `noisy_turns`.
   turns: Size = 0,
   since_turn: F64 = 0.0,
 }
@@ -125,7 +127,8 @@ fn Swings.follow(edit self, signal: F64, time: F64) {
     if change.abs() <= max(ripple_share * @widest, rounding_share * signal.abs()) { return }
     width = @current.abs()
     widest = max(@widest, min(width, min(@previous, @earlier)))
-    self = Swings { tip: signal, previous: width, earlier: @previous, widest, turns: @turns + 1 }
+    turns = min(@turns + 1, noisy_turns)
+    self = Swings { tip: signal, previous: width, earlier: @previous, widest, turns }
   }
 
   @tip = signal

@@ -38,8 +38,9 @@ internal fn Steps.nearest(self, range: Span, position: F64) -> Size {
   claim result <= 4_000_000_000
   claim F64(result) == @number_at(range, position.clamp(range.low, range.high))
 
-  @count_to(range, range.nearest(position)).round().to_int(0, 1 << 32)
-    else panic("a range has at most 2 / finest_step steps")
+  count = @count_to(range, range.nearest(position)).round()
+  prove 0.0 <= count <= 4e9
+  count.to_int(0, 1 << 32) else never
 }
 
 internal fn Steps.position_of(self, range: Span, step: Size) -> F64 {

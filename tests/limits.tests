@@ -38,13 +38,19 @@ fn is_in_band(actuator: Actuator, position: F64) -> Bool {
   band.low <= position <= band.high
 }
 
+fn wild_number(edit rng: Rng) -> F64 {
+  between(edit rng, -1.0, 1.0) * pick(edit rng, [1e-300, 1.0, 100.0, 1e4, 1e30])
+}
+
 fn watch_wild_run(actuators: [Actuator], tuning: Tuning, edit rng: Rng) {
   var chain = Chain.new(actuators, 0.0, tuning), reading = 0.0
   var watches = chain.output().commands.map(command => Watch { position: command.position })
+
+  // Readings that change every time are taken for noise.
+  chance_of_change = pick(edit rng, [0.1, 1.0])
   for _ in 0..400 {
-    if rng.chance(0.1) {
-      reading = between(edit rng, -1.0, 1.0) * pick(edit rng, [1e-300, 1.0, 100.0, 1e4, 1e30])
-    }
+    if rng.chance(chance_of_change) { reading = wild_number(edit rng) }
+    if rng.chance(0.01) { chain.aim_at(wild_number(edit rng)) }
 
     elapsed = pick(edit rng, [0s, 1us, 100ms, 100ms, 1s, 1s, 7s, 1h])
     before = watches.map(watch => watch.position)
