@@ -18,6 +18,7 @@ pub type Drive {
   claim @actuator.is_sound()
   claim @actuator.range.low <= @command <= @actuator.range.high
   claim @actuator.range.low <= @position <= @actuator.range.high
+  claim if @actuator.steps is some(steps) { steps.has_step(@actuator.range, @step) }
   claim if @actuator.steps is none { @position == @command }
   claim if @actuator.steps is some(steps) { steps.is_position_of(@actuator.range, @step, @command) }
 
@@ -39,10 +40,12 @@ pub fn Drive.toward(self, target: F64, elapsed: Duration) -> Drive {
   require elapsed >= 0s
 
   claim result.may_follow(self, elapsed)
+  claim result.heads_for(self, target, elapsed)
+  claim result.has_traveled(self, elapsed)
 
   if target.is_nan() { overflowed() }
   if @actuator.steps is some(steps) { return @stepped_toward(steps, target, elapsed) }
-  command = @positions_within(elapsed).nearest(target)
+  command = @position_after(target, elapsed)
   Drive { ..self, command, position: command }
 }
 
@@ -58,14 +61,19 @@ pub fn Drive.held(self, elapsed: Duration) -> Drive {
   require elapsed >= 0s
 
   claim result.may_follow(self, elapsed) and result.command == @command
+  claim result.has_traveled(self, elapsed)
 
-  position = @positions_within(elapsed).nearest(@command)
+  position = @position_after(@command, elapsed)
   Drive { ..self, position, since_move: @since_move + elapsed }
 }
 
 fn Drive.stepped_toward(self, steps: Steps, target: F64, elapsed: Duration) -> Drive {
   require elapsed >= 0s
   proved require identical(@actuator.steps, some(steps)), not target.is_nan()
+
+  claim result.may_follow(self, elapsed)
+  claim result.heads_for(self, target, elapsed)
+  claim result.has_traveled(self, elapsed)
 
   waited = @since_move + elapsed
   has_rested =
@@ -77,8 +85,9 @@ fn Drive.stepped_toward(self, steps: Steps, target: F64, elapsed: Duration) -> D
   if count == 0 { return @held(elapsed) }
 
   step = if wanted > @step { @step + count } else { @step - count }
+  prove if wanted > @step { F64(step) <= F64(wanted) } else { F64(step) >= F64(wanted) }
   command = steps.position_of(@actuator.range, step)
-  position = @positions_within(elapsed).nearest(command)
+  position = @position_after(command, elapsed)
   Drive { ..self, command, position, step, last_move: count, since_move: 0s }
 }
 
@@ -86,6 +95,7 @@ fn Drive.stepped_toward(self, steps: Steps, target: F64, elapsed: Duration) -> D
 fn whole_steps(count: F64, most: Size) -> Size {
   claim result <= most
   claim result == 0 or F64(result) <= count
+  claim if most <= 4_000_000_000 { result == most or not (F64(result + 1) <= count) }
 
   count.to_int_clamped(0, most)
 }
@@ -93,6 +103,34 @@ fn whole_steps(count: F64, most: Size) -> Size {
 // How many steps its speed covers in this time.
 fn Drive.steps_in(self, steps: Steps, time: Duration) -> F64 {
   @actuator.speed * time.float_seconds() / steps.size
+}
+
+// Where it would be after heading for the target for this long.
+fn Drive.position_after(self, target: F64, elapsed: Duration) -> F64 {
+  proved require not target.is_nan(), elapsed >= 0s
+
+  spec range = @actuator.range
+  spec reach = @actuator.speed * elapsed.float_seconds()
+
+  claim range.low <= result <= range.high
+  claim @position - reach <= result <= @position + reach
+  claim is_toward(@position, target.clamp(range.low, range.high), reach, result)
+
+  prove reach >= 0.0
+  prove @position - reach <= @position <= @position + reach
+  proof clamps_toward(range, @position, reach, target)
+  @positions_within(elapsed).nearest(target)
+}
+
+proof fn clamps_toward(range: Span, from: F64, reach: F64, target: F64) {
+  require range.low <= from <= range.high, from - reach <= from <= from + reach, not target.is_nan()
+
+  spec at = target.clamp(
+    (from - reach).clamp(range.low, range.high),
+    (from + reach).clamp(range.low, range.high),
+  )
+
+  claim is_toward(from, target.clamp(range.low, range.high), reach, at)
 }
 
 fn Drive.positions_within(self, elapsed: Duration) -> Span {
@@ -141,6 +179,7 @@ pub fn total_effort(drives: [Drive]) -> F64 { drives.sum(drive => drive.effort()
 
 pub fn Drive.is_comfortable(self) -> Bool {
   claim if @is_in_band() { result }
+  claim if @is_out_of_band() { not result }
 
   @actuator.comfortable_positions().has(@command)
 }
@@ -151,6 +190,13 @@ pub spec fn Drive.is_in_band(self) -> Bool {
     some(band) => band.low <= @command <= band.high
     none => @command == @actuator.resting_point
   }
+}
+
+// A step that's outside the band by no more than its rounding may count as either.
+pub spec fn Drive.is_out_of_band(self) -> Bool {
+  band = @actuator.comfort else Span { low: @actuator.resting_point, high: @actuator.resting_point }
+  steps = @actuator.steps else return @command < band.low or @command > band.high
+  @command < band.low - 2e-6 * steps.size or @command > band.high + 2e-6 * steps.size
 }
 
 pub spec fn Drive.starts_as(self, actuator: Actuator) -> Bool {
@@ -193,4 +239,41 @@ spec fn Drive.has_stepped(self, before: Drive, steps: Steps, elapsed: Duration) 
     and @last_move == (@step - before.step).abs()
     and F64(@last_move) <= @actuator.speed * waited.float_seconds() / steps.size
     and @since_move == 0s
+}
+
+// Whether it has gone as far toward the target as its range, speed and rest allow, and no further.
+// An actuator that never moved would meet `may_follow`, but not this.
+pub spec fn Drive.heads_for(self, before: Drive, target: F64, elapsed: Duration) -> Bool {
+  actuator = before.actuator
+  goal = target.clamp(actuator.range.low, actuator.range.high)
+  steps = actuator.steps
+    else return is_toward(before.command, goal, actuator.speed * elapsed.float_seconds(), @command)
+
+  wanted = steps.number_at(actuator.range, goal)
+  waited = before.since_move + elapsed
+  travel_time = waited - steps.rest_time
+  has_rested = travel_time >= 0s
+    and F64(before.last_move) <= actuator.speed * travel_time.float_seconds() / steps.size
+  could_go_further =
+    F64((@step - before.step).abs() + 1) <= actuator.speed * waited.float_seconds() / steps.size
+  (if @step > before.step { F64(@step) <= wanted })
+    and (if @step < before.step { F64(@step) >= wanted })
+    and (F64(@step) == wanted or not has_rested or not could_go_further)
+}
+
+// Whether it's expected to have followed its command at full speed.
+pub spec fn Drive.has_traveled(self, before: Drive, elapsed: Duration) -> Bool {
+  is_toward(before.position, @command, @actuator.speed * elapsed.float_seconds(), @position)
+}
+
+// Whether `at` is the goal, or else is as near to it as a move of `reach` from `from` gets.
+spec fn is_toward(from: F64, goal: F64, reach: F64, at: F64) -> Bool {
+  at
+    == if goal > from + reach {
+      from + reach
+    } else if goal < from - reach {
+      from - reach
+    } else {
+      goal
+    }
 }

@@ -35,7 +35,7 @@ internal fn Steps.nearest(self, range: Span, position: F64) -> Size {
   proved require -1e30 <= range.low <= range.high <= 1e30, 1e-30 <= @size <= 1e30
   proved require @size >= 1e-9 * max(range.low.abs(), range.high.abs()), not position.is_nan()
 
-  claim result <= 4_000_000_000
+  claim @has_step(range, result)
   claim F64(result) == @number_at(range, position.clamp(range.low, range.high))
 
   count = @count_to(range, range.nearest(position)).round()
@@ -83,6 +83,11 @@ spec fn Steps.has_step_at(self, range: Span, position: F64) -> Bool {
 // The number of the step that's closest to a position.
 internal spec fn Steps.number_at(self, range: Span, position: F64) -> F64 {
   ((position - range.low) / @size).round()
+}
+
+// Whether a step is in the range. That's a whole number of steps, so 0.6 only allows for rounding.
+internal spec fn Steps.has_step(self, range: Span, step: Size) -> Bool {
+  step <= 4_000_000_000 and F64(step) <= (range.high - range.low) / @size + 0.6
 }
 
 // A step's position is that many steps above the bottom of the range. The last is exactly the top,
