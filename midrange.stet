@@ -8,7 +8,7 @@ must only panic explicitly
 import ./src/actuator { is_usable }
 import ./src/drive { Drive, total_effort, overflowed }
 import ./src/feedback { Feedback }
-import ./src/handover { Planner, accepted_effort }
+import ./src/handover { Planner, accepted_effort, quickest_target }
 import ./src/span
 import ./src/steps
 import ./src/trim { unanswered_error }
@@ -128,11 +128,18 @@ pub fn Chain.update(edit self, reading: F64, elapsed: Duration) -> Output fails 
   claim @drives.size == old @drives.size
   claim identical(@setpoint, old @setpoint) and @feedback.tuning == old @feedback.tuning
   claim if succeeds and elapsed > 0s {
-    every i, drive in @drives { drive.may_follow((old @drives)[i], elapsed) }
+    every i, drive in @drives {
+      drive.may_follow((old @drives)[i], elapsed) and drive.has_traveled((old @drives)[i], elapsed)
+    }
   }
 
   claim every i in 1..@drives.size {
     if (old @drives)[i - 1].is_in_band() { @drives[i].command == (old @drives)[i].command }
+  }
+
+  claim if succeeds and elapsed > 0s {
+    demand = (old @feedback).next_demand(@setpoint - reading, elapsed)
+    makes_up(demand.now, @drives, (old @drives)[0], elapsed)
   }
 
   if not is_usable(reading) { fail :bad_reading }
@@ -141,25 +148,48 @@ pub fn Chain.update(edit self, reading: F64, elapsed: Duration) -> Output fails 
 
   demand = @feedback.demand(@setpoint - reading, elapsed)
   targets = @planner.targets(@drives, demand, elapsed)
-  @drives = moved(@drives, targets, elapsed)
+  @drives = moved(@drives, targets, demand.now, elapsed)
 
   unanswered = unanswered_error(@drives, demand)
   @feedback.record(total_effort(@drives), accepted_effort(@drives, demand), unanswered)
   @output()
 }
 
-fn moved(drives: [Drive], targets: [F64], elapsed: Duration) -> List<Drive> {
-  require targets.size == drives.size, elapsed >= 0s
+// Returns the drives as they are `elapsed` later, with `effort` shared between them.
+fn moved(drives: [Drive], targets: [F64], effort: F64, elapsed: Duration) -> List<Drive> {
+  require drives.size >= 1, targets.size == drives.size, elapsed >= 0s
 
   claim result.size == drives.size
-
-  var next = List<Drive>()
-  next.reserve(drives.size)
-  for i, drive in drives {
-    stays_put = i > 0 and drives[i - 1].is_comfortable()
-    next.push(if stays_put { drive.held(elapsed) } else { drive.toward(targets[i], elapsed) })
+  claim every i, drive in result {
+    drive.may_follow(drives[i], elapsed) and drive.has_traveled(drives[i], elapsed)
   }
 
+  claim every i in 1..drives.size {
+    follows_plan(result[i], drives[i], drives[i - 1], targets[i], elapsed)
+  }
+
+  claim makes_up(effort, result, drives[0], elapsed)
+
+  var next = copy drives
+  for i in 1..drives.size {
+    invariant next.size == drives.size
+    invariant every k in 1..i {
+      next[k].may_follow(drives[k], elapsed)
+        and next[k].has_traveled(drives[k], elapsed)
+        and follows_plan(next[k], drives[k], drives[k - 1], targets[k], elapsed)
+    }
+
+    stays_put = drives[i - 1].is_comfortable()
+    next[i] = if stays_put {
+      drives[i].held(elapsed)
+    } else {
+      drives[i].toward(targets[i], elapsed)
+    }
+  }
+
+  // The quickest takes whatever is left, which both absorbs the error and offsets those moves.
+  target = quickest_target(drives[0], effort - total_effort(next[1..]))
+  next[0] = drives[0].toward(target, elapsed)
   next
 }
 
@@ -202,6 +232,29 @@ spec fn can_work(actuators: [Actuator], setpoint: F64, tuning: Tuning) -> Bool {
     and every i, described in actuators {
       described.is_sound() and (i == actuators.size - 1 or described.can_leave_band())
     }
+}
+
+// A slower drive stays put if the quicker one was in its band, and otherwise heads for its target.
+spec fn follows_plan(
+  drive: Drive,
+  before: Drive,
+  quicker: Drive,
+  target: F64,
+  elapsed: Duration,
+) -> Bool {
+  (if quicker.is_in_band() { drive.command == before.command })
+    and (if quicker.is_out_of_band() { drive.heads_for(before, target, elapsed) })
+}
+
+// Whether the quickest drive, which was as `before`, heads for the position at which the chain's
+// efforts add up to `effort`. So wherever the others have gone, it offsets them as far as it can.
+// A stepped one stays where it is if that's within 0.6 of a step.
+spec fn makes_up(effort: F64, drives: [Drive], before: Drive, elapsed: Duration) -> Bool {
+  if drives.size == 0 { return false }
+  target = (effort - total_effort(drives[1..])) / before.actuator.effect
+  is_near =
+    before.actuator.steps is some(steps) and target.is_near(before.command, 0.6 * steps.size)
+  drives[0].heads_for(before, if is_near { before.command } else { target }, elapsed)
 }
 
 // Whether the output has exactly the drives' commands, so that what's proved of them is true of it.

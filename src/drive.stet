@@ -175,7 +175,11 @@ spec fn Drive.effort_to(self, end: F64) -> F64 {
   (if end < @position { @position - end } else { end - @position }) * @actuator.effect.abs()
 }
 
-pub fn total_effort(drives: [Drive]) -> F64 { drives.sum(drive => drive.effort()) }
+pub fn total_effort(drives: [Drive]) -> F64 {
+  claim identical(result, drives.sum(drive => drive.position * drive.actuator.effect))
+
+  drives.sum(drive => drive.effort())
+}
 
 pub fn Drive.is_comfortable(self) -> Bool {
   claim if @is_in_band() { result }

@@ -89,6 +89,14 @@ pub fn Feedback.demand(edit self, error: F64, elapsed: Duration) -> Demand {
   }
 }
 
+// Returns what `demand` would. This is for claims, which can't make a call that edits.
+pub fn Feedback.next_demand(self, error: F64, elapsed: Duration) -> Demand {
+  require elapsed > 0s
+
+  var feedback = copy self
+  feedback.demand(error, elapsed)
+}
+
 // This is about lag / response for frequent readings. It tends to 1 for rare ones, so a long gap
 // doesn't cause an overshoot.
 fn Feedback.gain(self, elapsed: Duration, shown: F64) -> F64 {

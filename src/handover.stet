@@ -27,7 +27,8 @@ pub fn Planner.new(drive_count: Size, response: Duration) -> Planner {
 
 pub spec fn Planner.drive_count(self) -> Int { @debts.size }
 
-// Returns a target position for each drive.
+// Returns a target position for each drive. The quickest's is just its command, since that one
+// takes whatever is left once the others have moved.
 pub fn Planner.targets(edit self, drives: [Drive], demand: Demand, elapsed: Duration) -> List<F64> {
   require drives.size >= 1, drives.size == @debts.size == @courses.size, elapsed >= 0s
 
@@ -73,8 +74,6 @@ pub fn Planner.targets(edit self, drives: [Drive], demand: Demand, elapsed: Dura
     slower_effort += drive.toward(targets[i], elapsed).effort() - drive.effort()
   }
 
-  // The quickest takes whatever is left, which both absorbs the error and offsets those moves.
-  targets[0] = quickest_target(drives[0], demand.now - slower_effort)
   targets
 }
 
@@ -87,7 +86,8 @@ fn cover_of(quickest: Drive, elapsed: Duration) -> Span {
   Span(range.nearest(quickest.effort() - step), range.nearest(quickest.effort() + step))
 }
 
-fn quickest_target(quickest: Drive, effort: F64) -> F64 {
+// Returns where to send the quickest drive, for it to deliver this effort.
+pub fn quickest_target(quickest: Drive, effort: F64) -> F64 {
   target = effort / quickest.actuator.effect
   steps = quickest.actuator.steps else return target
   if target.is_near(quickest.command, stepping_point * steps.size) {

@@ -1,4 +1,6 @@
 import midrange { Actuator, Chain, Span, Tuning }
+import random
+import ./chains { random_chain }
 import ./rig { Rig, large, small }
 
 test "the large one stays put while the small one is comfortable" {
@@ -35,6 +37,15 @@ test "a handover doesn't show in the measurement, even if the small one is the b
   seen = rig.run(3m)
   expect seen.low > -1e-9 and seen.high < 1e-9
   expect rig.command(0) <= 60.0
+}
+
+// They start anywhere in their ranges, so there's effort to hand down without any load.
+test "handovers along a random smooth chain don't show in the measurement" (seed: u32) {
+  var rng = random.new(seed)
+  actuators = random_chain(edit rng).map(actuator => Actuator { ..actuator, steps: none })
+  var rig = Rig.new(actuators, Tuning { response: 1s * rng.between(1, 4), lag: 2s * rng.below(5) })
+  seen = rig.run(3m)
+  expect seen.low > -1e-9 and seen.high < 1e-9
 }
 
 test "a load far beyond the small one is met without overshoot" {
