@@ -83,6 +83,16 @@ pub fn Course.new() -> Course { Course {} }
 
 // Returns whether the drive should act on the strain, which noise may have put out by `doubt`.
 pub fn Course.accepts(edit self, strain: Strain, drive: Drive, doubt: F64) -> Bool {
+  spec load_now = strain.burden + drive.commanded_effort()
+
+  claim if doubt >= 0.0 and (old self).would_hunt(strain, load_now) { not result }
+  claim if (old self).must_help(strain, doubt) { result }
+  claim if result {
+    identical(self, Course { direction: strain.excess.sign(), load: load_now, doubt })
+  } else {
+    identical(self, old self)
+  }
+
   direction = strain.excess.sign()
   load = strain.burden + drive.commanded_effort()
   if direction == -@direction and strain.capacity.widened(doubt).has(strain.burden) {
@@ -95,6 +105,31 @@ pub fn Course.accepts(edit self, strain: Strain, drive: Drive, doubt: F64) -> Bo
 
   self = Course { direction, load, doubt }
   true
+}
+
+// Whether acting would turn the drive back for comfort alone, though its load hasn't moved that
+// way. The sizes are what the prover needs to follow the rounding.
+spec fn Course.would_hunt(self, strain: Strain, load: F64) -> Bool {
+  is_undoing = if strain.excess > 0.0 {
+    @direction == -1.0 and load <= @load
+  } else {
+    @direction == 1.0 and load >= @load
+  }
+
+  is_undoing
+    and strain.capacity.low <= strain.burden <= strain.capacity.high
+    and 1e-30 <= strain.excess.abs() <= 1e30
+    and load.abs() <= 1e30
+    and @load.abs() <= 1e30
+}
+
+// Whether the drive isn't being asked to turn back, or the quicker ones plainly can't hold the
+// load.
+spec fn Course.must_help(self, strain: Strain, doubt: F64) -> Bool {
+  (strain.excess > 0.0 and @direction >= 0.0)
+    or (strain.excess < 0.0 and @direction <= 0.0)
+    or strain.burden < strain.capacity.low - doubt
+    or strain.burden > strain.capacity.high + doubt
 }
 
 fn Strain.plainly_needs(self, drive: Drive, doubt: F64) -> Bool {
