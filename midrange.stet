@@ -148,39 +148,42 @@ pub fn Chain.update(edit self, reading: F64, elapsed: Duration) -> Output fails 
 
   demand = @feedback.demand(@setpoint - reading, elapsed)
   targets = @planner.targets(@drives, demand, elapsed)
-  @drives = moved(@drives, targets, demand.now, elapsed)
+  move_all(edit @drives, targets, demand.now, elapsed)
 
   unanswered = unanswered_error(@drives, demand)
   @feedback.record(total_effort(@drives), accepted_effort(@drives, demand), unanswered)
   @output()
 }
 
-// Returns the drives as they are `elapsed` later, with `effort` shared between them.
-fn moved(drives: [Drive], targets: [F64], effort: F64, elapsed: Duration) -> List<Drive> {
+// Moves the drives on by `elapsed`, and shares `effort` between them.
+fn move_all(edit drives: List<Drive>, targets: [F64], effort: F64, elapsed: Duration) {
   require drives.size >= 1, targets.size == drives.size, elapsed >= 0s
 
-  claim result.size == drives.size
-  claim every i, drive in result {
-    drive.may_follow(drives[i], elapsed) and drive.has_traveled(drives[i], elapsed)
+  spec before = old drives
+
+  claim drives.size == before.size
+  claim every i, drive in drives {
+    drive.may_follow(before[i], elapsed) and drive.has_traveled(before[i], elapsed)
   }
 
   claim every i in 1..drives.size {
-    follows_plan(result[i], drives[i], drives[i - 1], targets[i], elapsed)
+    follows_plan(drives[i], before[i], before[i - 1], targets[i], elapsed)
   }
 
-  claim makes_up(effort, result, drives[0], elapsed)
+  claim makes_up(effort, drives, before[0], elapsed)
 
-  var next = copy drives
-  for i in 1..drives.size {
-    invariant next.size == drives.size
-    invariant every k in 1..i {
-      next[k].may_follow(drives[k], elapsed)
-        and next[k].has_traveled(drives[k], elapsed)
-        and follows_plan(next[k], drives[k], drives[k - 1], targets[k], elapsed)
+  // The slowest goes first, so that each is judged by the quicker one's last command.
+  for i in reverse 1..drives.size {
+    invariant drives.size == before.size
+    invariant every k in 0..i { identical(drives[k], before[k]) }
+    invariant every k in i..drives.size {
+      drives[k].may_follow(before[k], elapsed)
+        and drives[k].has_traveled(before[k], elapsed)
+        and follows_plan(drives[k], before[k], before[k - 1], targets[k], elapsed)
     }
 
     stays_put = drives[i - 1].is_comfortable()
-    next[i] = if stays_put {
+    drives[i] = if stays_put {
       drives[i].held(elapsed)
     } else {
       drives[i].toward(targets[i], elapsed)
@@ -188,9 +191,8 @@ fn moved(drives: [Drive], targets: [F64], effort: F64, elapsed: Duration) -> Lis
   }
 
   // The quickest takes whatever is left, which both absorbs the error and offsets those moves.
-  target = quickest_target(drives[0], effort - total_effort(next[1..]))
-  next[0] = drives[0].toward(target, elapsed)
-  next
+  target = quickest_target(drives[0], effort - total_effort(drives[1..]))
+  drives[0] = drives[0].toward(target, elapsed)
 }
 
 // Returns the commands that are in force. Before the first reading, they're the starting positions.
