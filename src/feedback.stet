@@ -65,6 +65,9 @@ pub fn Feedback.new(tuning: Tuning, effort: F64) -> Feedback {
 pub fn Feedback.demand(edit self, error: F64, elapsed: Duration) -> Demand {
   require elapsed > 0s
 
+  // The trim is never more than the noise could explain, so clean readings get none.
+  claim if result.noise >= 0.0 { not (@trim > result.noise or @trim < -result.noise) }
+
   shown = share_done(elapsed, @tuning.lag)
   @delivered.advance(shown)
   @accepted.advance(shown)
@@ -75,8 +78,6 @@ pub fn Feedback.demand(edit self, error: F64, elapsed: Duration) -> Demand {
   scale = time_scale(@tuning.response, elapsed)
   time = elapsed.float_seconds() / scale.float_seconds()
   settled = @filter.estimate(needed, time)
-
-  // The trim is never more than the noise could explain, so clean readings get none.
   noise = @filter.noise()
   @trim = (@trim + time / trim_time * (@unanswered - @trim)).clamp(-noise, noise)
   Demand {

@@ -33,3 +33,19 @@ test "noise is forgotten once it has stopped" {
   for _ in 0..1010 { _ = filter.estimate(0.0, 0.1) }
   expect filter.estimate(1.0, 0.1) == exactly(1.0)
 }
+
+// Returns how many changes a signal makes, with this time between them, until it's taken for noise.
+fn turns_until_noisy(time_apart: Int) -> Int? {
+  var filter = NoiseFilter.new(0.0)
+  for turn in 1..=20 {
+    for _ in 0..time_apart * 10 { _ = filter.estimate(by_turns(turn), 0.1) }
+    if filter.noise() > 0.0 { return turn }
+  }
+
+  none
+}
+
+test "a signal is noisy once it has turned six times, with under 12 units of time between turns" {
+  expect turns_until_noisy(each(1, 5, 11)) == 6
+  expect turns_until_noisy(13) is none
+}

@@ -44,6 +44,15 @@ test "after an outage, errors soon fade in the response time again" {
   expect rig.reading.is_near(0.632, 0.001)
 }
 
+test "an outage doesn't hurry a measurement that's quicker than the response time" {
+  var rig = Rig { ..Rig.new([small], Tuning { response: 20s, lag: 5s }), interval: 1h }
+  rig.step()
+  rig.interval = tick
+  rig.chain.aim_at(1.0)
+  _ = rig.run(20s + tick)
+  expect rig.reading.is_near(0.632, 0.001)
+}
+
 test "a load is cancelled" {
   var rig = Rig.new([small], Tuning { response: 1s, lag: each(0s, 5s) })
   rig.load = 30.0
