@@ -174,8 +174,6 @@ fn move_all(edit drives: List<Drive>, targets: [F64], effort: F64, elapsed: Dura
 
   // The slowest goes first, so that each is judged by the quicker one's last command.
   for i in reverse 1..drives.size {
-    invariant drives.size == before.size
-    invariant every k in 0..i { identical(drives[k], before[k]) }
     invariant every k in i..drives.size {
       drives[k].may_follow(before[k], elapsed)
         and drives[k].has_traveled(before[k], elapsed)

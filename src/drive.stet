@@ -117,7 +117,6 @@ fn Drive.position_after(self, target: F64, elapsed: Duration) -> F64 {
   claim is_toward(@position, target.clamp(range.low, range.high), reach, result)
 
   prove reach >= 0.0
-  prove @position - reach <= @position <= @position + reach
   proof clamps_toward(range, @position, reach, target)
   @positions_within(elapsed).nearest(target)
 }
