@@ -123,8 +123,7 @@ spec fn Course.would_hunt(self, strain: Strain, load: F64) -> Bool {
     and @load.abs() <= 1e30
 }
 
-// Whether the drive isn't being asked to turn back, or the quicker ones plainly can't hold the
-// load.
+// Whether the drive isn't being turned back, or the quicker ones plainly can't hold the load.
 spec fn Course.must_help(self, strain: Strain, doubt: F64) -> Bool {
   (strain.excess > 0.0 and @direction >= 0.0)
     or (strain.excess < 0.0 and @direction <= 0.0)
