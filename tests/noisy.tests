@@ -2,24 +2,9 @@
 import midrange { Actuator, Span, Steps, Tuning }
 import random
 import ./meter { Shape }
-import ./rig { Rig }
-
-const battery = Actuator {
-  range: Span(-100.0, 100.0),
-  speed: 200.0,
-  resting_point: 0.0,
-  comfort: Span(-30.0, 30.0),
-}
+import ./rig { Rig, battery, generator }
 
 const fussy_battery = Actuator { ..battery, comfort: Span(-10.0, 10.0) }
-
-const generator = Actuator {
-  range: Span(0.0, 400.0),
-  speed: 2.0,
-  resting_point: 100.0,
-  steps: Steps { size: 50.0, rest_time: 90s },
-  handover: 30s,
-}
 
 fn plant(load: F64, noise_shape: Shape, noise: F64, quick: Actuator = battery) -> Rig {
   Rig { ..Rig.new([quick, generator]), load, noise_shape, noise }

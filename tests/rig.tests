@@ -1,5 +1,5 @@
 // A simulated process for the tests to steer. It uses only what the package's users can.
-import midrange { Actuator, Chain, Span, Tuning }
+import midrange { Actuator, Chain, Span, Steps, Tuning }
 import random { Rng }
 import ./meter { Shape, Spacing }
 
@@ -17,6 +17,21 @@ pub const large = Actuator {
   speed: 1.0,
   resting_point: 50.0,
   effect: 10.0,
+}
+
+pub const battery = Actuator {
+  range: Span(-100.0, 100.0),
+  speed: 200.0,
+  resting_point: 0.0,
+  comfort: Span(-30.0, 30.0),
+}
+
+pub const generator = Actuator {
+  range: Span(0.0, 400.0),
+  speed: 2.0,
+  resting_point: 100.0,
+  steps: Steps { size: 50.0, rest_time: 90s },
+  handover: 30s,
 }
 
 // The measurement follows the actuators' effort, minus the load.
@@ -82,6 +97,16 @@ pub fn Rig.step(edit self) {
   seen = @in_transit[0]
   if @in_transit.size > @delay { _ = @in_transit.pop_front() }
   _ = @chain.update(seen, elapsed)
+}
+
+// Lets the process run with no readings for this long, and then gives the chain one.
+pub fn Rig.lose_meter(edit self, time: Duration) {
+  (interval, spacing) = (@interval, @spacing)
+  @interval = time
+  @spacing = :even
+  @step()
+  @interval = interval
+  @spacing = spacing
 }
 
 // Makes an actuator's real effect differ from what the chain was told.
