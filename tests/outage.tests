@@ -1,5 +1,8 @@
 // The meter stops for a while, and then its readings come as often as before.
-import midrange { Actuator }
+import midrange { Actuator, Span, Steps, Tuning }
+import random { Rng }
+import ./chains { between, random_actuator, random_chain }
+import ./meter { Spacing }
 import ./rig { Rig, battery, generator }
 
 const strained_battery = Actuator { ..battery, start: 90.0 }
@@ -35,4 +38,48 @@ test "a load that came during an outage is met without overshoot" {
   rig.load = 40.0
   rig.lose_meter(1m)
   expect rig.run(1m).high < 1e-9 and rig.reading.is_near(0.0, 1e-6)
+}
+
+// Returns the lowest and highest readings through several outages, from a few readings long to an
+// hour.
+fn run_with_outages(edit rig: Rig, edit rng: Rng) -> Span {
+  var seen = rig.run(rig.interval * rng.between(1, 200))
+  for _ in 0..4 {
+    rig.lose_meter(rig.interval * rng.between(3, 36) * 10.pow(rng.below(4)))
+    after = rig.run(rig.response * rng.between(12, 30))
+    seen = Span(min(seen.low, after.low), max(seen.high, after.high))
+  }
+
+  seen
+}
+
+test "no outage makes handovers along a random smooth chain show in the measurement" (seed: u32) {
+  var rng = random.new(seed)
+  actuators = random_chain(edit rng).map(actuator => Actuator { ..actuator, steps: none })
+  var rig = Rig.new(actuators, Tuning { response: 1s * rng.between(1, 4), lag: 2s * rng.below(5) })
+  seen = run_with_outages(edit rig, edit rng)
+  expect seen.low > -1e-9 and seen.high < 1e-9
+}
+
+// Nothing can offset the part of a step that comes in an outage, so the measurement may be high.
+test "no outage makes a random step up leave the measurement low" (seed: u32) {
+  var rng = random.new(seed)
+  slow = Actuator {
+    ..generator,
+    resting_point: 0.0,
+    speed: between(edit rng, 0.1, 10.0),
+    steps: Steps { size: 400.0 / F64(rng.between(8, 80)), rest_time: 1s * rng.below(20) },
+    handover: 1s * rng.below(30),
+  }
+
+  var rig = Rig.new([strained_battery, slow])
+  expect run_with_outages(edit rig, edit rng).low > -1e-9
+}
+
+test "however it's read, a random actuator doesn't overshoot a load" (seed: u32) {
+  var rng = random.new(seed)
+  lone = Rig.new([random_actuator(edit rng, 100.0, 10, false)])
+  load = between(edit rng, 0.0, lone.chain.output().room.up)
+  var rig = Rig { ..lone, load, spacing: each(Spacing.all) }
+  expect run_with_outages(edit rig, edit rng).high < 1e-9
 }
