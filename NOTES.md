@@ -29,6 +29,8 @@
 - A middle actuator only gets back into its band once the one before it has been pushed across its own band. If the middle one is barely outside a very narrow band, the next one can creep for hours. The measurement doesn't show it.
 - If noise is more than the quickest actuator can follow, the shift that this would cause in the measurement is trimmed away, with a time constant of 20 response times. Clean readings get no trim.
 - Readings go on being averaged for up to 100 response times after the noise has stopped.
-- After a long gap between readings, the next is expected to be as long. So for up to a `lag`, a sluggish measurement is hurried less.
+- An outage counts in full toward a stepped actuator's rest, and for where the actuators have got to. Otherwise it counts as one usual gap, so a meter that's often out slows the chain down.
+- The usual gap is the longest recent one, and fades with a time constant of a response time, or four readings if that's longer. Before the first reading, it's the response time.
+- After a long gap between readings, a sluggish measurement is hurried less for up to a `lag`, in case the next is as long.
 - A reading with no elapsed time is ignored, and the commands in force are returned.
 - So that floats neither overflow nor lose a step, numbers must be within 1e30 of zero, speeds, effects and steps at least 1e-30 in size, and a step at least 1e-9 of either end of its range. A stepped actuator's range, resting point and start must be on its steps.

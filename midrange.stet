@@ -6,7 +6,8 @@ pub module
 must only panic explicitly
 
 import ./src/actuator { is_usable }
-import ./src/drive { Drive, total_effort, overflowed }
+import ./src/cadence { Cadence, Timing }
+import ./src/drive { Drive, effort_after, total_effort, overflowed }
 import ./src/feedback { Feedback }
 import ./src/handover { Planner, accepted_effort, quickest_target }
 import ./src/span
@@ -65,6 +66,7 @@ pub data Output {
 
 pub type Chain {
   drives: List<Drive>,
+  cadence: Cadence,
   feedback: Feedback,
   planner: Planner,
   pub readonly setpoint: F64,
@@ -101,6 +103,7 @@ pub fn Chain.new(actuators: [Actuator], setpoint: F64, tuning: Tuning) -> Chain
   }
 
   Chain {
+    cadence: Cadence.new(tuning.response),
     feedback: Feedback.new(tuning, total_effort(drives)),
     planner: Planner.new(drives.size, tuning.response),
     drives,
@@ -128,8 +131,9 @@ pub fn Chain.update(edit self, reading: F64, elapsed: Duration) -> Output fails 
   claim @drives.size == old @drives.size
   claim identical(@setpoint, old @setpoint) and @feedback.tuning == old @feedback.tuning
   claim if succeeds and elapsed > 0s {
-    every i, drive in @drives {
-      drive.may_follow((old @drives)[i], elapsed) and drive.has_traveled((old @drives)[i], elapsed)
+    timing = (old @cadence).timing(elapsed)
+    @cadence.usual_gap() >= elapsed and every i, drive in @drives {
+      drive.may_follow((old @drives)[i], elapsed) and drive.has_traveled((old @drives)[i], timing)
     }
   }
 
@@ -138,59 +142,64 @@ pub fn Chain.update(edit self, reading: F64, elapsed: Duration) -> Output fails 
   }
 
   claim if succeeds and elapsed > 0s {
-    demand = (old @feedback).next_demand(@setpoint - reading, elapsed)
-    makes_up(demand.now, @drives, (old @drives)[0], elapsed)
+    delivered = effort_after(old @drives, elapsed)
+    timing = (old @cadence).timing(elapsed)
+    demand = (old @feedback).next_demand(@setpoint - reading, delivered, timing)
+    makes_up(demand.now, @drives, (old @drives)[0], timing)
   }
 
   if not is_usable(reading) { fail :bad_reading }
   if elapsed < 0s { fail :negative_time }
   if elapsed == 0s { return @output() }
 
-  demand = @feedback.demand(@setpoint - reading, elapsed)
-  targets = @planner.targets(@drives, demand, elapsed)
-  move_all(edit @drives, targets, demand.now, elapsed)
+  timing = @cadence.timing(elapsed)
+  @cadence.record(elapsed)
+
+  demand = @feedback.demand(@setpoint - reading, effort_after(@drives, elapsed), timing)
+  targets = @planner.targets(@drives, demand, timing)
+  move_all(edit @drives, targets, demand.now, timing)
 
   unanswered = unanswered_error(@drives, demand)
-  @feedback.record(total_effort(@drives), accepted_effort(@drives, demand), unanswered)
+  @feedback.record(accepted_effort(@drives, demand), unanswered)
   @output()
 }
 
-// Moves the drives on by `elapsed`, and shares `effort` between them.
-fn move_all(edit drives: List<Drive>, targets: [F64], effort: F64, elapsed: Duration) {
-  require drives.size >= 1, targets.size == drives.size, elapsed >= 0s
+// Moves the drives on by one reading, and shares `effort` between them.
+fn move_all(edit drives: List<Drive>, targets: [F64], effort: F64, timing: Timing) {
+  require drives.size >= 1, targets.size == drives.size
 
   spec before = old drives
 
   claim drives.size == before.size
   claim every i, drive in drives {
-    drive.may_follow(before[i], elapsed) and drive.has_traveled(before[i], elapsed)
+    drive.may_follow(before[i], timing.elapsed) and drive.has_traveled(before[i], timing)
   }
 
   claim every i in 1..drives.size {
-    follows_plan(drives[i], before[i], before[i - 1], targets[i], elapsed)
+    follows_plan(drives[i], before[i], before[i - 1], targets[i], timing)
   }
 
-  claim makes_up(effort, drives, before[0], elapsed)
+  claim makes_up(effort, drives, before[0], timing)
 
   // The slowest goes first, so that each is judged by the quicker one's last command.
   for i in reverse 1..drives.size {
     invariant every k in i..drives.size {
-      drives[k].may_follow(before[k], elapsed)
-        and drives[k].has_traveled(before[k], elapsed)
-        and follows_plan(drives[k], before[k], before[k - 1], targets[k], elapsed)
+      drives[k].may_follow(before[k], timing.elapsed)
+        and drives[k].has_traveled(before[k], timing)
+        and follows_plan(drives[k], before[k], before[k - 1], targets[k], timing)
     }
 
     stays_put = drives[i - 1].is_comfortable()
     drives[i] = if stays_put {
-      drives[i].held(elapsed)
+      drives[i].held(timing)
     } else {
-      drives[i].toward(targets[i], elapsed)
+      drives[i].toward(targets[i], timing)
     }
   }
 
   // The quickest takes whatever is left, which both absorbs the error and offsets those moves.
   target = quickest_target(drives[0], effort - total_effort(drives[1..]))
-  drives[0] = drives[0].toward(target, elapsed)
+  drives[0] = drives[0].toward(target, timing)
 }
 
 // Returns the commands that are in force. Before the first reading, they're the starting positions.
@@ -240,21 +249,21 @@ spec fn follows_plan(
   before: Drive,
   quicker: Drive,
   target: F64,
-  elapsed: Duration,
+  timing: Timing,
 ) -> Bool {
   (if quicker.is_in_band() { drive.command == before.command })
-    and (if quicker.is_out_of_band() { drive.heads_for(before, target, elapsed) })
+    and (if quicker.is_out_of_band() { drive.heads_for(before, target, timing) })
 }
 
 // Whether the quickest drive, which was as `before`, heads for the position at which the chain's
 // efforts add up to `effort`. So wherever the others have gone, it offsets them as far as it can.
 // A stepped one stays where it is if that's within 0.6 of a step.
-spec fn makes_up(effort: F64, drives: [Drive], before: Drive, elapsed: Duration) -> Bool {
+spec fn makes_up(effort: F64, drives: [Drive], before: Drive, timing: Timing) -> Bool {
   if drives.size == 0 { return false }
   target = (effort - total_effort(drives[1..])) / before.actuator.effect
   is_near =
     before.actuator.steps is some(steps) and target.is_near(before.command, 0.6 * steps.size)
-  drives[0].heads_for(before, if is_near { before.command } else { target }, elapsed)
+  drives[0].heads_for(before, if is_near { before.command } else { target }, timing)
 }
 
 // Whether the output has exactly the drives' commands, so that what's proved of them is true of it.

@@ -19,8 +19,10 @@ fn widest_actuator(effect: F64, is_stepped: Bool) -> Actuator {
 }
 
 fn expect_safe_working(take chain: Chain, reading: F64, elapsed: Duration) {
-  demand = chain.feedback.demand(chain.setpoint - reading, elapsed)
-  targets = chain.planner.targets(chain.drives, demand, elapsed)
+  timing = chain.cadence.timing(elapsed)
+  delivered = effort_after(chain.drives, elapsed)
+  demand = chain.feedback.demand(chain.setpoint - reading, delivered, timing)
+  targets = chain.planner.targets(chain.drives, demand, timing)
   working = [
     demand.now,
     demand.settled.value,

@@ -1,13 +1,17 @@
 // Keeps one actuator within its limits. The rest of the package only proposes where an actuator
 // should go, and every command comes from here.
 import ./actuator { Actuator }
+import ./cadence { Timing }
 import ./span { Span }
 import ./steps { Steps }
 
 pub type Drive {
   pub readonly actuator: Actuator,
   pub readonly command: F64,
-  // Where it's expected to be. A stepped actuator's command jumps, and this follows at its speed.
+  // Where it had got to at the last reading, by following its commands at its speed.
+  reached: F64,
+  // Where it's expected to be at the next. A stepped actuator's command jumps, so this can trail
+  // it.
   position: F64,
   // The rest are for a stepped actuator: the number of the step that it's been sent to, how many
   // steps that move was, and how long ago it was ordered.
@@ -17,6 +21,7 @@ pub type Drive {
 }
   claim @actuator.is_sound()
   claim @actuator.range.low <= @command <= @actuator.range.high
+  claim @actuator.range.low <= @reached <= @actuator.range.high
   claim @actuator.range.low <= @position <= @actuator.range.high
   claim if @actuator.steps is some(steps) { steps.has_step(@actuator.range, @step) }
   claim if @actuator.steps is none { @position == @command }
@@ -28,25 +33,32 @@ pub fn Drive.new(actuator: Actuator) -> Drive {
   claim result.starts_as(actuator)
 
   start = actuator.first_position()
-  steps = actuator.steps else return Drive { actuator, command: start, position: start }
+  steps = actuator.steps
+    else return Drive { actuator, command: start, reached: start, position: start }
   step = steps.nearest(actuator.range, start)
   command = steps.position_of(actuator.range, step)
   proof steps.starts_close(actuator.range, actuator.resting_point, start, step, command)
-  Drive { actuator, command, position: command, step, since_move: steps.still_for }
+  Drive {
+    actuator,
+    command,
+    reached: command,
+    position: command,
+    step,
+    since_move: steps.still_for,
+  }
 }
 
-// Returns the drive as it is `elapsed` later, having gone as far toward `target` as it may.
-pub fn Drive.toward(self, target: F64, elapsed: Duration) -> Drive {
-  require elapsed >= 0s
-
-  claim result.may_follow(self, elapsed)
-  claim result.heads_for(self, target, elapsed)
-  claim result.has_traveled(self, elapsed)
+// Returns the drive as it is at the next reading, having gone as far toward `target` as it may.
+pub fn Drive.toward(self, target: F64, timing: Timing) -> Drive {
+  claim result.may_follow(self, timing.elapsed)
+  claim result.heads_for(self, target, timing)
+  claim result.has_traveled(self, timing)
 
   if target.is_nan() { overflowed() }
-  if @actuator.steps is some(steps) { return @stepped_toward(steps, target, elapsed) }
-  command = @position_after(target, elapsed)
-  Drive { ..self, command, position: command }
+  if @actuator.steps is some(steps) { return @stepped_toward(steps, target, timing) }
+  command = @travel(@command, target, timing.horizon)
+  proof reaches_further(@command, @actuator.speed, timing.horizon, timing.elapsed)
+  Drive { ..self, command, reached: @reached_after(timing.elapsed), position: command }
 }
 
 // This is the package's only panic. The limits on its numbers keep the working far from overflow,
@@ -56,39 +68,43 @@ pub fn overflowed() -> never {
   panic("the limits on a chain's numbers keep a target from being NaN")
 }
 
-// Returns the drive as it is `elapsed` later, with the same command.
-pub fn Drive.held(self, elapsed: Duration) -> Drive {
-  require elapsed >= 0s
+// Returns the drive as it is at the next reading, with the same command.
+pub fn Drive.held(self, timing: Timing) -> Drive {
+  claim result.may_follow(self, timing.elapsed) and result.command == @command
+  claim result.has_traveled(self, timing)
 
-  claim result.may_follow(self, elapsed) and result.command == @command
-  claim result.has_traveled(self, elapsed)
+  reached = @reached_after(timing.elapsed)
+  position = if @actuator.steps is none {
+    @command
+  } else {
+    @travel(reached, @command, timing.horizon)
+  }
 
-  position = @position_after(@command, elapsed)
-  Drive { ..self, position, since_move: @since_move + elapsed }
+  Drive { ..self, reached, position, since_move: @since_move + timing.elapsed }
 }
 
-fn Drive.stepped_toward(self, steps: Steps, target: F64, elapsed: Duration) -> Drive {
-  require elapsed >= 0s
+fn Drive.stepped_toward(self, steps: Steps, target: F64, timing: Timing) -> Drive {
   proved require identical(@actuator.steps, some(steps)), not target.is_nan()
 
-  claim result.may_follow(self, elapsed)
-  claim result.heads_for(self, target, elapsed)
-  claim result.has_traveled(self, elapsed)
+  claim result.may_follow(self, timing.elapsed)
+  claim result.heads_for(self, target, timing)
+  claim result.has_traveled(self, timing)
 
-  waited = @since_move + elapsed
+  waited = @since_move + timing.elapsed
   has_rested =
     waited >= steps.rest_time and @steps_in(steps, waited - steps.rest_time) >= F64(@last_move)
-  if not has_rested { return @held(elapsed) }
+  if not has_rested { return @held(timing) }
 
   wanted = steps.nearest(@actuator.range, target)
   count = whole_steps(@steps_in(steps, waited), (wanted - @step).abs())
-  if count == 0 { return @held(elapsed) }
+  if count == 0 { return @held(timing) }
 
   step = if wanted > @step { @step + count } else { @step - count }
   prove if wanted > @step { F64(step) <= F64(wanted) } else { F64(step) >= F64(wanted) }
   command = steps.position_of(@actuator.range, step)
-  position = @position_after(command, elapsed)
-  Drive { ..self, command, position, step, last_move: count, since_move: 0s }
+  reached = @reached_after(timing.elapsed)
+  position = @travel(reached, command, timing.horizon)
+  Drive { ..self, command, reached, position, step, last_move: count, since_move: 0s }
 }
 
 // Rounds down, to no more than `most`.
@@ -105,20 +121,30 @@ fn Drive.steps_in(self, steps: Steps, time: Duration) -> F64 {
   @actuator.speed * time.float_seconds() / steps.size
 }
 
-// Where it would be after heading for the target for this long.
-fn Drive.position_after(self, target: F64, elapsed: Duration) -> F64 {
-  proved require not target.is_nan(), elapsed >= 0s
+// Where it has got to, this long after the last reading.
+fn Drive.reached_after(self, elapsed: Duration) -> F64 {
+  proved require elapsed >= 0s
+
+  claim @actuator.range.low <= result <= @actuator.range.high
+  claim is_toward(@reached, @command, @actuator.speed * elapsed.float_seconds(), result)
+
+  @travel(@reached, @command, elapsed)
+}
+
+// Where it would be after heading from one position toward a target for this long.
+fn Drive.travel(self, from: F64, target: F64, time: Duration) -> F64 {
+  proved require @actuator.range.has(from), not target.is_nan(), time >= 0s
 
   spec range = @actuator.range
-  spec reach = @actuator.speed * elapsed.float_seconds()
+  spec reach = @actuator.speed * time.float_seconds()
 
   claim range.low <= result <= range.high
-  claim @position - reach <= result <= @position + reach
-  claim is_toward(@position, target.clamp(range.low, range.high), reach, result)
+  claim from - reach <= result <= from + reach
+  claim is_toward(from, target.clamp(range.low, range.high), reach, result)
 
   prove reach >= 0.0
-  proof clamps_toward(range, @position, reach, target)
-  @positions_within(elapsed).nearest(target)
+  proof clamps_toward(range, from, reach, target)
+  @positions_within(from, time).nearest(target)
 }
 
 proof fn clamps_toward(range: Span, from: F64, reach: F64, target: F64) {
@@ -132,23 +158,35 @@ proof fn clamps_toward(range: Span, from: F64, reach: F64, target: F64) {
   claim is_toward(from, target.clamp(range.low, range.high), reach, at)
 }
 
-fn Drive.positions_within(self, elapsed: Duration) -> Span {
-  reach = @actuator.speed * elapsed.float_seconds()
-  Span(@actuator.range.nearest(@position - reach), @actuator.range.nearest(@position + reach))
+proof fn reaches_further(from: F64, speed: F64, short: Duration, long: Duration) {
+  require -1e30 <= from <= 1e30, 1e-30 <= speed <= 1e30, 0s <= short <= long
+
+  spec near = speed * short.float_seconds()
+  spec far = speed * long.float_seconds()
+
+  claim from - far <= from - near and from + near <= from + far
+
+  prove 0.0 <= short.float_seconds() <= long.float_seconds() <= 1e13
+  prove 0.0 <= near <= far <= 1e44
 }
 
-// The efforts that it could deliver after `elapsed`.
-pub fn Drive.effort_within(self, elapsed: Duration) -> Span {
-  @positions_within(elapsed).times(@actuator.effect)
+fn Drive.positions_within(self, from: F64, time: Duration) -> Span {
+  reach = @actuator.speed * time.float_seconds()
+  Span(@actuator.range.nearest(from - reach), @actuator.range.nearest(from + reach))
 }
 
-// The effort that it's delivering now.
+// The efforts that it could move on to in this time.
+pub fn Drive.effort_within(self, time: Duration) -> Span {
+  @positions_within(@position, time).times(@actuator.effect)
+}
+
+// The effort that it's expected to deliver at the next reading.
 pub fn Drive.effort(self) -> F64 { @position * @actuator.effect }
 
 // The effort that it will deliver once it has arrived.
 pub fn Drive.commanded_effort(self) -> F64 { @command * @actuator.effect }
 
-// How much further it could raise the measurement, from where it is now.
+// How much further it could raise the measurement, from where it's expected to be.
 pub fn Drive.effort_to_raise(self) -> F64 {
   claim result >= 0.0
   claim result
@@ -180,6 +218,13 @@ pub fn total_effort(drives: [Drive]) -> F64 {
   drives.sum(drive => drive.effort())
 }
 
+// The effort that the drives are delivering, this long after the last reading.
+pub fn effort_after(drives: [Drive], elapsed: Duration) -> F64 {
+  require elapsed >= 0s
+
+  drives.sum(drive => drive.reached_after(elapsed) * drive.actuator.effect)
+}
+
 pub fn Drive.is_comfortable(self) -> Bool {
   claim if @is_in_band() { result }
   claim if @is_out_of_band() { not result }
@@ -204,7 +249,7 @@ pub spec fn Drive.is_out_of_band(self) -> Bool {
 
 pub spec fn Drive.starts_as(self, actuator: Actuator) -> Bool {
   start = actuator.start else actuator.resting_point
-  identical(@actuator, actuator) and @position == @command and match actuator.steps {
+  identical(@actuator, actuator) and @reached == @position == @command and match actuator.steps {
     none => @command == start
     some(steps) => {
       F64(@step) == steps.number_at(actuator.range, start)
@@ -246,14 +291,14 @@ spec fn Drive.has_stepped(self, before: Drive, steps: Steps, elapsed: Duration) 
 
 // Whether it has gone as far toward the target as its range, speed and rest allow, and no further.
 // An actuator that never moved would meet `may_follow`, but not this.
-pub spec fn Drive.heads_for(self, before: Drive, target: F64, elapsed: Duration) -> Bool {
+pub spec fn Drive.heads_for(self, before: Drive, target: F64, timing: Timing) -> Bool {
   actuator = before.actuator
   goal = target.clamp(actuator.range.low, actuator.range.high)
-  steps = actuator.steps
-    else return is_toward(before.command, goal, actuator.speed * elapsed.float_seconds(), @command)
+  reach = actuator.speed * timing.horizon.float_seconds()
+  steps = actuator.steps else return is_toward(before.command, goal, reach, @command)
 
   wanted = steps.number_at(actuator.range, goal)
-  waited = before.since_move + elapsed
+  waited = before.since_move + timing.elapsed
   travel_time = waited - steps.rest_time
   has_rested = travel_time >= 0s
     and F64(before.last_move) <= actuator.speed * travel_time.float_seconds() / steps.size
@@ -264,9 +309,15 @@ pub spec fn Drive.heads_for(self, before: Drive, target: F64, elapsed: Duration)
     and (F64(@step) == wanted or not has_rested or not could_go_further)
 }
 
-// Whether it's expected to have followed its command at full speed.
-pub spec fn Drive.has_traveled(self, before: Drive, elapsed: Duration) -> Bool {
-  is_toward(before.position, @command, @actuator.speed * elapsed.float_seconds(), @position)
+// Whether it's taken to have followed its last command at full speed, and to follow this one so.
+pub spec fn Drive.has_traveled(self, before: Drive, timing: Timing) -> Bool {
+  speed = @actuator.speed
+  is_toward(before.reached, before.command, speed * timing.elapsed.float_seconds(), @reached)
+    and if @actuator.steps is none {
+      @position == @command
+    } else {
+      is_toward(@reached, @command, speed * timing.horizon.float_seconds(), @position)
+    }
 }
 
 // Whether `at` is the goal, or else is as near to it as a move of `reach` from `from` gets.

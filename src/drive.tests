@@ -1,21 +1,23 @@
 const valve = Actuator { range: Span(0.0, 100.0), speed: 10.0, resting_point: 50.0 }
 
+fn after(elapsed: Duration) -> Timing { Timing { elapsed, horizon: elapsed } }
+
 expect Drive.new(valve).command == 50.0
 expect Drive.new(Actuator { ..valve, start: 20.0 }).command == 20.0
 
 test "a target within reach is met exactly" {
-  expect Drive.new(valve).toward(53.3, 1s).command == 53.3
+  expect Drive.new(valve).toward(53.3, after(1s)).command == 53.3
 }
 
 test "a distant target is approached at full speed" {
-  expect Drive.new(valve).toward(90.0, 500ms).command == 55.0
-  expect Drive.new(valve).toward(0.0, 2s).command == 30.0
-  expect Drive.new(valve).toward(0.0, 0s).command == 50.0
+  expect Drive.new(valve).toward(90.0, after(500ms)).command == 55.0
+  expect Drive.new(valve).toward(0.0, after(2s)).command == 30.0
+  expect Drive.new(valve).toward(0.0, after(0s)).command == 50.0
 }
 
 test "a target outside the range stops at its end" {
-  expect Drive.new(valve).toward(each(101.0, F64.infinity()), 1h).command == 100.0
-  expect Drive.new(valve).toward(each(-1.0, -F64.infinity()), 1h).command == 0.0
+  expect Drive.new(valve).toward(each(101.0, F64.infinity()), after(1h)).command == 100.0
+  expect Drive.new(valve).toward(each(-1.0, -F64.infinity()), after(1h)).command == 0.0
 }
 
 // It takes 2s to travel one step.
@@ -27,32 +29,37 @@ const bank = Actuator {
 }
 
 test "a stepped actuator goes to the nearest step in its range" {
-  expect Drive.new(bank).toward(49.0, 1s).command == 40.0
-  expect Drive.new(bank).toward(51.0, 1s).command == 60.0
-  expect Drive.new(bank).toward(F64.infinity(), 1s).command == 100.0
-  expect Drive.new(bank).toward(-500.0, 1s).command == 0.0
+  expect Drive.new(bank).toward(49.0, after(1s)).command == 40.0
+  expect Drive.new(bank).toward(51.0, after(1s)).command == 60.0
+  expect Drive.new(bank).toward(F64.infinity(), after(1s)).command == 100.0
+  expect Drive.new(bank).toward(-500.0, after(1s)).command == 0.0
 }
 
 test "its position follows its command at its speed" {
-  moved = Drive.new(bank).toward(80.0, 1s)
-  expect moved.position == 50.0 and moved.held(2s).position == 70.0
-  expect moved.held(1m).position == 80.0
+  moved = Drive.new(bank).toward(80.0, after(1s))
+  expect moved.reached == 40.0 and moved.position == 50.0
+
+  later = moved.held(Timing { elapsed: 2s, horizon: 1s })
+  expect later.reached == 60.0 and later.position == 70.0
+  expect moved.held(after(1m)).position == 80.0
 }
 
 test "its rest starts when it arrives" {
-  moved = Drive.new(bank).toward(80.0, 1s)
-  expect moved.held(1m).toward(0.0, 4s - 1us).command == 80.0
-  expect moved.held(1m).toward(0.0, 4s).command == 0.0
+  moved = Drive.new(bank).toward(80.0, after(1s))
+  expect moved.held(after(1m)).toward(0.0, after(4s - 1us)).command == 80.0
+  expect moved.held(after(1m)).toward(0.0, after(4s)).command == 0.0
 }
 
 test "it starts with a rest, unless it's known to have had one" {
   drive = Drive.new(Actuator { ..bank, steps: Steps { size: 20.0, rest_time: 1m } })
-  expect drive.toward(0.0, 59s).command == 40.0 and drive.toward(0.0, 1m).command == 0.0
+  expect drive.toward(0.0, after(59s)).command == 40.0
+    and drive.toward(0.0, after(1m)).command == 0.0
 }
 
 test "a jump is no longer than its speed allows for the time since the last" {
   drive = Drive.new(Actuator { ..bank, steps: Steps { size: 20.0 } })
-  expect drive.toward(100.0, 1.9s).command == 40.0 and drive.toward(100.0, 5s).command == 80.0
+  expect drive.toward(100.0, after(1.9s)).command == 40.0
+    and drive.toward(100.0, after(5s)).command == 80.0
 }
 
 test "steps that floats can't hold still reach the end of the range, and count as comfortable" {
@@ -64,5 +71,5 @@ test "steps that floats can't hold still reach the end of the range, and count a
   }
 
   expect Drive.new(tenths).is_comfortable()
-  expect Drive.new(tenths).toward(1.0, 1s).command == 0.7
+  expect Drive.new(tenths).toward(1.0, after(1s)).command == 0.7
 }

@@ -1,8 +1,9 @@
 // Turns the error in the measurement into a demand for effort. Effort is in the measurement's own
 // unit: it's the sum of each actuator's position times its effect.
 //
-// This is a PI controller whose integral is a lagged copy of the effort that was really delivered.
+// This is a PI controller whose integral is a lagged copy of the effort that the drives took on.
 // So it can't wind up while the actuators are at their limits.
+import ./cadence { Timing }
 import ./noise { Estimate, NoiseFilter, longest_glitch, time_scale }
 
 // The trim's time constant, in units of `time_scale`. With a shorter one, the errors that go
@@ -38,10 +39,13 @@ pub data Demand {
 
 pub type Feedback {
   pub readonly tuning: Tuning,
-  delivered: Lagged,
-  // This is the same, but as if the quickest actuator had no steps. If the integral followed those,
-  // a correction of less than a step would be forgotten at each reading, and never add up to one.
-  accepted: Lagged,
+  // How much of the delivered effort the measurement shows so far.
+  felt: F64,
+  // The effort that the drives last took on, as if the quickest had no steps, and how much of that
+  // the measurement would show. If the integral followed the steps, a correction of less than one
+  // would be forgotten at each reading, and never add up to one.
+  accepted: F64,
+  integral: F64,
   filter: NoiseFilter,
   // How long the next reading may take to come. A long gap is remembered for up to a lag.
   expected_gap: Duration = 0s,
@@ -50,69 +54,67 @@ pub type Feedback {
   trim: F64 = 0.0,
 }
 
-// The effort since the last reading, and how much of it the measurement shows so far.
-type Lagged { effort: F64, felt: F64 }
-
-fn Lagged.advance(edit self, share: F64) { @felt += share * (@effort - @felt) }
-
 // The measurement is taken to have settled under the given effort.
 pub fn Feedback.new(tuning: Tuning, effort: F64) -> Feedback {
-  settled = Lagged { effort, felt: effort }
-  Feedback { tuning, delivered: settled, accepted: settled, filter: NoiseFilter.new(effort) }
+  Feedback {
+    tuning,
+    felt: effort,
+    accepted: effort,
+    integral: effort,
+    filter: NoiseFilter.new(effort),
+  }
 }
 
-// The error is the setpoint minus the reading.
-pub fn Feedback.demand(edit self, error: F64, elapsed: Duration) -> Demand {
-  require elapsed > 0s
+// The error is the setpoint minus the reading, which was taken under the delivered effort.
+pub fn Feedback.demand(edit self, error: F64, delivered: F64, timing: Timing) -> Demand {
+  require timing.horizon > 0s
 
   // The trim is never more than the noise could explain, so clean readings get none.
   claim if result.noise >= 0.0 { not (@trim > result.noise or @trim < -result.noise) }
 
+  Timing { elapsed, horizon } = timing
   shown = share_done(elapsed, @tuning.lag)
-  @delivered.advance(shown)
-  @accepted.advance(shown)
+  @felt += shown * (delivered - @felt)
+  @integral += shown * (@accepted - @integral)
 
+  // The last reading of a burst comes soon after the others, but its kick stays in force for a
+  // whole gap. At the gain for frequent readings, each burst would overshoot more than the last.
   @expected_gap = max(elapsed, min(@expected_gap, @tuning.lag) - elapsed)
-  gain = @gain(elapsed, shown)
-  needed = @delivered.felt + error
-  scale = time_scale(@tuning.response, elapsed)
-  time = elapsed.float_seconds() / scale.float_seconds()
+  gain = min(@tuning.gain_for(horizon), @tuning.gain_for(@expected_gap))
+
+  needed = @felt + error
+  scale = time_scale(@tuning.response, horizon)
+  time = horizon.float_seconds() / scale.float_seconds()
   settled = @filter.estimate(needed, time)
   noise = @filter.noise()
   @trim = (@trim + time / trim_time * (@unanswered - @trim)).clamp(-noise, noise)
   Demand {
-    now: @accepted.felt + gain * (needed + @trim - @accepted.felt),
+    now: @integral + gain * (needed + @trim - @integral),
     settled,
     glitch_time: if @filter.has_glitches() { scale * longest_glitch } else { 0s },
-    error: settled.value - @delivered.felt,
+    error: settled.value - @felt,
     noise,
     gain,
   }
 }
 
 // Returns what `demand` would. This is for claims, which can't make a call that edits.
-pub fn Feedback.next_demand(self, error: F64, elapsed: Duration) -> Demand {
-  require elapsed > 0s
+pub fn Feedback.next_demand(self, error: F64, delivered: F64, timing: Timing) -> Demand {
+  require timing.horizon > 0s
 
   var feedback = copy self
-  feedback.demand(error, elapsed)
+  feedback.demand(error, delivered, timing)
 }
 
 // This is about lag / response for frequent readings. It tends to 1 for rare ones, so a long gap
 // doesn't cause an overshoot.
-fn Feedback.gain(self, elapsed: Duration, shown: F64) -> F64 {
-  gain = share_done(elapsed, @tuning.response) / shown
-  if @expected_gap == elapsed { return gain }
-
-  // The last reading of a burst comes soon after the others, but its kick stays in force for a
-  // whole gap. At the gain for frequent readings, each burst would overshoot more than the last.
-  min(gain, share_done(@expected_gap, @tuning.response) / share_done(@expected_gap, @tuning.lag))
+fn Tuning.gain_for(self, gap: Duration) -> F64 {
+  share_done(gap, @response) / share_done(gap, @lag)
 }
 
 // Says what became of the last demand.
-pub fn Feedback.record(edit self, delivered: F64, accepted: F64, unanswered: F64) {
-  @delivered.effort = delivered
-  @accepted.effort = accepted
+pub fn Feedback.record(edit self, accepted: F64, unanswered: F64) {
+  @accepted = accepted
   @unanswered = unanswered
 }
 

@@ -1,5 +1,6 @@
 // Decides how the effort is shared along the chain. It only proposes targets: the drives enforce
 // the limits. It works in effort and not in positions, so that units and directions drop out.
+import ./cadence { Timing }
 import ./drive { Drive, total_effort }
 import ./feedback { Demand, share_done }
 import ./span { Span }
@@ -29,8 +30,8 @@ pub spec fn Planner.drive_count(self) -> Int { @debts.size }
 
 // Returns a target position for each drive. The quickest's is just its command, since that one
 // takes whatever is left once the others have moved.
-pub fn Planner.targets(edit self, drives: [Drive], demand: Demand, elapsed: Duration) -> List<F64> {
-  require drives.size >= 1, drives.size == @debts.size == @courses.size, elapsed >= 0s
+pub fn Planner.targets(edit self, drives: [Drive], demand: Demand, timing: Timing) -> List<F64> {
+  require drives.size >= 1, drives.size == @debts.size == @courses.size
 
   claim result.size == drives.size == @drive_count()
 
@@ -45,7 +46,7 @@ pub fn Planner.targets(edit self, drives: [Drive], demand: Demand, elapsed: Dura
 
   // The slower ones may move as far as the quickest can make up for in this same update. If it's
   // already short of the demand, they may help it, but not add to the shortfall.
-  cover = cover_of(drives[0], elapsed)
+  cover = cover_of(drives[0], timing.horizon)
   allowed = Span(demand.now - cover.high, demand.now - cover.low).stretched_to(slower_effort)
 
   // The stepped ones go first, since a step can't be slowed down once it's ordered.
@@ -53,12 +54,12 @@ pub fn Planner.targets(edit self, drives: [Drive], demand: Demand, elapsed: Dura
     drive = drives[i]
     steps = drive.actuator.steps else continue
     grace = if drives[i - 1].is_comfortable() { 0s } else { demand.glitch_time }
-    change = @steps_due(i, drive, steps, strains[i - 1], grace, elapsed)
+    change = @steps_due(i, drive, steps, strains[i - 1], grace, timing)
     if allowed.nearest(slower_effort + change) != slower_effort {
       targets[i] += change / drive.actuator.effect
     }
 
-    moved = drive.toward(targets[i], elapsed)
+    moved = drive.toward(targets[i], timing)
     @debts[i].owed -= moved.commanded_effort() - drive.commanded_effort()
     slower_effort += moved.effort() - drive.effort()
   }
@@ -68,10 +69,10 @@ pub fn Planner.targets(edit self, drives: [Drive], demand: Demand, elapsed: Dura
     drive = drives[i]
     if drive.actuator.steps is not none { continue }
     strain = strains[i - 1] else continue
-    due = share_done(elapsed, @handover_of(drive)) * strain.excess
+    due = share_done(timing.horizon, @handover_of(drive)) * strain.excess
     change = allowed.nearest(slower_effort + due) - slower_effort
     targets[i] += Span.from_zero(strain.relief).nearest(change) / drive.actuator.effect
-    slower_effort += drive.toward(targets[i], elapsed).effort() - drive.effort()
+    slower_effort += drive.toward(targets[i], timing).effort() - drive.effort()
   }
 
   targets
@@ -79,8 +80,8 @@ pub fn Planner.targets(edit self, drives: [Drive], demand: Demand, elapsed: Dura
 
 // The efforts that the quickest drive can be counted on for. If it's stepped, that's the next
 // step each way, even while it rests, since the slower ones have to move first to make a step due.
-fn cover_of(quickest: Drive, elapsed: Duration) -> Span {
-  steps = quickest.actuator.steps else return quickest.effort_within(elapsed)
+fn cover_of(quickest: Drive, horizon: Duration) -> Span {
+  steps = quickest.actuator.steps else return quickest.effort_within(horizon)
   step = steps.size * quickest.actuator.effect.abs()
   range = quickest.actuator.effort_range()
   Span(range.nearest(quickest.effort() - step), range.nearest(quickest.effort() + step))
@@ -114,7 +115,7 @@ fn Planner.steps_due(
   steps: Steps,
   strain: Strain?,
   grace: Duration,
-  elapsed: Duration,
+  timing: Timing,
 ) -> F64 {
   require 0 <= index < @debts.size
 
@@ -126,11 +127,11 @@ fn Planner.steps_due(
   // What's owed lapses when a step that way would no longer help. But a glitch in the readings
   // looks like that too, so it's kept for the time of grace.
   edit debt = @debts[index]
-  debt.unneeded_for = if best == 0.0 { debt.unneeded_for + elapsed } else { 0s }
+  debt.unneeded_for = if best == 0.0 { debt.unneeded_for + timing.elapsed } else { 0s }
   if best == 0.0 and debt.unneeded_for <= grace { return 0.0 }
 
   useful = Span.from_zero(best)
-  owed = useful.nearest(useful.nearest(debt.owed) + share_done(elapsed, handover) * excess)
+  owed = useful.nearest(useful.nearest(debt.owed) + share_done(timing.horizon, handover) * excess)
   debt.owed = owed
   if owed.abs() < step { return 0.0 }
 

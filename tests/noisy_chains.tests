@@ -115,11 +115,7 @@ test "nor does it if there are fewer than four readings in a response time" {
   interval = each(2s, 5s)
 
   // This one is a close call: its load is within three tenths of the noise of needing no step.
-  close_calls: List<Int> = if shape == :wave and spacing == :bursts and interval == 2s {
-    [78]
-  } else {
-    []
-  }
+  close_calls: List<Int> = if shape == :spikes and spacing == :bursts { [78] } else { [] }
 
   expect late_seeds(100, shape, spacing, interval) == close_calls
 }

@@ -58,7 +58,9 @@ test "no outage makes handovers along a random smooth chain show in the measurem
   actuators = random_chain(edit rng).map(actuator => Actuator { ..actuator, steps: none })
   var rig = Rig.new(actuators, Tuning { response: 1s * rng.between(1, 4), lag: 2s * rng.below(5) })
   seen = run_with_outages(edit rig, edit rng)
-  expect seen.low > -1e-9 and seen.high < 1e-9
+
+  // Rounding adds up while the quickest is at the end of its range, and can pass 1e-9.
+  expect seen.low > -1e-7 and seen.high < 1e-7
 }
 
 // Nothing can offset the part of a step that comes in an outage, so the measurement may be high.

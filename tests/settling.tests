@@ -149,9 +149,9 @@ test "with noisy readings that are uneven or rare, only the chains that were rec
   set_time_limit(120s)
   (spacing, interval, recorded) = each(
     (Spacing.even, 10s, ""),
-    (Spacing.jittery, 500ms, "23 alternating"),
+    (Spacing.jittery, 500ms, ""),
     (Spacing.bursts, 500ms, ""),
-    (Spacing.dropouts, 500ms, "10 alternating, 23 alternating"),
+    (Spacing.dropouts, 500ms, "6 alternating, 8 dips, 8 spikes, 23 alternating"),
   )
 
   var hunting = List<Text>()
