@@ -51,6 +51,7 @@ pub data Rig {
   in_transit: Deque<F64> = Deque(),
   noise: F64 = 0.0,
   noise_shape: Shape = :uniform,
+  glitch: F64 = 0.0,
   readings_taken: Size = 0,
   rng: Rng = random.new(1),
   interval: Duration = tick,
@@ -96,7 +97,14 @@ pub fn Rig.step(edit self) {
   @readings_taken += 1
   seen = @in_transit[0]
   if @in_transit.size > @delay { _ = @in_transit.pop_front() }
-  _ = @chain.update(seen, elapsed)
+  _ = @chain.update(seen + @glitch, elapsed)
+}
+
+// Takes a step whose reading is out by this much.
+pub fn Rig.misread(edit self, error: F64) {
+  @glitch = error
+  @step()
+  @glitch = 0.0
 }
 
 // Lets the process run with no readings for this long, and then gives the chain one.
