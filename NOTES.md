@@ -22,7 +22,8 @@
 - The order of the chain is the user's, and isn't checked against the speeds.
 - A slow actuator ignores a kick that only hurries the measurement along. It moves when the quicker one would have to stay outside its band.
 - A stepped actuator waits longer for a mild strain than for a heavy one, and brief strains don't add up. It may then take several steps at once.
-- That wait starts again once the quicker one is in its band, or a step would no longer help. If the readings have glitched in the last 100 response times, a step has to be of no help for over two response times.
+- If the strain has more than doubled since the last reading, a step waits for the next reading to bear that out.
+- The wait for a step starts again once the quicker one is in its band, or a step would no longer help. If the readings have glitched in the last 100 response times, a step has to be of no help for over two response times.
 - A step is only taken if it ends a problem, or shrinks it by a quarter of the step. Holding the measurement comes before comfort. So a quick actuator can stay outside a band that's narrower than the next one's step.
 - A stepped quickest actuator can leave an error of up to 0.6 of a step.
 - A slow actuator only turns back if its load has changed, or the quicker ones can't hold the measurement, and in either case only for more than noise could explain. This stops hunting, but in a long or stepped chain it can leave a middle actuator outside its band until the load changes.

@@ -102,9 +102,10 @@ pub fn Chain.new(actuators: [Actuator], setpoint: F64, tuning: Tuning) -> Chain
     drives.push(Drive.new(each_actuator))
   }
 
+  room = room_of(drives)
   Chain {
     cadence: Cadence.new(tuning.response),
-    feedback: Feedback.new(tuning, total_effort(drives)),
+    feedback: Feedback.new(tuning, room.down + room.up, total_effort(drives)),
     planner: Planner.new(drives.size, tuning.response),
     drives,
     setpoint,

@@ -39,6 +39,8 @@ pub data Demand {
 
 pub type Feedback {
   pub readonly tuning: Tuning,
+  // How far the actuators together can move the measurement, from one extreme to the other.
+  reach: F64,
   // How much of the delivered effort the measurement shows so far.
   felt: F64,
   // The effort that the drives last took on, as if the quickest had no steps, and how much of that
@@ -55,9 +57,10 @@ pub type Feedback {
 }
 
 // The measurement is taken to have settled under the given effort.
-pub fn Feedback.new(tuning: Tuning, effort: F64) -> Feedback {
+pub fn Feedback.new(tuning: Tuning, reach: F64, effort: F64) -> Feedback {
   Feedback {
     tuning,
+    reach,
     felt: effort,
     accepted: effort,
     integral: effort,
@@ -82,7 +85,9 @@ pub fn Feedback.demand(edit self, error: F64, delivered: F64, timing: Timing) ->
   @expected_gap = max(elapsed, min(@expected_gap, @tuning.lag) - elapsed)
   gain = min(@tuning.gain_for(horizon), @tuning.gain_for(@expected_gap))
 
-  needed = @felt + error
+  // An error of the whole reach already calls for all that the chain has. A larger one would only
+  // swamp the averages, and it's likelier to be a fault in the meter.
+  needed = @felt + error.clamp(-@reach, @reach)
   scale = time_scale(@tuning.response, horizon)
   time = horizon.float_seconds() / scale.float_seconds()
   settled = @filter.estimate(needed, time)

@@ -14,9 +14,9 @@ pub const stepping_point = 0.6
 pub type Planner { default_handover: Duration, debts: List<Debt>, courses: List<Course> }
   claim @debts.size == @courses.size
 
-// The effort that a stepped drive would have taken over by now if it moved smoothly, and how long
-// it's been since a step would have helped.
-type Debt { owed: F64 = 0.0, unneeded_for: Duration = 0s }
+// The effort that a stepped drive would have taken over by now if it moved smoothly, how long it's
+// been since a step would have helped, and the quicker one's excess at the last reading.
+type Debt { owed: F64 = 0.0, unneeded_for: Duration = 0s, excess: F64 = 0.0 }
 
 pub fn Planner.new(drive_count: Size, response: Duration) -> Planner {
   Planner {
@@ -124,9 +124,11 @@ fn Planner.steps_due(
   excess = strain?.excess else 0.0
   handover = @handover_of(drive)
 
+  edit debt = @debts[index]
+  last_excess = replace(edit debt.excess, excess)
+
   // What's owed lapses when a step that way would no longer help. But a glitch in the readings
   // looks like that too, so it's kept for the time of grace.
-  edit debt = @debts[index]
   debt.unneeded_for = if best == 0.0 { debt.unneeded_for + timing.elapsed } else { 0s }
   if best == 0.0 and debt.unneeded_for <= grace { return 0.0 }
 
@@ -134,6 +136,9 @@ fn Planner.steps_due(
   owed = useful.nearest(useful.nearest(debt.owed) + share_done(timing.horizon, handover) * excess)
   debt.owed = owed
   if owed.abs() < step { return 0.0 }
+
+  // A step can't be taken back, so an excess that has just leaped needs a second reading.
+  if not Span.from_zero(2.0 * last_excess).has(excess) { return 0.0 }
 
   // It also takes the steps that would fall due while it rests.
   ahead = share_done(steps.rest_time, handover) * excess

@@ -24,7 +24,12 @@ pub fn unanswered_error(drives: [Drive], demand: Demand) -> F64 {
   // Nor does a load that's beyond its range count, or that would delay the recovery.
   capacity = quickest.effort_range().shifted(total_effort(drives[1..]))
   overload = capacity.excess_of(demand.settled.value)
+  if overload.abs() > capacity.high - capacity.low { return 0.0 }
+
+  // Wild readings can make it seem overloaded long after they've stopped, so an overload may cancel
+  // what went unanswered, but never outweigh it.
   accepted = accepted_effort(drives, demand)
   overdue = Span(-slack, slack).excess_of(accepted - total_effort(drives))
-  (demand.now - accepted) / demand.gain + overdue - overload
+  unanswered = (demand.now - accepted) / demand.gain + overdue
+  Span.from_zero(unanswered).nearest(unanswered - overload)
 }
