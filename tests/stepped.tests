@@ -95,3 +95,10 @@ test "a stepped quickest actuator hands its effort down too" {
   expect rig.command(0) == 60.0
   expect seen.low >= -5.0 and seen.high <= 5.0
 }
+
+test "a kick isn't held through a rest, for the measurement to overshoot" {
+  quick = Actuator { ..small, steps: Steps { size: 1.0, rest_time: each(10s, 1m), still_for: 1h } }
+  var rig = Rig.new([quick], Tuning { response: 2s, lag: each(6s, 1m) })
+  rig.chain.aim_at(2.0)
+  expect rig.run(20m).high < 3.0 and rig.command(0) == 52.0
+}
