@@ -1,4 +1,6 @@
 import midrange { Actuator, Span, Steps, Tuning }
+import random
+import ./chains { between, random_actuator }
 import ./rig { Rig, large, small }
 
 fn generator(size: F64, rest_time: Duration = 1m) -> Actuator {
@@ -101,4 +103,30 @@ test "a kick isn't held through a rest, for the measurement to overshoot" {
   var rig = Rig.new([quick], Tuning { response: 2s, lag: each(6s, 1m) })
   rig.chain.aim_at(2.0)
   expect rig.run(20m).high < 3.0 and rig.command(0) == 52.0
+}
+
+test "a random stepped actuator takes the measurement no more than a step past its goal" (
+  seed: u32,
+) {
+  var rng = random.new(seed)
+  count = rng.between(4, 400)
+  drawn = random_actuator(edit rng, 100.0, count, true)
+  steps = drawn.steps else panic("it was drawn with steps")
+  actuator = Actuator { ..drawn, steps: Steps { ..steps, still_for: each(0s, 1h) } }
+  tuning = Tuning { response: 1s * rng.between(1, 4), lag: 1s * rng.below(120) }
+  var rig = Rig.new([actuator], tuning)
+  setpoint = between(edit rng, 0.0, rig.chain.output().room.up)
+  rig.chain.aim_at(setpoint)
+
+  step = 100.0 / F64(count)
+  expect rig.run(20m).high <= setpoint + step
+  expect rig.reading.is_near(setpoint, 0.6 * step + 0.01)
+}
+
+test "a stepped actuator that needs no rest still hurries a sluggish measurement" {
+  fine = Actuator { ..small, steps: Steps { size: 0.01 } }
+  var rig = Rig.new([fine], Tuning { response: 2s, lag: 20s })
+  rig.chain.aim_at(1.0)
+  _ = rig.run(2.1s)
+  expect rig.reading.is_near(0.632, 0.02)
 }
