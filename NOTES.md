@@ -25,7 +25,7 @@
 - If the strain has more than doubled since the last reading, a step waits for the next reading to bear that out.
 - The wait for a step starts again once the quicker one is in its band, or a step would no longer help. If the readings have glitched in the last 100 response times, a step has to be of no help for over two response times.
 - A step is only taken if it ends a problem, or shrinks it by a quarter of the step. Holding the measurement comes before comfort. So a quick actuator can stay outside a band that's narrower than the next one's step.
-- A stepped quickest actuator can leave an error of up to 0.6 of a step.
+- A stepped quickest actuator can leave an error of up to 0.6 of a step. It answers a wild reading like any other, and then has to stay there through its rest.
 - A slow actuator only turns back if its load has changed, or the quicker ones can't hold the measurement, and in either case only for more than noise could explain. This stops hunting, but in a long or stepped chain it can leave a middle actuator outside its band until the load changes.
 - A middle actuator only gets back into its band once the one before it has been pushed across its own band. If the middle one is barely outside a very narrow band, the next one can creep for hours. The measurement doesn't show it.
 - If noise is more than the quickest actuator can follow, the shift that this would cause in the measurement is trimmed away, with a time constant of 20 response times. Clean readings get no trim.

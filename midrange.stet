@@ -10,6 +10,7 @@ import ./src/cadence { Cadence, Timing }
 import ./src/drive { Drive, effort_after, total_effort, overflowed }
 import ./src/feedback { Feedback }
 import ./src/handover { Planner, accepted_effort, quickest_target }
+import ./src/kick { safe_effort }
 import ./src/span
 import ./src/steps
 import ./src/trim { unanswered_error }
@@ -146,7 +147,8 @@ pub fn Chain.update(edit self, reading: F64, elapsed: Duration) -> Output fails 
     delivered = effort_after(old @drives, elapsed)
     timing = (old @cadence).timing(elapsed)
     demand = (old @feedback).next_demand(@setpoint - reading, delivered, timing)
-    makes_up(demand.now, @drives, (old @drives)[0], timing)
+    effort = safe_effort(old @drives, demand, @feedback.tuning.lag, timing.horizon)
+    makes_up(effort, @drives, (old @drives)[0], timing)
   }
 
   if not is_usable(reading) { fail :bad_reading }
@@ -158,7 +160,8 @@ pub fn Chain.update(edit self, reading: F64, elapsed: Duration) -> Output fails 
 
   demand = @feedback.demand(@setpoint - reading, effort_after(@drives, elapsed), timing)
   targets = @planner.targets(@drives, demand, timing)
-  move_all(edit @drives, targets, demand.now, timing)
+  effort = safe_effort(@drives, demand, @feedback.tuning.lag, timing.horizon)
+  move_all(edit @drives, targets, effort, timing)
 
   unanswered = unanswered_error(@drives, demand)
   @feedback.record(accepted_effort(@drives, demand), unanswered)

@@ -25,6 +25,7 @@ fn expect_safe_working(take chain: Chain, reading: F64, elapsed: Duration) {
   targets = chain.planner.targets(chain.drives, demand, timing)
   working = [
     demand.now,
+    safe_effort(chain.drives, demand, chain.feedback.tuning.lag, timing.horizon),
     demand.settled.value,
     demand.settled.doubt,
     demand.noise,

@@ -24,6 +24,9 @@ pub fn Tuning.is_valid(self) -> Bool { @response > 0s and @lag >= 0s }
 pub data Demand {
   // The effort to deliver now, which may overdo it for a while to hurry the measurement along.
   now: F64,
+  // The same without the hurry, and the error that both come from. These go by this reading alone.
+  needed: F64,
+  raw_error: F64,
   // The effort that would hold the measurement at its setpoint, once it got there, with the
   // meter's noise taken out.
   settled: Estimate,
@@ -95,6 +98,8 @@ pub fn Feedback.demand(edit self, error: F64, delivered: F64, timing: Timing) ->
   @trim = (@trim + time / trim_time * (@unanswered - @trim)).clamp(-noise, noise)
   Demand {
     now: @integral + gain * (needed + @trim - @integral),
+    needed: needed + @trim,
+    raw_error: needed + @trim - @felt,
     settled,
     glitch_time: if @filter.has_glitches() { scale * longest_glitch } else { 0s },
     error: settled.value - @felt,

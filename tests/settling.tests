@@ -173,10 +173,10 @@ test "under noise, a random chain's measurement averages its setpoint" {
   expect rig.mean_reading(readings_to_watch).abs() <= tolerance
 }
 
-// README.md gives both of these as limits. The first needs an actuator to turn back by less than
-// the noise could explain, and in the second a stepped quickest one is thrown about.
+// The first needs an actuator to turn back by less than the noise could explain, which README.md
+// gives as a limit. In the second, noise kicks a stepped quickest one that has a long rest.
 test "where noise does shift the measurement, it's by no more than was recorded" {
-  (seed, shape, share_of_noise) = each((1169, Shape.wave, 0.8), (688, Shape.spikes, 1.5))
+  (seed, shape, share_of_noise) = each((1169, Shape.wave, 0.8), (688, Shape.spikes, 0.1))
   var rig = settled(noisy_rig(seed, shape))
   tolerance = tolerance_of(rig.actuators[0]) + share_of_noise * rig.noise
   expect rig.mean_reading(readings_to_watch).abs() <= tolerance

@@ -105,9 +105,8 @@ test "a kick isn't held through a rest, for the measurement to overshoot" {
   expect rig.run(20m).high < 3.0 and rig.command(0) == 52.0
 }
 
-test "a random stepped actuator takes the measurement no more than a step past its goal" (
-  seed: u32,
-) {
+// Changes a random stepped actuator's setpoint, under a random lag.
+fn expect_little_overshoot(seed: u32) {
   var rng = random.new(seed)
   count = rng.between(4, 400)
   drawn = random_actuator(edit rng, 100.0, count, true)
@@ -121,6 +120,14 @@ test "a random stepped actuator takes the measurement no more than a step past i
   step = 100.0 / F64(count)
   expect rig.run(20m).high <= setpoint + step
   expect rig.reading.is_near(setpoint, 0.6 * step + 0.01)
+}
+
+test "a random stepped actuator takes the measurement no more than a step too far" (seed: u32) {
+  expect_little_overshoot(seed)
+}
+
+test "the way to a kick, and back from the last one, count toward the time that it's held" {
+  expect_little_overshoot(each(3107603410, 11503))
 }
 
 test "a stepped actuator that needs no rest still hurries a sluggish measurement" {
