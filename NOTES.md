@@ -1,8 +1,9 @@
 # Notes
 
 ## Open questions about the spec
-- **Do readings count as clean if they swing quickly for a reason other than the meter?** Here they don't, since the chain can't tell why they swing. A load that cycles quickly is averaged like noise, and so is the ringing from readings that come late. That can alter where a chain comes to rest, chiefly one of three or more.
+- **Do readings count as clean if they swing quickly for a reason other than the meter?** Here they don't, since the chain can't tell why they swing. A load that cycles quickly is averaged like noise, and so is the ringing from readings that come late. That can alter where a chain comes to rest, chiefly one of three or more. If its peaks are beyond the quickest actuator, the chain holds the measurement's average, and so is off between them: after a minute of 300 kW pulses, a 100 kW battery was 71 kW off, and took a minute to recover. The alternative is a setting that says how noisy the meter is.
 - **Does rule 6 have to hold if the effects are described wrongly, or if noisy readings are also unevenly spaced?** Today a few such chains hunt, and README.md says how many. The chain can't tell the error in its own model from a change of load. To stop that, it would have to learn each effect, or turn back less readily after a real change of load.
+- **Should a slow actuator hurry when the measurement can't be held without it?** Today it keeps to its `handover`. With one of ten minutes, a generator that could have closed a 100 kW gap in 50 seconds still left 21 kW after five minutes. The alternative is full speed whenever the quicker ones are at their limits, which would also chase brief overloads.
 
 ## Rules that must always hold
 1. No actuator is told to leave its range.
