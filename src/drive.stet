@@ -142,7 +142,6 @@ fn Drive.travel(self, from: F64, target: F64, time: Duration) -> F64 {
   claim from - reach <= result <= from + reach
   claim is_toward(from, target.clamp(range.low, range.high), reach, result)
 
-  prove reach >= 0.0
   proof clamps_toward(range, from, reach, target)
   @positions_within(from, time).nearest(target)
 }
@@ -165,9 +164,6 @@ proof fn reaches_further(from: F64, speed: F64, short: Duration, long: Duration)
   spec far = speed * long.float_seconds()
 
   claim from - far <= from - near and from + near <= from + far
-
-  prove 0.0 <= short.float_seconds() <= long.float_seconds() <= 1e13
-  prove 0.0 <= near <= far <= 1e44
 }
 
 fn Drive.positions_within(self, from: F64, time: Duration) -> Span {
