@@ -11,12 +11,15 @@ import ./src/drive { Drive, effort_after, total_effort, overflowed }
 import ./src/feedback { Feedback }
 import ./src/handover { Planner, accepted_effort, quickest_target }
 import ./src/kick { safe_effort }
+import ./src/meter
 import ./src/span
 import ./src/steps
 import ./src/trim { unanswered_error }
 
 pub type Actuator = actuator.Actuator
 pub type Flaw = actuator.Flaw
+pub type Meter = meter.Meter
+pub type MeterError = meter.MeterError
 pub type Span = span.Span
 pub type Steps = steps.Steps
 pub type Tuning = feedback.Tuning
@@ -67,6 +70,7 @@ pub data Output {
 
 pub type Chain {
   drives: List<Drive>,
+  meter: Meter,
   cadence: Cadence,
   feedback: Feedback,
   planner: Planner,
@@ -74,20 +78,14 @@ pub type Chain {
 }
   claim @drives.size >= 1
   claim @planner.drive_count() == @drives.size
+  claim @meter.is_sound()
 
 // The actuators are listed from the quickest to the slowest.
 pub fn Chain.new(actuators: [Actuator], setpoint: F64, tuning: Tuning) -> Chain
     fails SetupError | InputError {
   claim never panics
   claim succeeds == can_work(actuators, setpoint, tuning)
-  claim if succeeds {
-    result.setpoint == setpoint and result.feedback.tuning == tuning
-  }
-
-  claim if succeeds {
-    result.drives.size == actuators.size
-      and every i, drive in result.drives { drive.starts_as(actuators[i]) }
-  }
+  claim if succeeds { result.starts_as(actuators, setpoint, tuning, Meter {}) }
 
   if actuators.is_empty() { fail SetupError.no_actuators }
   if not tuning.is_valid() { fail SetupError.bad_tuning }
@@ -105,12 +103,25 @@ pub fn Chain.new(actuators: [Actuator], setpoint: F64, tuning: Tuning) -> Chain
 
   room = room_of(drives)
   Chain {
+    meter: Meter {},
     cadence: Cadence.new(tuning.response),
     feedback: Feedback.new(tuning, room.down + room.up, total_effort(drives)),
     planner: Planner.new(drives.size, tuning.response),
     drives,
     setpoint,
   }
+}
+
+// Makes a chain as `new` does, for a meter that's described too. It's a call of its own because a
+// new way for `new` to fail would break the programs that match on its failures.
+pub fn Chain.with_meter(actuators: [Actuator], setpoint: F64, tuning: Tuning, meter: Meter) -> Chain
+    fails SetupError | InputError | MeterError {
+  claim never panics
+  claim succeeds == (can_work(actuators, setpoint, tuning) and meter.is_sound())
+  claim if succeeds { result.starts_as(actuators, setpoint, tuning, meter) }
+
+  if meter.flaw() is some(flaw) { fail flaw }
+  Chain { ..Chain.new(actuators, setpoint, tuning), meter }
 }
 
 // Changes the value to steer toward, from the next reading on.
@@ -132,6 +143,7 @@ pub fn Chain.update(edit self, reading: F64, elapsed: Duration) -> Output fails 
   claim if succeeds { @is_reported_by(result) }
   claim @drives.size == old @drives.size
   claim identical(@setpoint, old @setpoint) and @feedback.tuning == old @feedback.tuning
+  claim identical(@meter, old @meter)
   claim if succeeds and elapsed > 0s {
     timing = (old @cadence).timing(elapsed)
     @cadence.usual_gap() >= elapsed and every i, drive in @drives {
@@ -245,6 +257,20 @@ spec fn can_work(actuators: [Actuator], setpoint: F64, tuning: Tuning) -> Bool {
     and every i, described in actuators {
       described.is_sound() and (i == actuators.size - 1 or described.can_leave_band())
     }
+}
+
+spec fn Chain.starts_as(
+  self,
+  actuators: [Actuator],
+  setpoint: F64,
+  tuning: Tuning,
+  meter: Meter,
+) -> Bool {
+  @setpoint == setpoint
+    and @feedback.tuning == tuning
+    and identical(@meter, meter)
+    and @drives.size == actuators.size
+    and every i, drive in @drives { drive.starts_as(actuators[i]) }
 }
 
 // A slower drive stays put if the quicker one was in its band, and otherwise heads for its target.

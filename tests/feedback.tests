@@ -1,4 +1,4 @@
-import midrange { Actuator, Chain, Span, Tuning }
+import midrange { Actuator, Chain, Meter, MeterError, Span, Tuning }
 import ./rig { Rig, small, tick }
 
 test "the quickest actuator answers an error in the same update" {
@@ -94,4 +94,20 @@ test "a chain that can't work is refused, with a reason" {
   expect Chain.new([small, stuck], 0.0, tuning) fails :bad_actuator(1, :speed)
   expect "{midrange.SetupError.bad_actuator(1, :speed)}"
     == "the actuator at index 1: its speed must be from 1e-30 to 1e30"
+}
+
+test "a meter that can't be as described is refused, with a reason" {
+  tuning = Tuning { response: 1s }
+  error = each(-1.0, F64.nan(), 1e31, F64.infinity())
+  expect Chain.with_meter([small], 0.0, tuning, Meter { error }) fails :bad_error
+  expect "{MeterError.bad_error}" == "the meter's error must be a number from 0 to 1e30"
+
+  longest_gap = each(0s, -1s)
+  expect Chain.with_meter([small], 0.0, tuning, Meter { longest_gap }) fails :bad_gap
+  expect "{MeterError.bad_gap}" == "the meter's longest normal gap must be above zero"
+}
+
+test "any error from 0 to 1e30 is accepted, with any gap above zero" {
+  meter = Meter { error: each(0.0, 1e30), longest_gap: each(1us, 1ms) }
+  expect Chain.with_meter([small], 0.0, Tuning { response: 1s }, meter) succeeds
 }

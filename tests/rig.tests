@@ -1,5 +1,5 @@
 // A simulated process for the tests to steer. It uses only what the package's users can.
-import midrange { Actuator, Chain, Span, Steps, Tuning }
+import midrange { Actuator, Chain, Meter, Span, Steps, Tuning }
 import random { Rng }
 import ./meter { Shape, Spacing }
 
@@ -63,8 +63,12 @@ pub data Rig {
 }
 
 // It starts settled, at a setpoint of 0.
-pub fn Rig.new(actuators: [Actuator], tuning: Tuning = Tuning { response: 1s }) -> Rig {
-  chain = Chain.new(actuators, 0.0, tuning)
+pub fn Rig.new(
+  actuators: [Actuator],
+  tuning: Tuning = Tuning { response: 1s },
+  meter: Meter = Meter {},
+) -> Rig {
+  chain = Chain.with_meter(actuators, 0.0, tuning, meter)
   idle_effort = actuators.sum(actuator => actuator.effect * actuator.first_position())
   Rig {
     chain,
