@@ -1,5 +1,5 @@
 // The meter stops for a while, and then its readings come as often as before.
-import midrange { Actuator, Span, Steps, Tuning }
+import midrange { Actuator, Meter, Span, Steps, Tuning }
 import random { Rng }
 import ./chains { between, random_actuator, random_chain }
 import ./meter { Spacing }
@@ -38,6 +38,24 @@ test "a load that came during an outage is met without overshoot" {
   rig.load = 40.0
   rig.lose_meter(1m)
   expect rig.run(1m).high < 1e-9 and rig.reading.is_near(0.0, 1e-6)
+}
+
+test "outages with one reading between them don't show, if the longest normal gap is given" {
+  slow = each(generator, Actuator { ..generator, steps: none })
+  var rig = Rig { ..Rig.new([battery, slow], meter: Meter { longest_gap: 100ms }), load: 90.0 }
+  _ = rig.run(8s)
+  for _ in 0..each(2, 5) {
+    rig.lose_meter(2m)
+    expect rig.reading.abs() <= 0.1
+  }
+
+  seen = rig.run(10m)
+  expect seen.low >= -0.1 and seen.high <= 0.1
+  expect if slow.steps is none {
+    rig.command(1).is_near(160.0, 0.5)
+  } else {
+    rig.command(1) == 200.0
+  }
 }
 
 // Returns the lowest and highest readings through several outages, from a few readings long to an
