@@ -151,6 +151,10 @@ pub fn Chain.update(edit self, reading: F64, elapsed: Duration) -> Output fails 
     }
   }
 
+  claim if succeeds and elapsed > 0s and @meter.longest_gap is some(gap) {
+    every i, drive in @drives { drive.plans_within((old @drives)[i], gap) }
+  }
+
   claim every i in 1..@drives.size {
     if (old @drives)[i - 1].is_in_band() { @drives[i].command == (old @drives)[i].command }
   }

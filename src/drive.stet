@@ -316,6 +316,14 @@ pub spec fn Drive.has_traveled(self, before: Drive, timing: Timing) -> Bool {
     }
 }
 
+// Whether it's counted on to move no further than it can in this time. A stepped actuator is sent a
+// whole step, so there this is the part of it that the others make up for.
+pub spec fn Drive.plans_within(self, before: Drive, time: Duration) -> Bool {
+  reach = @actuator.speed * time.float_seconds()
+  from = if @actuator.steps is none { before.command } else { @reached }
+  from - reach <= @position <= from + reach
+}
+
 // Whether `at` is the goal, or else is as near to it as a move of `reach` from `from` gets.
 spec fn is_toward(from: F64, goal: F64, reach: F64, at: F64) -> Bool {
   at

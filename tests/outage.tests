@@ -3,7 +3,7 @@ import midrange { Actuator, Meter, Span, Steps, Tuning }
 import random { Rng }
 import ./chains { between, random_actuator, random_chain }
 import ./meter { Spacing }
-import ./rig { Rig, battery, generator }
+import ./rig { Rig, battery, generator, tick }
 
 const strained_battery = Actuator { ..battery, start: 90.0 }
 
@@ -102,4 +102,54 @@ test "however it's read, a random actuator doesn't overshoot a load" (seed: u32)
   load = between(edit rng, 0.0, lone.chain.output().room.up)
   var rig = Rig { ..lone, load, spacing: each(Spacing.all) }
   expect run_with_outages(edit rig, edit rng).high < 1e-9
+}
+
+// Outages of any length, with no more than a few readings between them.
+fn run_with_failing_link(edit rig: Rig, edit rng: Rng) -> Span {
+  var seen = Span(0.0, 0.0)
+  for _ in 0..4 {
+    for _ in 0..rng.between(2, 8) {
+      _ = rig.run(rig.interval * rng.below(3))
+      rig.lose_meter(rig.interval * rng.between(2, 36) * 10.pow(rng.below(4)))
+      seen = Span(min(seen.low, rig.reading), max(seen.high, rig.reading))
+    }
+
+    after = rig.run(rig.interval * rng.between(1, 200))
+    seen = Span(min(seen.low, after.low), max(seen.high, after.high))
+  }
+
+  seen
+}
+
+test "given the gap, no run of outages makes a random smooth chain's handovers show" (seed: u32) {
+  var rng = random.new(seed)
+  actuators = random_chain(edit rng).map(actuator => Actuator { ..actuator, steps: none })
+  tuning = Tuning { response: 1s * rng.between(1, 4), lag: 2s * rng.below(5) }
+  var rig = Rig.new(actuators, tuning, Meter { longest_gap: tick })
+  seen = run_with_failing_link(edit rig, edit rng)
+  expect seen.low > -1e-7 and seen.high < 1e-7
+}
+
+test "however it's read, stating a gap that's never passed changes nothing" (seed: u32) {
+  var rng = random.new(seed)
+  actuators = random_chain(edit rng)
+  load = between(edit rng, -100.0, 100.0)
+  spacing = each(Spacing.all)
+  var rig = Rig { ..Rig.new(actuators, meter: Meter { longest_gap: tick * 20 }), load, spacing }
+  var twin = Rig { ..Rig.new(actuators), load, spacing }
+  for _ in 0..600 {
+    rig.step()
+    twin.step()
+    expect rig.chain.output() == twin.chain.output()
+  }
+}
+
+// A kick that was sized for the stated gap would be held through the next outage.
+test "a run of outages doesn't make a sluggish measurement swing" {
+  tuning = Tuning { response: 1s, lag: 6s }
+  var rig = Rig { ..Rig.new([battery], tuning, Meter { longest_gap: tick }), load: 1.0 }
+  for _ in 0..20 {
+    rig.lose_meter(2m)
+    expect rig.reading.abs() <= 1.0
+  }
 }
