@@ -14,6 +14,7 @@
 6. Under a steady load that the chain can meet, noisy or not, the measurement reaches its setpoint and the actuators stop hunting.
 7. A bad reading moves nothing, and leaves nothing behind.
 8. Noise on the meter doesn't keep a lasting load from being handed down. README.md gives the limits.
+9. However outages come, no move is planned further ahead than the longest normal gap, if that's given.
 
 ## Other rules that a user would notice
 - "The quicker one" is the actuator just before it in the chain, judged by its last command. A step that's already ordered carries on to its end.
@@ -31,8 +32,8 @@
 - A middle actuator only gets back into its band once the one before it has been pushed across its own band. If the middle one is barely outside a very narrow band, the next one can creep for hours. The measurement doesn't show it.
 - If noise is more than the quickest actuator can follow, the shift that this would cause in the measurement is trimmed away, with a time constant of 20 response times. Clean readings get no trim.
 - Readings go on being averaged for up to 100 response times after the noise has stopped.
-- An outage counts in full toward a stepped actuator's rest, and for where the actuators have got to. Otherwise it counts as one usual gap, so a meter that's often out slows the chain down.
-- The usual gap is the longest recent one, and fades with a time constant of a response time, or four readings if that's longer. Before the first reading, it's the response time.
-- After a long gap between readings, a sluggish measurement is hurried less for up to a `lag`, in case the next is as long.
+- An outage counts in full toward a stepped actuator's rest, and for where the actuators have got to. Otherwise it counts as one usual gap, and no more than the meter's `longest_gap`, so a meter that's often out slows the chain down.
+- The usual gap is the longest recent one, and fades with a time constant of a response time, or four readings if that's longer. Before the first reading, it's the response time. A gap that's longer than `longest_gap` goes into it as that long.
+- After a long gap between readings, a sluggish measurement is hurried less for up to a `lag`, in case the next is as long. That goes by the whole gap even if `longest_gap` is given, since a kick that's held through the next outage would overshoot.
 - A reading with no elapsed time is ignored, and the commands in force are returned.
 - So that floats neither overflow nor lose a step, numbers must be within 1e30 of zero, speeds, effects and steps at least 1e-30 in size, and a step at least 1e-9 of either end of its range. A stepped actuator's range, resting point and start must be on its steps.

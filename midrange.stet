@@ -145,8 +145,8 @@ pub fn Chain.update(edit self, reading: F64, elapsed: Duration) -> Output fails 
   claim identical(@setpoint, old @setpoint) and @feedback.tuning == old @feedback.tuning
   claim identical(@meter, old @meter)
   claim if succeeds and elapsed > 0s {
-    timing = (old @cadence).timing(elapsed)
-    @cadence.usual_gap() >= elapsed and every i, drive in @drives {
+    timing = (old @cadence).timing(elapsed, @meter.longest_gap)
+    @cadence.usual_gap() >= timing.gap and every i, drive in @drives {
       drive.may_follow((old @drives)[i], elapsed) and drive.has_traveled((old @drives)[i], timing)
     }
   }
@@ -161,7 +161,7 @@ pub fn Chain.update(edit self, reading: F64, elapsed: Duration) -> Output fails 
 
   claim if succeeds and elapsed > 0s {
     delivered = effort_after(old @drives, elapsed)
-    timing = (old @cadence).timing(elapsed)
+    timing = (old @cadence).timing(elapsed, @meter.longest_gap)
     demand = (old @feedback).next_demand(@setpoint - reading, delivered, timing)
     effort = safe_effort(old @drives, demand, @feedback.tuning.lag, timing.horizon)
     makes_up(effort, @drives, (old @drives)[0], timing)
@@ -171,13 +171,17 @@ pub fn Chain.update(edit self, reading: F64, elapsed: Duration) -> Output fails 
   if elapsed < 0s { fail :negative_time }
   if elapsed == 0s { return @output() }
 
-  timing = @cadence.timing(elapsed)
-  @cadence.record(elapsed)
+  timing = @cadence.timing(elapsed, @meter.longest_gap)
+  @cadence.record(timing.gap)
 
   demand = @feedback.demand(@setpoint - reading, effort_after(@drives, elapsed), timing)
   targets = @planner.targets(@drives, demand, timing)
   effort = safe_effort(@drives, demand, @feedback.tuning.lag, timing.horizon)
   move_all(edit @drives, targets, effort, timing)
+  spec limit = @meter.longest_gap else elapsed
+  prove every i, drive in @drives { drive.plans_within((old @drives)[i], limit) } by {
+    drive.plans_within_longer((old @drives)[i], timing.horizon, limit)
+  }
 
   unanswered = unanswered_error(@drives, demand)
   @feedback.record(accepted_effort(@drives, demand), unanswered)
@@ -195,6 +199,7 @@ fn move_all(edit drives: List<Drive>, targets: [F64], effort: F64, timing: Timin
     drive.may_follow(before[i], timing.elapsed) and drive.has_traveled(before[i], timing)
   }
 
+  claim every i, drive in drives { drive.plans_within(before[i], timing.horizon) }
   claim every i in 1..drives.size {
     follows_plan(drives[i], before[i], before[i - 1], targets[i], timing)
   }
@@ -206,6 +211,7 @@ fn move_all(edit drives: List<Drive>, targets: [F64], effort: F64, timing: Timin
     invariant every k in i..drives.size {
       drives[k].may_follow(before[k], timing.elapsed)
         and drives[k].has_traveled(before[k], timing)
+        and drives[k].plans_within(before[k], timing.horizon)
         and follows_plan(drives[k], before[k], before[k - 1], targets[k], timing)
     }
 

@@ -6,9 +6,11 @@ import ./noise { time_scale }
 pub data Timing {
   // The time since the last reading.
   elapsed: Duration,
+  // The same, but no more than the longest normal gap, if the user gave one.
+  gap: Duration,
   // How far ahead this reading's moves are planned.
   horizon: Duration,
-} where 0s <= horizon <= elapsed
+} where 0s <= horizon <= gap <= elapsed
 
 pub type Cadence {
   response: Duration,
@@ -23,24 +25,30 @@ pub fn Cadence.new(response: Duration) -> Cadence {
   Cadence { response }
 }
 
-// A gap of over twice the usual one is an outage, and only counts as the usual one.
-pub fn Cadence.timing(self, elapsed: Duration) -> Timing {
-  require elapsed > 0s
+// A gap of over twice the usual one is an outage, and only counts as the usual one. Outages that
+// come close together would look usual, so none counts as more than the longest normal gap.
+pub fn Cadence.timing(self, elapsed: Duration, longest_normal: Duration?) -> Timing {
+  require elapsed > 0s, (longest_normal else elapsed) > 0s
 
   claim result.elapsed == elapsed and result.horizon > 0s
-  claim result.horizon == elapsed or (elapsed > @usual_gap() * 2 and result.horizon == @usual_gap())
+  claim result.gap
+    == if longest_normal is some(limit) and elapsed > limit { limit } else { elapsed }
+  claim result.horizon == result.gap
+    or (elapsed > @usual_gap() * 2 and result.horizon == @usual_gap())
 
-  Timing { elapsed, horizon: if elapsed > @usual_gap() * 2 { @usual_gap() } else { elapsed } }
+  gap = min(elapsed, longest_normal else elapsed)
+  horizon = if elapsed > @usual_gap() * 2 { min(@usual_gap(), gap) } else { gap }
+  Timing { elapsed, gap, horizon }
 }
 
-pub fn Cadence.record(edit self, elapsed: Duration) {
-  require elapsed > 0s
+pub fn Cadence.record(edit self, gap: Duration) {
+  require gap > 0s
 
   // So evenly spaced readings are never taken for an outage, after the first.
-  claim @usual_gap() >= elapsed
+  claim @usual_gap() >= gap
 
   longest = @longest else 0s
-  @longest = max(elapsed, longest - longest / (time_scale(@response, elapsed) / elapsed))
+  @longest = max(gap, longest - longest / (time_scale(@response, gap) / gap))
 }
 
 // Until the first reading, the response time is all there is to go by.

@@ -52,7 +52,7 @@ pub fn Drive.new(actuator: Actuator) -> Drive {
 pub fn Drive.toward(self, target: F64, timing: Timing) -> Drive {
   claim result.may_follow(self, timing.elapsed)
   claim result.heads_for(self, target, timing)
-  claim result.has_traveled(self, timing)
+  claim result.has_traveled(self, timing) and result.plans_within(self, timing.horizon)
 
   if target.is_nan() { overflowed() }
   if @actuator.steps is some(steps) { return @stepped_toward(steps, target, timing) }
@@ -71,7 +71,7 @@ pub fn overflowed() -> never {
 // Returns the drive as it is at the next reading, with the same command.
 pub fn Drive.held(self, timing: Timing) -> Drive {
   claim result.may_follow(self, timing.elapsed) and result.command == @command
-  claim result.has_traveled(self, timing)
+  claim result.has_traveled(self, timing) and result.plans_within(self, timing.horizon)
 
   reached = @reached_after(timing.elapsed)
   position = if @actuator.steps is none {
@@ -88,7 +88,7 @@ fn Drive.stepped_toward(self, steps: Steps, target: F64, timing: Timing) -> Driv
 
   claim result.may_follow(self, timing.elapsed)
   claim result.heads_for(self, target, timing)
-  claim result.has_traveled(self, timing)
+  claim result.has_traveled(self, timing) and result.plans_within(self, timing.horizon)
 
   waited = @since_move + timing.elapsed
   has_rested =
@@ -322,6 +322,15 @@ pub spec fn Drive.plans_within(self, before: Drive, time: Duration) -> Bool {
   reach = @actuator.speed * time.float_seconds()
   from = if @actuator.steps is none { before.command } else { @reached }
   from - reach <= @position <= from + reach
+}
+
+pub proof fn Drive.plans_within_longer(self, before: Drive, short: Duration, long: Duration) {
+  require @plans_within(before, short), 0s <= short <= long
+
+  claim @plans_within(before, long)
+
+  reaches_further(before.command, @actuator.speed, short, long)
+  reaches_further(@reached, @actuator.speed, short, long)
 }
 
 // Whether `at` is the goal, or else is as near to it as a move of `reach` from `from` gets.

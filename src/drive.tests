@@ -1,6 +1,6 @@
 const valve = Actuator { range: Span(0.0, 100.0), speed: 10.0, resting_point: 50.0 }
 
-fn after(elapsed: Duration) -> Timing { Timing { elapsed, horizon: elapsed } }
+fn after(elapsed: Duration) -> Timing { Timing { elapsed, gap: elapsed, horizon: elapsed } }
 
 expect Drive.new(valve).command == 50.0
 expect Drive.new(Actuator { ..valve, start: 20.0 }).command == 20.0
@@ -39,7 +39,7 @@ test "its position follows its command at its speed" {
   moved = Drive.new(bank).toward(80.0, after(1s))
   expect moved.reached == 40.0 and moved.position == 50.0
 
-  later = moved.held(Timing { elapsed: 2s, horizon: 1s })
+  later = moved.held(Timing { elapsed: 2s, gap: 2s, horizon: 1s })
   expect later.reached == 60.0 and later.position == 70.0
   expect moved.held(after(1m)).position == 80.0
 }

@@ -78,13 +78,14 @@ pub fn Feedback.demand(edit self, error: F64, delivered: F64, timing: Timing) ->
   // The trim is never more than the noise could explain, so clean readings get none.
   claim if result.noise >= 0.0 { not (@trim > result.noise or @trim < -result.noise) }
 
-  Timing { elapsed, horizon } = timing
+  Timing { elapsed, horizon, .. } = timing
   shown = share_done(elapsed, @tuning.lag)
   @felt += shown * (delivered - @felt)
   @integral += shown * (@accepted - @integral)
 
   // The last reading of a burst comes soon after the others, but its kick stays in force for a
   // whole gap. At the gain for frequent readings, each burst would overshoot more than the last.
+  // So would each of a run of outages, which is why they count in full here.
   @expected_gap = max(elapsed, min(@expected_gap, @tuning.lag) - elapsed)
   gain = min(@tuning.gain_for(horizon), @tuning.gain_for(@expected_gap))
 

@@ -129,7 +129,7 @@ fn Planner.steps_due(
 
   // What's owed lapses when a step that way would no longer help. But a glitch in the readings
   // looks like that too, so it's kept for the time of grace.
-  debt.unneeded_for = if best == 0.0 { debt.unneeded_for + timing.elapsed } else { 0s }
+  debt.unneeded_for = if best == 0.0 { debt.unneeded_for + timing.gap } else { 0s }
   if best == 0.0 and debt.unneeded_for <= grace { return 0.0 }
 
   useful = Span.from_zero(best)

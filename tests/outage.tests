@@ -58,6 +58,15 @@ test "outages with one reading between them don't show, if the longest normal ga
   }
 }
 
+test "an outage still counts in full toward a rest, and for how far a step has got" {
+  var rig = Rig.new([strained_battery, generator], meter: Meter { longest_gap: tick })
+  _ = rig.run(30s)
+  rig.lose_meter(50s)
+  expect rig.time_to_move(1, 1m) == 10s
+  for _ in 0..2 { rig.lose_meter(10s) }
+  expect rig.run(5m).low > -1e-6
+}
+
 // Returns the lowest and highest readings through several outages, from a few readings long to an
 // hour.
 fn run_with_outages(edit rig: Rig, edit rng: Rng) -> Span {
