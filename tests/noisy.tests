@@ -1,5 +1,5 @@
 // Examples of chains with a noisy meter.
-import midrange { Actuator, Span, Steps, Tuning }
+import midrange { Actuator, Meter, Span, Steps, Tuning }
 import random
 import ./meter { Shape }
 import ./rig { Rig, battery, generator }
@@ -28,6 +28,13 @@ test "alternating noise doesn't keep the generator from taking over" {
   var rig = plant(40.0 * direction, :alternating, 12.0)
   expect_one_step(edit rig, 100.0 + 50.0 * direction)
   expect rig.command(0).is_near(-10.0 * direction, 1.0)
+}
+
+test "nor does it if the meter's error is given" {
+  described = Rig.new([battery, generator], meter: Meter { error: 12.0 })
+  var rig = Rig { ..described, load: 40.0, noise_shape: :alternating, noise: 12.0 }
+  expect rig.time_to_move(1, 600s) == 90s and rig.command(1) == 150.0
+  expect rig.count_moves(1, 510s) == 0
 }
 
 test "random noise doesn't keep the generator from taking over" {
