@@ -79,6 +79,7 @@ pub type Chain {
   claim @drives.size >= 1
   claim @planner.drive_count() == @drives.size
   claim @meter.is_sound()
+  claim if @meter.error is some(error) { @feedback.aims_within(error) }
 
 // The actuators are listed from the quickest to the slowest.
 pub fn Chain.new(actuators: [Actuator], setpoint: F64, tuning: Tuning) -> Chain

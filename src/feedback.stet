@@ -109,6 +109,9 @@ pub fn Feedback.demand(edit self, error: F64, delivered: F64, timing: Timing) ->
   }
 }
 
+// Whether it's aiming no further than this from the setpoint.
+pub spec fn Feedback.aims_within(self, error: F64) -> Bool { not (@trim > error or @trim < -error) }
+
 // Returns what `demand` would. This is for claims, which can't make a call that edits.
 pub fn Feedback.next_demand(self, error: F64, delivered: F64, timing: Timing) -> Demand {
   require timing.horizon > 0s
