@@ -1,7 +1,6 @@
 # Notes
 
 ## Open questions about the spec
-- **Do readings count as clean if they swing quickly for a reason other than the meter?** Here they don't, since the chain can't tell why they swing. A load that cycles quickly is averaged like noise, and so is the ringing from readings that come late. That can alter where a chain comes to rest, chiefly one of three or more. If its peaks are beyond the quickest actuator, the chain holds the measurement's average, and so is off between them: after a minute of 300 kW pulses, a 100 kW battery was 71 kW off, and took a minute to recover. The alternative is a setting that says how noisy the meter is.
 - **Does rule 6 have to hold if the effects are described wrongly, or if noisy readings are also unevenly spaced?** Today a few such chains hunt, and README.md says how many. The chain can't tell the error in its own model from a change of load. To stop that, it would have to learn each effect, or turn back less readily after a real change of load.
 - **Should a slow actuator hurry when the measurement can't be held without it?** Today it keeps to its `handover`. With one of ten minutes, a generator that could have closed a 100 kW gap in 50 seconds still left 21 kW after five minutes. The alternative is full speed whenever the quicker ones are at their limits, which would also chase brief overloads.
 
@@ -15,6 +14,7 @@
 7. A bad reading moves nothing, and leaves nothing behind.
 8. Noise on the meter doesn't keep a lasting load from being handed down. README.md gives the limits.
 9. However outages come, no move is planned further ahead than the longest normal gap, if that's given.
+10. The chain never aims off its setpoint by more than the stated error of the meter.
 
 ## Other rules that a user would notice
 - "The quicker one" is the actuator just before it in the chain, judged by its last command. A step that's already ordered carries on to its end.
@@ -31,6 +31,7 @@
 - A slow actuator only turns back if its load has changed, or the quicker ones can't hold the measurement, and in either case only for more than noise could explain. This stops hunting, but in a long or stepped chain it can leave a middle actuator outside its band until the load changes.
 - A middle actuator only gets back into its band once the one before it has been pushed across its own band. If the middle one is barely outside a very narrow band, the next one can creep for hours. The measurement doesn't show it.
 - If noise is more than the quickest actuator can follow, the shift that this would cause in the measurement is trimmed away, with a time constant of 20 response times. Clean readings get no trim.
+- Readings that swing quickly are averaged for handovers, whatever makes them swing and whatever the meter's stated error. That includes a load that cycles, and the ringing from readings that come late.
 - Readings go on being averaged for up to 100 response times after the noise has stopped.
 - An outage counts in full toward a stepped actuator's rest, and for where the actuators have got to. Otherwise it counts as one usual gap, and no more than the meter's `longest_gap`, so a meter that's often out slows the chain down.
 - The usual gap is the longest recent one, and fades with a time constant of a response time, or four readings if that's longer. Before the first reading, it's the response time. A gap that's longer than `longest_gap` goes into it as that long.

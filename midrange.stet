@@ -163,7 +163,7 @@ pub fn Chain.update(edit self, reading: F64, elapsed: Duration) -> Output fails 
   claim if succeeds and elapsed > 0s {
     delivered = effort_after(old @drives, elapsed)
     timing = (old @cadence).timing(elapsed, @meter.longest_gap)
-    demand = (old @feedback).next_demand(@setpoint - reading, delivered, timing)
+    demand = (old @feedback).next_demand(@setpoint - reading, delivered, timing, @meter.error)
     effort = safe_effort(old @drives, demand, @feedback.tuning.lag, timing.horizon)
     makes_up(effort, @drives, (old @drives)[0], timing)
   }
@@ -175,7 +175,8 @@ pub fn Chain.update(edit self, reading: F64, elapsed: Duration) -> Output fails 
   timing = @cadence.timing(elapsed, @meter.longest_gap)
   @cadence.record(timing.gap)
 
-  demand = @feedback.demand(@setpoint - reading, effort_after(@drives, elapsed), timing)
+  demand =
+    @feedback.demand(@setpoint - reading, effort_after(@drives, elapsed), timing, @meter.error)
   targets = @planner.targets(@drives, demand, timing)
   effort = safe_effort(@drives, demand, @feedback.tuning.lag, timing.horizon)
   move_all(edit @drives, targets, effort, timing)

@@ -72,11 +72,18 @@ pub fn Feedback.new(tuning: Tuning, reach: F64, effort: F64) -> Feedback {
 }
 
 // The error is the setpoint minus the reading, which was taken under the delivered effort.
-pub fn Feedback.demand(edit self, error: F64, delivered: F64, timing: Timing) -> Demand {
-  require timing.horizon > 0s
+pub fn Feedback.demand(
+  edit self,
+  error: F64,
+  delivered: F64,
+  timing: Timing,
+  meter_error: F64?,
+) -> Demand {
+  require timing.horizon > 0s, (meter_error else 0.0) >= 0.0
 
   // The trim is never more than the noise could explain, so clean readings get none.
-  claim if result.noise >= 0.0 { not (@trim > result.noise or @trim < -result.noise) }
+  claim if result.noise >= 0.0 { @aims_within(result.noise) }
+  claim if meter_error is some(most) { @aims_within(most) }
 
   Timing { elapsed, horizon, .. } = timing
   shown = share_done(elapsed, @tuning.lag)
@@ -97,6 +104,9 @@ pub fn Feedback.demand(edit self, error: F64, delivered: F64, timing: Timing) ->
   settled = @filter.estimate(needed, time)
   noise = @filter.noise()
   @trim = (@trim + time / trim_time * (@unanswered - @trim)).clamp(-noise, noise)
+
+  // What looks like more noise than the meter can have is a load that swings.
+  if meter_error is some(most) { @trim = @trim.clamp(-most, most) }
   Demand {
     now: @integral + gain * (needed + @trim - @integral),
     needed: needed + @trim,
@@ -113,11 +123,17 @@ pub fn Feedback.demand(edit self, error: F64, delivered: F64, timing: Timing) ->
 pub spec fn Feedback.aims_within(self, error: F64) -> Bool { not (@trim > error or @trim < -error) }
 
 // Returns what `demand` would. This is for claims, which can't make a call that edits.
-pub fn Feedback.next_demand(self, error: F64, delivered: F64, timing: Timing) -> Demand {
-  require timing.horizon > 0s
+pub fn Feedback.next_demand(
+  self,
+  error: F64,
+  delivered: F64,
+  timing: Timing,
+  meter_error: F64?,
+) -> Demand {
+  require timing.horizon > 0s, (meter_error else 0.0) >= 0.0
 
   var feedback = copy self
-  feedback.demand(error, delivered, timing)
+  feedback.demand(error, delivered, timing, meter_error)
 }
 
 // This is about lag / response for frequent readings. It tends to 1 for rare ones, so a long gap
