@@ -1,8 +1,8 @@
 # Notes
 
 ## Open questions about the spec
-- **Does rule 6 have to hold if the effects are described wrongly, or if noisy readings are also unevenly spaced?** Today a few such chains hunt, and README.md says how many. The chain can't tell the error in its own model from a change of load. To stop that, it would have to learn each effect, or turn back less readily after a real change of load.
-- **Should a slow actuator hurry when the measurement can't be held without it?** Today it keeps to its `handover`. With one of ten minutes, a generator that could have closed a 100 kW gap in 50 seconds still left 21 kW after five minutes. The alternative is full speed whenever the quicker ones are at their limits, which would also chase brief overloads.
+- **Is a load that cycles quickly a lasting overload, if its average is one?** Here it is, since handovers go by the averaged load. So once it has turned six times, breaks of up to about two response times may not count as breaks, even if the meter's error is given as 0. The alternative is to believe a good meter's every break, and leave such a load to the `handover`.
+- **Should a middle actuator cover for a slower one's step that's still on its way?** Here it doesn't, since the step has already been ordered and the middle one might have to come back. So the measurement can be short until the step arrives.
 
 ## Rules that must always hold
 1. No actuator is told to leave its range.
@@ -10,11 +10,12 @@
 3. A stepped actuator is only given whole steps, and never moves again before its rest time ends.
 4. A slow actuator stays put while the next quicker one is within its comfort band.
 5. Handing effort down doesn't disturb the measurement, as long as the quicker ones can keep up.
-6. Under a steady load that the chain can meet, noisy or not, the measurement reaches its setpoint and the actuators stop hunting.
+6. Under a steady load that the chain can meet, noisy or not, the measurement reaches its setpoint and the actuators stop hunting. That's for rightly described effects, and under noise for evenly spaced readings. README.md gives the limits beyond that.
 7. A bad reading moves nothing, and leaves nothing behind.
 8. Noise on the meter doesn't keep a lasting load from being handed down. README.md gives the limits.
 9. However outages come, no move is planned further ahead than the longest normal gap, if that's given.
 10. The chain never aims off its setpoint by more than the stated error of the meter.
+11. No handover time makes a lasting overload wait, and hurrying breaks none of the rules above.
 
 ## Other rules that a user would notice
 - "The quicker one" is the actuator just before it in the chain, judged by its last command. A step that's already ordered carries on to its end.
@@ -27,6 +28,11 @@
 - If the strain has more than doubled since the last reading, a step waits for the next reading to bear that out.
 - The wait for a step starts again once the quicker one is in its band, or a step would no longer help. If the readings have glitched in the last 100 response times, a step has to be of no help for over two response times.
 - A step is only taken if it ends a problem, or shrinks it by a quarter of the step. Holding the measurement comes before comfort. So a quick actuator can stay outside a band that's narrower than the next one's step.
+- An overload's ten response times are counted from the first reading that shows it, and an outage counts as one usual gap. A lone spike that hides the overload is a break.
+- Under noise, an overload is judged by the averaged load, or by single readings that are beyond the limit by more than the noise or the meter's stated error. Once it has lasted, all of the averaged shortfall is made up.
+- In a longer chain, each actuator's ten response times run at once, but it still stays put until the one before it is outside its band. A step ends an overload once it's ordered, but only causes one as it's taken.
+- A hurried smooth actuator goes no faster than the response time asks and the quickest can offset.
+- A hurried step waits for the next reading if the load has just jumped by over a step. It includes the steps that would fall due during its rest, and is cut short if it's more than the speed allows for the time since the last move.
 - A stepped quickest actuator can leave an error of up to 0.6 of a step. It answers a wild reading like any other, and then has to stay there through its rest.
 - A slow actuator only turns back if its load has changed, or the quicker ones can't hold the measurement, and in either case only for more than noise could explain. This stops hunting, but in a long or stepped chain it can leave a middle actuator outside its band until the load changes.
 - A middle actuator only gets back into its band once the one before it has been pushed across its own band. If the middle one is barely outside a very narrow band, the next one can creep for hours. The measurement doesn't show it.

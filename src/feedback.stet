@@ -30,6 +30,10 @@ pub data Demand {
   // The effort that would hold the measurement at its setpoint, once it got there, with the
   // meter's noise taken out.
   settled: Estimate,
+  // The part of the doubt in that which doesn't pass as the load goes on.
+  lasting_doubt: F64,
+  // That effort by this reading alone, which is out by no more than the noise or the meter's error.
+  latest: Estimate,
   // How long a glitch that's too rare to count as noise could have put `settled` out for.
   glitch_time: Duration,
   // The error in the measurement, with the noise taken out.
@@ -112,6 +116,8 @@ pub fn Feedback.demand(
     needed: needed + @trim,
     raw_error: needed + @trim - @felt,
     settled,
+    lasting_doubt: @filter.residue(),
+    latest: Estimate { value: needed, doubt: min(noise, meter_error else noise) },
     glitch_time: if @filter.has_glitches() { scale * longest_glitch } else { 0s },
     error: settled.value - @felt,
     noise,

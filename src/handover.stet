@@ -3,6 +3,7 @@
 import ./cadence { Timing }
 import ./drive { Drive, total_effort }
 import ./feedback { Demand, share_done }
+import ./overload { Overload }
 import ./span { Span }
 import ./steps { Steps }
 import ./strain { Course, Strain, strains_of }
@@ -11,18 +12,31 @@ import ./strain { Course, Strain, strains_of }
 // half, the slightest noise would send it back and forth.
 pub const stepping_point = 0.6
 
-pub type Planner { default_handover: Duration, debts: List<Debt>, courses: List<Course> }
-  claim @debts.size == @courses.size
+pub type Planner {
+  response: Duration,
+  debts: List<Debt>,
+  courses: List<Course>,
+  // Each is for a drive together with all the quicker ones.
+  overloads: List<Overload>,
+}
+  claim @debts.size == @courses.size == @overloads.size
 
 // The effort that a stepped drive would have taken over by now if it moved smoothly, how long it's
-// been since a step would have helped, and the quicker one's excess at the last reading.
-type Debt { owed: F64 = 0.0, unneeded_for: Duration = 0s, excess: F64 = 0.0 }
+// been since a step would have helped, and the quicker one's excess at the last reading, with
+// whether that had changed by over a step.
+type Debt {
+  owed: F64 = 0.0,
+  unneeded_for: Duration = 0s,
+  excess: F64 = 0.0,
+  has_jumped: Bool = false,
+}
 
 pub fn Planner.new(drive_count: Size, response: Duration) -> Planner {
   Planner {
-    default_handover: response * 10,
+    response,
     debts: List.filled(drive_count, Debt {}),
     courses: List.filled(drive_count, Course.new()),
+    overloads: List.filled(drive_count, Overload.new()),
   }
 }
 
@@ -35,7 +49,8 @@ pub fn Planner.targets(edit self, drives: [Drive], demand: Demand, timing: Timin
 
   claim result.size == drives.size == @drive_count()
 
-  var strains = strains_of(drives, demand.settled.value)
+  @follow_overloads(drives, demand, timing.horizon)
+  var strains = strains_of(drives, demand.settled, @overloads)
   for i in 1..drives.size {
     strain = strains[i - 1] else continue
     if not @courses[i].accepts(strain, drives[i], demand.settled.doubt) { strains[i - 1] = none }
@@ -69,13 +84,37 @@ pub fn Planner.targets(edit self, drives: [Drive], demand: Demand, timing: Timin
     drive = drives[i]
     if drive.actuator.steps is not none { continue }
     strain = strains[i - 1] else continue
-    due = share_done(timing.horizon, @handover_of(drive)) * strain.excess
+    usual = share_done(timing.horizon, @handover_of(drive)) * strain.excess
+    due = larger(usual, strain.missing)
     change = allowed.nearest(slower_effort + due) - slower_effort
     targets[i] += Span.from_zero(strain.relief).nearest(change) / drive.actuator.effect
     slower_effort += drive.toward(targets[i], timing).effort() - drive.effort()
   }
 
   targets
+}
+
+fn Planner.follow_overloads(edit self, drives: [Drive], demand: Demand, horizon: Duration) {
+  require drives.size >= 1, drives.size == @overloads.size
+
+  var capacity = Span(0.0, 0.0)
+  var delivered = total_effort(drives), ordered = drives.sum(drive => drive.commanded_effort())
+
+  // The slowest has nobody to call on.
+  for i, drive in drives[..drives.size - 1] {
+    capacity = capacity.plus(drive.actuator.effort_range())
+    delivered -= drive.effort()
+    ordered -= drive.commanded_effort()
+
+    // A slower one's step ends an overload once it's ordered, but only causes one as it's taken.
+    slower = Span(delivered, delivered).stretched_to(ordered)
+    @overloads[i].follow(capacity.plus(slower), demand, horizon, @response)
+  }
+}
+
+// Returns whichever is further from zero.
+fn larger(a: F64, b: F64) -> F64 {
+  if b.abs() > a.abs() { b } else { a }
 }
 
 // The efforts that the quickest drive can be counted on for. If it's stepped, that's the next
@@ -108,6 +147,7 @@ pub fn accepted_effort(drives: [Drive], demand: Demand) -> F64 {
 
 // Returns the effort that a stepped drive should take over now, which is a whole number of steps.
 // It waits until it owes a step, so a brief strain passes without one and a heavy one gets it soon.
+// A lasting overload doesn't wait for that.
 fn Planner.steps_due(
   edit self,
   index: Int,
@@ -122,10 +162,12 @@ fn Planner.steps_due(
   step = steps.size * drive.actuator.effect.abs()
   best = strain?.best_relief(step) else 0.0
   excess = strain?.excess else 0.0
+  missing = strain?.missing else 0.0
   handover = @handover_of(drive)
 
   edit debt = @debts[index]
   last_excess = replace(edit debt.excess, excess)
+  had_jumped = replace(edit debt.has_jumped, (excess - last_excess).abs() > step)
 
   // What's owed lapses when a step that way would no longer help. But a glitch in the readings
   // looks like that too, so it's kept for the time of grace.
@@ -135,16 +177,21 @@ fn Planner.steps_due(
   useful = Span.from_zero(best)
   owed = useful.nearest(useful.nearest(debt.owed) + share_done(timing.horizon, handover) * excess)
   debt.owed = owed
-  if owed.abs() < step { return 0.0 }
+  if owed.abs() < step and missing == 0.0 { return 0.0 }
 
   // A step can't be taken back, so an excess that has just leaped needs a second reading.
   if not Span.from_zero(2.0 * last_excess).has(excess) { return 0.0 }
 
+  // An overload is met in one move, so then any sudden change of over a step needs one too.
+  if missing != 0.0 and debt.has_jumped and not had_jumped { return 0.0 }
+
   // It also takes the steps that would fall due while it rests.
   ahead = share_done(steps.rest_time, handover) * excess
-  useful.nearest(((owed + ahead) / step).trunc() * step)
+  usual = ((owed + ahead) / step).trunc()
+  fewest = (missing.abs() / step).ceil().copysign(missing)
+  useful.nearest(larger(usual, fewest) * step)
 }
 
 fn Planner.handover_of(self, drive: Drive) -> Duration {
-  drive.actuator.handover else @default_handover
+  drive.actuator.handover else (@response * 10)
 }

@@ -29,7 +29,7 @@ const safety_factor = 1.2
 // A move back is no turn if it's less than this share of the widest swing, or of the signal itself.
 // So a ripple doesn't cut a wide swing into narrow ones, and rounding isn't taken for noise.
 const ripple_share = 0.2
-const rounding_share = 1e-9
+pub const rounding_share = 1e-9
 
 // This is the response time, unless readings are so rare that an average would take in too few.
 pub fn time_scale(response: Duration, elapsed: Duration) -> Duration { max(response, elapsed * 4) }
@@ -59,6 +59,14 @@ pub fn NoiseFilter.has_glitches(self) -> Bool { @since_glitch < glitch_memory }
 // How far the signal may be from the truth, which is 0 unless it's noisy.
 pub fn NoiseFilter.noise(self) -> F64 {
   if @is_noisy() { @stages[0].swings.margin() } else { 0.0 }
+}
+
+// How much of the noise gets through the averages. An estimate's doubt also allows for outliers.
+pub fn NoiseFilter.residue(self) -> F64 {
+  if not @is_noisy() { return 0.0 }
+  var residue = @noise()
+  for stage in @stages { residue = min(residue, stage.swings.margin()) }
+  residue
 }
 
 fn NoiseFilter.is_noisy(self) -> Bool { @stages[0].swings.turns >= noisy_turns }

@@ -3,6 +3,8 @@
 // It goes by where an actuator is heading and not by where it is. Otherwise a slow one would chase
 // a brief kick, or keep going while the ones before it catch up, and then have to come back.
 import ./drive { Drive }
+import ./noise { Estimate }
+import ./overload { Overload }
 import ./span { Span }
 
 // A step that doesn't end a problem must shrink it by this share of the step. Without that, noise
@@ -24,6 +26,8 @@ pub type Strain {
   // As much of that as the next one can spare. It gives up its own comfort only to bring this one
   // to the edge of its band, and not all the way home.
   pub readonly relief: F64,
+  // The part of that which can't wait for a handover, since it's a lasting overload.
+  pub readonly missing: F64,
   // The excesses that would be within its comfort band.
   comfort: Span,
   // The effort that's left to it and all the quicker ones, and what they can deliver together.
@@ -32,12 +36,14 @@ pub type Strain {
 }
 
 // Returns each drive's strain, or none unless it's both outside its comfort band and set to stay
-// out on that side.
-pub fn strains_of(drives: [Drive], settled_demand: F64) -> List<Strain?> {
+// out on that side, or plainly in a lasting overload.
+pub fn strains_of(drives: [Drive], settled: Estimate, overloads: [Overload]) -> List<Strain?> {
+  require overloads.size == drives.size
+
   claim result.size == drives.size
 
   var strains = List<Strain?>(), capacity = Span(0.0, 0.0)
-  var burden = settled_demand - drives.sum(drive => drive.commanded_effort())
+  var burden = settled.value - drives.sum(drive => drive.commanded_effort())
   var passed_on = burden
   for i, drive in drives {
     resting = drive.actuator.resting_effort()
@@ -48,8 +54,11 @@ pub fn strains_of(drives: [Drive], settled_demand: F64) -> List<Strain?> {
     burden += drive.commanded_effort()
     capacity = capacity.plus(drive.actuator.effort_range())
 
-    needs_help =
-      not drive.is_comfortable() and not comfort.has(excess) and excess.sign() == offset.sign()
+    missing = overloads[i].missing
+    cannot_wait = missing != 0.0 and not capacity.widened(settled.doubt).has(burden)
+    needs_help = not drive.is_comfortable()
+      and not comfort.has(excess)
+      and (excess.sign() == offset.sign() or cannot_wait)
 
     // The slowest has nobody to call on, so its comfort costs nothing.
     relief = if i + 2 < drives.size {
@@ -59,7 +68,11 @@ pub fn strains_of(drives: [Drive], settled_demand: F64) -> List<Strain?> {
     }
 
     strains.push(
-      if needs_help { Strain { excess, relief, comfort, burden, capacity } } else { none }
+      if needs_help {
+        Strain { excess, relief, missing, comfort, burden, capacity }
+      } else {
+        none
+      }
     )
   }
 
@@ -95,7 +108,9 @@ pub fn Course.accepts(edit self, strain: Strain, drive: Drive, doubt: F64) -> Bo
 
   direction = strain.excess.sign()
   load = strain.burden + drive.commanded_effort()
-  if direction == -@direction and strain.capacity.widened(doubt).has(strain.burden) {
+  could_hold = strain.capacity.widened(doubt).has(strain.burden)
+    and (strain.missing == 0.0 or strain.capacity.has(strain.burden))
+  if direction == -@direction and could_hold {
     change = (load - @load) * direction
     if change < explained_share * strain.excess.abs() { return false }
 
@@ -123,12 +138,14 @@ spec fn Course.would_hunt(self, strain: Strain, load: F64) -> Bool {
     and @load.abs() <= 1e30
 }
 
-// Whether the drive isn't being turned back, or the quicker ones plainly can't hold the load.
+// Whether the drive isn't being turned back, or the quicker ones plainly can't hold the load, or
+// have been unable to for long.
 spec fn Course.must_help(self, strain: Strain, doubt: F64) -> Bool {
   (strain.excess > 0.0 and @direction >= 0.0)
     or (strain.excess < 0.0 and @direction <= 0.0)
     or strain.burden < strain.capacity.low - doubt
     or strain.burden > strain.capacity.high + doubt
+    or (strain.missing != 0.0 and not strain.capacity.has(strain.burden))
 }
 
 fn Strain.plainly_needs(self, drive: Drive, doubt: F64) -> Bool {

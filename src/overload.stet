@@ -1,0 +1,57 @@
+// Notices when some actuators have been unable to hold the load for so long that the next slower
+// one has to hurry. It goes by the load, so a kick doesn't count, and nor does where they are now.
+import ./feedback { Demand }
+import ./noise { Estimate, rounding_share }
+import ./span { Span }
+
+// How many response times an overload has to last.
+const patience = 10
+
+pub type Overload {
+  // It's 1 or -1 during an overload, and otherwise 0.
+  direction: F64 = 0.0,
+  // This is counted from the first reading that showed it.
+  lasted: Duration = 0s,
+  // The effort that they're short of, which is 0 until the overload has lasted.
+  pub readonly missing: F64 = 0.0,
+}
+
+pub fn Overload.new() -> Overload { Overload {} }
+
+// Moves on by one reading. `holdable` is the efforts that the chain could deliver by moving just
+// those actuators.
+pub fn Overload.follow(
+  edit self,
+  holdable: Span,
+  demand: Demand,
+  horizon: Duration,
+  response: Duration,
+) {
+  if holdable.has(demand.settled.value) and holdable.has(demand.latest.value) {
+    self = Overload {}
+    return
+  }
+
+  limits = holdable.widened(rounding_share * max(holdable.low.abs(), holdable.high.abs()))
+  averaged = Estimate { value: demand.settled.value, doubt: demand.lasting_doubt }
+  missing = limits.excess_of(averaged.value)
+
+  // Once it has lasted, all of it is made up, and not just the part that noise couldn't explain.
+  // A load that pulses leaves its average in doubt, but a good meter can still show each reading
+  // to be too much.
+  direction = if missing * @missing > 0.0 {
+    @direction
+  } else {
+    side_of(limits, averaged) else side_of(limits, demand.latest) else 0.0
+  }
+
+  lasted = if direction * @direction > 0.0 { @lasted + horizon } else { 0s }
+  is_due = lasted >= response * patience and missing * direction > 0.0
+  self = Overload { direction, lasted, missing: if is_due { missing } else { 0.0 } }
+}
+
+// Which side of the limits a load is on, if it's beyond them by more than noise could explain.
+fn side_of(limits: Span, load: Estimate) -> F64? {
+  excess = limits.widened(load.doubt).excess_of(load.value)
+  if excess == 0.0 { none } else { excess.sign() }
+}
