@@ -1,6 +1,6 @@
 // Watches a chain from outside while it's fed wild input, and checks each command against the
 // user's own description. It shares no logic with the package.
-import midrange { Actuator, Chain, Command, Span, Steps, Tuning }
+import midrange { Actuator, Chain, Command, Meter, Span, Steps, Tuning }
 import random { Rng }
 import ./chains { between, random_chain }
 
@@ -43,7 +43,12 @@ fn wild_number(edit rng: Rng) -> F64 {
 }
 
 fn watch_wild_run(actuators: [Actuator], tuning: Tuning, edit rng: Rng) {
-  var chain = Chain.new(actuators, 0.0, tuning), reading = 0.0
+  meter = Meter {
+    error: if rng.chance(0.5) { pick(edit rng, [0.0, 1.0, 1e30]) } else { none },
+    longest_gap: if rng.chance(0.5) { pick(edit rng, [1us, 1s, 100_000_000h]) } else { none },
+  }
+
+  var chain = Chain.with_meter(actuators, 0.0, tuning, meter), reading = 0.0
   var watches = chain.output().commands.map(command => Watch { position: command.position })
 
   // Readings that change every time are taken for noise.
