@@ -1,5 +1,7 @@
 // A slow actuator's step is on its way, and the ones before it have to hold the load meanwhile.
 import midrange { Actuator, Span, Steps }
+import random { Rng }
+import ./chains { between }
 import ./rig { Rig, battery }
 
 const engine = Actuator {
@@ -58,4 +60,73 @@ test "a load that's no overload is handed down the chain at the usual pace" {
     expect twin.command(1) <= 161.0
     twin.step()
   }
+}
+
+// Returns the same actuator in a random unit, which may run the other way.
+fn in_random_unit(actuator: Actuator, edit rng: Rng) -> Actuator {
+  effect = between(edit rng, 0.1, 10.0) * if rng.chance(0.5) { 1.0 } else { -1.0 }
+  Actuator {
+    ..actuator,
+    range: divided(actuator.range, effect),
+    speed: actuator.speed / effect.abs(),
+    resting_point: actuator.resting_point / effect,
+    comfort: actuator.comfort.map(band => divided(band, effect)),
+    effect,
+    steps: actuator.steps.map(steps => Steps { ..steps, size: steps.size / effect.abs() }),
+  }
+}
+
+fn divided(span: Span, by: F64) -> Span {
+  Span(min(span.low / by, span.high / by), max(span.low / by, span.high / by))
+}
+
+// It's quick enough to keep up with any of the generators below, and its steps fit the battery.
+fn random_engine(edit rng: Rng) -> Actuator {
+  size = between(edit rng, 20.0, 60.0)
+  steps = Steps { size, rest_time: 1s * rng.below(20), still_for: 1h }
+  Actuator {
+    range: Span(-F64(rng.between(3, 7)) * size, F64(rng.between(3, 7)) * size),
+    speed: between(edit rng, 10.0, 20.0),
+    resting_point: 0.0,
+    comfort: Span(-1.1 * size, 1.1 * size),
+    steps: if rng.chance(0.6) { steps } else { none },
+  }
+}
+
+// The battery, some engines with this handover, and a slow generator. The load goes either way,
+// and is too much for the battery alone.
+fn random_plant(edit rng: Rng, engines: Int, handover: Duration?) -> Rig {
+  var actuators: List<Actuator> = [battery]
+  for _ in 0..engines {
+    actuators.push(Actuator { ..random_engine(edit rng), handover })
+  }
+
+  size = between(edit rng, 50.0, 150.0)
+  actuators.push(Actuator {
+    range: Span(-30.0 * size, 30.0 * size),
+    speed: between(edit rng, 0.3, 1.0),
+    resting_point: 0.0,
+    steps: Steps { size, rest_time: 1s * rng.below(120), still_for: 1h },
+  })
+
+  reach = 150.0 + 250.0 * F64(engines)
+  load = between(edit rng, 120.0, reach) * if rng.chance(0.5) { 1.0 } else { -1.0 }
+  Rig { ..Rig.new(actuators.map(actuator => in_random_unit(actuator, edit rng))), load }
+}
+
+// Waits for the load to be met, and then returns how far short of it and beyond it the chain goes.
+fn errors_once_held(take rig: Rig) -> Span {
+  rig.step()
+  while rig.reading.abs() > 0.5 {
+    expect rig.clock < 1h
+    rig.step()
+  }
+
+  seen = rig.run(20m)
+  if rig.load > 0.0 { seen } else { Span(-seen.high, -seen.low) }
+}
+
+test "a random plant that has met its load never falls short of it again" (seed: u32) {
+  var rng = random.new(seed)
+  expect errors_once_held(random_plant(edit rng, 1, none)).low >= -1.0
 }
