@@ -16,6 +16,7 @@
 9. However outages come, no move is planned further ahead than the longest normal gap, if that's given.
 10. The chain never aims off its setpoint by more than the stated error of the meter.
 11. No handover time makes a lasting overload wait, and hurrying breaks none of the rules above.
+12. No actuator backs off, for a step that's still to come, by more than the quicker ones can make up meanwhile.
 
 ## Other rules that a user would notice
 - "The quicker one" is the actuator just before it in the chain, judged by its last command. A step that's already ordered carries on to its end.

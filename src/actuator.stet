@@ -108,6 +108,8 @@ internal fn Actuator.comfortable_effort(self) -> Span { @comfortable_positions()
 
 pub fn Actuator.effort_range(self) -> Span { @range.times(@effect) }
 
+internal fn Actuator.effort_speed(self) -> F64 { @speed * @effect.abs() }
+
 // The rest is written from README.md and NOTES.md, apart from the code that it judges.
 
 // Whether a chain has to accept this description, for its slowest actuator at least.

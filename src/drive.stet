@@ -176,6 +176,20 @@ pub fn Drive.effort_within(self, time: Duration) -> Span {
   @positions_within(@position, time).times(@actuator.effect)
 }
 
+// The efforts that it could set out for at this reading. A stepped one that's resting has just one.
+pub fn Drive.efforts_in_reach(self, timing: Timing) -> Span {
+  range = @actuator.range
+  if @actuator.steps is none { return @actuator.effort_range() }
+  Span(@toward(range.low, timing).command, @toward(range.high, timing).command)
+    .times(@actuator.effect)
+}
+
+// The effort that it had delivered by the last reading. A smooth one counts as being at its
+// command, which is never more than a reading away.
+pub fn Drive.arrived_effort(self) -> F64 {
+  (if @actuator.steps is none { @command } else { @reached }) * @actuator.effect
+}
+
 // The effort that it's expected to deliver at the next reading.
 pub fn Drive.effort(self) -> F64 { @position * @actuator.effect }
 

@@ -1,12 +1,15 @@
 // Decides how the effort is shared along the chain. It only proposes targets: the drives enforce
 // the limits. It works in effort and not in positions, so that units and directions drop out.
+import ./arrivals { Arrivals }
 import ./cadence { Timing }
 import ./drive { Drive, total_effort }
 import ./feedback { Demand, share_done }
+import ./outlook { Outlook }
 import ./overload { Overload }
 import ./span { Span }
 import ./steps { Steps }
 import ./strain { Course, Strain, strains_of }
+import ./support { Support, supports_of }
 
 // A stepped quickest actuator moves when it's this share of a step from where it's wanted. At a
 // half, the slightest noise would send it back and forth.
@@ -18,6 +21,8 @@ pub type Planner {
   courses: List<Course>,
   // Each is for a drive together with all the quicker ones.
   overloads: List<Overload>,
+  // The effort that the last reading called for, once settled.
+  last_load: F64? = none,
 }
   claim @debts.size == @courses.size == @overloads.size
 
@@ -64,12 +69,30 @@ pub fn Planner.targets(edit self, drives: [Drive], demand: Demand, timing: Timin
   cover = cover_of(drives[0], timing.horizon)
   allowed = Span(demand.now - cover.high, demand.now - cover.low).stretched_to(slower_effort)
 
-  // The stepped ones go first, since a step can't be slowed down once it's ordered.
-  for i in 1..drives.size {
+  load = demand.settled.value
+  loads = Span(load, load).stretched_to(@last_load else load)
+  @last_load = load
+
+  // The stepped ones go first, since a step can't be slowed down once it's ordered. The slowest
+  // leads, so that each knows of all the steps that are on their way to it.
+  var arrivals = Arrivals.new(), arrived = 0.0, supports = List<Support>()
+  for i in reverse 1..drives.size {
     drive = drives[i]
-    steps = drive.actuator.steps else continue
+    steps = drive.actuator.steps else {
+      arrived += drive.arrived_effort()
+      continue
+    }
+
     grace = if drives[i - 1].is_comfortable() { 0s } else { demand.glitch_time }
-    change = @steps_due(i, drive, steps, strains[i - 1], grace, timing)
+    var change = @steps_due(i, drive, steps, strains[i - 1], grace, timing)
+    if arrivals.any_toward(-change) {
+      if supports.is_empty() { supports = supports_of(drives, timing) }
+      burden = loads.shifted(-arrived - drive.commanded_effort())
+      missing = @overloads[i - 1].missing
+      outlook = Outlook { drive, support: supports[i - 1], arrivals, burden, missing }
+      change = outlook.backed_off(steps, change)
+    }
+
     if allowed.nearest(slower_effort + change) != slower_effort {
       targets[i] += change / drive.actuator.effect
     }
@@ -77,6 +100,8 @@ pub fn Planner.targets(edit self, drives: [Drive], demand: Demand, timing: Timin
     moved = drive.toward(targets[i], timing)
     @debts[i].owed -= moved.commanded_effort() - drive.commanded_effort()
     slower_effort += moved.effort() - drive.effort()
+    arrivals.add(moved)
+    arrived += moved.arrived_effort()
   }
 
   // If that's more than the quickest can make up for, these are hurried to make up the rest.

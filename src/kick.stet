@@ -17,7 +17,7 @@ pub fn safe_effort(drives: [Drive], demand: Demand, lag: Duration, horizon: Dura
   if demand.gain <= 1.0 { return demand.now }
 
   // With a larger kick than this, the travel alone would be enough to overshoot.
-  speed = quickest.speed * quickest.effect.abs()
+  speed = quickest.effort_speed()
   kick = demand.now - demand.needed
   error = demand.raw_error.abs()
   largest = min(kick.abs(), (error * lag.float_seconds() * speed).sqrt())

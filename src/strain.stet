@@ -177,6 +177,17 @@ fn Strain.cost_after(self, relief: F64) -> (F64, F64) {
   (@capacity.distance_to(@burden - relief), @comfort.distance_to(@excess - relief))
 }
 
+// Returns the fewest whole steps that bring a burden within a capacity, or nearest to it, as an
+// effort. The last step has to be worth taking.
+pub fn steps_to_hold(capacity: Span, burden: F64, step: F64) -> F64 {
+  missing = capacity.excess_of(burden)
+  if missing == 0.0 { return 0.0 }
+
+  last = step.copysign(missing)
+  short = ((missing / last).ceil() - 1.0) * last
+  if helps(capacity, burden - short, last, worthwhile_share * step) { short + last } else { short }
+}
+
 // Whether taking `relief` off an amount brings it into the goal, or at least `margin` closer.
 fn helps(goal: Span, amount: F64, relief: F64, margin: F64) -> Bool {
   goal.has(amount - relief)

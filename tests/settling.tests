@@ -118,7 +118,7 @@ test "a random chain settles despite late readings, a wrong lag and effects that
 // again and again. README.md gives this as a limit.
 test "with effects that are 30% off, only the chains that were recorded hunt" {
   set_time_limit(120s)
-  expect unsettled_seeds(150, 0.3) == [38, 50, 66, 80, 88]
+  expect unsettled_seeds(150, 0.3) == [38, 50, 66, 88]
 }
 
 // The quickest always follows the noise, so this only watches the others.
