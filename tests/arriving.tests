@@ -52,6 +52,15 @@ test "a stepped engine doesn't back off for a step that has hardly begun" {
   expect expect_held(edit rig, 25s) == [500.0]
 }
 
+test "a stepped engine with a long handover gives way before the battery runs out of room" {
+  var rig = plant(Actuator { ..stepped_engine, handover: 600s }, 380.0, Actuator {
+    ..generator,
+    speed: 2.0,
+  })
+
+  _ = expect_held(edit rig, 40s)
+}
+
 test "a load that's no overload is handed down the chain at the usual pace" {
   var rig = plant(engine, 90.0), twin = copy rig
   expect expect_held(edit rig, 5s) == [300.0]
