@@ -139,3 +139,10 @@ test "a random plant that has met its load never falls short of it again" (seed:
   var rng = random.new(seed)
   expect errors_once_held(random_plant(edit rng, 1, none)).low >= -1.0
 }
+
+test "whatever the handover, no step takes a random plant beyond its load" (seed: u32) {
+  var rng = random.new(seed)
+  engines = rng.between(1, 3)
+  handover = 1s * 10.pow(rng.between(1, 6))
+  expect errors_once_held(random_plant(edit rng, engines, handover)).high <= 1.0
+}
