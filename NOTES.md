@@ -17,6 +17,7 @@
 10. The chain never aims off its setpoint by more than the stated error of the meter.
 11. No handover time makes a lasting overload wait, and hurrying breaks none of the rules above.
 12. No actuator backs off, for a step that's still to come, by more than the quicker ones can make up meanwhile.
+13. Whatever its handover, an actuator gives way before an arriving step drives the quicker ones past what they can hold, as far as its speed and rest allow.
 
 ## Other rules that a user would notice
 - "The quicker one" is the actuator just before it in the chain, judged by its last command. A step that's already ordered carries on to its end.
@@ -34,6 +35,9 @@
 - In a longer chain, each actuator's ten response times run at once, but it still stays put until the one before it is outside its band. A step ends an overload once it's ordered, but only causes one as it's taken.
 - A hurried smooth actuator goes no faster than the response time asks and the quickest can offset.
 - A hurried step waits for the next reading if the load has just jumped by over a step. It includes the steps that would fall due during its rest, and is cut short if it's more than the speed allows for the time since the last move.
+- An actuator gives way a response time before the quicker ones would reach their limit. One that's slower than the arriving step starts as soon as they can make up for it. Rule 4 comes first, so it still waits while the one before it is in its band.
+- If a change of load overloads the quicker ones by more than an arriving step will add in ten response times, that's an overload like any other, unless the actuator is giving way already.
+- A stepped actuator that backs off for an arriving step takes enough steps to last through its rest. If the quicker ones can't make up that many yet, it waits until it has to give way.
 - A stepped quickest actuator can leave an error of up to 0.6 of a step. It answers a wild reading like any other, and then has to stay there through its rest.
 - A slow actuator only turns back if its load has changed, or the quicker ones can't hold the measurement, and in either case only for more than noise could explain. This stops hunting, but in a long or stepped chain it can leave a middle actuator outside its band until the load changes.
 - A middle actuator only gets back into its band once the one before it has been pushed across its own band. If the middle one is barely outside a very narrow band, the next one can creep for hours. The measurement doesn't show it.

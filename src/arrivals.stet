@@ -28,6 +28,11 @@ fn Arrivals.ramp(self, direction: F64) -> Ramp {
 
 pub fn Arrivals.any_toward(self, direction: F64) -> Bool { @ramp(direction).amount > 0.0 }
 
+pub fn Arrivals.is_empty(self) -> Bool { @rising.amount == 0.0 and @falling.amount == 0.0 }
+
+// The most that they can move the total effort this way in a second.
+pub fn Arrivals.speed(self, direction: F64) -> F64 { @ramp(direction).total_speed }
+
 // The furthest that they can have moved the total effort this way, at any time between these two.
 pub fn Arrivals.peak(self, direction: F64, from: F64, until: F64) -> F64 {
   crest = min(max(@ramp(direction).least_time(), from), until)

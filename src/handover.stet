@@ -1,15 +1,14 @@
 // Decides how the effort is shared along the chain. It only proposes targets: the drives enforce
 // the limits. It works in effort and not in positions, so that units and directions drop out.
-import ./arrivals { Arrivals }
 import ./cadence { Timing }
 import ./drive { Drive, total_effort }
 import ./feedback { Demand, share_done }
-import ./outlook { Outlook }
 import ./overload { Overload }
 import ./span { Span }
 import ./steps { Steps }
+import ./stopgap { Stopgap }
 import ./strain { Course, Strain, strains_of }
-import ./support { Support, supports_of }
+import ./survey { Survey }
 
 // A stepped quickest actuator moves when it's this share of a step from where it's wanted. At a
 // half, the slightest noise would send it back and forth.
@@ -19,12 +18,13 @@ pub type Planner {
   response: Duration,
   debts: List<Debt>,
   courses: List<Course>,
+  stopgaps: List<Stopgap>,
   // Each is for a drive together with all the quicker ones.
   overloads: List<Overload>,
   // The effort that the last reading called for, once settled.
   last_load: F64? = none,
 }
-  claim @debts.size == @courses.size == @overloads.size
+  claim @debts.size == @courses.size == @stopgaps.size == @overloads.size
 
 // The effort that a stepped drive would have taken over by now if it moved smoothly, how long it's
 // been since a step would have helped, and the quicker one's excess at the last reading, with
@@ -41,6 +41,7 @@ pub fn Planner.new(drive_count: Size, response: Duration) -> Planner {
     response,
     debts: List.filled(drive_count, Debt {}),
     courses: List.filled(drive_count, Course.new()),
+    stopgaps: List.filled(drive_count, Stopgap.new()),
     overloads: List.filled(drive_count, Overload.new()),
   }
 }
@@ -69,30 +70,28 @@ pub fn Planner.targets(edit self, drives: [Drive], demand: Demand, timing: Timin
   cover = cover_of(drives[0], timing.horizon)
   allowed = Span(demand.now - cover.high, demand.now - cover.low).stretched_to(slower_effort)
 
-  load = demand.settled.value
-  loads = Span(load, load).stretched_to(@last_load else load)
-  @last_load = load
-
   // The stepped ones go first, since a step can't be slowed down once it's ordered. The slowest
   // leads, so that each knows of all the steps that are on their way to it.
-  var arrivals = Arrivals.new(), arrived = 0.0, supports = List<Support>()
+  var survey = Survey.new(demand.settled.value, @last_load, timing, @response)
+  var revised: List<F64?> = List.filled(drives.size, none)
+  @last_load = demand.settled.value
   for i in reverse 1..drives.size {
     drive = drives[i]
+    is_revised = survey.has_arrivals() or not @stopgaps[i].is_idle()
     steps = drive.actuator.steps else {
-      arrived += drive.arrived_effort()
+      if is_revised {
+        relief = Span.from_zero(strains[i - 1]?.relief else 0.0)
+        due = relief.nearest(@share_due(drive, strains[i - 1], timing))
+        revised[i] = @revise(drives, i, due, edit survey)
+      }
+
+      survey.pass_smooth(drive, revised[i])
       continue
     }
 
     grace = if drives[i - 1].is_comfortable() { 0s } else { demand.glitch_time }
     var change = @steps_due(i, drive, steps, strains[i - 1], grace, timing)
-    if arrivals.any_toward(-change) {
-      if supports.is_empty() { supports = supports_of(drives, timing) }
-      burden = loads.shifted(-arrived - drive.commanded_effort())
-      missing = @overloads[i - 1].missing
-      outlook = Outlook { drive, support: supports[i - 1], arrivals, burden, missing }
-      change = outlook.backed_off(steps, change)
-    }
-
+    if is_revised { change = @revise(drives, i, change, edit survey) }
     if allowed.nearest(slower_effort + change) != slower_effort {
       targets[i] += change / drive.actuator.effect
     }
@@ -100,23 +99,32 @@ pub fn Planner.targets(edit self, drives: [Drive], demand: Demand, timing: Timin
     moved = drive.toward(targets[i], timing)
     @debts[i].owed -= moved.commanded_effort() - drive.commanded_effort()
     slower_effort += moved.effort() - drive.effort()
-    arrivals.add(moved)
-    arrived += moved.arrived_effort()
+    survey.pass_stepped(moved)
   }
 
   // If that's more than the quickest can make up for, these are hurried to make up the rest.
   for i in 1..drives.size {
     drive = drives[i]
-    if drive.actuator.steps is not none { continue }
-    strain = strains[i - 1] else continue
-    usual = share_done(timing.horizon, @handover_of(drive)) * strain.excess
-    due = larger(usual, strain.missing)
+    strain = strains[i - 1]
+    if drive.actuator.steps is not none or (strain is none and revised[i] is none) { continue }
+    due = revised[i] else @share_due(drive, strain, timing)
+    useful = Span.from_zero(strain?.relief else 0.0).stretched_to(revised[i] else 0.0)
     change = allowed.nearest(slower_effort + due) - slower_effort
-    targets[i] += Span.from_zero(strain.relief).nearest(change) / drive.actuator.effect
+    targets[i] += useful.nearest(change) / drive.actuator.effect
     slower_effort += drive.toward(targets[i], timing).effort() - drive.effort()
   }
 
   targets
+}
+
+// Returns the change for a drive to make in place of the one that's due, for the sake of slower
+// ones' steps.
+fn Planner.revise(edit self, drives: [Drive], index: Int, due: F64, edit survey: Survey) -> F64 {
+  require 1 <= index < drives.size == @stopgaps.size
+
+  outlook = survey.outlook_of(drives, index, @overloads[index - 1].missing)
+  change = @stopgaps[index].revise(due, outlook)
+  if drives[index - 1].is_comfortable() { 0.0 } else { change }
 }
 
 fn Planner.follow_overloads(edit self, drives: [Drive], demand: Demand, horizon: Duration) {
@@ -168,6 +176,12 @@ pub fn accepted_effort(drives: [Drive], demand: Demand) -> F64 {
 
   if drives[0].actuator.steps is none { return total_effort(drives) }
   drives[0].actuator.effort_range().shifted(total_effort(drives[1..])).nearest(demand.now)
+}
+
+// Returns the effort that a smooth drive should take over now, if it can spare that much.
+fn Planner.share_due(self, drive: Drive, strain: Strain?, timing: Timing) -> F64 {
+  Strain { excess, missing, .. } = strain else return 0.0
+  larger(share_done(timing.horizon, @handover_of(drive)) * excess, missing)
 }
 
 // Returns the effort that a stepped drive should take over now, which is a whole number of steps.

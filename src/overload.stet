@@ -5,7 +5,7 @@ import ./noise { Estimate, rounding_share }
 import ./span { Span }
 
 // How many response times an overload has to last.
-const patience = 10
+pub const patience = 10
 
 pub type Overload {
   // It's 1 or -1 during an overload, and otherwise 0.
@@ -32,7 +32,7 @@ pub fn Overload.follow(
     return
   }
 
-  limits = holdable.widened(rounding_share * max(holdable.low.abs(), holdable.high.abs()))
+  limits = holdable.widened(rounding_in(holdable))
   averaged = Estimate { value: demand.settled.value, doubt: demand.lasting_doubt }
   missing = limits.excess_of(averaged.value)
 
@@ -48,6 +48,11 @@ pub fn Overload.follow(
   lasted = if direction * @direction > 0.0 { @lasted + horizon } else { 0s }
   is_due = lasted >= response * patience and missing * direction > 0.0
   self = Overload { direction, lasted, missing: if is_due { missing } else { 0.0 } }
+}
+
+// A load that's no further than this beyond the limits is within them, but for rounding.
+pub fn rounding_in(limits: Span) -> F64 {
+  rounding_share * max(limits.low.abs(), limits.high.abs())
 }
 
 // Which side of the limits a load is on, if it's beyond them by more than noise could explain.

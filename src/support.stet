@@ -8,7 +8,7 @@ pub type Support {
   // This is with all the time that they need.
   pub readonly capacity: Span,
   // In this one, only the quickest is asked to move.
-  firm: Span,
+  pub readonly firm: Span,
   // In this one, so are the others that are free to. The slowest of those has this speed.
   ready: Span,
   ready_speed: F64 = F64.infinity(),

@@ -61,6 +61,37 @@ test "a stepped engine with a long handover gives way before the battery runs ou
   _ = expect_held(edit rig, 40s)
 }
 
+test "an engine that's slower than the step starts to give way in time" {
+  slow = Actuator { ..each(engine, stepped_engine), speed: 1.5, start: 400.0, handover: 600s }
+  var rig = plant(slow, 60.0, Actuator { ..generator, speed: 2.0 })
+  expect rig.run(4m).high <= 1.0 and rig.positions[2] == 500.0
+}
+
+test "a step that comes during an engine's rest shows, but only until the engine can move" {
+  long_rest = Steps { size: 50.0, rest_time: 2m, still_for: 1h }
+  var rig = plant(Actuator { ..engine, steps: long_rest, handover: 600s }, 380.0, Actuator {
+    ..generator,
+    speed: 5.0,
+  })
+
+  expect rig.time_to_move(1, 1m) is not none
+  expect rig.time_to_move(1, 5m) == 30s + 2m and rig.reading > 100.0
+  _ = rig.run(20s)
+  expect rig.reading.abs() <= 1.0
+}
+
+test "a wild reading or a brief drop in the load doesn't make an engine give way" {
+  var rig = plant(Actuator { ..each(engine, stepped_engine), start: 400.0, handover: 1000h }, 60.0)
+  _ = rig.run(30s)
+  rig.misread(32767.0)
+  _ = rig.run(20s)
+  rig.load = -200.0
+  _ = rig.run(5s)
+
+  // A smooth one does offset the part of the step that arrives while the battery is at its limit.
+  expect rig.command(1) >= 400.0 - 5.0 * generator.speed and rig.command(2) == 500.0
+}
+
 test "a load that's no overload is handed down the chain at the usual pace" {
   var rig = plant(engine, 90.0), twin = copy rig
   expect expect_held(edit rig, 5s) == [300.0]
@@ -90,24 +121,28 @@ fn divided(span: Span, by: F64) -> Span {
 }
 
 // It's quick enough to keep up with any of the generators below, and its steps fit the battery.
-fn random_engine(edit rng: Rng) -> Actuator {
+fn random_engine(edit rng: Rng, speed: F64, is_stepped: Bool) -> Actuator {
   size = between(edit rng, 20.0, 60.0)
   steps = Steps { size, rest_time: 1s * rng.below(20), still_for: 1h }
   Actuator {
     range: Span(-F64(rng.between(3, 7)) * size, F64(rng.between(3, 7)) * size),
-    speed: between(edit rng, 10.0, 20.0),
+    speed,
     resting_point: 0.0,
     comfort: Span(-1.1 * size, 1.1 * size),
-    steps: if rng.chance(0.6) { steps } else { none },
+    steps: if is_stepped { steps } else { none },
   }
 }
 
 // The battery, some engines with this handover, and a slow generator. The load goes either way,
-// and is too much for the battery alone.
+// and is too much for the battery alone. Each engine is slower than the last, and only one has
+// steps, since one that's resting couldn't keep up with another's.
 fn random_plant(edit rng: Rng, engines: Int, handover: Duration?) -> Rig {
   var actuators: List<Actuator> = [battery]
-  for _ in 0..engines {
-    actuators.push(Actuator { ..random_engine(edit rng), handover })
+  var speed = between(edit rng, 16.0, 20.0)
+  stepped = rng.below(engines + 1)
+  for i in 0..engines {
+    actuators.push(Actuator { ..random_engine(edit rng, speed, i == stepped), handover })
+    speed /= 1.6
   }
 
   size = between(edit rng, 50.0, 150.0)
@@ -137,12 +172,15 @@ fn errors_once_held(take rig: Rig) -> Span {
 
 test "a random plant that has met its load never falls short of it again" (seed: u32) {
   var rng = random.new(seed)
-  expect errors_once_held(random_plant(edit rng, 1, none)).low >= -1.0
+  engines = rng.between(1, 3)
+  expect errors_once_held(random_plant(edit rng, engines, none)).low >= -1.0
 }
 
 test "whatever the handover, no step takes a random plant beyond its load" (seed: u32) {
   var rng = random.new(seed)
   engines = rng.between(1, 3)
-  handover = 1s * 10.pow(rng.between(1, 6))
+
+  // With a short handover, a second engine can take over more than a resting first one can give up.
+  handover = 1s * 10.pow(rng.between(if engines == 1 { 0 } else { 2 }, 6))
   expect errors_once_held(random_plant(edit rng, engines, handover)).high <= 1.0
 }

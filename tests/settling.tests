@@ -151,7 +151,7 @@ test "with noisy readings that are uneven or rare, only the chains that were rec
     (Spacing.even, 10s, ""),
     (Spacing.jittery, 500ms, ""),
     (Spacing.bursts, 500ms, ""),
-    (Spacing.dropouts, 500ms, "6 alternating, 8 spikes, 16 uniform, 23 alternating"),
+    (Spacing.dropouts, 500ms, "6 alternating, 8 dips, 8 spikes, 23 alternating"),
   )
 
   var hunting = List<Text>()
@@ -185,13 +185,13 @@ test "where noise does shift the measurement, it's by no more than was recorded"
 // Where a long chain ends up depends on the timing of every handover, so these show any delay.
 test "on clean readings, chains settle where they were recorded to" {
   (seed, positions) = each(
-    (53, "-43.1761 56.1186 79.1778 51.6975"),
-    (111, "11.9934 1.4519 0.1872 90.9578"),
+    (53, "-38.8840 47.0788 79.1778 51.6975"),
+    (111, "11.9934 1.0154 0.1872 90.5046"),
     (116, "-15.1622 -4.0766 61.8450 47.9391"),
     (232, "38.7457 -30.3369 -6.1787 136.7339"),
     (334, "34.5059 16.5198 68.9724 83.1580"),
-    (500, "55.1887 16.4001 104.3129 -24.7353"),
-    (1057, "-31.7672 41.1939 73.4892 -15.1720"),
+    (500, "55.2358 16.3305 104.3129 -24.7353"),
+    (1057, "-31.7434 41.1943 73.4691 -15.1720"),
     (1240, "29.0429 16.2225"),
     (1339, "-10.6384 52.8857 63.3510 84.0472"),
     (1425, "-0.6061 30.1025 48.5043 116.8111"),
