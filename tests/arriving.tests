@@ -47,6 +47,45 @@ fn expect_held(edit rig: Rig, held_from: Duration, error: F64 = 1.0) -> List<F64
   moves
 }
 
+test "the engine covers for the generator's step, which gets no extra one" {
+  var rig = plant(engine, 300.0), twin = copy rig
+  expect expect_held(edit rig, 25s) == [500.0]
+  expect twin.run(25s).high <= 1.0
+}
+
+test "it does the same with every effect and the load reversed" {
+  var rig = plant(engine, 300.0)
+  reversed = rig.actuators.map(actuator => Actuator { ..actuator, effect: -1.0 })
+  var twin = Rig { ..Rig.new(reversed), load: -300.0 }
+  while rig.clock < 30m {
+    rig.step()
+    twin.step()
+    expect rig.chain.output().commands == twin.chain.output().commands
+  }
+}
+
+test "the engine covers as far as its range goes" {
+  var rig = plant(engine, 450.0)
+  _ = rig.run(40s)
+  expect rig.command(1) == 400.0
+  _ = expect_held(edit rig, 115s)
+}
+
+test "the engine covers for a load that rises while the step is on its way" {
+  var rig = plant(engine, 200.0)
+  _ = rig.run(100s)
+  rig.load = 350.0
+  _ = expect_held(edit rig, 130s)
+}
+
+test "the engine covers under noise, and then stops" {
+  var rig = Rig { ..plant(engine, 300.0), noise: 12.0, noise_shape: :alternating }, twin = copy rig
+  _ = expect_held(edit rig, 60s, error: 12.0)
+  _ = twin.run(20m)
+  expect twin.command(1) == rig.command(1) and twin.command(2) == rig.command(2)
+  expect twin.count_moves(each(1, 2), 10m) == 0
+}
+
 test "a stepped engine doesn't back off for a step that has hardly begun" {
   var rig = plant(stepped_engine, 300.0)
   expect expect_held(edit rig, 25s) == [500.0]
