@@ -223,3 +223,28 @@ test "whatever the handover, no step takes a random plant beyond its load" (seed
   handover = 1s * 10.pow(rng.between(if engines == 1 { 0 } else { 2 }, 6))
   expect errors_once_held(random_plant(edit rng, engines, handover)).high <= 1.0
 }
+
+// Whether the battery and the engines have all been sent as far as they can go toward the load.
+fn is_flat_out(rig: Rig) -> Bool {
+  commands = rig.chain.output().commands
+  (commands.size - 1).all_below(i => {
+    room = commands[i].room
+    (if rig.load * rig.actuators[i].effect > 0.0 { room.up } else { room.down }) < 1e-6
+  })
+}
+
+// Two minutes is enough for each engine to wait out the overload, finish a rest and cross its
+// range.
+test "a random plant is only short of a lasting load if its engines have no more to give" (
+  seed: u32,
+) {
+  var rng = random.new(seed)
+  engines = rng.between(1, 3)
+  handover = 1s * 10.pow(rng.between(1, 6))
+  var rig = random_plant(edit rng, engines, handover)
+  _ = rig.run(2m)
+  while rig.clock < 10m {
+    rig.step()
+    expect rig.reading * rig.load.sign() >= -1.0 or is_flat_out(rig)
+  }
+}
