@@ -1,8 +1,7 @@
 # Notes
 
 ## Open questions about the spec
-- **Is a load that cycles quickly a lasting overload, if its average is one?** Here it is, since handovers go by the averaged load. So once it has turned six times, breaks of up to about two response times may not count as breaks, even if the meter's error is given as 0. The alternative is to believe a good meter's every break, and leave such a load to the `handover`.
-- **Should a middle actuator cover for a slower one's step that's still on its way?** Here it doesn't, since the step has already been ordered and the middle one might have to come back. So the measurement can be short until the step arrives.
+None.
 
 ## Rules that must always hold
 1. No actuator is told to leave its range.
@@ -18,6 +17,7 @@
 11. No handover time makes a lasting overload wait, and hurrying breaks none of the rules above.
 12. No actuator backs off, for a step that's still to come, by more than the quicker ones can make up meanwhile.
 13. Whatever its handover, an actuator gives way before an arriving step drives the quicker ones past what they can hold, as far as its speed and rest allow.
+14. A step that's on its way never keeps a quicker actuator from meeting a lasting overload. Covering for it breaks none of the rules above.
 
 ## Other rules that a user would notice
 - "The quicker one" is the actuator just before it in the chain, judged by its last command. A step that's already ordered carries on to its end.
@@ -32,17 +32,19 @@
 - A step is only taken if it ends a problem, or shrinks it by a quarter of the step. Holding the measurement comes before comfort. So a quick actuator can stay outside a band that's narrower than the next one's step.
 - An overload's ten response times are counted from the first reading that shows it, and an outage counts as one usual gap. A lone spike that hides the overload is a break.
 - Under noise, an overload is judged by the averaged load, or by single readings that are beyond the limit by more than the noise or the meter's stated error. Once it has lasted, all of the averaged shortfall is made up.
-- In a longer chain, each actuator's ten response times run at once, but it still stays put until the one before it is outside its band. A step ends an overload once it's ordered, but only causes one as it's taken.
+- In a longer chain, each actuator's ten response times run at once, but it still stays put until the one before it is outside its band. An actuator's own step ends an overload once it's ordered, but only causes one as it's taken. A slower one's step only counts as far as it has arrived.
 - A hurried smooth actuator goes no faster than the response time asks and the quickest can offset.
 - A hurried step waits for the next reading if the load has just jumped by over a step. It includes the steps that would fall due during its rest, and is cut short if it's more than the speed allows for the time since the last move.
+- A cover is given back as soon as the arriving step makes room, so the quicker ones stay at their limit until then. A dip in the load makes no such room. The actuator keeps any part that the quicker ones will need to get into their bands, and leaves to its handover what it hasn't given back by the time the step arrives.
 - An actuator gives way a response time before the quicker ones would reach their limit. One that's slower than the arriving step starts as soon as they can make up for it. Rule 4 comes first, so it still waits while the one before it is in its band.
 - If a change of load overloads the quicker ones by more than an arriving step will add in ten response times, that's an overload like any other, unless the actuator is giving way already.
 - A stepped actuator that backs off for an arriving step takes enough steps to last through its rest. If the quicker ones can't make up that many yet, it waits until it has to give way.
 - A stepped quickest actuator can leave an error of up to 0.6 of a step. It answers a wild reading like any other, and then has to stay there through its rest.
-- A slow actuator only turns back if its load has changed, or the quicker ones can't hold the measurement, and in either case only for more than noise could explain. This stops hunting, but in a long or stepped chain it can leave a middle actuator outside its band until the load changes.
+- A slow actuator only turns back if its load has changed, or the quicker ones can't hold the measurement, and in either case only for more than noise could explain. Giving way to a step and giving back a cover aren't held to that. It stops hunting, but in a long or stepped chain it can leave a middle actuator outside its band until the load changes.
 - A middle actuator only gets back into its band once the one before it has been pushed across its own band. If the middle one is barely outside a very narrow band, the next one can creep for hours. The measurement doesn't show it.
 - If noise is more than the quickest actuator can follow, the shift that this would cause in the measurement is trimmed away, with a time constant of 20 response times. Clean readings get no trim.
 - Readings that swing quickly are averaged for handovers, whatever makes them swing and whatever the meter's stated error. That includes a load that cycles, and the ringing from readings that come late.
+- A quickly cycling load whose average is an overload is a lasting overload. Once it has turned six times, breaks of up to about two response times may not count as breaks, even if the meter's error is given as 0.
 - Readings go on being averaged for up to 100 response times after the noise has stopped.
 - An outage counts in full toward a stepped actuator's rest, and for where the actuators have got to. Otherwise it counts as one usual gap, and no more than the meter's `longest_gap`, so a meter that's often out slows the chain down.
 - The usual gap is the longest recent one, and fades with a time constant of a response time, or four readings if that's longer. Before the first reading, it's the response time. A gap that's longer than `longest_gap` goes into it as that long.

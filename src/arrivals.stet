@@ -30,6 +30,8 @@ pub fn Arrivals.any_toward(self, direction: F64) -> Bool { @ramp(direction).amou
 
 pub fn Arrivals.is_empty(self) -> Bool { @rising.amount == 0.0 and @falling.amount == 0.0 }
 
+pub fn Arrivals.total(self) -> F64 { @rising.amount - @falling.amount }
+
 // The most that they can move the total effort this way in a second.
 pub fn Arrivals.speed(self, direction: F64) -> F64 { @ramp(direction).total_speed }
 
@@ -37,6 +39,16 @@ pub fn Arrivals.speed(self, direction: F64) -> F64 { @ramp(direction).total_spee
 pub fn Arrivals.peak(self, direction: F64, from: F64, until: F64) -> F64 {
   crest = min(max(@ramp(direction).least_time(), from), until)
   max(@most_at(direction, crest), max(@most_at(direction, from), @most_at(direction, until)))
+}
+
+// How far ahead they end up of a slower drive, which starts to give way at this time, and then
+// stands still while they move the quicker one across its band. It's minus infinity if the drive
+// keeps pace.
+pub fn Arrivals.lead_over(self, direction: F64, speed: F64, start: F64, band: F64) -> F64 {
+  ramp = @ramp(direction)
+  if speed >= ramp.total_speed { return -F64.infinity() }
+  end = max(ramp.least_time(), start)
+  @most_at(direction, end) - speed * max(end - start - band / ramp.total_speed, 0.0)
 }
 
 fn Arrivals.most_at(self, direction: F64, time: F64) -> F64 {

@@ -196,6 +196,9 @@ pub fn Drive.effort(self) -> F64 { @position * @actuator.effect }
 // The effort that it will deliver once it has arrived.
 pub fn Drive.commanded_effort(self) -> F64 { @command * @actuator.effect }
 
+// The part of that which it isn't expected to deliver by the next reading.
+pub fn Drive.effort_to_come(self) -> F64 { @commanded_effort() - @effort() }
+
 // How much further it could raise the measurement, from where it's expected to be.
 pub fn Drive.effort_to_raise(self) -> F64 {
   claim result >= 0.0

@@ -123,6 +123,10 @@ fn Planner.revise(edit self, drives: [Drive], index: Int, due: F64, edit survey:
   require 1 <= index < drives.size == @stopgaps.size
 
   outlook = survey.outlook_of(drives, index, @overloads[index - 1].missing)
+
+  // Turning back to undo a cover isn't hunting.
+  if @stopgaps[index].close_cover(due, outlook) { @courses[index] = Course.new() }
+
   change = @stopgaps[index].revise(due, outlook)
   if drives[index - 1].is_comfortable() { 0.0 } else { change }
 }
@@ -132,16 +136,19 @@ fn Planner.follow_overloads(edit self, drives: [Drive], demand: Demand, horizon:
 
   var capacity = Span(0.0, 0.0)
   var delivered = total_effort(drives), ordered = drives.sum(drive => drive.commanded_effort())
+  var to_come = drives[1..].sum(drive => drive.effort_to_come())
 
   // The slowest has nobody to call on.
   for i, drive in drives[..drives.size - 1] {
     capacity = capacity.plus(drive.actuator.effort_range())
     delivered -= drive.effort()
     ordered -= drive.commanded_effort()
+    to_come -= drives[i + 1].effort_to_come()
 
-    // A slower one's step ends an overload once it's ordered, but only causes one as it's taken.
-    slower = Span(delivered, delivered).stretched_to(ordered)
-    @overloads[i].follow(capacity.plus(slower), demand, horizon, @response)
+    // The next one's own step ends an overload once it's ordered, but only causes one as it's
+    // taken. The steps of those beyond it only count as far as they've arrived.
+    slower = Span(delivered, delivered).stretched_to(ordered - to_come)
+    @overloads[i].follow(capacity.plus(slower), to_come, demand, horizon, @response)
   }
 }
 

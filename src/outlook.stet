@@ -10,6 +10,9 @@ import ./steps { Steps }
 import ./strain { steps_to_hold }
 import ./support { Support }
 
+// A move that's this share of a step short of a whole number of them is only so by rounding.
+const step_rounding = 1e-4
+
 pub data Outlook {
   drive: Drive,
   // The changes that it could set out on at this reading.
@@ -17,10 +20,12 @@ pub data Outlook {
   // These are of the quicker ones, and of the slower ones.
   support: Support,
   arrivals: Arrivals,
-  // The effort that's left to the quicker ones now, by this reading and by the last. The drive goes
-  // by whichever moves it less, so that one wild reading does nothing.
-  burden: Span,
-  // The part of the burden that's a lasting overload.
+  // The effort that the load calls for, by this reading and by the last. The drive goes by
+  // whichever moves it less, so that one wild reading does nothing.
+  loads: Span,
+  // The effort that the slower ones have delivered.
+  arrived: F64,
+  // The part of the load that's a lasting overload of the quicker ones.
   missing: F64,
   // This is the response time, unless readings are rare.
   response: F64,
@@ -41,26 +46,49 @@ pub fn Outlook.blames_steps(self, direction: F64) -> Bool {
   @overrun(direction, 0.0) <= added or @missing * direction > 0.0
 }
 
+// Returns the change that ends a lasting overload which steps are on their way to end. A stepped
+// drive only takes steps that it can give back in time.
+pub fn Outlook.cover_needed(self) -> F64 {
+  if @missing == 0.0 or not @arrivals.any_toward(@missing) { return 0.0 }
+  direction = @missing.sign()
+  overdue = @overdue(direction)
+  direction * if @drive.actuator.steps is none { overdue } else { @safe_part(direction, overdue) }
+}
+
+// Returns the change that gives back a cover of this size, or as much of it as can be made up for.
+// It keeps what the quicker ones will need for their comfort once the steps have arrived, or it
+// would be asked for that again.
+pub fn Outlook.spare(self, direction: F64, cover: F64) -> F64 {
+  final_burden = @least_burden(direction) - @arrivals.total() - direction * cover
+  kept = @move_to_hold(-direction, @support.comfort, final_burden)
+  direction * @safe_part(direction, max(cover - kept, 0.0))
+}
+
 // Returns the change to make in place of one that makes way for arriving steps. It's no more than
 // the quicker ones can make up meanwhile. A stepped drive's also has to see it through its rest,
 // and if it can't be both, the drive waits for as long as it may.
 pub fn Outlook.backed_off(self, change: F64, may_wait: Bool) -> F64 {
   direction = change.sign()
-  steps = @drive.actuator.steps else {
-    room = room_for(direction, @support.firm, @least_burden(direction))
-    return direction * min(change.abs(), max(room, 0.0))
-  }
+  steps = @drive.actuator.steps else return direction * @safe_part(direction, change.abs())
 
-  step = steps.size * @drive.actuator.effect.abs()
-  most = whole_steps(if direction > 0.0 { @in_reach.high } else { @in_reach.low }, step)
-  too_few = last_where(most, count => not @lasts(steps, direction, F64(count) * step))
-  enough = F64(min(too_few + 1, most)) * step
-  safe = F64(last_where(most, count => @can_hold(steps, direction, F64(count) * step))) * step
+  reach = @reach(direction)
+  too_little = @most_steps(steps, reach, amount => not @lasts(steps, direction, amount))
+  enough = min(too_little + @step_of(steps), reach)
+  safe = @safe_part(direction, max(change.abs(), enough))
 
   // What a lasting overload needs isn't for a step that's still to come.
-  overdue = if @missing * direction > 0.0 { @steps_missing(direction, step) } else { 0.0 }
-  if enough > safe and may_wait and overdue == 0.0 { return 0.0 }
-  direction * min(max(change.abs(), enough), max(safe, overdue))
+  overdue = @overdue(direction)
+  if may_wait and overdue == 0.0 and not @can_hold(steps, direction, enough) { return 0.0 }
+  direction * max(safe, overdue)
+}
+
+// Returns as much of a move as the quicker ones can make up for. They only hurry for a step, so the
+// quickest alone has to make up for a smooth move.
+fn Outlook.safe_part(self, direction: F64, amount: F64) -> F64 {
+  steps = @drive.actuator.steps
+    else return min(amount, max(room_for(direction, @support.firm, @least_burden(direction)), 0.0))
+
+  @most_steps(steps, min(amount, @reach(direction)), part => @can_hold(steps, direction, part))
 }
 
 // Whether a move of this size keeps ahead of the arriving steps until the drive can move again.
@@ -69,12 +97,19 @@ fn Outlook.lasts(self, steps: Steps, direction: F64, amount: F64) -> Bool {
   @overrun(direction, @notice_for(direction, busy)) <= amount
 }
 
-// Whether the quicker ones can offset a move of this size, until the drive has rested from it.
+// Whether the quicker ones can offset a move of this size, and any steps that go the same way until
+// the drive can give way to them.
 fn Outlook.can_hold(self, steps: Steps, direction: F64, amount: F64) -> Bool {
   speed = @drive.actuator.effort_speed()
-  room = room_for(direction, @support.at_speed(speed), @least_burden(direction))
+  holdable = @support.at_speed(max(speed, @arrivals.speed(direction)))
   travel = amount / speed
-  amount + @arrivals.peak(direction, travel, travel + steps.rest_time.float_seconds()) <= room
+  free_at = travel + steps.rest_time.float_seconds() + @response
+  peak = max(
+    @arrivals.peak(direction, travel, free_at),
+    @arrivals.lead_over(direction, speed, free_at, @support.band),
+  )
+
+  amount + peak <= room_for(direction, holdable, @least_burden(direction))
 }
 
 // How far ahead the drive has to make way now, if it's then busy for this long. One that's slower
@@ -92,35 +127,55 @@ fn Outlook.overrun(self, direction: F64, until: F64) -> F64 {
   if overrun > rounding_in(holdable) { overrun } else { 0.0 }
 }
 
-// The size of the whole steps that best end an overload this way.
-fn Outlook.steps_missing(self, direction: F64, step: F64) -> F64 {
-  capacity = @support.capacity.widened(rounding_in(@support.capacity))
-  max(direction * steps_to_hold(capacity, @least_burden(direction), step), 0.0)
+// How far the drive has to move this way to end a lasting overload.
+fn Outlook.overdue(self, direction: F64) -> F64 {
+  if @missing * direction <= 0.0 { return 0.0 }
+  @move_to_hold(direction, @support.capacity, @least_burden(direction))
 }
 
-// The burden by the reading that calls less for a move this way.
+// How far it has to move this way to bring a burden within some limits, or to come nearest in
+// steps.
+fn Outlook.move_to_hold(self, direction: F64, limits: Span, burden: F64) -> F64 {
+  // A smooth drive goes a hair further, and a stepped one takes no step for the sake of rounding.
+  rounding = rounding_in(@support.capacity)
+  change = match @drive.actuator.steps {
+    some(steps) => steps_to_hold(limits.widened(rounding), burden, @step_of(steps))
+    none => limits.excess_of(burden + direction * rounding)
+  }
+
+  max(direction * change, 0.0)
+}
+
+// The load by the reading that calls less for a move this way.
+pub fn Outlook.least_load(self, direction: F64) -> F64 {
+  if direction > 0.0 { @loads.low } else { @loads.high }
+}
+
+// The part of that which is left to the quicker ones.
 fn Outlook.least_burden(self, direction: F64) -> F64 {
-  if direction > 0.0 { @burden.low } else { @burden.high }
+  @least_load(direction) - @arrived - @drive.commanded_effort()
+}
+
+fn Outlook.reach(self, direction: F64) -> F64 {
+  if direction > 0.0 { @in_reach.high } else { -@in_reach.low }
+}
+
+fn Outlook.step_of(self, steps: Steps) -> F64 { steps.size * @drive.actuator.effect.abs() }
+
+// Returns the largest move in whole steps that's within a limit and passes, or 0. The moves that
+// pass have to be the smallest ones.
+fn Outlook.most_steps(self, steps: Steps, limit: F64, passes: fn(F64) -> Bool) -> F64 {
+  step = @step_of(steps)
+  var low = 0, high = (limit / step + step_rounding).to_int_clamped(0, 1 << 32)
+  while low < high {
+    middle = high - (high - low) / 2
+    if passes(F64(middle) * step) { low = middle } else { high = middle - 1 }
+  }
+
+  F64(low) * step
 }
 
 // How far the others can move this way before the quicker ones can't hold the load.
 fn room_for(direction: F64, holdable: Span, burden: F64) -> F64 {
   if direction > 0.0 { burden - holdable.low } else { holdable.high - burden }
-}
-
-fn whole_steps(change: F64, step: F64) -> Size {
-  (change.abs() / step).round().to_int_clamped(0, 1 << 32)
-}
-
-// Returns the last count from 1 to `most` that passes, or 0. Those that pass have to come first.
-fn last_where(most: Size, passes: fn(Size) -> Bool) -> Size {
-  claim result <= most
-
-  var low: Size = 0, high = most
-  while low < high {
-    middle = high - (high - low) / 2
-    if passes(middle) { low = middle } else { high = middle - 1 }
-  }
-
-  low
 }

@@ -14,15 +14,18 @@ pub type Overload {
   lasted: Duration = 0s,
   // The effort that they're short of, which is 0 until the overload has lasted.
   pub readonly missing: F64 = 0.0,
+  // The part of that which will remain once the steps that are on their way have arrived.
+  pub readonly remaining: F64 = 0.0,
 }
 
 pub fn Overload.new() -> Overload { Overload {} }
 
 // Moves on by one reading. `holdable` is the efforts that the chain could deliver by moving just
-// those actuators.
+// those actuators, and `to_come` is what steps will add to that.
 pub fn Overload.follow(
   edit self,
   holdable: Span,
+  to_come: F64,
   demand: Demand,
   horizon: Duration,
   response: Duration,
@@ -47,7 +50,9 @@ pub fn Overload.follow(
 
   lasted = if direction * @direction > 0.0 { @lasted + horizon } else { 0s }
   is_due = lasted >= response * patience and missing * direction > 0.0
-  self = Overload { direction, lasted, missing: if is_due { missing } else { 0.0 } }
+  overdue = if is_due { missing } else { 0.0 }
+  remaining = Span.from_zero(overdue).nearest(overdue - to_come)
+  self = Overload { direction, lasted, missing: overdue, remaining }
 }
 
 // A load that's no further than this beyond the limits is within them, but for rounding.

@@ -26,7 +26,8 @@ pub type Strain {
   // As much of that as the next one can spare. It gives up its own comfort only to bring this one
   // to the edge of its band, and not all the way home.
   pub readonly relief: F64,
-  // The part of that which can't wait for a handover, since it's a lasting overload.
+  // The part of that which can't wait for a handover, since it's a lasting overload that no slower
+  // one's step will end.
   pub readonly missing: F64,
   // The excesses that would be within its comfort band.
   comfort: Span,
@@ -54,7 +55,7 @@ pub fn strains_of(drives: [Drive], settled: Estimate, overloads: [Overload]) -> 
     burden += drive.commanded_effort()
     capacity = capacity.plus(drive.actuator.effort_range())
 
-    missing = overloads[i].missing
+    missing = overloads[i].remaining
     cannot_wait = missing != 0.0 and not capacity.widened(settled.doubt).has(burden)
     needs_help = not drive.is_comfortable()
       and not comfort.has(excess)

@@ -7,11 +7,15 @@ import ./span { Span }
 pub type Support {
   // This is with all the time that they need.
   pub readonly capacity: Span,
+  // In this one, they're all in their bands.
+  pub readonly comfort: Span,
   // In this one, only the quickest is asked to move.
   pub readonly firm: Span,
   // In this one, so are the others that are free to. The slowest of those has this speed.
   ready: Span,
   ready_speed: F64 = F64.infinity(),
+  // The width of the last one's band.
+  pub readonly band: F64,
 }
 
 // Returns the support that each drive gives, together with all the quicker ones.
@@ -21,7 +25,15 @@ pub fn supports_of(drives: [Drive], timing: Timing) -> List<Support> {
   claim result.size == drives.size
 
   range = drives[0].actuator.effort_range()
-  var support = Support { capacity: range, firm: range, ready: range }
+  comfort = drives[0].actuator.comfortable_effort()
+  var support = Support {
+    capacity: range,
+    comfort,
+    firm: range,
+    ready: range,
+    band: comfort.high - comfort.low,
+  }
+
   var supports: List<Support> = [support]
   for drive in drives[1..] {
     support.add(drive.held(timing), drive.efforts_in_reach(timing))
@@ -32,7 +44,10 @@ pub fn supports_of(drives: [Drive], timing: Timing) -> List<Support> {
 }
 
 fn Support.add(edit self, drive: Drive, in_reach: Span) {
+  comfort = drive.actuator.comfortable_effort()
   @capacity = @capacity.plus(drive.actuator.effort_range())
+  @comfort = @comfort.plus(comfort)
+  @band = comfort.high - comfort.low
 
   // A drive that's on its way is counted at the worse end of its travel, for each limit.
   travel =

@@ -11,16 +11,17 @@ import ./support { Support, supports_of }
 pub type Survey {
   timing: Timing,
   response: Duration,
-  // The effort that's left to the drives that it hasn't passed, by this reading and by the last.
-  burden: Span,
+  loads: Span,
+  // The effort that the drives that it has passed have delivered, and their steps.
+  arrived: F64 = 0.0,
   arrivals: Arrivals,
   // These are only worked out once they're needed, since there's usually no step on its way.
   supports: List<Support> = [],
 }
 
 pub fn Survey.new(load: F64, last_load: F64?, timing: Timing, response: Duration) -> Survey {
-  burden = Span(load, load).stretched_to(last_load else load)
-  Survey { timing, response, burden, arrivals: Arrivals.new() }
+  loads = Span(load, load).stretched_to(last_load else load)
+  Survey { timing, response, loads, arrivals: Arrivals.new() }
 }
 
 pub fn Survey.has_arrivals(self) -> Bool { not @arrivals.is_empty() }
@@ -37,7 +38,8 @@ pub fn Survey.outlook_of(edit self, drives: [Drive], index: Int, missing: F64) -
     in_reach: drive.efforts_in_reach(@timing).shifted(-drive.commanded_effort()),
     support: @supports[index - 1],
     arrivals: @arrivals,
-    burden: @burden.shifted(-drive.commanded_effort()),
+    loads: @loads,
+    arrived: @arrived,
     missing,
     response: time_scale(@response, @timing.horizon).float_seconds(),
   }
@@ -46,7 +48,7 @@ pub fn Survey.outlook_of(edit self, drives: [Drive], index: Int, missing: F64) -
 // The drive has been given its command for this reading.
 pub fn Survey.pass_stepped(edit self, drive: Drive) {
   @arrivals.add(drive)
-  @burden = @burden.shifted(-drive.arrived_effort())
+  @arrived += drive.arrived_effort()
 }
 
 // If the drive is about to start on a change, the quicker ones have to allow for that.
@@ -56,5 +58,5 @@ pub fn Survey.pass_smooth(edit self, drive: Drive, change: F64?) {
     effort = drive.effort_within(@timing.horizon).nearest(effort + amount)
   }
 
-  @burden = @burden.shifted(-effort)
+  @arrived += effort
 }

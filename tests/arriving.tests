@@ -86,6 +86,86 @@ test "the engine covers under noise, and then stops" {
   expect twin.count_moves(each(1, 2), 10m) == 0
 }
 
+test "the engine only covers once the overload has lasted ten response times" {
+  var rig = plant(Actuator { ..each(engine, stepped_engine), handover: 1000h }, 300.0)
+  _ = rig.run(100s)
+  before = rig.command(1)
+  rig.load = 350.0
+  _ = rig.run(10s)
+  expect rig.command(1) <= before + 0.01
+  _ = rig.run(10s)
+  expect rig.command(1) >= before + 39.0 and rig.reading.abs() <= 1.0
+}
+
+// Returns how many times the engine turns back in half an hour.
+fn count_turns(take rig: Rig) -> Int {
+  var direction = 0.0, turns = 0
+  while rig.clock < 30m {
+    before = rig.command(1)
+    rig.step()
+    change = rig.command(1) - before
+    if change * direction < 0.0 { turns += 1 }
+    if change != 0.0 { direction = change }
+  }
+
+  turns
+}
+
+test "the engine gives its cover back in one go, and keeps what it would be asked for again" {
+  slow = Actuator { ..engine, handover: 600s }
+  expect count_turns(plant(slow, 415.0, Actuator { ..generator, speed: 2.0 })) == 1
+  expect count_turns(Rig { ..plant(engine, 600.0), noise: 12.0 }) <= 3
+}
+
+test "a dip in the load isn't taken for the step arriving" {
+  var rig = plant(Actuator { ..engine, handover: 1000h }, 300.0)
+  _ = rig.run(1m)
+  rig.load = 200.0
+  _ = rig.run(8s)
+  rig.load = 300.0
+  _ = rig.run(6s)
+  expect rig.reading.abs() <= 1.0
+}
+
+// The engine starts far outside its band, so the generator steps before the overload has lasted.
+test "a stepped engine only covers with steps that it can give back in time" {
+  (speed, rest_time, covered) = each((10.0, 20s, 150.0), (10.0, 90s, 100.0), (1.25, 20s, 0.0))
+  steps = Steps { size: 50.0, rest_time, still_for: 1h }
+  strained = Actuator {
+    ..engine,
+    range: Span(0.0, 800.0),
+    speed,
+    steps,
+    start: 500.0,
+    handover: 1000h,
+  }
+
+  var rig = plant(strained, 240.0, Actuator { ..generator, speed: 2.0 })
+  _ = rig.run(11s)
+  expect rig.command(1) == 500.0 + covered and rig.command(2) == 800.0
+  expect rig.run(5m).high <= 1.0
+}
+
+test "a step that's only taken as cover is given back, so the generator isn't asked for another" {
+  coarse = Actuator {
+    ..engine,
+    steps: Steps { size: 100.0, rest_time: 20s, still_for: 1h },
+    handover: 600s,
+  }
+
+  var rig = plant(coarse, 173.0, Actuator {
+    ..generator,
+    steps: Steps { size: 200.0, rest_time: 10s, still_for: 1h },
+  })
+
+  _ = rig.run(139s)
+  rig.load = 347.0
+  _ = rig.run(25s)
+  expect rig.command(1) > 200.0 and rig.reading.abs() <= 1.0
+  _ = rig.run(1h)
+  expect rig.command(1) == 200.0 and rig.command(2) == 400.0
+}
+
 test "a stepped engine doesn't back off for a step that has hardly begun" {
   var rig = plant(stepped_engine, 300.0)
   expect expect_held(edit rig, 25s) == [500.0]
