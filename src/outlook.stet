@@ -109,7 +109,8 @@ fn Outlook.can_hold(self, steps: Steps, direction: F64, amount: F64) -> Bool {
     @arrivals.lead_over(direction, speed, free_at, @support.band),
   )
 
-  amount + peak <= room_for(direction, holdable, @least_burden(direction))
+  // A move that the steps outrun still can't start while the quicker ones are short.
+  max(amount + peak, 0.0) <= room_for(direction, holdable, @least_burden(direction))
 }
 
 // How far ahead the drive has to make way now, if it's then busy for this long. One that's slower

@@ -186,6 +186,13 @@ test "an engine that's slower than the step starts to give way in time" {
   expect rig.run(4m).high <= 1.0 and rig.positions[2] == 500.0
 }
 
+test "a slow stepped engine doesn't back off while the battery is still flat out" {
+  slow = Actuator { ..stepped_engine, speed: 1.5, start: 400.0, handover: 600s }
+  var rig = plant(slow, each(150.0, 200.0), Actuator { ..generator, speed: 2.0 })
+  while rig.command(1) == 400.0 { rig.step() }
+  expect rig.reading >= -1.0
+}
+
 test "a step that comes during an engine's rest shows, but only until the engine can move" {
   long_rest = Steps { size: 50.0, rest_time: 2m, still_for: 1h }
   var rig = plant(Actuator { ..engine, steps: long_rest, handover: 600s }, 380.0, Actuator {
