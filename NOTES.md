@@ -38,7 +38,7 @@ None.
 - A cover is given back as soon as the arriving step makes room, so the quicker ones stay at their limit until then. A dip in the load makes no such room. The actuator keeps any part that the quicker ones will need to get into their bands, and leaves to its handover what it hasn't given back by the time the step arrives.
 - An actuator gives way a response time before the quicker ones would reach their limit. One that's slower than the arriving step starts as soon as they can make up for it. Rule 4 comes first, so it still waits while the one before it is in its band.
 - If a change of load overloads the quicker ones by more than an arriving step will add in ten response times, that's an overload like any other, unless the actuator is giving way already.
-- A stepped actuator that backs off for an arriving step takes enough steps to last through its rest. If the quicker ones can't make up that many yet, it waits until it has to give way.
+- A stepped actuator that backs off for an arriving step takes enough steps to last through its rest. If the quicker ones can't make up that many yet, it waits until it has to give way. It then also takes any steps that they can make up for and will need to get into their bands.
 - A stepped quickest actuator can leave an error of up to 0.6 of a step. It answers a wild reading like any other, and then has to stay there through its rest.
 - A slow actuator only turns back if its load has changed, or the quicker ones can't hold the measurement, and in either case only for more than noise could explain. Giving way to a step and giving back a cover aren't held to that. It stops hunting, but in a long or stepped chain it can leave a middle actuator outside its band until the load changes.
 - A middle actuator only gets back into its band once the one before it has been pushed across its own band. If the middle one is barely outside a very narrow band, the next one can creep for hours. The measurement doesn't show it.

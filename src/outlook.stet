@@ -59,8 +59,7 @@ pub fn Outlook.cover_needed(self) -> F64 {
 // It keeps what the quicker ones will need for their comfort once the steps have arrived, or it
 // would be asked for that again.
 pub fn Outlook.spare(self, direction: F64, cover: F64) -> F64 {
-  final_burden = @least_burden(direction) - @arrivals.total() - direction * cover
-  kept = @move_to_hold(-direction, @support.comfort, final_burden)
+  kept = @move_to_hold(-direction, @support.comfort, @final_burden(direction) - direction * cover)
   direction * @safe_part(direction, max(cover - kept, 0.0))
 }
 
@@ -74,7 +73,16 @@ pub fn Outlook.backed_off(self, change: F64, may_wait: Bool) -> F64 {
   reach = @reach(direction)
   too_little = @most_steps(steps, reach, amount => not @lasts(steps, direction, amount))
   enough = min(too_little + @step_of(steps), reach)
-  safe = @safe_part(direction, max(change.abs(), enough))
+
+  // The fewest steps would leave the quicker ones at their limit, and another step may be ordered
+  // during the rest. So a drive that has to move goes on toward where they'll be comfortable.
+  ample = if may_wait {
+    0.0
+  } else {
+    @move_to_hold(direction, @support.comfort, @final_burden(direction))
+  }
+
+  safe = @safe_part(direction, max(change.abs(), max(enough, ample)))
 
   // What a lasting overload needs isn't for a step that's still to come.
   overdue = @overdue(direction)
@@ -155,6 +163,11 @@ pub fn Outlook.least_load(self, direction: F64) -> F64 {
 // The part of that which is left to the quicker ones.
 fn Outlook.least_burden(self, direction: F64) -> F64 {
   @least_load(direction) - @arrived - @drive.commanded_effort()
+}
+
+// The same, once the steps have arrived.
+fn Outlook.final_burden(self, direction: F64) -> F64 {
+  @least_burden(direction) - @arrivals.total()
 }
 
 fn Outlook.reach(self, direction: F64) -> F64 {

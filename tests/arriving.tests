@@ -193,6 +193,18 @@ test "a slow stepped engine doesn't back off while the battery is still flat out
   expect rig.reading >= -1.0
 }
 
+test "an engine that gives way leaves room for a further step that comes during its rest" {
+  fine = Actuator {
+    ..engine,
+    steps: Steps { size: 10.0, rest_time: 20s, still_for: 1h },
+    handover: 600s,
+  }
+
+  eager = Actuator { ..generator, speed: 2.0, steps: Steps { size: 50.0, still_for: 1h } }
+  var rig = plant(fine, 500.0, eager)
+  expect rig.run(30m).high <= 1.0
+}
+
 test "a step that comes during an engine's rest shows, but only until the engine can move" {
   long_rest = Steps { size: 50.0, rest_time: 2m, still_for: 1h }
   var rig = plant(Actuator { ..engine, steps: long_rest, handover: 600s }, 380.0, Actuator {
