@@ -29,6 +29,8 @@ pub data Outlook {
   missing: F64,
   // This is the response time, unless readings are rare.
   response: F64,
+  // The time since the last reading.
+  elapsed: F64,
 }
 
 // How far the drive has to move this way, because it would be too late to start at a later reading.
@@ -39,10 +41,12 @@ pub fn Outlook.way_to_give(self, direction: F64) -> F64 {
 }
 
 // Whether it's the steps that call for a move this way. If a change of load has left the quicker
-// ones short of more than the steps will add in the meantime, that has to last like any overload.
+// ones short of more than the steps add, from the last reading until an overload would have lasted,
+// that has to last like any other.
 pub fn Outlook.blames_steps(self, direction: F64) -> Bool {
   if not @arrivals.any_toward(-direction) { return false }
-  added = @arrivals.peak(-direction, 0.0, F64(patience) * @response)
+  added = @arrivals.speed(-direction) * @elapsed
+    + @arrivals.peak(-direction, 0.0, F64(patience) * @response)
   @overrun(direction, 0.0) <= added or @missing * direction > 0.0
 }
 

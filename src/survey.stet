@@ -42,6 +42,7 @@ pub fn Survey.outlook_of(edit self, drives: [Drive], index: Int, missing: F64) -
     arrived: @arrived,
     missing,
     response: time_scale(@response, @timing.horizon).float_seconds(),
+    elapsed: @timing.elapsed.float_seconds(),
   }
 }
 

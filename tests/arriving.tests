@@ -230,6 +230,15 @@ test "a wild reading or a brief drop in the load doesn't make an engine give way
   expect rig.command(1) >= 400.0 - 5.0 * generator.speed and rig.command(2) == 500.0
 }
 
+test "an engine gives way at once to the part of a step that came during an outage" {
+  var rig = plant(Actuator { ..each(engine, stepped_engine), start: 400.0, handover: 1000h }, 60.0)
+  _ = rig.run(1m)
+  rig.lose_meter(330s)
+  expect rig.reading > 30.0
+  _ = rig.run(8s)
+  expect rig.run(10m).high <= 1.0
+}
+
 test "a load that's no overload is handed down the chain at the usual pace" {
   var rig = plant(engine, 90.0), twin = copy rig
   expect expect_held(edit rig, 5s) == [300.0]
