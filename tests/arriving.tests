@@ -356,3 +356,20 @@ test "a random plant is only short of a lasting load if its engines have no more
     expect rig.reading * rig.load.sign() >= -1.0 or is_flat_out(rig)
   }
 }
+
+// The second engine's steps are wider than the battery's range, so the first has to help.
+test "a chain of four holds its load while two steps are on their way" {
+  wide = Actuator {
+    range: Span(0.0, 1000.0),
+    speed: 2.0,
+    resting_point: 250.0,
+    comfort: Span(100.0, 400.0),
+    steps: Steps { size: 250.0, rest_time: 30s, still_for: 1h },
+    handover: 600s,
+  }
+
+  quick = Actuator { ..each(engine, stepped_engine), handover: 600s }
+  rig = Rig { ..Rig.new([battery, quick, wide, generator]), load: each(500.0, 700.0, 900.0) }
+  errors = errors_once_held(rig)
+  expect errors.low >= -1.0 and errors.high <= 1.0
+}
