@@ -332,30 +332,37 @@ test "whatever the handover, no step takes a random plant beyond its load" (seed
   expect errors_once_held(random_plant(edit rng, engines, handover)).high <= 1.0
 }
 
-// Whether the battery and the engines have all been sent as far as they can go toward the load.
-fn is_flat_out(rig: Rig) -> Bool {
-  commands = rig.chain.output().commands
-  (commands.size - 1).all_below(i => {
-    room = commands[i].room
-    (if rig.load * rig.actuators[i].effect > 0.0 { room.up } else { room.down }) < 1e-6
-  })
+// Whether an actuator has been sent as far as it can go toward the load.
+fn is_flat_out(rig: Rig, index: Int) -> Bool {
+  room = rig.chain.output().commands[index].room
+  (if rig.load * rig.actuators[index].effect > 0.0 { room.up } else { room.down }) < 1e-6
 }
 
-// Two minutes is enough for each engine to wait out the overload, finish a rest and cross its
-// range.
-test "a random plant is only short of a lasting load if its engines have no more to give" (
-  seed: u32,
-) {
+fn expect_no_needless_shortfall(seed: u32) {
   var rng = random.new(seed)
   engines = rng.between(1, 3)
   handover = 1s * 10.pow(rng.between(1, 6))
   var rig = random_plant(edit rng, engines, handover)
+
+  // This is enough for each engine to wait out the overload, finish a rest and cross its range.
   _ = rig.run(2m)
   while rig.clock < 10m {
     rig.step()
-    expect rig.reading * rig.load.sign() >= -1.0 or is_flat_out(rig)
+    shortfall = -rig.reading * rig.load.sign()
+    if shortfall > 1.0 { expect engines.all_below(i => is_flat_out(rig, i + 1)) }
+
+    // The battery eases off when the step will close the gap in a response time and a reading.
+    if shortfall > 1.1 { expect is_flat_out(rig, 0) }
   }
 }
+
+test "a random plant is only short of a lasting load if its engines have no more to give" (
+  seed: u32,
+) {
+  expect_no_needless_shortfall(seed)
+}
+
+test "the engines stay flat out while the battery eases off" { expect_no_needless_shortfall(51456) }
 
 // The second engine's steps are wider than the battery's range, so the first has to help.
 test "a chain of four holds its load while two steps are on their way" {
