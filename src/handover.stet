@@ -67,8 +67,8 @@ pub fn Planner.targets(edit self, drives: [Drive], demand: Demand, timing: Timin
 
   // The slower ones may move as far as the quickest can make up for in this same update. If it's
   // already short of the demand, they may help it, but not add to the shortfall.
-  cover = cover_of(drives[0], timing.horizon)
-  allowed = Span(demand.now - cover.high, demand.now - cover.low).stretched_to(slower_effort)
+  reach = reach_of(drives[0], timing.horizon)
+  allowed = Span(demand.now - reach.high, demand.now - reach.low).stretched_to(slower_effort)
 
   // The stepped ones go first, since a step can't be slowed down once it's ordered. The slowest
   // leads, so that each knows of all the steps that are on their way to it.
@@ -159,7 +159,7 @@ fn larger(a: F64, b: F64) -> F64 {
 
 // The efforts that the quickest drive can be counted on for. If it's stepped, that's the next
 // step each way, even while it rests, since the slower ones have to move first to make a step due.
-fn cover_of(quickest: Drive, horizon: Duration) -> Span {
+fn reach_of(quickest: Drive, horizon: Duration) -> Span {
   steps = quickest.actuator.steps else return quickest.effort_within(horizon)
   step = steps.size * quickest.actuator.effect.abs()
   range = quickest.actuator.effort_range()
