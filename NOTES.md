@@ -1,7 +1,7 @@
 # Notes
 
 ## Open questions about the spec
-None.
+- **Should a step wait for a quicker actuator that's in its rest, and so can't give way?** Here it doesn't, since the ticket lets such a step show. With the ticket's stepped engine, a generator's speed of 2 and a load of 290, the measurement goes 3 kW high for two seconds, and it's 60 kW with a rest of 60 s and a load of 190. Waiting would avoid that, but would delay the help in an overload.
 
 ## Rules that must always hold
 1. No actuator is told to leave its range.
@@ -40,7 +40,7 @@ None.
 - If a change of load overloads the quicker ones by more than an arriving step will add in ten response times, that's an overload like any other, unless the actuator is giving way already.
 - A stepped actuator that backs off for an arriving step takes enough steps to last through its rest. If the quicker ones can't make up that many yet, it waits until it has to give way. It then also takes any steps that they can make up for and will need to get into their bands.
 - A stepped quickest actuator can leave an error of up to 0.6 of a step. It answers a wild reading like any other, and then has to stay there through its rest.
-- A slow actuator only turns back if its load has changed, or the quicker ones can't hold the measurement, and in either case only for more than noise could explain. Giving way to a step and giving back a cover aren't held to that. It stops hunting, but in a long or stepped chain it can leave a middle actuator outside its band until the load changes.
+- A slow actuator only turns back if its load has changed, or the quicker ones can't hold the measurement, and in either case only for more than noise could explain. Giving way to a step and giving back a cover aren't held to that. The rule stops hunting, but in a long or stepped chain it can leave a middle actuator outside its band until the load changes.
 - A middle actuator only gets back into its band once the one before it has been pushed across its own band. If the middle one is barely outside a very narrow band, the next one can creep for hours. The measurement doesn't show it.
 - If noise is more than the quickest actuator can follow, the shift that this would cause in the measurement is trimmed away, with a time constant of 20 response times. Clean readings get no trim.
 - Readings that swing quickly are averaged for handovers, whatever makes them swing and whatever the meter's stated error. That includes a load that cycles, and the ringing from readings that come late.
