@@ -1,7 +1,7 @@
 # Notes
 
 ## Open questions about the spec
-- **Should a step wait for a quicker actuator that's in its rest, and so can't give way?** Here it doesn't, since the ticket lets such a step show. With the ticket's stepped engine, a generator's speed of 2 and a load of 290, the measurement goes 3 kW high for two seconds, and it's 60 kW with a rest of 60 s and a load of 190. Waiting would avoid that, but would delay the help in an overload.
+- **Is a stepped actuator that's reported at its command, while that step is still on its way, changing its position?** Here it is, since it has got there early. So its rest runs from the next reading, and not from when it would have arrived.
 
 ## Rules that must always hold
 1. No actuator is told to leave its range.
@@ -18,9 +18,13 @@
 12. No actuator backs off, for a step that's still to come, by more than the quicker ones can make up meanwhile.
 13. Whatever its handover, an actuator gives way before an arriving step drives the quicker ones past what they can hold, as far as its speed and rest allow.
 14. A step that's on its way never keeps a quicker actuator from meeting a lasting overload. Covering for it breaks none of the rules above.
+15. The chain never moves an actuator that's in manual, and never counts on its room.
+16. Giving an actuator back never makes a command jump beyond its speed, or cuts a rest short.
+17. Whichever actuators are in manual, those in automatic keep all the rules above, as a chain of their own.
 
 ## Other rules that a user would notice
-- "The quicker one" is the actuator just before it in the chain, judged by its last command. A step that's already ordered carries on to its end.
+- "The quicker one" is the nearest actuator before it that's in automatic, judged by its last command. A step that's already ordered carries on to its end, unless its own actuator is put in manual.
+- A step doesn't wait for a quicker actuator that's in its rest, even though that one can't give way to it.
 - A handover aims at the quicker actuator's resting point, and stops once that one is back in its band.
 - Only the slowest actuator's band may touch an end of its range. Any other would count as comfortable while stuck at that end, and never get help. So an on/off actuator can only come last.
 - A stepped actuator travels at its speed, and its rest starts on arrival. Its command jumps no further than its speed allows for the time since its last move.
@@ -49,5 +53,12 @@
 - An outage counts in full toward a stepped actuator's rest, and for where the actuators have got to. Otherwise it counts as one usual gap, and no more than the meter's `longest_gap`, so a meter that's often out slows the chain down.
 - The usual gap is the longest recent one, and fades with a time constant of a response time, or four readings if that's longer. Before the first reading, it's the response time. A gap that's longer than `longest_gap` goes into it as that long.
 - After a long gap between readings, a sluggish measurement is hurried less for up to a `lag`, in case the next is as long. That goes by the whole gap even if `longest_gap` is given, since a kick that's held through the next outage would overshoot.
-- A reading with no elapsed time is ignored, and the commands in force are returned.
+- A reading with no elapsed time is ignored, and the commands in force are returned. A rest that's counted from the next reading doesn't start at it.
+- A report counts as having been true since the last reading. It may jump, and it changes no other command until the next reading.
+- A reported change is a change of load that's known exactly. The quickest actuator in automatic offsets it at the next reading, and the slower ones take it over by their usual rules. It's never taken for noise, so it can turn an actuator back even if it's smaller than the noise.
+- A stepped actuator that's reported within a millionth of a step counts as being on that step, and its command is the step's own position. A report starts a new rest if it's of another step, or if a step was on its way. Time in manual counts toward a rest.
+- An actuator that's given back starts its handover afresh, and so does one that stops being the quickest. The others keep what they've built up toward a step, and any cover.
+- An overload's ten response times run on for an actuator that's in manual. If none before it is in automatic, any error counts as its overload. When one is taken out, the next goes by how long those that are left before it have been overloaded.
+- Taking an actuator out or giving it back lets every actuator turn back once, whatever the rule against hunting says.
+- While all are in manual, readings are accepted and nothing builds up to be paid back.
 - So that floats neither overflow nor lose a step, numbers must be within 1e30 of zero, speeds, effects and steps at least 1e-30 in size, and a step at least 1e-9 of either end of its range. A stepped actuator's range, resting point and start must be on its steps.
