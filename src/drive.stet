@@ -18,6 +18,9 @@ pub type Drive {
   pub readonly step: Size = 0,
   last_move: Int = 0,
   pub readonly since_move: Duration = 0s,
+  // Whether it's been reported to have moved since the last reading. That could have been at any
+  // time, so its rest only starts at the next.
+  was_moved: Bool = false,
 }
   claim @actuator.is_sound()
   claim @actuator.range.low <= @command <= @actuator.range.high
@@ -46,6 +49,22 @@ pub fn Drive.new(actuator: Actuator) -> Drive {
     step,
     since_move: steps.still_for,
   }
+}
+
+// Returns the drive as it is once the user has reported where it is.
+pub fn Drive.reported_at(self, position: F64) -> Drive {
+  proved require @actuator.can_be_at(position)
+
+  claim result.is_report_of(self, position)
+
+  steps = @actuator.steps
+    else return Drive { ..self, command: position, reached: position, position }
+  step = steps.nearest(@actuator.range, position)
+  command = steps.position_of(@actuator.range, step)
+  proof steps.starts_close(@actuator.range, @actuator.resting_point, position, step, command)
+  placed = Drive { ..self, command, reached: command, position: command, step }
+  if step == @step and @reached == @command { return placed }
+  Drive { ..placed, last_move: 0, since_move: 0s, was_moved: true }
 }
 
 // Returns the drive as it is at the next reading, having gone as far toward `target` as it may.
@@ -80,7 +99,12 @@ pub fn Drive.held(self, timing: Timing) -> Drive {
     @travel(reached, @command, timing.horizon)
   }
 
-  Drive { ..self, reached, position, since_move: @since_move + timing.elapsed }
+  Drive { ..self, reached, position, since_move: @wait_after(timing.elapsed), was_moved: false }
+}
+
+// How long it's been since its last move, this long after the last reading.
+fn Drive.wait_after(self, elapsed: Duration) -> Duration {
+  if @was_moved { 0s } else { @since_move + elapsed }
 }
 
 fn Drive.stepped_toward(self, steps: Steps, target: F64, timing: Timing) -> Drive {
@@ -90,7 +114,7 @@ fn Drive.stepped_toward(self, steps: Steps, target: F64, timing: Timing) -> Driv
   claim result.heads_for(self, target, timing)
   claim result.has_traveled(self, timing) and result.plans_within(self, timing.horizon)
 
-  waited = @since_move + timing.elapsed
+  waited = @wait_after(timing.elapsed)
   has_rested =
     waited >= steps.rest_time and @steps_in(steps, waited - steps.rest_time) >= F64(@last_move)
   if not has_rested { return @held(timing) }
@@ -104,7 +128,16 @@ fn Drive.stepped_toward(self, steps: Steps, target: F64, timing: Timing) -> Driv
   command = steps.position_of(@actuator.range, step)
   reached = @reached_after(timing.elapsed)
   position = @travel(reached, command, timing.horizon)
-  Drive { ..self, command, reached, position, step, last_move: count, since_move: 0s }
+  Drive {
+    ..self,
+    command,
+    reached,
+    position,
+    step,
+    last_move: count,
+    since_move: 0s,
+    was_moved: false,
+  }
 }
 
 // Rounds down, to no more than `most`.
@@ -269,8 +302,30 @@ pub spec fn Drive.starts_as(self, actuator: Actuator) -> Bool {
         and @command.is_near(start, 1e-5 * steps.size)
         and @since_move == steps.still_for
         and @last_move == 0
+        and not @was_moved
     }
   }
+}
+
+// Whether an actuator that was as `before` now counts as being at this position. A stepped one
+// keeps its rest if it was already standing there, and otherwise has a whole one ahead of it.
+pub spec fn Drive.is_report_of(self, before: Drive, position: F64) -> Bool {
+  identical(@actuator, before.actuator)
+    and @reached == @position == @command
+    and match @actuator.steps {
+      none => @command == position
+      some(steps) => {
+        F64(@step) == steps.number_at(@actuator.range, position)
+          and @command.is_near(position, 1e-5 * steps.size)
+          and if @step == before.step and before.reached == before.command {
+            @since_move == before.since_move
+              and @last_move == before.last_move
+              and @was_moved == before.was_moved
+          } else {
+            @was_moved and @last_move == 0
+          }
+      }
+    }
 }
 
 // Whether an actuator that was as `before` may be like this after `elapsed`.
@@ -288,18 +343,25 @@ spec fn Drive.has_waited(self, before: Drive, elapsed: Duration) -> Bool {
   @command == before.command
     and @step == before.step
     and @last_move == before.last_move
-    and @since_move == before.since_move + elapsed
+    and @since_move == before.time_waited(elapsed)
+    and not @was_moved
+}
+
+// A move that was reported counts as having ended at the next reading.
+spec fn Drive.time_waited(self, elapsed: Duration) -> Duration {
+  if @was_moved { 0s } else { @since_move + elapsed }
 }
 
 // A move waits for the last one's travel and rest, and is no longer than that wait allows.
 spec fn Drive.has_stepped(self, before: Drive, steps: Steps, elapsed: Duration) -> Bool {
-  waited = before.since_move + elapsed
+  waited = before.time_waited(elapsed)
   travel_time = waited - steps.rest_time
   travel_time >= 0s
     and F64(before.last_move) <= @actuator.speed * travel_time.float_seconds() / steps.size
     and @last_move == (@step - before.step).abs()
     and F64(@last_move) <= @actuator.speed * waited.float_seconds() / steps.size
     and @since_move == 0s
+    and not @was_moved
 }
 
 // Whether it has gone as far toward the target as its range, speed and rest allow, and no further.
@@ -311,7 +373,7 @@ pub spec fn Drive.heads_for(self, before: Drive, target: F64, timing: Timing) ->
   steps = actuator.steps else return is_toward(before.command, goal, reach, @command)
 
   wanted = steps.number_at(actuator.range, goal)
-  waited = before.since_move + timing.elapsed
+  waited = before.time_waited(timing.elapsed)
   travel_time = waited - steps.rest_time
   has_rested = travel_time >= 0s
     and F64(before.last_move) <= actuator.speed * travel_time.float_seconds() / steps.size

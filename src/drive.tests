@@ -73,3 +73,34 @@ test "steps that floats can't hold still reach the end of the range, and count a
   expect Drive.new(tenths).is_comfortable()
   expect Drive.new(tenths).toward(1.0, after(1s)).command == 0.7
 }
+
+test "a report may jump, and the drive carries on from there at its speed" {
+  reported = Drive.new(valve).reported_at(5.0)
+  expect reported.command == 5.0 and effort_after([reported], 0s) == 5.0
+  expect reported.toward(90.0, after(1s)).command == 15.0
+}
+
+test "a report of another step starts a rest at the next reading" {
+  reported = Drive.new(bank).reported_at(100.0)
+  expect reported.toward(0.0, after(1h)).command == 100.0
+
+  resting = reported.toward(0.0, after(1h))
+  expect resting.toward(0.0, after(1m - 1us)).command == 100.0
+  expect resting.toward(0.0, after(1m)).command == 0.0
+}
+
+test "a report of where it's standing neither starts a rest nor ends one" {
+  expect Drive.new(bank).reported_at(40.0).toward(0.0, after(1s)).command == 0.0
+
+  resting = Drive.new(bank).toward(80.0, after(1s)).held(after(1m)).reported_at(80.0)
+  expect resting.toward(0.0, after(4s - 1us)).command == 80.0
+  expect resting.toward(0.0, after(4s)).command == 0.0
+}
+
+test "a report ends a step that's on its way, and a whole rest follows" {
+  position = each(40.0, 60.0, 80.0)
+  resting = Drive.new(bank).toward(80.0, after(1s)).reported_at(position).held(after(1s))
+  expect resting.effort() == position and resting.effort_to_come() == 0.0
+  expect resting.toward(0.0, after(1m - 1us)).command == position
+  expect resting.toward(0.0, after(1m)).command == 0.0
+}

@@ -76,7 +76,7 @@ internal spec fn Steps.suits(self, range: Span, resting_point: F64, start: F64) 
     and @still_for >= 0s
 }
 
-spec fn Steps.has_step_at(self, range: Span, position: F64) -> Bool {
+internal spec fn Steps.has_step_at(self, range: Span, position: F64) -> Bool {
   ((position - range.low) / @size).is_near(@number_at(range, position), 1e-6)
 }
 
