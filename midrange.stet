@@ -2,6 +2,8 @@
 
 pub module
 
+part src/manual
+
 // This runs inside other people's control loops, so no index or contract is left to chance.
 must only panic explicitly
 
@@ -12,12 +14,14 @@ import ./src/feedback { Feedback }
 import ./src/handover { Planner, accepted_effort, quickest_target }
 import ./src/kick { safe_effort }
 import ./src/meter
+import ./src/report { flaw_in_report }
 import ./src/span
 import ./src/steps
 import ./src/trim { unanswered_error }
 
 pub type Actuator = actuator.Actuator
 pub type Flaw = actuator.Flaw
+pub type ManualError = report.ManualError
 pub type Meter = meter.Meter
 pub type MeterError = meter.MeterError
 pub type Span = span.Span
@@ -57,9 +61,13 @@ pub data Command {
   position: F64,
   // For a stepped actuator, how many steps that is above the bottom of its range.
   step: Int?,
-  // The room left in its range, in its own unit.
+  // The room left in its range, in its own unit. In manual, it has none.
   room: Room,
 }
+
+// An actuator in automatic always has room one way or the other. This isn't a field because a new
+// one would break the programs that take a command apart.
+pub fn Command.is_manual(self) -> Bool { @room.down == 0.0 and @room.up == 0.0 }
 
 pub data Output {
   // These are in the same order as the actuators.
@@ -69,14 +77,18 @@ pub data Output {
 }
 
 pub type Chain {
+  // The drives that are in automatic, in order. The feedback and the planner know only of these.
   drives: List<Drive>,
+  // This has an item for every actuator, which is its drive if it's in manual.
+  manual: List<Drive?>,
   meter: Meter,
   cadence: Cadence,
   feedback: Feedback,
   planner: Planner,
   pub readonly setpoint: F64,
 }
-  claim @drives.size >= 1
+  claim @manual.size >= 1
+  claim @manual.count(drive => drive is none) == @drives.size
   claim @planner.drive_count() == @drives.size
   claim @meter.is_sound()
   claim if @meter.error is some(error) { @feedback.aims_within(error) }
@@ -102,11 +114,11 @@ pub fn Chain.new(actuators: [Actuator], setpoint: F64, tuning: Tuning) -> Chain
     drives.push(Drive.new(each_actuator))
   }
 
-  room = room_of(drives)
   Chain {
+    manual: List.filled(drives.size, none),
     meter: Meter {},
     cadence: Cadence.new(tuning.response),
-    feedback: Feedback.new(tuning, room.down + room.up, total_effort(drives)),
+    feedback: Feedback.new(tuning, span_of(drives), total_effort(drives)),
     planner: Planner.new(drives.size, tuning.response),
     drives,
     setpoint,
@@ -178,6 +190,12 @@ pub fn Chain.update(edit self, reading: F64, elapsed: Duration) -> Output fails 
   demand =
     @feedback.demand(@setpoint - reading, effort_after(@drives, elapsed), timing, @meter.error)
   targets = @planner.targets(@drives, demand, timing)
+  if @drives.size < @manual.size { hold_all(edit @manual, timing) }
+  if @drives.is_empty() {
+    @feedback.record(0.0, 0.0)
+    return @output()
+  }
+
   effort = safe_effort(@drives, demand, @feedback.tuning.lag, timing.horizon)
   move_all(edit @drives, targets, effort, timing)
   spec limit = @meter.longest_gap else elapsed
@@ -235,7 +253,24 @@ pub fn Chain.output(self) -> Output {
   claim never panics
   claim @is_reported_by(result)
 
-  Output { commands: @drives.map(drive => command_for(drive)), room: room_of(@drives) }
+  var commands = List<Command>(), rank = 0
+  commands.reserve(@manual.size)
+  for place in @manual {
+    if place is some(drive) {
+      commands.push(Command { ..command_for(drive), room: Room { down: 0.0, up: 0.0 } })
+    } else {
+      commands.push(command_for(@drives[rank]))
+      rank += 1
+    }
+  }
+
+  Output { commands, room: room_of(@drives) }
+}
+
+// How far the drives together can move the measurement, from one extreme to the other.
+fn span_of(drives: [Drive]) -> F64 {
+  room = room_of(drives)
+  room.down + room.up
 }
 
 fn room_of(drives: [Drive]) -> Room {

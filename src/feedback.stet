@@ -48,6 +48,8 @@ pub type Feedback {
   pub readonly tuning: Tuning,
   // How far the actuators together can move the measurement, from one extreme to the other.
   reach: F64,
+  // The last reading's error, before it was limited to that.
+  last_error: F64 = 0.0,
   // How much of the delivered effort the measurement shows so far.
   felt: F64,
   // The effort that the drives last took on, as if the quickest had no steps, and how much of that
@@ -102,7 +104,8 @@ pub fn Feedback.demand(
 
   // An error of the whole reach already calls for all that the chain has. A larger one would only
   // swamp the averages, and it's likelier to be a fault in the meter.
-  needed = @felt + error.clamp(-@reach, @reach)
+  needed = @felt + @counted(error)
+  @last_error = error
   scale = time_scale(@tuning.response, horizon)
   time = horizon.float_seconds() / scale.float_seconds()
   settled = @filter.estimate(needed, time)
@@ -123,6 +126,24 @@ pub fn Feedback.demand(
     noise,
     gain,
   }
+}
+
+fn Feedback.counted(self, error: F64) -> F64 { error.clamp(-@reach, @reach) }
+
+// Adds the effort of an actuator that joins those being steered, which is negative for one that
+// leaves. Returns how far that shifts the effort that the last reading called for.
+pub fn Feedback.switch(edit self, effort: F64, reach: F64) -> F64 {
+  @felt += effort
+  @accepted += effort
+  @integral += effort
+
+  // With nothing to steer, it still has to follow the load and the noise.
+  counted = @counted(@last_error)
+  if reach > 0.0 { @reach = reach }
+
+  shift = effort + @counted(@last_error) - counted
+  @filter.shift(shift)
+  shift
 }
 
 // Whether it's aiming no further than this from the setpoint.

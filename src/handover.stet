@@ -48,12 +48,35 @@ pub fn Planner.new(drive_count: Size, response: Duration) -> Planner {
 
 pub spec fn Planner.drive_count(self) -> Int { @debts.size }
 
+// Forgets a drive that has left the chain. That has shifted the load on the others by this much.
+pub fn Planner.remove(edit self, index: Int, shift: F64) {
+  require 0 <= index < @debts.size
+
+  claim @drive_count() == (old self).drive_count() - 1
+
+  @debts.remove(index)
+  @courses.remove(index)
+  @stopgaps.remove(index)
+  @overloads.remove(index)
+  @regroup(shift)
+}
+
+// Carries on with a different set of drives. Undoing what the last set did isn't hunting.
+fn Planner.regroup(edit self, shift: F64) {
+  @last_load = @last_load.map(load => load + shift)
+  for edit stopgap in @stopgaps { stopgap.shift(shift) }
+  @courses.fill(Course.new())
+}
+
 // Returns a target position for each drive. The quickest's is just its command, since that one
 // takes whatever is left once the others have moved.
 pub fn Planner.targets(edit self, drives: [Drive], demand: Demand, timing: Timing) -> List<F64> {
-  require drives.size >= 1, drives.size == @debts.size == @courses.size
+  require drives.size == @debts.size == @courses.size
 
   claim result.size == drives.size == @drive_count()
+
+  last_load = replace(edit @last_load, demand.settled.value)
+  if drives.is_empty() { return [] }
 
   @follow_overloads(drives, demand, timing.horizon)
   var strains = strains_of(drives, demand.settled, @overloads)
@@ -72,9 +95,8 @@ pub fn Planner.targets(edit self, drives: [Drive], demand: Demand, timing: Timin
 
   // The stepped ones go first, since a step can't be slowed down once it's ordered. The slowest
   // leads, so that each knows of all the steps that are on their way to it.
-  var survey = Survey.new(demand.settled.value, @last_load, timing, @response)
+  var survey = Survey.new(demand.settled.value, last_load, timing, @response)
   var revised: List<F64?> = List.filled(drives.size, none)
-  @last_load = demand.settled.value
   for i in reverse 1..drives.size {
     drive = drives[i]
     is_revised = survey.has_arrivals() or not @stopgaps[i].is_idle()

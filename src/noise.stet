@@ -93,6 +93,14 @@ pub fn NoiseFilter.estimate(edit self, raw: F64, time: F64) -> Estimate {
   Estimate { value, doubt: min(margin + @lead.abs(), noise) }
 }
 
+// Allows for a known change in the signal, so that it's neither averaged nor taken for a swing.
+pub fn NoiseFilter.shift(edit self, change: F64) {
+  for edit stage in @stages {
+    stage.swings.tip += change
+    stage.average += change
+  }
+}
+
 fn NoiseFilter.advance(edit self, raw: F64, time: F64) {
   before = @stages[0].swings
 

@@ -17,6 +17,11 @@ pub fn Stopgap.new() -> Stopgap { Stopgap {} }
 
 pub fn Stopgap.is_idle(self) -> Bool { @giving_way == 0.0 and @cover is none }
 
+// Allows for the load being counted from somewhere else.
+pub fn Stopgap.shift(edit self, change: F64) {
+  if edit @cover is some(cover) { cover.load += change }
+}
+
 // Ends a cover whose steps have arrived, or that has been given back. If the handover asks for
 // still more, what's left becomes part of that. Returns whether it leaves some for the handover to
 // undo.

@@ -82,6 +82,12 @@ pub fn Rig.new(
 
 pub fn Rig.command(self, index: Int) -> F64 { @chain.output().commands[index].position }
 
+// Moves an actuator by hand, and reports that.
+pub fn Rig.place(edit self, index: Int, position: F64) {
+  @chain.set_manual(index, position)
+  @positions[index] = position
+}
+
 // Lets the process run under the commands in force, and then gives the chain a reading.
 pub fn Rig.step(edit self) {
   elapsed = @spacing.gap(@interval, edit @timing)

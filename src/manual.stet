@@ -1,0 +1,36 @@
+// Takes actuators out of a chain's hands. Those that are left in `drives` steer as a chain of their
+// own, to which the others' effort is part of the load.
+part of midrange
+
+// Puts an actuator in manual, if it isn't already, and reports where it is. Call it again whenever
+// the actuator moves. The other commands don't change until the next reading.
+pub fn Chain.set_manual(edit self, index: Int, position: F64) fails ManualError {
+  if not (0 <= index < @manual.size) { fail :bad_index(index) }
+
+  drive = @manual[index] else @drives[@rank_of(index)]
+  if flaw_in_report(drive.actuator, position) is some(flaw) { fail flaw }
+
+  if @manual[index] is none {
+    rank = @rank_of(index)
+    @drives.remove(rank)
+    shift = @feedback.switch(-drive.effort(), span_of(@drives))
+    @planner.remove(rank, shift)
+  }
+
+  @manual[index] = drive.reported_at(position)
+}
+
+// How many of the actuators before this index are in automatic. For one that's in automatic too,
+// that's its place in `drives`.
+fn Chain.rank_of(self, index: Int) -> Size {
+  require 0 <= index <= @manual.size
+
+  @manual[..index].count(drive => drive is none)
+}
+
+// Moves the drives that are in manual on by one reading, which counts toward their rests.
+fn hold_all(edit manual: List<Drive?>, timing: Timing) {
+  for i in 0..manual.size {
+    if manual[i] is some(drive) { manual[i] = drive.held(timing) }
+  }
+}

@@ -1,0 +1,137 @@
+// An actuator is taken out of the chain's hands, and the others carry on.
+import midrange { Actuator, ManualError, Room, Span, Steps }
+import ./rig { Rig, battery }
+
+const engine = Actuator {
+  range: Span(0.0, 400.0),
+  speed: 10.0,
+  resting_point: 100.0,
+  comfort: Span(50.0, 150.0),
+}
+
+const generator = Actuator {
+  range: Span(0.0, 1000.0),
+  speed: 2.0,
+  resting_point: 200.0,
+  steps: Steps { size: 50.0, rest_time: 90s, still_for: 1000s },
+}
+
+const no_room = Room { down: 0.0, up: 0.0 }
+
+fn plant(load: F64) -> Rig { Rig { ..Rig.new([battery, engine, generator]), load } }
+
+// Runs until the clock shows 900 s, beside a chain of only the two actuators that are in automatic,
+// and returns when and where the generator was sent.
+fn expect_steers_as_pair(edit rig: Rig, manual: Int, quicker: Int) -> List<(Duration, F64)> {
+  var pair = Rig { ..Rig.new([rig.actuators[quicker], generator]), load: rig.load }
+  var moves = List<(Duration, F64)>()
+  while rig.clock < 900s {
+    before = rig.command(2)
+    rig.step()
+    pair.step()
+    expect rig.command(quicker).is_near(pair.command(0), 1e-6)
+    expect rig.command(2).is_near(pair.command(1), 1e-6)
+    if rig.command(2) != before { moves.push((rig.clock, rig.command(2))) }
+
+    commands = rig.chain.output().commands
+    expect commands[manual].position == rig.actuators[manual].resting_point
+    expect commands[manual].is_manual() and commands[manual].room == no_room
+    expect not commands[quicker].is_manual() and not commands[2].is_manual()
+  }
+
+  moves
+}
+
+test "with the engine in manual, the generator relieves the battery" {
+  var rig = plant(190.0)
+  rig.place(1, 100.0)
+  expect rig.chain.output().room == Room { down: 300.0, up: 900.0 }
+  expect expect_steers_as_pair(edit rig, manual: 1, quicker: 0) == [(2.9s, 400.0)]
+  expect rig.command(0).is_near(-10.0, 1e-6)
+}
+
+test "with the battery in manual, the engine takes its job" {
+  var rig = plant(90.0)
+  rig.place(0, 0.0)
+  expect expect_steers_as_pair(edit rig, manual: 0, quicker: 1) == [(10.7s, 250.0)]
+  expect rig.command(1).is_near(140.0, 1e-6)
+}
+
+test "a step carries on when another actuator is put in manual, and so does its rest" {
+  var rig = plant(300.0)
+  expect rig.time_to_move(2, 1m) is not none
+  travel = 1s * ((rig.command(2) - 200.0) / generator.speed).to_int_clamped()
+  _ = rig.run(10s)
+
+  out = each(0, 1)
+  rig.place(out, rig.positions[out])
+  rig.load = -100.0
+  expect rig.time_to_move(2, 1h) == travel + 90s - 10s
+}
+
+test "an actuator whose step was on its way counts as being where it's reported" {
+  var rig = plant(300.0)
+  _ = rig.run(30s)
+  expect 200.0 < rig.positions[2] < 300.0 < rig.command(2)
+
+  rig.place(2, 300.0)
+  expect rig.chain.output().commands[2].step == 6
+  expect rig.count_moves(2, 5m) == 0 and rig.command(2) == 300.0 and rig.reading.abs() < 1e-6
+}
+
+test "a report changes no other command until the next reading" {
+  var rig = plant(190.0)
+  _ = rig.run(5s)
+  before = rig.chain.output().commands
+
+  out = each(0, 1, 2)
+  for position in [50.0, 0.0] {
+    rig.place(out, position)
+    for i, command in rig.chain.update(1.0, 0s).commands {
+      expect if i == out { command.position == position } else { command == before[i] }
+    }
+  }
+}
+
+test "an actuator at the end of its range isn't shown as being in manual" {
+  narrow = Actuator { range: Span(0.0, 5e-324), speed: 1.0, resting_point: each(0.0, 5e-324) }
+  expect not Rig.new([narrow]).chain.output().commands[0].is_manual()
+}
+
+test "a position that floats can't hold exactly is still on its step" {
+  tenths = Actuator {
+    range: Span(0.0, 0.7),
+    speed: 1.0,
+    resting_point: 0.0,
+    steps: Steps { size: 0.1 },
+  }
+
+  var rig = Rig.new([tenths])
+  rig.place(0, 0.3)
+  expect rig.command(0).is_near(0.3, 1e-15) and rig.chain.output().commands[0].step == 3
+}
+
+test "a bad index or position is refused, and changes nothing" {
+  var rig = plant(190.0), twin = copy rig
+  while rig.clock < 900s {
+    if rig.clock == 50s {
+      expect rig.chain.set_manual(3, 0.0) fails :bad_index(3)
+      expect rig.chain.set_manual(-1, 0.0) fails :bad_index(-1)
+      expect rig.chain.set_manual(1, 401.0) fails :out_of_range
+      expect rig.chain.set_manual(1, -F64.infinity()) fails :out_of_range
+      expect rig.chain.set_manual(1, 0.0 / 0.0) fails :bad_position
+      expect rig.chain.set_manual(2, 225.0) fails :between_steps
+    }
+
+    rig.step()
+    twin.step()
+    expect rig.chain.output() == twin.chain.output()
+  }
+}
+
+test "a refusal says why" {
+  expect "{ManualError.bad_index(3)}" == "the chain has no actuator at index 3"
+  expect "{ManualError.bad_position}" == "the position must be a number"
+  expect "{ManualError.out_of_range}" == "the position must be in the actuator's range"
+  expect "{ManualError.between_steps}" == "the position must be on one of the actuator's steps"
+}
