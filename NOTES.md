@@ -55,7 +55,7 @@
 - After a long gap between readings, a sluggish measurement is hurried less for up to a `lag`, in case the next is as long. That goes by the whole gap even if `longest_gap` is given, since a kick that's held through the next outage would overshoot.
 - A reading with no elapsed time is ignored, and the commands in force are returned. A rest that's counted from the next reading doesn't start at it.
 - A report counts as having been true since the last reading. It may jump, and it changes no other command until the next reading.
-- A reported change is a change of load that's known exactly. The quickest actuator in automatic offsets it at the next reading, and the slower ones take it over by their usual rules. It's never taken for noise, so it can turn an actuator back even if it's smaller than the noise.
+- A reported change is a change of load that's known exactly. The quickest actuator in automatic offsets it at the next reading, except as far as it makes up for a load that the chain was too limited to answer. The slower ones take it over by their usual rules. It's never taken for noise, so it can turn an actuator back even if it's smaller than the noise.
 - A stepped actuator that's reported within a millionth of a step counts as being on that step, and its command is the step's own position. A report starts a new rest if it's of another step, or if a step was on its way. Time in manual counts toward a rest.
 - An actuator that's given back starts its handover afresh, and so does one that stops being the quickest. The others keep what they've built up toward a step, and any cover.
 - An overload's ten response times run on for an actuator that's in manual. If none before it is in automatic, any error counts as its overload. When one is taken out, the next goes by how long those that are left before it have been overloaded.

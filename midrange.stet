@@ -192,7 +192,7 @@ pub fn Chain.update(edit self, reading: F64, elapsed: Duration) -> Output fails 
   targets = @planner.targets(@drives, demand, timing)
   if @drives.size < @manual.size { hold_all(edit @manual, timing) }
   if @drives.is_empty() {
-    @feedback.record(0.0, 0.0)
+    @feedback.record(demand, accepted: 0.0, unanswered: 0.0)
     return @output()
   }
 
@@ -204,7 +204,7 @@ pub fn Chain.update(edit self, reading: F64, elapsed: Duration) -> Output fails 
   }
 
   unanswered = unanswered_error(@drives, demand)
-  @feedback.record(accepted_effort(@drives, demand), unanswered)
+  @feedback.record(demand, accepted_effort(@drives, demand), unanswered)
   @output()
 }
 

@@ -5,6 +5,7 @@
 // So it can't wind up while the actuators are at their limits.
 import ./cadence { Timing }
 import ./noise { Estimate, NoiseFilter, longest_glitch, time_scale }
+import ./span { Span }
 
 // The trim's time constant, in units of `time_scale`. With a shorter one, the errors that go
 // unanswered just after a change of load would cause an overshoot.
@@ -52,11 +53,15 @@ pub type Feedback {
   last_error: F64 = 0.0,
   // How much of the delivered effort the measurement shows so far.
   felt: F64,
+  // The part of the reported changes in other effort that it doesn't show yet.
+  unfelt: F64 = 0.0,
   // The effort that the drives last took on, as if the quickest had no steps, and how much of that
   // the measurement would show. If the integral followed the steps, a correction of less than one
   // would be forgotten at each reading, and never add up to one.
   accepted: F64,
   integral: F64,
+  // The part of the load that their limits kept them from answering.
+  unmet: F64 = 0.0,
   filter: NoiseFilter,
   // How long the next reading may take to come. A long gap is remembered for up to a lag.
   expected_gap: Duration = 0s,
@@ -95,6 +100,7 @@ pub fn Feedback.demand(
   shown = share_done(elapsed, @tuning.lag)
   @felt += shown * (delivered - @felt)
   @integral += shown * (@accepted - @integral)
+  if @unfelt != 0.0 { @feel_reports(shown * @unfelt, error) }
 
   // The last reading of a burst comes soon after the others, but its kick stays in force for a
   // whole gap. At the gain for frequent readings, each burst would overshoot more than the last.
@@ -104,20 +110,24 @@ pub fn Feedback.demand(
 
   // An error of the whole reach already calls for all that the chain has. A larger one would only
   // swamp the averages, and it's likelier to be a fault in the meter.
-  needed = @felt + @counted(error)
+  load = @felt + @counted(error)
   @last_error = error
   scale = time_scale(@tuning.response, horizon)
   time = horizon.float_seconds() / scale.float_seconds()
-  settled = @filter.estimate(needed, time)
+  averaged = @filter.estimate(load, time)
   noise = @filter.noise()
   @trim = (@trim + time / trim_time * (@unanswered - @trim)).clamp(-noise, noise)
 
   // What looks like more noise than the meter can have is a load that swings.
   if meter_error is some(most) { @trim = @trim.clamp(-most, most) }
+
+  // A reported change counts in full, whether or not the measurement shows it yet.
+  needed = load - @unfelt
+  settled = Estimate { ..averaged, value: averaged.value - @unfelt }
   Demand {
     now: @integral + gain * (needed + @trim - @integral),
     needed: needed + @trim,
-    raw_error: needed + @trim - @felt,
+    raw_error: load + @trim - @felt,
     settled,
     lasting_doubt: @filter.residue(),
     latest: Estimate { value: needed, doubt: min(noise, meter_error else noise) },
@@ -129,6 +139,30 @@ pub fn Feedback.demand(
 }
 
 fn Feedback.counted(self, error: F64) -> F64 { error.clamp(-@reach, @reach) }
+
+// The error now shows this much more of the reported changes, which mustn't be taken for noise.
+fn Feedback.feel_reports(edit self, part: F64, error: F64) {
+  @unfelt -= part
+  @filter.shift(@counted(error) - @counted(error + part))
+}
+
+// Offsets a change in the effort of an actuator that isn't being steered, from the next demand on.
+pub fn Feedback.report(edit self, change: F64) {
+  @unfelt += change
+
+  // With a gain of over 1, the part that shows before it can be offset is hurried away like any
+  // other error, since the integral goes on from the effort that the drives had taken on.
+  if @tuning.lag >= @tuning.response {
+    @integral -= change
+    return
+  }
+
+  // As far as it makes up for what the drives couldn't deliver, there's nothing to offset.
+  help = Span.from_zero(@unmet).nearest(change)
+  @unmet -= help
+  @integral -= change - help
+  @accepted -= change - help
+}
 
 // Adds the effort of an actuator that joins those being steered, which is negative for one that
 // leaves. Returns how far that shifts the effort that the last reading called for.
@@ -170,8 +204,10 @@ fn Tuning.gain_for(self, gap: Duration) -> F64 {
 }
 
 // Says what became of the last demand.
-pub fn Feedback.record(edit self, accepted: F64, unanswered: F64) {
+pub fn Feedback.record(edit self, demand: Demand, accepted: F64, unanswered: F64) {
   @accepted = accepted
+  @unmet =
+    Span.from_zero(demand.settled.value - accepted).nearest((demand.now - accepted) / demand.gain)
   @unanswered = unanswered
 }
 

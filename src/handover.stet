@@ -23,6 +23,8 @@ pub type Planner {
   overloads: List<Overload>,
   // The effort that the last reading called for, once settled.
   last_load: F64? = none,
+  // The change in that which has been reported since.
+  reported: F64 = 0.0,
 }
   claim @debts.size == @courses.size == @stopgaps.size == @overloads.size
 
@@ -47,6 +49,9 @@ pub fn Planner.new(drive_count: Size, response: Duration) -> Planner {
 }
 
 pub spec fn Planner.drive_count(self) -> Int { @debts.size }
+
+// Notes a change of load that's known from a report, and not just from the readings.
+pub fn Planner.report(edit self, change: F64) { @reported += change }
 
 // Forgets a drive that has left the chain. That has shifted the load on the others by this much.
 pub fn Planner.remove(edit self, index: Int, shift: F64) {
@@ -76,11 +81,13 @@ pub fn Planner.targets(edit self, drives: [Drive], demand: Demand, timing: Timin
   claim result.size == drives.size == @drive_count()
 
   last_load = replace(edit @last_load, demand.settled.value)
+  reported = replace(edit @reported, 0.0)
   if drives.is_empty() { return [] }
 
   @follow_overloads(drives, demand, timing.horizon)
   var strains = strains_of(drives, demand.settled, @overloads)
   for i in 1..drives.size {
+    @courses[i].report(reported)
     strain = strains[i - 1] else continue
     if not @courses[i].accepts(strain, drives[i], demand.settled.doubt) { strains[i - 1] = none }
   }

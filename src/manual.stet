@@ -17,7 +17,11 @@ pub fn Chain.set_manual(edit self, index: Int, position: F64) fails ManualError 
     @planner.remove(rank, shift)
   }
 
-  @manual[index] = drive.reported_at(position)
+  reported = drive.reported_at(position)
+  change = reported.effort() - drive.effort()
+  @manual[index] = reported
+  @feedback.report(change)
+  @planner.report(-change)
 }
 
 // How many of the actuators before this index are in automatic. For one that's in automatic too,

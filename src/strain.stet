@@ -91,9 +91,17 @@ fn spare_effort(drive: Drive) -> Span {
 // In a chain of three or more, a handover can overshoot, since the actuators in between have bands
 // and steps of their own. Correcting that can overshoot in turn, forever. So under a steady load,
 // each drive only goes one way. The slowest then has to stop, which steadies the load on the next.
-pub type Course { direction: F64 = 0.0, load: F64 = 0.0, doubt: F64 = 0.0 }
+pub type Course {
+  direction: F64 = 0.0,
+  load: F64 = 0.0,
+  doubt: F64 = 0.0,
+  // The change in that load that has been reported since, which is in no doubt.
+  reported: F64 = 0.0,
+}
 
 pub fn Course.new() -> Course { Course {} }
+
+pub fn Course.report(edit self, change: F64) { @reported += change }
 
 // Returns whether the drive should act on the strain, which noise may have put out by `doubt`.
 pub fn Course.accepts(edit self, strain: Strain, drive: Drive, doubt: F64) -> Bool {
@@ -113,10 +121,12 @@ pub fn Course.accepts(edit self, strain: Strain, drive: Drive, doubt: F64) -> Bo
     and (strain.missing == 0.0 or strain.capacity.has(strain.burden))
   if direction == -@direction and could_hold {
     change = (load - @load) * direction
-    if change < explained_share * strain.excess.abs() { return false }
+    enough = explained_share * strain.excess.abs()
+    if change < enough { return false }
 
     // A passing load is gone before it's known well, so a plain need is enough to undo its move.
-    if change < @doubt + doubt and not strain.plainly_needs(drive, doubt) { return false }
+    could_be_noise = change < @doubt + doubt and @reported * direction < enough
+    if could_be_noise and not strain.plainly_needs(drive, doubt) { return false }
   }
 
   self = Course { direction, load, doubt }

@@ -1,5 +1,5 @@
 // An actuator is taken out of the chain's hands, and the others carry on.
-import midrange { Actuator, ManualError, Room, Span, Steps }
+import midrange { Actuator, ManualError, Room, Span, Steps, Tuning }
 import ./rig { Rig, battery }
 
 const engine = Actuator {
@@ -134,4 +134,127 @@ test "a refusal says why" {
   expect "{ManualError.bad_position}" == "the position must be a number"
   expect "{ManualError.out_of_range}" == "the position must be in the actuator's range"
   expect "{ManualError.between_steps}" == "the position must be on one of the actuator's steps"
+}
+
+// Raises the engine by 0.2 before each reading, up to 120, and returns the largest error.
+fn raise_engine(edit rig: Rig, is_reported: Bool) -> F64 {
+  var worst = 0.0
+  for count in 1..=100 {
+    position = 100.0 + F64(count) / 5.0
+    if is_reported { rig.place(1, position) } else { rig.load = 100.0 - position }
+    rig.step()
+    worst = max(worst, rig.reading.abs())
+  }
+
+  worst
+}
+
+test "the battery offsets the engine's reported moves at the next reading" {
+  var rig = plant(0.0)
+  rig.place(1, 100.0)
+  _ = rig.run(100s)
+
+  var unreported = copy rig
+  expect raise_engine(edit unreported, is_reported: false) > 2.0
+  expect raise_engine(edit rig, is_reported: true) <= 0.3
+
+  seen = rig.run(90s)
+  expect seen.low >= -0.3 and seen.high <= 0.3 and rig.clock == 200s
+  rig.place(1, 105.0)
+  rig.step()
+  expect rig.reading.is_near(-15.0, 1e-6)
+
+  while rig.clock < 900s {
+    rig.step()
+    expect rig.reading.abs() <= 1e-6 and rig.command(2) == 200.0
+  }
+
+  expect rig.command(0).is_near(-5.0, 1e-6)
+}
+
+test "the others make up for a generator that trips" {
+  var rig = plant(0.0)
+  _ = rig.run(100s)
+  rig.place(2, 0.0)
+  while rig.clock < 900s {
+    rig.step()
+    expect rig.reading <= 1.0 and rig.command(2) == 0.0
+    if rig.clock >= 115s { expect rig.reading >= -1.0 }
+  }
+
+  room = rig.chain.output().room
+  expect rig.command(0).abs() <= 30.0
+  expect room.down.is_near(400.0, 1e-6) and room.up.is_near(200.0, 1e-6)
+}
+
+test "a sluggish measurement doesn't delay the offset, and what showed fades in a response time" {
+  effect = each(1.0, -0.5)
+  tuning = Tuning { response: 1s, lag: each(500ms, 1s, 2s, 30s) }
+  var rig = Rig.new([battery, Actuator { ..engine, effect }], tuning)
+  rig.place(1, 85.0)
+  rig.step()
+  expect 15.0 - 1e-9 <= rig.command(0) / effect <= 16.5
+
+  shown = rig.reading
+  for seconds in 1..=10 {
+    _ = rig.run(1s)
+    expect 0.0 <= rig.reading / shown <= (-0.99 * F64(seconds)).exp()
+  }
+}
+
+test "what the quickest can't offset at once fades without an overshoot" {
+  tuning = Tuning { response: 1s, lag: each(0s, 500ms, 5s) }
+  var rig = Rig.new([battery, engine, generator], tuning)
+  rig.place(0, 0.0)
+  rig.place(0, -10.0)
+  expect rig.run(30s).high <= 1e-6
+  expect rig.reading.is_near(0.0, 1e-6) and rig.command(1).is_near(110.0, 1e-6)
+}
+
+test "a battery that's flat out only backs off for the part of a report that the load doesn't need" {
+  var rig = Rig.new([battery, engine], Tuning { response: 1s, lag: each(0s, 500ms, 5s) })
+  rig.load = 190.0
+  rig.place(1, 100.0)
+  _ = rig.run(2m)
+
+  (position, left) = each((150.0, 100.0), (190.0, 100.0), (200.0, 90.0))
+  rig.place(1, position)
+  while rig.clock < 4m {
+    rig.step()
+    expect rig.command(0) >= left - 1e-6 and rig.reading <= 1e-6 + 100.0 - left
+  }
+
+  expect rig.command(0).is_near(left, 1e-6)
+}
+
+// Noise would have the load averaged, and so change when the step comes.
+test "reports that go to and fro aren't taken for noise" {
+  var rig = Rig.new([battery, engine, generator], Tuning { response: 1s, lag: each(0s, 200ms) })
+  rig.place(1, 100.0)
+
+  var twin = copy rig
+  swing = each(10.0, 25.0)
+  for count in 0..40 {
+    rig.place(1, if count % 2 == 0 { 100.0 + swing } else { 100.0 })
+    _ = rig.run(1s)
+    _ = twin.run(1s)
+  }
+
+  _ = rig.run(5s)
+  _ = twin.run(5s)
+  rig.load = 45.0
+  twin.load = 45.0
+  expect rig.time_to_move(2, 1m) == twin.time_to_move(2, 1m)
+}
+
+test "under noise, a reported change turns an actuator back even if it's less than the noise" {
+  homing = Actuator { ..battery, comfort: none }
+  var rig = Rig { ..Rig.new([homing, engine, battery]), load: 50.0, noise: 12.0 }
+  rig.place(2, 0.0)
+  _ = rig.run(10m)
+
+  before = rig.command(1)
+  rig.place(2, 3.0)
+  _ = rig.run(2m)
+  expect rig.command(1) < before - 1.0
 }
