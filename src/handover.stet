@@ -66,11 +66,30 @@ pub fn Planner.remove(edit self, index: Int, shift: F64) {
   @regroup(shift)
 }
 
+// Makes a fresh start for a drive that has joined the chain, which has shifted the load as above.
+pub fn Planner.insert(edit self, index: Int, shift: F64) {
+  require 0 <= index <= @debts.size
+
+  claim @drive_count() == (old self).drive_count() + 1
+
+  @debts.insert(index, Debt {})
+  @courses.insert(index, Course.new())
+  @stopgaps.insert(index, Stopgap.new())
+  @overloads.insert(index, Overload.new())
+  @regroup(shift)
+}
+
 // Carries on with a different set of drives. Undoing what the last set did isn't hunting.
 fn Planner.regroup(edit self, shift: F64) {
   @last_load = @last_load.map(load => load + shift)
   for edit stopgap in @stopgaps { stopgap.shift(shift) }
   @courses.fill(Course.new())
+
+  // The quickest takes nothing over, so these would be out of date if it ever did again.
+  if not @debts.is_empty() {
+    @debts[0] = Debt {}
+    @stopgaps[0] = Stopgap.new()
+  }
 }
 
 // Returns a target position for each drive. The quickest's is just its command, since that one

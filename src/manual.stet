@@ -24,6 +24,19 @@ pub fn Chain.set_manual(edit self, index: Int, position: F64) fails ManualError 
   @planner.report(-change)
 }
 
+// Gives an actuator back to the chain, which carries on from where it was last reported. If it's in
+// automatic already, this does nothing.
+pub fn Chain.set_automatic(edit self, index: Int) fails ManualError {
+  if not (0 <= index < @manual.size) { fail :bad_index(index) }
+
+  drive = @manual[index] else return
+  rank = @rank_of(index)
+  @manual[index] = none
+  @drives.insert(rank, drive)
+  shift = @feedback.switch(drive.effort(), span_of(@drives))
+  @planner.insert(rank, shift)
+}
+
 // How many of the actuators before this index are in automatic. For one that's in automatic too,
 // that's its place in `drives`.
 fn Chain.rank_of(self, index: Int) -> Size {

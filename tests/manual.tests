@@ -2,23 +2,23 @@
 import midrange { Actuator, ManualError, Room, Span, Steps, Tuning }
 import ./rig { Rig, battery }
 
-const engine = Actuator {
+pub const engine = Actuator {
   range: Span(0.0, 400.0),
   speed: 10.0,
   resting_point: 100.0,
   comfort: Span(50.0, 150.0),
 }
 
-const generator = Actuator {
+pub const generator = Actuator {
   range: Span(0.0, 1000.0),
   speed: 2.0,
   resting_point: 200.0,
   steps: Steps { size: 50.0, rest_time: 90s, still_for: 1000s },
 }
 
-const no_room = Room { down: 0.0, up: 0.0 }
+pub const no_room = Room { down: 0.0, up: 0.0 }
 
-fn plant(load: F64) -> Rig { Rig { ..Rig.new([battery, engine, generator]), load } }
+pub fn plant(load: F64) -> Rig { Rig { ..Rig.new([battery, engine, generator]), load } }
 
 // Runs until the clock shows 900 s, beside a chain of only the two actuators that are in automatic,
 // and returns when and where the generator was sent.
@@ -111,7 +111,7 @@ test "a position that floats can't hold exactly is still on its step" {
   expect rig.command(0).is_near(0.3, 1e-15) and rig.chain.output().commands[0].step == 3
 }
 
-test "a bad index or position is refused, and changes nothing" {
+test "nothing is changed by a refusal, or by giving back one that's in automatic" {
   var rig = plant(190.0), twin = copy rig
   while rig.clock < 900s {
     if rig.clock == 50s {
@@ -121,6 +121,9 @@ test "a bad index or position is refused, and changes nothing" {
       expect rig.chain.set_manual(1, -F64.infinity()) fails :out_of_range
       expect rig.chain.set_manual(1, 0.0 / 0.0) fails :bad_position
       expect rig.chain.set_manual(2, 225.0) fails :between_steps
+      expect rig.chain.set_automatic(3) fails :bad_index(3)
+      expect rig.chain.set_automatic(-1) fails :bad_index(-1)
+      rig.chain.set_automatic(1)
     }
 
     rig.step()

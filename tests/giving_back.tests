@@ -1,0 +1,133 @@
+// An actuator that has been in manual is given back to the chain.
+import midrange { Actuator, Steps, Tuning }
+import ./manual { engine, generator, no_room, plant }
+import ./rig { Rig, battery }
+
+test "a generator that was moved by hand rests, and then undoes that" {
+  var rig = plant(50.0)
+  rig.place(1, 100.0)
+  expect rig.time_to_move(2, 1m) == 11.1s and rig.command(2) == 250.0
+  expect rig.count_moves(2, 300s - rig.clock) == 0
+
+  rig.place(2, 300.0)
+  while rig.clock < 900s {
+    if rig.clock == 310s { rig.chain.set_automatic(2) }
+    rig.step()
+    expect rig.command(2) == if rig.clock <= 390s { 300.0 } else { 250.0 }
+    if rig.clock >= 305s { expect rig.reading.abs() <= 1.0 }
+  }
+}
+
+test "with all in manual, nothing moves and nothing builds up" {
+  var rig = plant(50.0)
+  for i, actuator in copy rig.actuators { rig.place(i, actuator.resting_point) }
+
+  idle = rig.chain.output()
+  expect idle.room == no_room and idle.commands.all(command => command.is_manual())
+  while rig.clock < 600s {
+    rig.step()
+    expect rig.chain.output() == idle
+  }
+
+  rig.chain.set_automatic(0)
+  while rig.clock < 900s {
+    rig.step()
+    expect rig.reading <= 1.0
+    if rig.clock >= 605s { expect rig.reading >= -1.0 }
+  }
+}
+
+test "moves that are made by hand while all are in manual aren't paid back either" {
+  var rig = Rig.new([battery, engine], Tuning { response: 1s, lag: each(0s, 500ms, 5s) })
+  rig.place(0, 0.0)
+  rig.place(1, 100.0)
+  rig.load = 50.0
+  _ = rig.run(2m)
+  rig.place(1, 150.0)
+  _ = rig.run(2m)
+
+  rig.chain.set_automatic(0)
+  seen = rig.run(1m)
+  expect seen.low >= -1e-6 and seen.high <= 1e-6
+}
+
+test "one that's put where the load needs it, and given back at once, stays there" {
+  var rig = Rig { ..Rig.new([battery]), load: 50.0 }
+  rig.place(0, 0.0)
+  _ = rig.run(1m)
+  rig.place(0, 50.0)
+  rig.chain.set_automatic(0)
+  seen = rig.run(1m)
+  expect seen.low >= -1e-6 and seen.high <= 1e-6
+}
+
+test "giving one back changes no position, and the chain has its room again" {
+  var rig = plant(190.0)
+  _ = rig.run(5s)
+
+  out = each(0, 1, 2)
+  rig.place(out, 50.0)
+  _ = rig.run(5s)
+  before = rig.chain.output()
+  rig.chain.set_automatic(out)
+
+  after = rig.chain.output()
+  range = rig.actuators[out].range
+  for i, command in after.commands {
+    expect not command.is_manual() and command.position == before.commands[i].position
+  }
+
+  expect after.room.up.is_near(before.room.up + range.high - 50.0, 1e-9)
+  expect after.room.down.is_near(before.room.down + 50.0 - range.low, 1e-9)
+}
+
+test "a spell in manual counts toward a rest, which only a change of position starts again" {
+  var rig = plant(50.0)
+  rig.place(1, 100.0)
+  expect rig.time_to_move(2, 1m) == 11.1s
+  _ = rig.run(30s)
+
+  // It arrived 5 s ago.
+  (position, rest_left) = each((250.0, 85s), (300.0, 90.1s))
+  rig.load = -100.0
+  for _ in 0..600 {
+    rig.place(2, position)
+    rig.step()
+  }
+
+  rig.chain.set_automatic(2)
+  expect rig.time_to_move(2, 5m) == rest_left - 60s
+}
+
+test "a rest is whole even if the report came in a long gap, and it was given back at once" {
+  var rig = plant(0.0)
+  rig.place(1, 100.0)
+  rig.place(2, 400.0)
+  rig.chain.set_automatic(2)
+  _ = rig.chain.update(0.0, 0s)
+  rig.lose_meter(10m)
+  expect rig.command(2) == 400.0 and rig.time_to_move(2, 5m) == 90s
+}
+
+test "the wait for a step starts afresh" {
+  var rig = Rig { ..Rig.new([battery, generator]), load: 50.0 }
+  _ = rig.run(10s)
+  rig.place(1, 200.0)
+  _ = rig.run(each(0s, 1m))
+  rig.chain.set_automatic(1)
+  expect rig.time_to_move(1, 1m) == 10.1s
+}
+
+test "what a spell in manual left behind is undone, though the load hasn't changed" {
+  middle = each(engine, Actuator { ..engine, steps: Steps { size: 10.0, rest_time: 5s } })
+  var rig = Rig { ..Rig.new([battery, middle, generator]), load: 250.0 }
+  _ = rig.run(10m)
+
+  (out, position) = each((0, 100.0), (0, -100.0), (1, 0.0), (1, 400.0), (2, 200.0), (2, 700.0))
+  rig.place(out, position)
+  _ = rig.run(each(0s, 10m))
+  rig.chain.set_automatic(out)
+  _ = rig.run(30m)
+  expect rig.reading.abs() <= 1e-6 and rig.command(0).abs() <= 30.0
+  expect 50.0 <= rig.command(1) <= 150.0
+}
