@@ -21,20 +21,23 @@ pub type Planner {
   stopgaps: List<Stopgap>,
   // Each is for a drive together with all the quicker ones.
   overloads: List<Overload>,
+  // Each is the overload that a drive would find if it joined the chain at that index.
+  vacancies: List<Overload>,
   // The effort that the last reading called for, once settled.
   last_load: F64? = none,
   // The change in that which has been reported since.
   reported: F64 = 0.0,
 }
   claim @debts.size == @courses.size == @stopgaps.size == @overloads.size
+  claim @vacancies.size == @overloads.size + 1
 
 // The effort that a stepped drive would have taken over by now if it moved smoothly, how long it's
 // been since a step would have helped, and the quicker one's excess at the last reading, with
-// whether that had changed by over a step.
+// whether that had changed by over a step. That excess isn't known just after the drives change.
 type Debt {
   owed: F64 = 0.0,
   unneeded_for: Duration = 0s,
-  excess: F64 = 0.0,
+  excess: F64? = 0.0,
   has_jumped: Bool = false,
 }
 
@@ -45,6 +48,7 @@ pub fn Planner.new(drive_count: Size, response: Duration) -> Planner {
     courses: List.filled(drive_count, Course.new()),
     stopgaps: List.filled(drive_count, Stopgap.new()),
     overloads: List.filled(drive_count, Overload.new()),
+    vacancies: List.filled(drive_count + 1, Overload.new()),
   }
 }
 
@@ -63,6 +67,10 @@ pub fn Planner.remove(edit self, index: Int, shift: F64) {
   @courses.remove(index)
   @stopgaps.remove(index)
   @overloads.remove(index)
+  @vacancies.remove(index + 1)
+
+  // The next one is now called on by those before the gap, however long they've been overloaded.
+  if index > 0 { @overloads[index - 1] = @vacancies[index] }
   @regroup(shift)
 }
 
@@ -75,13 +83,21 @@ pub fn Planner.insert(edit self, index: Int, shift: F64) {
   @debts.insert(index, Debt {})
   @courses.insert(index, Course.new())
   @stopgaps.insert(index, Stopgap.new())
-  @overloads.insert(index, Overload.new())
+
+  // It finds the overload that has run on without it, and the next one keeps its own.
+  vacancy = @vacancies[index]
+  @vacancies.insert(index, vacancy)
+  @overloads.insert(max(index - 1, 0), vacancy)
   @regroup(shift)
 }
 
 // Carries on with a different set of drives. Undoing what the last set did isn't hunting.
 fn Planner.regroup(edit self, shift: F64) {
-  @last_load = @last_load.map(load => load + shift)
+  if @last_load is some(load) {
+    @last_load = load + shift
+    for edit debt in @debts { debt.excess = none }
+  }
+
   for edit stopgap in @stopgaps { stopgap.shift(shift) }
   @courses.fill(Course.new())
 
@@ -101,9 +117,10 @@ pub fn Planner.targets(edit self, drives: [Drive], demand: Demand, timing: Timin
 
   last_load = replace(edit @last_load, demand.settled.value)
   reported = replace(edit @reported, 0.0)
+  surprise = demand.settled.value - reported - (last_load else 0.0)
+  @follow_overloads(drives, demand, timing.horizon)
   if drives.is_empty() { return [] }
 
-  @follow_overloads(drives, demand, timing.horizon)
   var strains = strains_of(drives, demand.settled, @overloads)
   for i in 1..drives.size {
     @courses[i].report(reported)
@@ -138,7 +155,7 @@ pub fn Planner.targets(edit self, drives: [Drive], demand: Demand, timing: Timin
     }
 
     grace = if drives[i - 1].is_comfortable() { 0s } else { demand.glitch_time }
-    var change = @steps_due(i, drive, steps, strains[i - 1], grace, timing)
+    var change = @steps_due(i, drive, steps, strains[i - 1], surprise, grace, timing)
     if is_revised { change = @revise(drives, i, change, edit survey) }
     if allowed.nearest(slower_effort + change) != slower_effort {
       targets[i] += change / drive.actuator.effect
@@ -180,18 +197,23 @@ fn Planner.revise(edit self, drives: [Drive], index: Int, due: F64, edit survey:
 }
 
 fn Planner.follow_overloads(edit self, drives: [Drive], demand: Demand, horizon: Duration) {
-  require drives.size >= 1, drives.size == @overloads.size
+  require drives.size == @overloads.size
 
   var capacity = Span(0.0, 0.0)
   var delivered = total_effort(drives), ordered = drives.sum(drive => drive.commanded_effort())
-  var to_come = drives[1..].sum(drive => drive.effort_to_come())
+  @vacancies[0].follow(capacity.shifted(delivered), 0.0, demand, horizon, @response)
+  if drives.is_empty() { return }
 
-  // The slowest has nobody to call on.
-  for i, drive in drives[..drives.size - 1] {
+  var to_come = drives[1..].sum(drive => drive.effort_to_come())
+  for i, drive in drives {
     capacity = capacity.plus(drive.actuator.effort_range())
     delivered -= drive.effort()
     ordered -= drive.commanded_effort()
-    to_come -= drives[i + 1].effort_to_come()
+    @vacancies[i + 1].follow(capacity.shifted(delivered), to_come, demand, horizon, @response)
+
+    // The slowest has nobody to call on.
+    next = drives.get(i + 1) else break
+    to_come -= next.effort_to_come()
 
     // The next one's own step ends an overload once it's ordered, but only causes one as it's
     // taken. The steps of those beyond it only count as far as they've arrived.
@@ -241,13 +263,15 @@ fn Planner.share_due(self, drive: Drive, strain: Strain?, timing: Timing) -> F64
 
 // Returns the effort that a stepped drive should take over now, which is a whole number of steps.
 // It waits until it owes a step, so a brief strain passes without one and a heavy one gets it soon.
-// A lasting overload doesn't wait for that.
+// A lasting overload doesn't wait for that. `surprise` is the unreported change of load since the
+// last reading.
 fn Planner.steps_due(
   edit self,
   index: Int,
   drive: Drive,
   steps: Steps,
   strain: Strain?,
+  surprise: F64,
   grace: Duration,
   timing: Timing,
 ) -> F64 {
@@ -260,7 +284,7 @@ fn Planner.steps_due(
   handover = @handover_of(drive)
 
   edit debt = @debts[index]
-  last_excess = replace(edit debt.excess, excess)
+  last_excess = replace(edit debt.excess, excess) else (excess - surprise)
   had_jumped = replace(edit debt.has_jumped, (excess - last_excess).abs() > step)
 
   // What's owed lapses when a step that way would no longer help. But a glitch in the readings

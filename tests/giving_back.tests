@@ -1,5 +1,5 @@
 // An actuator that has been in manual is given back to the chain.
-import midrange { Actuator, Steps, Tuning }
+import midrange { Actuator, Span, Steps, Tuning }
 import ./manual { engine, generator, no_room, plant }
 import ./rig { Rig, battery }
 
@@ -130,4 +130,107 @@ test "what a spell in manual left behind is undone, though the load hasn't chang
   _ = rig.run(30m)
   expect rig.reading.abs() <= 1e-6 and rig.command(0).abs() <= 30.0
   expect 50.0 <= rig.command(1) <= 150.0
+}
+
+const patient_engine = Actuator { ..engine, handover: 600s }
+
+const patient_generator = Actuator { ..generator, handover: 600s }
+
+test "an engine that's given back in a lasting overload helps at once, within its speed" {
+  var rig = Rig { ..Rig.new([battery, patient_engine, generator]), load: 190.0 }
+  rig.place(1, 100.0)
+  rig.place(2, 200.0)
+  while rig.clock < 900s {
+    if rig.clock == 60s { rig.chain.set_automatic(1) }
+    before = rig.command(1)
+    rig.step()
+    expect (rig.command(1) - before).abs() <= 1.0 and rig.reading <= 1.0
+    if rig.clock == 60.1s { expect rig.command(1) == 101.0 }
+    if rig.clock >= 73s { expect rig.reading >= -1.0 }
+  }
+}
+
+// The battery alone has been short of the load for this long, and the others are in manual.
+fn overloaded(time: Duration, load: F64 = 190.0) -> Rig {
+  var rig = Rig { ..Rig.new([battery, patient_engine, patient_generator]), load }
+  rig.place(1, 100.0)
+  rig.place(2, 200.0)
+  _ = rig.run(time)
+  rig
+}
+
+// The larger load is more than the battery's whole range beyond it.
+test "a generator that's given back waits only for what's left of the ten response times" {
+  (time, wait) = each((4s, 6.1s), (1m, 100ms))
+  var rig = overloaded(time, each(190.0, 700.0))
+  rig.chain.set_automatic(2)
+  expect rig.time_to_move(2, 1m) == wait
+}
+
+test "a wild reading just after it's given back gets no step beyond the load" {
+  var rig = overloaded(1m), twin = copy rig
+  rig.chain.set_automatic(2)
+  twin.chain.set_automatic(2)
+  rig.misread(-32767.0)
+  _ = rig.run(1s)
+  _ = twin.run(1s)
+  expect rig.command(2) == twin.command(2) > 200.0
+}
+
+test "an overload that ended while it was out has to last again" {
+  var rig = overloaded(1m)
+  rig.load = 50.0
+  _ = rig.run(10s)
+  rig.load = 190.0
+  rig.chain.set_automatic(2)
+  expect rig.time_to_move(2, 1m) == 10.1s
+}
+
+test "the overload runs on while all are in manual, whichever is given back first" {
+  var rig = overloaded(0s)
+  rig.place(0, 0.0)
+  _ = rig.run(1m)
+  for index in each([0, 1], [1, 0]) { rig.chain.set_automatic(index) }
+  _ = rig.run(15s)
+  expect rig.reading.abs() <= 1.0
+}
+
+test "an engine that's given back covers at once for a step that's on its way" {
+  var rig = Rig { ..Rig.new([battery, patient_engine, generator]), load: 300.0 }
+  rig.place(1, 100.0)
+  _ = rig.run(15s)
+  expect rig.command(2) == 500.0
+
+  rig.chain.set_automatic(1)
+  rig.step()
+  expect rig.command(1) == 101.0
+  expect rig.run(20s).high <= 1.0
+
+  seen = rig.run(10m)
+  expect seen.low >= -1.0 and seen.high <= 1.0 and rig.command(2) == 500.0
+}
+
+test "taking the engine out doesn't start the battery's overload again" {
+  var rig = Rig { ..Rig.new([battery, patient_engine, patient_generator]), load: 190.0 }
+  _ = rig.run(8s)
+  rig.place(1, rig.positions[1])
+  expect rig.time_to_move(2, 1m) == 2.1s
+}
+
+test "an engine's cover is unchanged by another actuator coming and going" {
+  // The spare stays put, since the generator stays in its band.
+  banded = Actuator { ..generator, comfort: Span(50.0, 950.0) }
+  var rig = Rig { ..Rig.new([battery, patient_engine, banded, engine]), load: 300.0 }
+  rig.place(3, 100.0)
+
+  var twin = copy rig
+  _ = rig.run(40s)
+  _ = twin.run(40s)
+  rig.chain.set_automatic(3)
+  while rig.clock < 10m {
+    if rig.clock == 41s { rig.place(3, 100.0) }
+    rig.step()
+    twin.step()
+    expect rig.command(1).is_near(twin.command(1), 1e-6)
+  }
 }
