@@ -40,7 +40,15 @@ test "the working stays far from overflow, with every number at a limit" {
   var chain =
     Chain.new(actuators, 1e30, Tuning { response: each(1us, forever), lag: each(0s, forever) })
   gaps = each([1us, 1us, 1us], [forever, forever, forever], [1us, 1us, forever])
+  is_switched = each(false, true)
   for i in 0..60 {
+    // Each in turn is thrown from one end to the other, and is sometimes given back.
+    if is_switched {
+      chain.set_manual(i % 2, if i % 4 < 2 { -1e30 } else { 1e30 })
+    }
+
+    if is_switched and i % 5 < 2 { chain.set_automatic(i % 2) }
+
     reading = if i % 2 == 0 { 1e30 } else { -1e30 }
     expect_safe_working(chain, reading, gaps[i % 3])
     _ = chain.update(reading, gaps[i % 3])

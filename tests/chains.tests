@@ -42,3 +42,11 @@ pub fn random_chain(edit rng: Rng) -> List<Actuator> {
 
   actuators
 }
+
+// Anywhere in its range, and on a step if it has them.
+pub fn random_position(actuator: Actuator, edit rng: Rng) -> F64 {
+  range = actuator.range
+  position = between(edit rng, range.low, range.high)
+  steps = actuator.steps else return min(position, range.high)
+  min(range.low + ((position - range.low) / steps.size).round() * steps.size, range.high)
+}

@@ -1,21 +1,31 @@
 // Watches a chain from outside while it's fed wild input, and checks each command against the
 // user's own description. It shares no logic with the package.
-import midrange { Actuator, Chain, Command, Meter, Span, Steps, Tuning }
+import midrange { Actuator, Chain, Command, Meter, Room, Span, Steps, Tuning }
 import random { Rng }
-import ./chains { between, random_chain }
+import ./chains { between, random_chain, random_position }
 
 // What the watcher knows of one actuator.
-data Watch { position: F64, since_move: Duration = 0s, travel_seconds: F64 = 0.0 }
+data Watch {
+  position: F64,
+  since_move: Duration = 0s,
+  travel_seconds: F64 = 0.0,
+  is_manual: Bool = false,
+  // Whether it's been moved by hand since the last reading.
+  was_moved: Bool = false,
+}
 
 fn Watch.see(edit self, actuator: Actuator, command: Command, elapsed: Duration) {
   range = actuator.range
   expect range.low <= command.position <= range.high
   expect command.room.down >= 0.0 and command.room.up >= 0.0
+  expect command.is_manual() == @is_manual
+  if @is_manual { expect command.position == @position }
 
   rounding = 1e-12 * max(range.low.abs(), range.high.abs())
   distance = (command.position - @position).abs()
   @position = command.position
-  @since_move += elapsed
+  if not @was_moved { @since_move += elapsed }
+  if elapsed > 0s { @was_moved = false }
   steps = actuator.steps else {
     expect distance <= actuator.speed * elapsed.float_seconds() + rounding
     return
@@ -33,6 +43,39 @@ fn Watch.see(edit self, actuator: Actuator, command: Command, elapsed: Duration)
   @travel_seconds = (distance - rounding) / actuator.speed
 }
 
+// Gives a random actuator back, or reports it at a random position or at its command.
+fn switch_one(edit chain: Chain, actuators: [Actuator], edit watches: List<Watch>, edit rng: Rng) {
+  index = rng.below(actuators.size)
+  actuator = actuators[index]
+  edit watch = watches[index]
+  watch.is_manual = rng.chance(0.4)
+  if not watch.is_manual {
+    chain.set_automatic(index)
+    return
+  }
+
+  position = if rng.chance(0.5) { watch.position } else { random_position(actuator, edit rng) }
+  chain.set_manual(index, position)
+  shown = chain.output().commands[index].position
+  expect shown.is_near(position, 1e-6 * (actuator.steps?.size else 0.0))
+
+  // A step that was on its way counts as having arrived.
+  if shown != watch.position or watch.since_move.float_seconds() < watch.travel_seconds {
+    watch = Watch { position: shown, is_manual: true, was_moved: true }
+  }
+}
+
+// The chain's room, down and up together, is just the ranges of those in automatic.
+fn expect_room_of_automatic(room: Room, actuators: [Actuator], watches: [Watch]) {
+  var span = 0.0
+  for i, actuator in actuators {
+    if watches[i].is_manual { continue }
+    span += (actuator.range.high - actuator.range.low) * actuator.effect.abs()
+  }
+
+  expect room.down >= 0.0 and room.up >= 0.0 and (room.down + room.up).is_near(span, 1e-9 * span)
+}
+
 fn is_in_band(actuator: Actuator, position: F64) -> Bool {
   band = actuator.comfort else return position == actuator.resting_point
   band.low <= position <= band.high
@@ -42,7 +85,7 @@ fn wild_number(edit rng: Rng) -> F64 {
   between(edit rng, -1.0, 1.0) * pick(edit rng, [1e-300, 1.0, 100.0, 1e4, 1e30])
 }
 
-fn watch_wild_run(actuators: [Actuator], tuning: Tuning, edit rng: Rng) {
+fn watch_wild_run(actuators: [Actuator], tuning: Tuning, chance_of_switch: F64, edit rng: Rng) {
   meter = Meter {
     error: if rng.chance(0.5) { pick(edit rng, [0.0, 1.0, 1e30]) } else { none },
     longest_gap: if rng.chance(0.5) { pick(edit rng, [1us, 1s, 100_000_000h]) } else { none },
@@ -56,16 +99,18 @@ fn watch_wild_run(actuators: [Actuator], tuning: Tuning, edit rng: Rng) {
   for _ in 0..400 {
     if rng.chance(chance_of_change) { reading = wild_number(edit rng) }
     if rng.chance(0.01) { chain.aim_at(wild_number(edit rng)) }
+    while rng.chance(chance_of_switch) { switch_one(edit chain, actuators, edit watches, edit rng) }
 
     elapsed = pick(edit rng, [0s, 1us, 100ms, 100ms, 1s, 1s, 7s, 1h])
     before = watches.map(watch => watch.position)
     output = chain.update(reading, elapsed)
-    expect output.room.down >= 0.0 and output.room.up >= 0.0
+    expect_room_of_automatic(output.room, actuators, watches)
+
+    var is_quicker_in_band = false
     for i, command in output.commands {
       watches[i].see(actuators[i], command, elapsed)
-      if i > 0 and is_in_band(actuators[i - 1], before[i - 1]) {
-        expect command.position == before[i]
-      }
+      if is_quicker_in_band { expect command.position == before[i] }
+      if not watches[i].is_manual { is_quicker_in_band = is_in_band(actuators[i], before[i]) }
     }
   }
 }
@@ -75,7 +120,13 @@ fn pick<T: Copy>(edit rng: Rng, choices: [T]) -> T { choices[rng.below(choices.s
 test "no readings make a chain break a limit" (seed: u32) {
   var rng = random.new(seed)
   tuning = Tuning { response: pick(edit rng, [1us, 1s, 1h]), lag: pick(edit rng, [0s, 5s, 1h]) }
-  watch_wild_run(random_chain(edit rng), tuning, edit rng)
+  watch_wild_run(random_chain(edit rng), tuning, chance_of_switch: 0.0, edit rng)
+}
+
+test "nor does taking actuators out and giving them back" (seed: u32) {
+  var rng = random.new(seed)
+  tuning = Tuning { response: pick(edit rng, [1us, 1s, 1h]), lag: pick(edit rng, [0s, 5s, 1h]) }
+  watch_wild_run(random_chain(edit rng), tuning, each(0.05, 0.5), edit rng)
 }
 
 fn extreme_actuator(edit rng: Rng) -> Actuator {
@@ -95,5 +146,10 @@ test "the largest and smallest numbers that are accepted don't overflow" (seed: 
   var rng = random.new(seed)
   times = [1us, 1s, 100_000_000h]
   tuning = Tuning { response: pick(edit rng, times), lag: pick(edit rng, times) }
-  watch_wild_run(List.filled_by(4, _ => extreme_actuator(edit rng)), tuning, edit rng)
+  watch_wild_run(
+    List.filled_by(4, _ => extreme_actuator(edit rng)),
+    tuning,
+    each(0.0, 0.1),
+    edit rng,
+  )
 }

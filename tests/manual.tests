@@ -1,5 +1,8 @@
 // An actuator is taken out of the chain's hands, and the others carry on.
 import midrange { Actuator, ManualError, Room, Span, Steps, Tuning }
+import random
+import ./chains { between, random_chain }
+import ./meter { Spacing }
 import ./rig { Rig, battery }
 
 pub const engine = Actuator {
@@ -260,4 +263,53 @@ test "under noise, a reported change turns an actuator back even if it's less th
   rig.place(2, 3.0)
   _ = rig.run(2m)
   expect rig.command(1) < before - 1.0
+}
+
+// The load may be far beyond the reach of those that are left.
+test "whichever are in manual, the others steer as a chain of their own" {
+  set_time_limit(120s)
+  var rng = random.new(each(0..200))
+  actuators = random_chain(edit rng)
+  tuning = Tuning { response: 1s * rng.between(1, 4), lag: 2s * rng.below(3) }
+  spacing = Spacing.all[rng.below(Spacing.all.size)]
+  noise = if rng.chance(0.5) { 5.0 } else { 0.0 }
+
+  var rig = Rig { ..Rig.new(actuators, tuning), spacing, noise }, automatic = List<Int>()
+  for i, actuator in actuators {
+    if rng.chance(0.4) { rig.place(i, actuator.first_position()) } else { automatic.push(i) }
+  }
+
+  if automatic.is_empty() { return }
+  var twin = Rig { ..Rig.new(automatic.map(i => actuators[i]), tuning), spacing, noise }
+  for count in 0..2000 {
+    if count % 500 == 0 {
+      rig.load = between(edit rng, -400.0, 400.0)
+      twin.load = rig.load
+    }
+
+    glitch = if count % 700 == 699 { 32767.0 } else { 0.0 }
+    rig.misread(glitch)
+    twin.misread(glitch)
+    for rank, i in automatic { expect rig.command(i).is_near(twin.command(rank), 1e-6) }
+  }
+}
+
+// Each stops at its command, so there's no change to offset.
+test "switching smooth actuators in the middle of a handover doesn't show in the measurement" (
+  seed: u32,
+) {
+  var rng = random.new(seed)
+  actuators = random_chain(edit rng).map(actuator => Actuator { ..actuator, steps: none })
+  var rig = Rig.new(actuators, Tuning { response: 1s * rng.between(1, 4), lag: 2s * rng.below(5) })
+  for _ in 0..20 {
+    index = rng.below(actuators.size)
+    if rng.chance(0.5) {
+      rig.place(index, rig.command(index))
+    } else {
+      rig.chain.set_automatic(index)
+    }
+
+    seen = rig.run(100ms * rng.between(1, 50))
+    expect seen.low > -1e-9 and seen.high < 1e-9
+  }
 }

@@ -1,7 +1,7 @@
 // Under a steady load, the measurement reaches its setpoint and the actuators stop hunting.
 import midrange { Actuator, Span, Tuning }
 import random
-import ./chains { between, random_chain }
+import ./chains { between, random_chain, random_position }
 import ./meter { Shape, Spacing }
 import ./rig { Rig }
 
@@ -84,6 +84,34 @@ test "a random chain settles, however unevenly or rarely it's read" {
   set_time_limit(120s)
   rig = Rig { ..loaded_rig(each(0..40)), spacing: each(Spacing.all), interval: each(500ms, 10s) }
   expect holds_steady(settled(rig))
+}
+
+// Moves random actuators by hand and gives them back, at random times. Some may be left in manual.
+fn meddle_with(edit rig: Rig) {
+  for _ in 0..12 {
+    index = rig.rng.below(rig.actuators.size)
+    if rig.rng.chance(0.5) {
+      rig.place(index, random_position(rig.actuators[index], edit rig.rng))
+    } else {
+      rig.chain.set_automatic(index)
+    }
+
+    _ = rig.run(1s * rig.rng.below(60))
+  }
+}
+
+test "a random chain that's been driven by hand settles once it's all given back" {
+  set_time_limit(120s)
+  var rig = loaded_rig(each(0..150))
+  meddle_with(edit rig)
+  for index in 0..rig.actuators.size { rig.chain.set_automatic(index) }
+
+  rig = settled(rig)
+  if rig.actuators.size <= 3 and rig.actuators.all(actuator => actuator.steps is none) {
+    expect is_comfortable(rig)
+  }
+
+  expect holds_steady(rig)
 }
 
 // The readings are as late as README.md allows, the lag is wrong by up to half, and
