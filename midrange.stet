@@ -190,7 +190,7 @@ pub fn Chain.update(edit self, reading: F64, elapsed: Duration) -> Output fails 
   demand =
     @feedback.demand(@setpoint - reading, effort_after(@drives, elapsed), timing, @meter.error)
   targets = @planner.targets(@drives, demand, timing)
-  if @drives.size < @manual.size { hold_all(edit @manual, timing) }
+  if @has_manual() { hold_all(edit @manual, timing) }
   if @drives.is_empty() {
     @feedback.record(demand, accepted: 0.0, unanswered: 0.0)
     return @output()
@@ -253,15 +253,10 @@ pub fn Chain.output(self) -> Output {
   claim never panics
   claim @is_reported_by(result)
 
-  var commands = List<Command>(), rank = 0
-  commands.reserve(@manual.size)
-  for place in @manual {
-    if place is some(drive) {
-      commands.push(Command { ..command_for(drive), room: Room { down: 0.0, up: 0.0 } })
-    } else {
-      commands.push(command_for(@drives[rank]))
-      rank += 1
-    }
+  commands = if @has_manual() {
+    @merged_commands()
+  } else {
+    @drives.map(drive => command_for(drive))
   }
 
   Output { commands, room: room_of(@drives) }

@@ -37,6 +37,24 @@ pub fn Chain.set_automatic(edit self, index: Int) fails ManualError {
   @planner.insert(rank, shift)
 }
 
+fn Chain.has_manual(self) -> Bool { @drives.size < @manual.size }
+
+// Returns every actuator's command, whether it's in manual or not.
+fn Chain.merged_commands(self) -> List<Command> {
+  var commands = List<Command>(), rank = 0
+  commands.reserve(@manual.size)
+  for place in @manual {
+    if place is some(drive) {
+      commands.push(Command { ..command_for(drive), room: Room { down: 0.0, up: 0.0 } })
+    } else {
+      commands.push(command_for(@drives[rank]))
+      rank += 1
+    }
+  }
+
+  commands
+}
+
 // How many of the actuators before this index are in automatic. For one that's in automatic too,
 // that's its place in `drives`.
 fn Chain.rank_of(self, index: Int) -> Size {
