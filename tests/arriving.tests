@@ -380,3 +380,26 @@ test "a chain of four holds its load while two steps are on their way" {
   errors = errors_once_held(rig)
   expect errors.low >= -1.0 and errors.high <= 1.0
 }
+
+// One of its engines has been in manual from the start, and has just been given back.
+fn plant_with_engine_back(edit rng: Rng, engines: Int, handover: Duration?) -> Rig {
+  var rig = random_plant(edit rng, engines, handover)
+  out = rng.between(1, engines)
+  rig.place(out, rig.positions[out])
+  _ = rig.run(1s * rng.below(200))
+  rig.chain.set_automatic(out)
+  rig
+}
+
+test "an engine that's given back while a step is on its way keeps the load held" (seed: u32) {
+  var rng = random.new(seed)
+  engines = rng.between(1, 3)
+  expect errors_once_held(plant_with_engine_back(edit rng, engines, none)).low >= -1.0
+}
+
+test "whatever its handover, an engine that's given back gives way to a step in time" (seed: u32) {
+  var rng = random.new(seed)
+  engines = rng.between(1, 3)
+  handover = 1s * 10.pow(rng.between(if engines == 1 { 0 } else { 2 }, 6))
+  expect errors_once_held(plant_with_engine_back(edit rng, engines, handover)).high <= 1.0
+}
