@@ -2,7 +2,7 @@
 
 pub module
 
-part src/manual
+part src/manual, src/proofs/manual
 
 // This runs inside other people's control loops, so no index or contract is left to chance.
 must only panic explicitly
@@ -155,6 +155,11 @@ pub fn Chain.update(edit self, reading: F64, elapsed: Duration) -> Output fails 
   claim if fails or elapsed == 0s { identical(self, old self) }
   claim if succeeds { @is_reported_by(result) }
   claim @drives.size == old @drives.size
+  claim if succeeds and elapsed > 0s { are_held(@manual, old @manual, elapsed) }
+  claim if succeeds and elapsed > 0s {
+    every i in 0..@manual.size { @drive_at(i).may_follow((old self).drive_at(i), elapsed) }
+  }
+
   claim identical(@setpoint, old @setpoint) and @feedback.tuning == old @feedback.tuning
   claim identical(@meter, old @meter)
   claim if succeeds and elapsed > 0s {
@@ -172,7 +177,7 @@ pub fn Chain.update(edit self, reading: F64, elapsed: Duration) -> Output fails 
     if (old @drives)[i - 1].is_in_band() { @drives[i].command == (old @drives)[i].command }
   }
 
-  claim if succeeds and elapsed > 0s {
+  claim if succeeds and elapsed > 0s and not @drives.is_empty() {
     delivered = effort_after(old @drives, elapsed)
     timing = (old @cadence).timing(elapsed, @meter.longest_gap)
     demand = (old @feedback).next_demand(@setpoint - reading, delivered, timing, @meter.error)
@@ -253,6 +258,12 @@ pub fn Chain.output(self) -> Output {
   claim never panics
   claim @is_reported_by(result)
 
+  prove if not @has_manual() {
+    every i in 0..@manual.size { @manual[i] is none and automatic_before(@manual, i) == i }
+  } by {
+    ranks_are_indexes(@manual)
+  }
+
   commands = if @has_manual() {
     @merged_commands()
   } else {
@@ -283,6 +294,8 @@ fn room_of(drives: [Drive]) -> Room {
 }
 
 fn command_for(drive: Drive) -> Command {
+  claim describes(result, drive, is_manual: false)
+
   range = drive.actuator.range
   Command {
     position: drive.command,
@@ -312,6 +325,7 @@ spec fn Chain.starts_as(
     and @feedback.tuning == tuning
     and identical(@meter, meter)
     and @drives.size == actuators.size
+    and @manual.size == actuators.size
     and every i, drive in @drives { drive.starts_as(actuators[i]) }
 }
 
@@ -340,9 +354,12 @@ spec fn makes_up(effort: F64, drives: [Drive], before: Drive, timing: Timing) ->
 
 // Whether the output has exactly the drives' commands, so that what's proved of them is true of it.
 spec fn Chain.is_reported_by(self, output: Output) -> Bool {
-  output.commands.size == @drives.size
-    and every i, drive in @drives { describes(output.commands[i], drive) }
-    and is_room_of(output.room, @drives)
+  @has_commands(output.commands) and is_room_of(output.room, @drives)
+}
+
+spec fn Chain.has_commands(self, commands: [Command]) -> Bool {
+  commands.size == @manual.size
+    and every i in 0..@manual.size { describes(commands[i], @drive_at(i), @manual[i] is not none) }
 }
 
 spec fn is_room_of(room: Room, drives: [Drive]) -> Bool {
@@ -352,7 +369,7 @@ spec fn is_room_of(room: Room, drives: [Drive]) -> Bool {
     and identical(room.up, drives.sum(drive => drive.effort_to_raise()))
 }
 
-spec fn describes(command: Command, drive: Drive) -> Bool {
+spec fn describes(command: Command, drive: Drive, is_manual: Bool) -> Bool {
   range = drive.actuator.range
   command.position == drive.command
     and (if drive.actuator.steps is none {
@@ -360,8 +377,9 @@ spec fn describes(command: Command, drive: Drive) -> Bool {
     } else {
       command.step == drive.step
     })
-    and identical(command.room.down, drive.command - range.low)
-    and identical(command.room.up, range.high - drive.command)
+    and command.is_manual() == is_manual
+    and identical(command.room.down, if is_manual { 0.0 } else { drive.command - range.low })
+    and identical(command.room.up, if is_manual { 0.0 } else { range.high - drive.command })
     and command.room.down >= 0.0
     and command.room.up >= 0.0
 }
