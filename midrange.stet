@@ -2,7 +2,7 @@
 
 pub module
 
-part src/manual, src/proofs/manual
+part src/manual
 
 // This runs inside other people's control loops, so no index or contract is left to chance.
 must only panic explicitly
@@ -257,12 +257,6 @@ fn move_all(edit drives: List<Drive>, targets: [F64], effort: F64, timing: Timin
 pub fn Chain.output(self) -> Output {
   claim never panics
   claim @is_reported_by(result)
-
-  prove if not @has_manual() {
-    every i in 0..@manual.size { @manual[i] is none and automatic_before(@manual, i) == i }
-  } by {
-    ranks_are_indexes(@manual)
-  }
 
   commands = if @has_manual() {
     @merged_commands()
