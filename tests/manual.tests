@@ -217,7 +217,7 @@ test "what the quickest can't offset at once fades without an overshoot" {
   expect rig.reading.is_near(0.0, 1e-6) and rig.command(1).is_near(110.0, 1e-6)
 }
 
-test "a battery that's flat out only backs off for the part of a report that the load doesn't need" {
+test "a battery that's flat out only backs off for the part of a report that isn't needed" {
   var rig = Rig.new([battery, engine], Tuning { response: 1s, lag: each(0s, 500ms, 5s) })
   rig.load = 190.0
   rig.place(1, 100.0)
