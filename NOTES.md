@@ -1,12 +1,12 @@
 # Notes
 
 ## Open questions about the spec
-- **Is a stepped actuator that's reported at its command, while that step is still on its way, changing its position?** Here it is, since it has got there early. So its rest runs from the next reading, and not from when it would have arrived.
+- **What should happen when a stepped actuator is given back while it's between steps?** Here that's refused, and it stays in manual until it's been reported on a step and given back again. Leaving it where it is would give it a command that isn't a whole step (rule 3), and sending it to a step could cut its rest short or move it while the quicker one is in its band (rules 4 and 16). If rule 3 may be eased, it could instead wait there until the chain next has a reason to move it.
 
 ## Rules that must always hold
 1. No actuator is told to leave its range.
 2. No actuator is told to move faster than it can.
-3. A stepped actuator is only given whole steps, and never moves again before its rest time ends.
+3. A stepped actuator is only given whole steps, and never moves again before its rest time ends. In manual it's given nothing, and the output only repeats where it was reported to be.
 4. A slow actuator stays put while the next quicker one is within its comfort band.
 5. Handing effort down doesn't disturb the measurement, as long as the quicker ones can keep up.
 6. Under a steady load that the chain can meet, noisy or not, the measurement reaches its setpoint and the actuators stop hunting. That's for rightly described effects, and under noise for evenly spaced readings. README.md gives the limits beyond that.
@@ -21,6 +21,7 @@
 15. The chain never moves an actuator that's in manual, and never counts on its room.
 16. Giving an actuator back never makes a command jump beyond its speed, or cuts a rest short.
 17. Whichever actuators are in manual, those in automatic keep all the rules above, as a chain of their own.
+18. The chain counts an actuator in manual as being exactly where it was last reported, even between steps. A report within a millionth of a step counts as being on that step.
 
 ## Other rules that a user would notice
 - "The quicker one" is the nearest actuator before it that's in automatic, judged by its last command. A step that's already ordered carries on to its end, unless its own actuator is put in manual.
@@ -56,7 +57,8 @@
 - A reading with no elapsed time is ignored, and the commands in force are returned. A rest that's counted from the next reading doesn't start at it.
 - A report counts as having been true since the last reading. It may jump, and it changes no other command until the next reading.
 - A reported change is a change of load that's known exactly. The quickest actuator in automatic offsets it at the next reading, except as far as it makes up for a load that the chain was too limited to answer. The slower ones take it over by their usual rules. It's never taken for noise, so it can turn an actuator back even if it's smaller than the noise.
-- A stepped actuator that's reported within a millionth of a step counts as being on that step, and its command is the step's own position. A report starts a new rest if it's of another step, or if a step was on its way. Time in manual counts toward a rest.
+- A stepped actuator that's reported on a step is shown at the step's own position. Between steps, it has no step number.
+- A report starts a new rest if it moves a stepped actuator, even by part of a step. So does any report while a step is on its way, even one at its command. Time in manual counts toward a rest.
 - An actuator that's given back starts its handover afresh, and so does one that stops being the quickest. The others keep what they've built up toward a step, and any cover.
 - An overload's ten response times run on for an actuator that's in manual. If none before it is in automatic, any error counts as its overload. When one is taken out, the next goes by how long those that are left before it have been overloaded.
 - Taking an actuator out or giving it back lets every actuator turn back once, whatever the rule against hunting says.
