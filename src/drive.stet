@@ -21,14 +21,18 @@ pub type Drive {
   // Whether it's been reported to have moved since the last reading. That could have been at any
   // time, so its rest only starts at the next.
   was_moved: Bool = false,
+  // Whether it's been reported to be between two steps. If so, `step` is only the nearer one.
+  pub readonly is_between_steps: Bool = false,
 }
   claim @actuator.is_sound()
   claim @actuator.range.low <= @command <= @actuator.range.high
   claim @actuator.range.low <= @reached <= @actuator.range.high
   claim @actuator.range.low <= @position <= @actuator.range.high
   claim if @actuator.steps is some(steps) { steps.has_step(@actuator.range, @step) }
-  claim if @actuator.steps is none { @position == @command }
-  claim if @actuator.steps is some(steps) { steps.is_position_of(@actuator.range, @step, @command) }
+  claim if @actuator.steps is none { @position == @command and not @is_between_steps }
+  claim if @actuator.steps is some(steps) {
+    @is_between_steps or steps.is_position_of(@actuator.range, @step, @command)
+  }
 
 pub fn Drive.new(actuator: Actuator) -> Drive {
   proved require actuator.is_sound()
@@ -53,17 +57,21 @@ pub fn Drive.new(actuator: Actuator) -> Drive {
 
 // Returns the drive as it is once the user has reported where it is.
 pub fn Drive.reported_at(self, position: F64) -> Drive {
-  proved require @actuator.can_be_at(position)
+  proved require @actuator.range.has(position)
 
   claim result.is_report_of(self, position)
 
   steps = @actuator.steps
     else return Drive { ..self, command: position, reached: position, position }
   step = steps.nearest(@actuator.range, position)
-  command = steps.position_of(@actuator.range, step)
-  proof steps.starts_close(@actuator.range, @actuator.resting_point, position, step, command)
-  placed = Drive { ..self, command, reached: command, position: command, step }
-  if step == @step and @reached == @command { return placed }
+  is_between_steps = not steps.lands_on(@actuator.range, position)
+  command = if is_between_steps { position } else { steps.position_of(@actuator.range, step) }
+  prove if not is_between_steps { command.is_near(position, 1e-5 * steps.size) } by {
+    steps.starts_close(@actuator.range, @actuator.resting_point, position, step, command)
+  }
+
+  placed = Drive { ..self, command, reached: command, position: command, step, is_between_steps }
+  if command == @command and @reached == @command { return placed }
   Drive { ..placed, last_move: 0, since_move: 0s, was_moved: true }
 }
 
@@ -137,6 +145,7 @@ fn Drive.stepped_toward(self, steps: Steps, target: F64, timing: Timing) -> Driv
     last_move: count,
     since_move: 0s,
     was_moved: false,
+    is_between_steps: false,
   }
 }
 
@@ -303,6 +312,7 @@ pub spec fn Drive.starts_as(self, actuator: Actuator) -> Bool {
         and @since_move == steps.still_for
         and @last_move == 0
         and not @was_moved
+        and not @is_between_steps
     }
   }
 }
@@ -316,8 +326,10 @@ pub spec fn Drive.is_report_of(self, before: Drive, position: F64) -> Bool {
       none => @command == position
       some(steps) => {
         F64(@step) == steps.number_at(@actuator.range, position)
-          and @command.is_near(position, 1e-5 * steps.size)
-          and if @step == before.step and before.reached == before.command {
+          and @is_between_steps == not steps.has_step_at(@actuator.range, position)
+          and (if @is_between_steps { @command == position })
+          and (if not @is_between_steps { @command.is_near(position, 1e-5 * steps.size) })
+          and if before.reached == before.command == @command {
             @since_move == before.since_move
               and @last_move == before.last_move
               and @was_moved == before.was_moved
@@ -342,6 +354,7 @@ pub spec fn Drive.may_follow(self, before: Drive, elapsed: Duration) -> Bool {
 spec fn Drive.has_waited(self, before: Drive, elapsed: Duration) -> Bool {
   @command == before.command
     and @step == before.step
+    and @is_between_steps == before.is_between_steps
     and @last_move == before.last_move
     and @since_move == before.time_waited(elapsed)
     and not @was_moved
@@ -362,6 +375,7 @@ spec fn Drive.has_stepped(self, before: Drive, steps: Steps, elapsed: Duration) 
     and F64(@last_move) <= @actuator.speed * waited.float_seconds() / steps.size
     and @since_move == 0s
     and not @was_moved
+    and not @is_between_steps
 }
 
 // Whether it has gone as far toward the target as its range, speed and rest allow, and no further.
