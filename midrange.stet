@@ -59,7 +59,8 @@ pub data Room { down: F64, up: F64 }
 // Where to send one actuator.
 pub data Command {
   position: F64,
-  // For a stepped actuator, how many steps that is above the bottom of its range.
+  // For a stepped actuator, how many steps that is above the bottom of its range. It's none while
+  // the actuator is in manual and between steps.
   step: Int?,
   // The room left in its range, in its own unit. In manual, it has none.
   room: Room,
@@ -89,6 +90,7 @@ pub type Chain {
 }
   claim @manual.size >= 1
   claim @manual.count(drive => drive is none) == @drives.size
+  claim every drive in @drives { not drive.is_between_steps }
   claim @planner.drive_count() == @drives.size
   claim @meter.is_sound()
   claim if @meter.error is some(error) { @feedback.aims_within(error) }
@@ -293,7 +295,7 @@ fn command_for(drive: Drive) -> Command {
   range = drive.actuator.range
   Command {
     position: drive.command,
-    step: if drive.actuator.steps is none { none } else { drive.step },
+    step: if drive.actuator.steps is none or drive.is_between_steps { none } else { drive.step },
     room: Room { down: drive.command - range.low, up: range.high - drive.command },
   }
 }
@@ -366,7 +368,7 @@ spec fn is_room_of(room: Room, drives: [Drive]) -> Bool {
 spec fn describes(command: Command, drive: Drive, is_manual: Bool) -> Bool {
   range = drive.actuator.range
   command.position == drive.command
-    and (if drive.actuator.steps is none {
+    and (if drive.actuator.steps is none or drive.is_between_steps {
       command.step is none
     } else {
       command.step == drive.step

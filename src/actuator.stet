@@ -128,7 +128,6 @@ pub spec fn Actuator.is_sound(self) -> Bool {
 // Whether a chain has to accept a report that it's at this position.
 pub spec fn Actuator.can_be_at(self, position: F64) -> Bool {
   @range.low <= position <= @range.high
-    and if @steps is some(steps) { steps.has_step_at(@range, position) }
 }
 
 // Whether its band stops short of both ends of its range, by two millionths of any step.

@@ -34,10 +34,13 @@ pub fn Chain.set_manual(edit self, index: Int, position: F64) fails ManualError 
 }
 
 // Gives an actuator back to the chain, which carries on from where it was last reported. If it's in
-// automatic already, this does nothing.
+// automatic already, this does nothing. A stepped one has to be on a step, since the chain could
+// neither keep it between two, nor move it to one without regard to its rest and the quicker one's
+// band.
 pub fn Chain.set_automatic(edit self, index: Int) fails ManualError {
   claim never panics
-  claim succeeds == (0 <= index < old @manual.size)
+  claim succeeds
+    == (0 <= index < old @manual.size and not (old self).drive_at(index).is_between_steps)
   claim if fails or (old @manual)[index] is none { identical(self, old self) }
   claim @differs_only_at(index, old self)
 
@@ -49,6 +52,8 @@ pub fn Chain.set_automatic(edit self, index: Int) fails ManualError {
   if not (0 <= index < @manual.size) { fail :bad_index(index) }
 
   drive = @manual[index] else return
+  if drive.is_between_steps { fail :between_steps }
+
   rank = @rank_of(index)
   @manual[index] = none
   @drives.insert(rank, drive)

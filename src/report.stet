@@ -9,7 +9,7 @@ pub ManualError is Shown {
       :bad_index(index) => "the chain has no actuator at index {index}"
       :bad_position => "the position must be a number"
       :out_of_range => "the position must be in the actuator's range"
-      :between_steps => "the position must be on one of the actuator's steps"
+      :between_steps => "the actuator must be reported on one of its steps before it's given back"
     }
   }
 }
@@ -20,6 +20,5 @@ pub fn flaw_in_report(actuator: Actuator, position: F64) -> ManualError? {
 
   if position.is_nan() { return :bad_position }
   if not actuator.range.has(position) { return :out_of_range }
-  if not (try actuator.steps).lands_on(actuator.range, position) { return :between_steps }
   none
 }

@@ -123,7 +123,9 @@ test "nothing is changed by a refusal, or by giving back one that's in automatic
       expect rig.chain.set_manual(1, 401.0) fails :out_of_range
       expect rig.chain.set_manual(1, -F64.infinity()) fails :out_of_range
       expect rig.chain.set_manual(1, 0.0 / 0.0) fails :bad_position
-      expect rig.chain.set_manual(2, 225.0) fails :between_steps
+      expect rig.chain.set_manual(2, -0.5) fails :out_of_range
+      expect rig.chain.set_manual(2, 1000.5) fails :out_of_range
+      expect rig.chain.set_manual(2, 0.0 / 0.0) fails :bad_position
       expect rig.chain.set_automatic(3) fails :bad_index(3)
       expect rig.chain.set_automatic(-1) fails :bad_index(-1)
       rig.chain.set_automatic(1)
@@ -139,7 +141,8 @@ test "a refusal says why" {
   expect "{ManualError.bad_index(3)}" == "the chain has no actuator at index 3"
   expect "{ManualError.bad_position}" == "the position must be a number"
   expect "{ManualError.out_of_range}" == "the position must be in the actuator's range"
-  expect "{ManualError.between_steps}" == "the position must be on one of the actuator's steps"
+  expect "{ManualError.between_steps}"
+    == "the actuator must be reported on one of its steps before it's given back"
 }
 
 // Raises the engine by 0.2 before each reading, up to 120, and returns the largest error.
