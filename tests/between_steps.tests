@@ -1,5 +1,7 @@
 // A stepped actuator that's driven by hand is reported where it really is, even between its steps.
 import midrange { Actuator, Chain, Command, Tuning }
+import random
+import ./chains { between, random_chain, random_report }
 import ./manual { engine, generator, no_room, plant }
 import ./rig { Rig, battery }
 
@@ -128,4 +130,31 @@ test "a description still has to be on the steps" {
 
   tuning = Tuning { response: 1s }
   expect Chain.new([battery, engine, described], 0.0, tuning) fails :bad_actuator(2, :off_step)
+}
+
+// The twin is told the position that the chain shows, since a report can be rounded to a step.
+test "in a random chain, a stepped actuator that's driven by hand counts as a smooth one would" (
+  seed: u32,
+) {
+  var rng = random.new(seed)
+  actuators = random_chain(edit rng)
+  out = rng.below(actuators.size)
+  var smoothed = copy actuators
+  smoothed[out].steps = none
+
+  tuning = Tuning { response: 1s * rng.between(1, 4), lag: 2s * rng.below(3) }
+  load = between(edit rng, -100.0, 100.0)
+  noise = if rng.chance(0.5) { 5.0 } else { 0.0 }
+  var rig = Rig { ..Rig.new(actuators, tuning), load, noise }
+  var twin = Rig { ..Rig.new(smoothed, tuning), load, noise }
+  for count in 0..1000 {
+    if count == 0 or rng.chance(0.02) {
+      rig.place(out, random_report(actuators[out], edit rng))
+      twin.place(out, rig.command(out))
+    }
+
+    rig.step()
+    twin.step()
+    for i in 0..actuators.size { expect rig.command(i).is_near(twin.command(i), 1e-6) }
+  }
 }

@@ -50,3 +50,18 @@ pub fn random_position(actuator: Actuator, edit rng: Rng) -> F64 {
   steps = actuator.steps else return min(position, range.high)
   min(range.low + ((position - range.low) / steps.size).round() * steps.size, range.high)
 }
+
+// Where a hand might leave it: on a step, a hair to either side of one, or anywhere in its range.
+pub fn random_report(actuator: Actuator, edit rng: Rng) -> F64 {
+  range = actuator.range
+  position = match rng.below(4) {
+    0 => between(edit rng, range.low, range.high)
+    1 => {
+      hair = between(edit rng, -3e-6, 3e-6) * (actuator.steps?.size else 0.0)
+      random_position(actuator, edit rng) + hair
+    }
+    else => random_position(actuator, edit rng)
+  }
+
+  position.clamp(range.low, range.high)
+}

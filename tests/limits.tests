@@ -2,7 +2,7 @@
 // user's own description. It shares no logic with the package.
 import midrange { Actuator, Chain, Command, Meter, Room, Span, Steps, Tuning }
 import random { Rng }
-import ./chains { between, random_chain, random_position }
+import ./chains { between, random_chain, random_report }
 
 // What the watcher knows of one actuator.
 data Watch {
@@ -31,6 +31,11 @@ fn Watch.see(edit self, actuator: Actuator, command: Command, elapsed: Duration)
     return
   }
 
+  if @is_manual and is_between_steps(actuator, @position) {
+    expect command.step is none
+    return
+  }
+
   step = command.step else panic("a stepped actuator has a step")
   expect ((command.position - range.low) / steps.size).is_near(F64(step), 1e-5)
   if distance == 0.0 { return }
@@ -43,21 +48,39 @@ fn Watch.see(edit self, actuator: Actuator, command: Command, elapsed: Duration)
   @travel_seconds = (distance - rounding) / actuator.speed
 }
 
+fn is_between_steps(actuator: Actuator, position: F64) -> Bool {
+  steps = actuator.steps else return false
+  count = (position - actuator.range.low) / steps.size
+  (count - count.round()).abs() > 1e-6
+}
+
 // Gives a random actuator back, or reports it at a random position or at its command.
 fn switch_one(edit chain: Chain, actuators: [Actuator], edit watches: List<Watch>, edit rng: Rng) {
   index = rng.below(actuators.size)
   actuator = actuators[index]
   edit watch = watches[index]
-  watch.is_manual = rng.chance(0.4)
-  if not watch.is_manual {
-    chain.set_automatic(index)
+  if rng.chance(0.6) {
+    if is_between_steps(actuator, watch.position) {
+      expect chain.set_automatic(index) fails :between_steps
+    } else {
+      chain.set_automatic(index)
+      watch.is_manual = false
+    }
+
     return
   }
 
-  position = if rng.chance(0.5) { watch.position } else { random_position(actuator, edit rng) }
+  watch.is_manual = true
+  position = if rng.chance(0.5) { watch.position } else { random_report(actuator, edit rng) }
   chain.set_manual(index, position)
   shown = chain.output().commands[index].position
-  expect shown.is_near(position, 1e-6 * (actuator.steps?.size else 0.0))
+  if actuator.steps is some(steps) and not is_between_steps(actuator, position) {
+    // The step's own position is rounded, which shows if the steps are very fine.
+    rounding = 4.0 * F64.epsilon() * max(actuator.range.low.abs(), actuator.range.high.abs())
+    expect shown.is_near(position, 1e-6 * steps.size + rounding)
+  } else {
+    expect shown == position
+  }
 
   // A step that was on its way counts as having arrived.
   if shown != watch.position or watch.since_move.float_seconds() < watch.travel_seconds {
