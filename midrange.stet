@@ -91,6 +91,9 @@ pub type Chain {
   claim @manual.size >= 1
   claim @manual.count(drive => drive is none) == @drives.size
   claim every drive in @drives { not drive.is_between_steps }
+  claim every place in @manual {
+    if place is some(drive) { drive.is_standing() }
+  }
   claim @planner.drive_count() == @drives.size
   claim @meter.is_sound()
   claim if @meter.error is some(error) { @feedback.aims_within(error) }

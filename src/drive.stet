@@ -304,7 +304,7 @@ pub spec fn Drive.is_out_of_band(self) -> Bool {
 
 pub spec fn Drive.starts_as(self, actuator: Actuator) -> Bool {
   start = actuator.start else actuator.resting_point
-  identical(@actuator, actuator) and @reached == @position == @command and match actuator.steps {
+  identical(@actuator, actuator) and @is_standing() and match actuator.steps {
     none => @command == start
     some(steps) => {
       F64(@step) == steps.number_at(actuator.range, start)
@@ -317,27 +317,28 @@ pub spec fn Drive.starts_as(self, actuator: Actuator) -> Bool {
   }
 }
 
+// Whether it counts as being at its command, both at the last reading and at the next.
+pub spec fn Drive.is_standing(self) -> Bool { @reached == @position == @command }
+
 // Whether an actuator that was as `before` now counts as being at this position. A stepped one
 // keeps its rest if it was already standing there, and otherwise has a whole one ahead of it.
 pub spec fn Drive.is_report_of(self, before: Drive, position: F64) -> Bool {
-  identical(@actuator, before.actuator)
-    and @reached == @position == @command
-    and match @actuator.steps {
-      none => @command == position
-      some(steps) => {
-        F64(@step) == steps.number_at(@actuator.range, position)
-          and @is_between_steps == not steps.has_step_at(@actuator.range, position)
-          and (if @is_between_steps { @command == position })
-          and (if not @is_between_steps { @command.is_near(position, 1e-5 * steps.size) })
-          and if before.reached == before.command == @command {
-            @since_move == before.since_move
-              and @last_move == before.last_move
-              and @was_moved == before.was_moved
-          } else {
-            @was_moved and @last_move == 0
-          }
-      }
+  identical(@actuator, before.actuator) and @is_standing() and match @actuator.steps {
+    none => @command == position
+    some(steps) => {
+      F64(@step) == steps.number_at(@actuator.range, position)
+        and @is_between_steps == not steps.has_step_at(@actuator.range, position)
+        and (if @is_between_steps { @command == position })
+        and (if not @is_between_steps { @command.is_near(position, 1e-5 * steps.size) })
+        and if before.reached == before.command == @command {
+          @since_move == before.since_move
+            and @last_move == before.last_move
+            and @was_moved == before.was_moved
+        } else {
+          @was_moved and @last_move == 0
+        }
     }
+  }
 }
 
 // Whether an actuator that was as `before` may be like this after `elapsed`.

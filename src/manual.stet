@@ -132,5 +132,8 @@ spec fn are_held(manual: [Drive?], before: [Drive?], elapsed: Duration) -> Bool 
 
 spec fn is_held(place: Drive?, before: Drive?, elapsed: Duration) -> Bool {
   last = before else return place is none
-  place is some(drive) and drive.command == last.command and drive.may_follow(last, elapsed)
+  place is some(drive)
+    and drive.command == last.command
+    and drive.may_follow(last, elapsed)
+    and (if last.is_standing() { drive.is_standing() })
 }
