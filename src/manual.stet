@@ -71,6 +71,8 @@ fn Chain.merged_commands(self) -> List<Command> {
   commands.reserve(@manual.size)
   for i, place in @manual {
     invariant commands.size == i and rank == automatic_before(@manual, i)
+
+    // Each command so far is for the actuator that the user knows by that index.
     invariant every k in 0..i { describes(commands[k], @drive_at(k), @manual[k] is not none) }
 
     if place is some(drive) {
