@@ -4,6 +4,10 @@ import random { Rng }
 
 pub fn between(edit rng: Rng, low: F64, high: F64) -> F64 { low + rng.float() * (high - low) }
 
+pub fn random_sign(edit rng: Rng) -> F64 {
+  if rng.chance(0.5) { 1.0 } else { -1.0 }
+}
+
 // An actuator whose range is worth `reach` of effort, in a random unit and direction. Its range,
 // resting point and start are on a grid of `count` steps, whether or not it's stepped.
 pub fn random_actuator(edit rng: Rng, reach: F64, count: Int, is_stepped: Bool) -> Actuator {

@@ -1,7 +1,10 @@
 // With a lag, the readings go on showing an overload after it has ended.
 import midrange { Actuator, Tuning }
+import random { Rng }
+import ./chains { between, random_sign }
 import ./manual { generator }
-import ./rig { Rig, battery }
+import ./overload { effort_taken, overloaded_pair }
+import ./rig { Rig, battery, tick }
 
 fn plant(lag: Duration, load: F64) -> Rig {
   spared = Actuator { ..generator, handover: 10m }
@@ -25,4 +28,47 @@ test "a lasting overload is hurried once the readings have shown it for ten resp
     expect rig.reading <= 1.0
     if rig.clock >= settled { expect rig.reading >= -1.0 }
   }
+}
+
+// The battery beside a random actuator that only an overload moves, with a lag of up to a minute.
+fn lagged_pair(edit rng: Rng) -> Rig {
+  drawn = overloaded_pair(edit rng, rng.chance(0.5)).0
+  var actuators = copy drawn.actuators
+  actuators[0].effect = random_sign(edit rng)
+  lag = if rng.chance(0.5) { tick * rng.below(50) } else { 1s * rng.below(60) }
+  Rig { ..Rig.new(actuators, Tuning { response: drawn.response, lag }), load: drawn.load }
+}
+
+// From just beyond the battery to far beyond the whole chain.
+fn random_overload(edit rng: Rng) -> F64 { (10.0).pow(between(edit rng, 2.0, 5.0)) }
+
+test "no lone overload that's briefer than ten response times is hurried" (seed: u32) {
+  var rng = random.new(seed)
+  var rig = Rig { ..lagged_pair(edit rng), load: between(edit rng, -100.0, 100.0) }
+  _ = rig.run(1s * rng.below(30))
+  rig.load = random_sign(edit rng) * random_overload(edit rng)
+  _ = rig.run(rig.response * 10 - each(tick, tick * rng.between(1, 99)))
+  rig.load = between(edit rng, -100.0, 100.0)
+  while rig.clock < 5m {
+    rig.step()
+    expect effort_taken(rig).abs() < 1e-5
+  }
+}
+
+test "a lasting overload is hurried, by no more than is left of it" (seed: u32) {
+  var rng = random.new(seed)
+  var rig = lagged_pair(edit rng)
+  lasting = rig.load
+  rig.load = random_overload(edit rng).copysign(lasting)
+  _ = rig.run(rig.response * rng.between(0, 10))
+  rig.load = lasting
+
+  missing = lasting.abs() - 100.0
+  step = (rig.actuators[1].steps?.size else 0.0) * rig.actuators[1].effect.abs()
+  while rig.clock < 3m + rig.lag * 15 {
+    rig.step()
+    expect effort_taken(rig).abs() < missing + step + 1e-3
+  }
+
+  expect effort_taken(rig) * lasting.sign() > missing - 1e-3
 }

@@ -1,13 +1,9 @@
 // Random chains with every shape of noise. A twin with a clean meter says what each should do.
 import midrange { Actuator, Span, Steps, Tuning }
 import random { Rng }
-import ./chains { between }
+import ./chains { between, random_sign }
 import ./meter { Shape, Spacing }
 import ./rig { Rig, tick }
-
-fn random_sign(edit rng: Rng) -> F64 {
-  if rng.chance(0.5) { 1.0 } else { -1.0 }
-}
 
 // One to three smooth actuators, and then a stepped one. They all rest at 0.
 fn chain_ending_in_steps(edit rng: Rng) -> List<Actuator> {

@@ -55,7 +55,7 @@ test "a load that the battery can hold is handed over at the usual pace" {
 // With this handover, only an overload moves an actuator.
 const ages = 100_000_000h
 
-fn unhurried(actuator: Actuator) -> Actuator { Actuator { ..actuator, handover: ages } }
+pub fn unhurried(actuator: Actuator) -> Actuator { Actuator { ..actuator, handover: ages } }
 
 test "no handover keeps a random chain from meeting a load that's within its reach" (seed: u32) {
   var rng = random.new(seed)
@@ -71,7 +71,7 @@ test "no handover keeps a random chain from meeting a load that's within its rea
 }
 
 // The battery beside a random actuator, with a load that's `missing` more than the battery holds.
-fn overloaded_pair(edit rng: Rng, is_stepped: Bool) -> (Rig, F64) {
+pub fn overloaded_pair(edit rng: Rng, is_stepped: Bool) -> (Rig, F64) {
   drawn = random_actuator(edit rng, 400.0, rng.between(5, 40), is_stepped)
   steps = drawn.steps.map(steps => Steps { ..steps, still_for: 1h })
   slow = unhurried(Actuator { ..drawn, steps, start: none })
@@ -81,7 +81,7 @@ fn overloaded_pair(edit rng: Rng, is_stepped: Bool) -> (Rig, F64) {
   (Rig { ..rig, load: missing + (100.0).copysign(missing) }, missing)
 }
 
-fn effort_taken(rig: Rig) -> F64 {
+pub fn effort_taken(rig: Rig) -> F64 {
   (rig.command(1) - rig.actuators[1].resting_point) * rig.actuators[1].effect
 }
 
