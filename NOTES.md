@@ -22,6 +22,7 @@
 16. Giving an actuator back never makes a command jump beyond its speed, or cuts a rest short.
 17. Whichever actuators are in manual, those in automatic keep all the rules above, as a chain of their own.
 18. The chain counts an actuator in manual as being exactly where it was last reported, even between steps. A report within a millionth of a step counts as being on that step.
+19. With clean readings and a rightly given lag, a lone overload that's briefer than ten response times is never hurried, and a lasting one is.
 
 ## Other rules that a user would notice
 - "The quicker one" is the nearest actuator before it that's in automatic, judged by its last command. A step that's already ordered carries on to its end, unless its own actuator is put in manual.
@@ -36,6 +37,7 @@
 - The wait for a step starts again once the quicker one is in its band, or a step would no longer help. If the readings have glitched in the last 100 response times, a step has to be of no help for over two response times.
 - A step is only taken if it ends a problem, or shrinks it by a quarter of the step. Holding the measurement comes before comfort. So a quick actuator can stay outside a band that's narrower than the next one's step.
 - An overload's ten response times are counted from the first reading that shows it, and an outage counts as one usual gap. A lone spike that hides the overload is a break.
+- With a lag, a break that only shows in where the measurement is heading has to last two readings. An overload that seems to have halved since the last reading isn't hurried until the next.
 - Under noise, an overload is judged by the averaged load, or by single readings that are beyond the limit by more than the noise or the meter's stated error. Once it has lasted, all of the averaged shortfall is made up.
 - In a longer chain, each actuator's ten response times run at once, but it still stays put until the one before it is outside its band. An actuator's own step ends an overload once it's ordered, but only causes one as it's taken. A slower one's step only counts as far as it has arrived.
 - A hurried smooth actuator goes no faster than the response time asks and the quickest can offset.

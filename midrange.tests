@@ -28,6 +28,8 @@ fn expect_safe_working(take chain: Chain, reading: F64, elapsed: Duration) {
     safe_effort(chain.drives, demand, chain.feedback.tuning.lag, timing.horizon),
     demand.settled.value,
     demand.settled.doubt,
+    demand.present.value,
+    demand.present.doubt,
     demand.noise,
     1.0 / demand.gain,
   ]

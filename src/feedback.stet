@@ -5,6 +5,7 @@
 // So it can't wind up while the actuators are at their limits.
 import ./cadence { Timing }
 import ./noise { Estimate, NoiseFilter, longest_glitch, time_scale }
+import ./present { PresentLoad }
 import ./span { Span }
 
 // The trim's time constant, in units of `time_scale`. With a shorter one, the errors that go
@@ -35,6 +36,10 @@ pub data Demand {
   lasting_doubt: F64,
   // That effort by this reading alone, which is out by no more than the noise or the meter's error.
   latest: Estimate,
+  // Those trail the load by the measurement's lag. This doesn't, but noise leaves it in more doubt.
+  present: Estimate,
+  // What that was at the last reading, with any known changes since.
+  previous: F64,
   // How long a glitch that's too rare to count as noise could have put `settled` out for.
   glitch_time: Duration,
   // The error in the measurement, with the noise taken out.
@@ -63,6 +68,7 @@ pub type Feedback {
   // The part of the load that their limits kept them from answering.
   unmet: F64 = 0.0,
   filter: NoiseFilter,
+  present: PresentLoad,
   // How long the next reading may take to come. A long gap is remembered for up to a lag.
   expected_gap: Duration = 0s,
   // The last error that noise left unanswered, and the average of those. See trim.stet.
@@ -79,6 +85,7 @@ pub fn Feedback.new(tuning: Tuning, reach: F64, effort: F64) -> Feedback {
     accepted: effort,
     integral: effort,
     filter: NoiseFilter.new(effort),
+    present: PresentLoad.new(effort),
   }
 }
 
@@ -115,6 +122,8 @@ pub fn Feedback.demand(
   scale = time_scale(@tuning.response, horizon)
   time = horizon.float_seconds() / scale.float_seconds()
   averaged = @filter.estimate(load, time)
+  previous = @present.expected()
+  present = @present.follow(error, delivered, shown, time)
   noise = @filter.noise()
   @trim = (@trim + time / trim_time * (@unanswered - @trim)).clamp(-noise, noise)
 
@@ -131,6 +140,8 @@ pub fn Feedback.demand(
     settled,
     lasting_doubt: @filter.residue(),
     latest: Estimate { value: needed, doubt: min(noise, meter_error else noise) },
+    present,
+    previous,
     glitch_time: if @filter.has_glitches() { scale * longest_glitch } else { 0s },
     error: settled.value - @felt,
     noise,
@@ -170,6 +181,7 @@ pub fn Feedback.switch(edit self, effort: F64, reach: F64) -> F64 {
   @felt += effort
   @accepted += effort
   @integral += effort
+  @present.shift(effort)
 
   // With nothing to steer, it still has to follow the load and the noise.
   counted = @counted(@last_error)

@@ -101,7 +101,8 @@ pub fn NoiseFilter.shift(edit self, change: F64) {
   }
 }
 
-fn NoiseFilter.advance(edit self, raw: F64, time: F64) {
+// Takes the signal's next value.
+pub fn NoiseFilter.advance(edit self, raw: F64, time: F64) {
   before = @stages[0].swings
 
   // Widths aren't forgotten in the wait between two rare glitches.

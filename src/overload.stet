@@ -48,9 +48,20 @@ pub fn Overload.follow(
     side_of(limits, averaged) else side_of(limits, demand.latest) else 0.0
   }
 
+  // With a lag, the readings go on showing a load that has gone, or shrunk. One edge of a spike
+  // looks like that too, so it takes two readings to tell, and nothing is hurried between them.
+  limit = if direction > 0.0 { limits.high } else { limits.low }
+  most = (demand.present.value - limit) * direction + demand.present.doubt
+  borne_out = max(most, (demand.previous - limit) * direction + demand.present.doubt)
+  if borne_out <= 0.0 {
+    self = Overload {}
+    return
+  }
+
+  size = min(missing * direction, borne_out)
   lasted = if direction * @direction > 0.0 { @lasted + horizon } else { 0s }
-  is_due = lasted >= response * patience and missing * direction > 0.0
-  overdue = if is_due { missing } else { 0.0 }
+  is_due = lasted >= response * patience and 0.0 < size <= 2.0 * most
+  overdue = if is_due { size * direction } else { 0.0 }
   remaining = Span.from_zero(overdue).nearest(overdue - to_come)
   self = Overload { direction, lasted, missing: overdue, remaining }
 }

@@ -3,7 +3,8 @@ import midrange { Actuator, Tuning }
 import random { Rng }
 import ./chains { between, random_sign }
 import ./manual { generator }
-import ./overload { effort_taken, overloaded_pair }
+import ./meter { Shape }
+import ./overload { effort_taken, overloaded_pair, unhurried }
 import ./rig { Rig, battery, tick }
 
 fn plant(lag: Duration, load: F64) -> Rig {
@@ -71,4 +72,28 @@ test "a lasting overload is hurried, by no more than is left of it" (seed: u32) 
   }
 
   expect effort_taken(rig) * lasting.sign() > missing - 1e-3
+}
+
+// The largest load is so far beyond the chain's reach that the averages don't see the noise.
+test "with a lag, noise doesn't break a lasting overload" {
+  slow = unhurried(generator)
+  clean = Rig.new([battery, slow], Tuning { response: 1s, lag: each(2s, 20s) })
+  var twin = Rig { ..clean, load: each(200.0, 700.0, 50_000.0) }
+  var rig = Rig { ..twin, noise_shape: each(Shape.all), noise: each(0.1, 12.0) }
+  time = twin.time_to_move(1, 1m) else panic("the overload lasts")
+  expect rig.time_to_move(1, time + 6s) is not none
+}
+
+test "with a lag, a lone spike that doesn't hide an overload changes nothing but by a reading" {
+  var rig = plant(5s, 300.0), twin = copy rig
+  time = twin.time_to_move(1, 1m) else panic("the overload lasts")
+  _ = rig.run(time - tick * each(1, 2, 3, 50))
+  rig.misread(each(-10.0, -3.0, 3.0, 10.0))
+  _ = rig.run(time + tick - rig.clock)
+  expect rig.command(1) == twin.command(1)
+}
+
+test "a lasting overload is hurried despite a wrong lag and late readings" {
+  var rig = Rig { ..plant(5s, 300.0), lag: each(2.5s, 7.5s), delay: each(0, 5) }
+  expect rig.time_to_move(1, 15s) is not none
 }
