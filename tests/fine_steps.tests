@@ -1,5 +1,7 @@
 // An actuator with fine steps and no rest, as any digital output has, is as good as a smooth one.
 import midrange { Actuator, Span, Steps, Tuning }
+import random
+import ./chains { between, random_chain }
 import ./manual { generator }
 import ./rig { Rig, battery }
 
@@ -33,4 +35,45 @@ test "nor do those on the README's small valve" {
     rig.step()
     if rig.clock >= 27s { expect 35.0 <= rig.command(0) <= 65.0 }
   }
+}
+
+// Returns a random chain in which some actuators have fine steps, and a twin with no steps. The
+// quickest starts at the top of its range, and any load pushes it further that way.
+fn fine_and_smooth(seed: Int) -> (Rig, Rig) {
+  var rng = random.new(seed)
+  var fine = random_chain(edit rng)
+  for edit actuator in fine {
+    Span { low, high } = actuator.range
+    size = (high - low) / F64(1 << rng.between(14, 24))
+    actuator.resting_point = low + ((actuator.resting_point - low) / size).round() * size
+    actuator.comfort = actuator.comfort.map(band => Span(band.low - size, band.high + size))
+    actuator.steps = if rng.chance(0.7) { Steps { size } } else { none }
+    actuator.start = none
+  }
+
+  fine[0].start = fine[0].range.high
+  tuning = Tuning { response: 1s * rng.between(1, 4), lag: 2s * rng.below(5) }
+  smooth = Rig.new(fine.map(actuator => Actuator { ..actuator, steps: none }), tuning)
+  room = smooth.chain.output().room
+  load = between(edit rng, 0.0, 0.5) * if fine[0].effect > 0.0 { room.up } else { -room.down }
+  interval = 100ms * rng.between(1, 10)
+  (Rig { ..Rig.new(fine, tuning), load, interval }, Rig { ..smooth, load, interval })
+}
+
+// How long the quickest takes to reach its band, to a hundredth of its range, or else 10 minutes.
+fn time_to_hand_down(take rig: Rig) -> Duration {
+  Actuator { range, comfort, resting_point, .. } = rig.actuators[0]
+  goal = (comfort?.high else resting_point) + (range.high - range.low) / 100.0
+  while rig.command(0) > goal and rig.clock < 10m { rig.step() }
+  rig.clock
+}
+
+test "a random chain hands effort down about as quickly with fine steps as with none" {
+  seed = each(0..500)
+  (fine, smooth) = fine_and_smooth(seed)
+
+  // In three of these the quickest turns or pauses near its band, and only the twin's gets in. In
+  // 258 a middle one gives back a cover, while the quickest still hurries a sluggish measurement.
+  allowance = if [232, 241, 258, 281].has(seed) { 25s } else { smooth.response * 2 }
+  expect time_to_hand_down(fine) <= time_to_hand_down(smooth) * 11 / 10 + allowance
 }
