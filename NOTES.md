@@ -23,6 +23,7 @@
 17. Whichever actuators are in manual, those in automatic keep all the rules above, as a chain of their own.
 18. The chain counts an actuator in manual as being exactly where it was last reported, even between steps. A report within a millionth of a step counts as being on that step.
 19. With clean readings and a rightly given lag, a lone overload that's briefer than ten response times is never hurried, and a lasting one is.
+20. With fine steps and no rest, effort is handed down about as quickly as with no steps. README.md gives the limits.
 
 ## Other rules that a user would notice
 - "The quicker one" is the nearest actuator before it that's in automatic, judged by its last command. A step that's already ordered carries on to its end, unless its own actuator is put in manual.

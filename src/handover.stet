@@ -133,7 +133,7 @@ pub fn Planner.targets(edit self, drives: [Drive], demand: Demand, timing: Timin
 
   // The slower ones may move as far as the quickest can make up for in this same update. If it's
   // already short of the demand, they may help it, but not add to the shortfall.
-  reach = reach_of(drives[0], timing.horizon)
+  reach = reach_of(drives[0], timing)
   allowed = Span(demand.now - reach.high, demand.now - reach.low).stretched_to(slower_effort)
 
   // The stepped ones go first, since a step can't be slowed down once it's ordered. The slowest
@@ -227,13 +227,21 @@ fn larger(a: F64, b: F64) -> F64 {
   if b.abs() > a.abs() { b } else { a }
 }
 
-// The efforts that the quickest drive can be counted on for. If it's stepped, that's the next
-// step each way, even while it rests, since the slower ones have to move first to make a step due.
-fn reach_of(quickest: Drive, horizon: Duration) -> Span {
-  steps = quickest.actuator.steps else return quickest.effort_within(horizon)
+// The efforts that the quickest drive can be counted on for by the next reading. If it's stepped,
+// that includes the next step each way, even while it rests, since the slower ones have to move
+// first to make a step due.
+fn reach_of(quickest: Drive, timing: Timing) -> Span {
+  steps = quickest.actuator.steps else return quickest.effort_within(timing.horizon)
   step = steps.size * quickest.actuator.effect.abs()
   range = quickest.actuator.effort_range()
+
+  // A move that ran past the next reading by part of a step would hold up the one after it.
+  stride = step * (quickest.actuator.speed * timing.horizon.float_seconds() / steps.size).floor()
+  in_time = Span(-stride, stride).shifted(quickest.effort())
+  free = quickest.efforts_in_reach(timing)
   Span(range.nearest(quickest.effort() - step), range.nearest(quickest.effort() + step))
+    .stretched_to(in_time.nearest(free.low))
+    .stretched_to(in_time.nearest(free.high))
 }
 
 // Returns where to send the quickest drive, for it to deliver this effort.

@@ -77,3 +77,11 @@ test "a random chain hands effort down about as quickly with fine steps as with 
   allowance = if [232, 241, 258, 281].has(seed) { 25s } else { smooth.response * 2 }
   expect time_to_hand_down(fine) <= time_to_hand_down(smooth) * 11 / 10 + allowance
 }
+
+test "a quick handover doesn't outrun a finely stepped actuator, even one that rests" {
+  steps = Steps { size: 0.001, rest_time: each(0s, 50ms, 1s) }
+  fine = Actuator { ..battery, speed: 5.0, steps, start: 90.0 }
+  var rig = Rig.new([fine, Actuator { ..smooth_generator, speed: 100.0, handover: 0s }])
+  seen = rig.run(3m)
+  expect seen.low >= -0.002 and seen.high <= 0.002 and rig.command(0) <= 30.0
+}
