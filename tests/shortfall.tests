@@ -44,3 +44,14 @@ test "it backs off by just what's over, if a report makes up more than a large s
     if rig.clock >= 306s { expect rig.reading.abs() <= 1.0 }
   }
 }
+
+test "a report that helps with a load that hardly shows yet gets no step the wrong way" {
+  (lag, load, position) = each((20s, 500.0, 650.0), (60s, 300.0, 450.0))
+  var rig = plant([battery, stepped_engine(400.0)], lag, load, each(1.0, -1.0))
+  while rig.clock < 900s {
+    if rig.clock == 5s { rig.place(2, position) }
+    rig.step()
+    expect rig.command(1) >= 100.0
+    if rig.clock >= 30s { expect rig.reading.abs() <= 5.0 }
+  }
+}
