@@ -1,7 +1,10 @@
 // A reported move goes toward a shortfall first, and only what's over is offset.
 import midrange { Actuator, Span, Tuning }
+import random { Rng }
+import ./chains { between, random_actuator, random_sign }
 import ./manual { engine, generator }
-import ./rig { Rig, battery }
+import ./meter { Spacing }
+import ./rig { Rig, battery, tick }
 
 fn stepped_engine(top: F64) -> Actuator {
   Actuator { ..engine, range: Span(0.0, top), steps: generator.steps }
@@ -53,5 +56,59 @@ test "a report that helps with a load that hardly shows yet gets no step the wro
     rig.step()
     expect rig.command(1) >= 100.0
     if rig.clock >= 30s { expect rig.reading.abs() <= 5.0 }
+  }
+}
+
+// One to three random actuators at their resting points, and then a huge one that's in manual.
+fn random_plant(edit rng: Rng) -> Rig {
+  var actuators = List<Actuator>()
+  for _ in 0..rng.between(1, 3) {
+    drawn = random_actuator(edit rng, 200.0, rng.between(4, 40), rng.chance(0.5))
+    actuators.push(Actuator { ..drawn, start: none })
+  }
+
+  effect = random_sign(edit rng) * between(edit rng, 0.5, 2.0)
+  actuators.push(Actuator { range: Span(-1e5, 1e5), speed: 1.0, resting_point: 0.0, effect })
+  lag = [0s, tick * rng.below(40), 1s * rng.below(60)][rng.below(3)]
+  var rig = Rig.new(actuators, Tuning { response: 1s * rng.between(1, 4), lag })
+  if rng.chance(0.5) { rig.spacing = Spacing.all[rng.below(Spacing.all.size)] }
+  rig.place(actuators.size - 1, 0.0)
+  rig
+}
+
+// How much each actuator has been told to add to its resting effort, in the load's direction.
+fn efforts_of(rig: Rig) -> List<F64> {
+  List.filled_by(rig.actuators.size, i => {
+    (rig.command(i) - rig.actuators[i].resting_point) * rig.actuators[i].effect * rig.load.sign()
+  })
+}
+
+test "no report takes away effort that the load still needs" {
+  var rng = random.new(each(0..1000))
+  var rig = random_plant(edit rng)
+  manual = rig.actuators.size - 1
+  rig.load = random_sign(edit rng) * (10.0).pow(between(edit rng, 1.0, 4.0))
+  _ = rig.run(tick * rng.below([3, 100, 3000][rng.below(3)]))
+
+  // The move leaves the others some of the load, and is made all at once or over a few readings.
+  left = min(rig.load.abs(), 400.0) * between(edit rng, 0.01, 1.0)
+  position = (rig.load - left.copysign(rig.load)) / rig.actuators[manual].effect
+  parts = if rng.chance(0.5) { 1 } else { rng.between(2, 30) }
+
+  // One that's alone keeps what's needed. Uneven readings make it waver, even with no report.
+  quickest = rig.actuators[0]
+  slack = 0.6 * (quickest.steps?.size else 0.0) * quickest.effect.abs()
+  least = min(efforts_of(rig)[0], left - slack)
+  for count in 1..=1000 {
+    if count <= parts { rig.place(manual, position * F64(count) / F64(parts)) }
+    rig.step()
+
+    // A sluggish measurement that has gone too far is rightly kicked back.
+    if rig.lag > rig.response and rig.reading * rig.load.sign() > 1e-6 { return }
+
+    // In a chain, the quicker ones hand effort down, but the slowest has no cause to go backward.
+    efforts = efforts_of(rig)
+    expect efforts[manual - 1] >= -1e-6
+    if manual == 1 and rig.spacing == :even { expect efforts[0] >= least - 1e-4 }
   }
 }
