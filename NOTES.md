@@ -1,7 +1,7 @@
 # Notes
 
 ## Open questions about the spec
-- **What should happen when a stepped actuator is given back while it's between steps?** Here that's refused, and it stays in manual until it's been reported on a step and given back again. Leaving it where it is would give it a command that isn't a whole step (rule 3), and sending it to a step could cut its rest short or move it while the quicker one is in its band (rules 4 and 16). If rule 3 may be eased, it could instead wait there until the chain next has a reason to move it.
+- **Should a report be offset if the next reading shows no sign of it?** Here it is, since the reading or the report is probably late, and the owner has kept item 3 of REVIEWS.md as built. But a load that changes by exactly as much, between the same two readings, looks the same, and so is the exception in rule 21. Not offsetting would end both that exception and item 3, and late readings would then lose the offset.
 
 ## Rules that must always hold
 1. No actuator is told to leave its range.
@@ -24,6 +24,7 @@
 18. The chain counts an actuator in manual as being exactly where it was last reported, even between steps. A report within a millionth of a step counts as being on that step.
 19. With clean readings and a rightly given lag, a lone overload that's briefer than ten response times is never hurried, and a lasting one is.
 20. With fine steps and no rest, effort is handed down about as quickly as with no steps. README.md gives the limits.
+21. With clean readings and a rightly given lag, a report never makes the chain take away effort that the load still needs. The open question above has the one exception.
 
 ## Other rules that a user would notice
 - "The quicker one" is the nearest actuator before it that's in automatic, judged by its last command. A step that's already ordered carries on to its end, unless its own actuator is put in manual.
@@ -59,7 +60,8 @@
 - After a long gap between readings, a sluggish measurement is hurried less for up to a `lag`, in case the next is as long. That goes by the whole gap even if `longest_gap` is given, since a kick that's held through the next outage would overshoot.
 - A reading with no elapsed time is ignored, and the commands in force are returned. A rest that's counted from the next reading doesn't start at it.
 - A report counts as having been true since the last reading. It may jump, and it changes no other command until the next reading.
-- A reported change is a change of load that's known exactly. The quickest actuator in automatic offsets it at the next reading, except as far as it makes up for a load that the chain was too limited to answer. The slower ones take it over by their usual rules. It's never taken for noise, so it can turn an actuator back even if it's smaller than the noise.
+- A reported change is a change of load that's known exactly. The quickest actuator in automatic offsets it at the next reading, except as far as it makes up for a load that the chain couldn't answer, or hasn't yet. The slower ones take it over by their usual rules. It's never taken for noise, so it can turn an actuator back even if it's smaller than the noise.
+- If a load comes while a report is still showing through the lag, the offset goes no further than that load allows. What has been offset already comes back by feedback, as for any new load. If a load that a report went toward goes meanwhile, the part of the report that's still to show is offset then.
 - A stepped actuator that's reported on a step is shown at the step's own position. Between steps, it has no step number.
 - A report starts a new rest if it moves a stepped actuator, even by part of a step. So does any report while a step is on its way, even one at its command. Time in manual counts toward a rest.
 - An actuator that's given back starts its handover afresh, and so does one that stops being the quickest. The others keep what they've built up toward a step, and any cover.

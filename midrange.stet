@@ -202,7 +202,7 @@ pub fn Chain.update(edit self, reading: F64, elapsed: Duration) -> Output fails 
   targets = @planner.targets(@drives, demand, timing)
   if @has_manual() { hold_all(edit @manual, timing) }
   if @drives.is_empty() {
-    @feedback.record(demand, accepted: 0.0, unanswered: 0.0)
+    @feedback.record(accepted: 0.0, unanswered: 0.0)
     return @output()
   }
 
@@ -214,7 +214,7 @@ pub fn Chain.update(edit self, reading: F64, elapsed: Duration) -> Output fails 
   }
 
   unanswered = unanswered_error(@drives, demand)
-  @feedback.record(demand, accepted_effort(@drives, demand), unanswered)
+  @feedback.record(accepted_effort(@drives, demand), unanswered)
   @output()
 }
 

@@ -5,6 +5,7 @@
 // So it can't wind up while the actuators are at their limits.
 import ./cadence { Timing }
 import ./noise { Estimate, NoiseFilter, longest_glitch, time_scale }
+import ./offset { Offset }
 import ./present { PresentLoad }
 import ./span { Span }
 
@@ -56,17 +57,16 @@ pub type Feedback {
   reach: F64,
   // The last reading's error, before it was limited to that.
   last_error: F64 = 0.0,
+  // As much of it as the filter was given.
+  believed: F64 = 0.0,
   // How much of the delivered effort the measurement shows so far.
   felt: F64,
-  // The part of the reported changes in other effort that it doesn't show yet.
-  unfelt: F64 = 0.0,
+  offset: Offset,
   // The effort that the drives last took on, as if the quickest had no steps, and how much of that
   // the measurement would show. If the integral followed the steps, a correction of less than one
   // would be forgotten at each reading, and never add up to one.
   accepted: F64,
   integral: F64,
-  // The part of the load that their limits kept them from answering.
-  unmet: F64 = 0.0,
   filter: NoiseFilter,
   present: PresentLoad,
   // How long the next reading may take to come. A long gap is remembered for up to a lag.
@@ -82,6 +82,7 @@ pub fn Feedback.new(tuning: Tuning, reach: F64, effort: F64) -> Feedback {
     tuning,
     reach,
     felt: effort,
+    offset: Offset.new(),
     accepted: effort,
     integral: effort,
     filter: NoiseFilter.new(effort),
@@ -105,9 +106,11 @@ pub fn Feedback.demand(
 
   Timing { elapsed, horizon, .. } = timing
   shown = share_done(elapsed, @tuning.lag)
-  @felt += shown * (delivered - @felt)
+  newly_felt = shown * (delivered - @felt)
+  @felt += newly_felt
   @integral += shown * (@accepted - @integral)
-  if @unfelt != 0.0 { @feel_reports(shown * @unfelt, error) }
+  is_hurried = @tuning.lag >= @tuning.response
+  @foresee(-@offset.advance(shown, is_hurried))
 
   // The last reading of a burst comes soon after the others, but its kick stays in force for a
   // whole gap. At the gain for frequent readings, each burst would overshoot more than the last.
@@ -115,13 +118,13 @@ pub fn Feedback.demand(
   @expected_gap = max(elapsed, min(@expected_gap, @tuning.lag) - elapsed)
   gain = min(@tuning.gain_for(horizon), @tuning.gain_for(@expected_gap))
 
-  // An error of the whole reach already calls for all that the chain has. A larger one would only
-  // swamp the averages, and it's likelier to be a fault in the meter.
-  load = @felt + @counted(error)
+  // An error beyond the reach is believed as far as known changes explain it. If it were cut off,
+  // they and the drives' own moves would look like a load that swings.
+  @believed = Span(-@reach, @reach).stretched_to(@believed - newly_felt).nearest(error)
   @last_error = error
   scale = time_scale(@tuning.response, horizon)
   time = horizon.float_seconds() / scale.float_seconds()
-  averaged = @filter.estimate(load, time)
+  averaged = @filter.estimate(@felt + @believed, time)
   previous = @present.expected()
   present = @present.follow(error, delivered, shown, time)
   noise = @filter.noise()
@@ -131,15 +134,30 @@ pub fn Feedback.demand(
   if meter_error is some(most) { @trim = @trim.clamp(-most, most) }
 
   // A reported change counts in full, whether or not the measurement shows it yet.
-  needed = load - @unfelt
-  settled = Estimate { ..averaged, value: averaged.value - @unfelt }
+  load = @felt + @counted(error)
+  needed = load - @offset.unfelt
+  smoothed = Estimate { ..averaged, value: averaged.value + (needed - (@felt + @believed)) }
+  integral = @integral - @offset.lead
+  now = integral + gain * (needed + @trim - integral)
+
+  // That falls short by any load that doesn't show yet, and by what a low gain leaves for later.
+  hidden = present.excess_over(needed)
+  deferred = if is_hurried {
+    0.0
+  } else {
+    Span.from_zero(needed - now).nearest(smoothed.excess_over(now))
+  }
+
+  held_back = @offset.hold_back(hidden + deferred, gain)
+  canceled = @offset.canceled_part(hidden)
+  settled = Estimate { ..smoothed, value: smoothed.value + canceled }
   Demand {
-    now: @integral + gain * (needed + @trim - @integral),
-    needed: needed + @trim,
+    now: held_back.shifted(now).nearest(@accepted),
+    needed: held_back.shifted(needed + @trim).nearest(@accepted),
     raw_error: load + @trim - @felt,
     settled,
     lasting_doubt: @filter.residue(),
-    latest: Estimate { value: needed, doubt: min(noise, meter_error else noise) },
+    latest: Estimate { value: needed + canceled, doubt: min(noise, meter_error else noise) },
     present,
     previous,
     glitch_time: if @filter.has_glitches() { scale * longest_glitch } else { 0s },
@@ -149,30 +167,23 @@ pub fn Feedback.demand(
   }
 }
 
-fn Feedback.counted(self, error: F64) -> F64 { error.clamp(-@reach, @reach) }
+// An error of the whole reach already calls for all that the chain has. A larger one would only
+// swamp the averages, and it's likelier to be a fault in the meter. What reports are about to make
+// up comes on top of that.
+fn Feedback.counted(self, error: F64) -> F64 {
+  Span.from_zero(@offset.unfelt).widened(@reach).nearest(error)
+}
 
-// The error now shows this much more of the reported changes, which mustn't be taken for noise.
-fn Feedback.feel_reports(edit self, part: F64, error: F64) {
-  @unfelt -= part
-  @filter.shift(@counted(error) - @counted(error + part))
+// Allows for a change in the error that's known exactly, and so mustn't be taken for noise.
+fn Feedback.foresee(edit self, change: F64) {
+  @believed += change
+  @filter.shift(change)
 }
 
 // Offsets a change in the effort of an actuator that isn't being steered, from the next demand on.
 pub fn Feedback.report(edit self, change: F64) {
-  @unfelt += change
-
-  // With a gain of over 1, the part that shows before it can be offset is hurried away like any
-  // other error, since the integral goes on from the effort that the drives had taken on.
-  if @tuning.lag >= @tuning.response {
-    @integral -= change
-    return
-  }
-
-  // As far as it makes up for what the drives couldn't deliver, there's nothing to offset.
-  help = Span.from_zero(@unmet).nearest(change)
-  @unmet -= help
-  @integral -= change - help
-  @accepted -= change - help
+  @offset.report(change)
+  @present.report(change)
 }
 
 // Adds the effort of an actuator that joins those being steered, which is negative for one that
@@ -187,9 +198,10 @@ pub fn Feedback.switch(edit self, effort: F64, reach: F64) -> F64 {
   counted = @counted(@last_error)
   if reach > 0.0 { @reach = reach }
 
-  shift = effort + @counted(@last_error) - counted
-  @filter.shift(shift)
-  shift
+  recounted = @counted(@last_error)
+  @filter.shift(effort + recounted - @believed)
+  @believed = recounted
+  effort + recounted - counted
 }
 
 // Whether it's aiming no further than this from the setpoint.
@@ -216,10 +228,8 @@ fn Tuning.gain_for(self, gap: Duration) -> F64 {
 }
 
 // Says what became of the last demand.
-pub fn Feedback.record(edit self, demand: Demand, accepted: F64, unanswered: F64) {
+pub fn Feedback.record(edit self, accepted: F64, unanswered: F64) {
   @accepted = accepted
-  @unmet =
-    Span.from_zero(demand.settled.value - accepted).nearest((demand.now - accepted) / demand.gain)
   @unanswered = unanswered
 }
 

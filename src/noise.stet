@@ -40,6 +40,11 @@ pub data Estimate {
   doubt: F64,
 }
 
+// How far it's above a number by more than noise could explain, which is negative if it's below.
+pub fn Estimate.excess_over(self, number: F64) -> F64 {
+  Span(-@doubt, @doubt).excess_of(@value - number)
+}
+
 pub type NoiseFilter {
   stages: [Stage; 3],
   // How far a change of load has put the estimate ahead of the slowest average.

@@ -3,7 +3,7 @@ import midrange { Actuator, Span, Tuning }
 import random { Rng }
 import ./chains { between, random_actuator, random_sign }
 import ./manual { engine, generator }
-import ./meter { Spacing }
+import ./meter { Shape, Spacing }
 import ./rig { Rig, battery, tick }
 
 fn stepped_engine(top: F64) -> Actuator {
@@ -111,4 +111,66 @@ test "no report takes away effort that the load still needs" {
     expect efforts[manual - 1] >= -1e-6
     if manual == 1 and rig.spacing == :even { expect efforts[0] >= least - 1e-4 }
   }
+}
+
+test "an offset goes no further once a load has come that needs the reported effort" {
+  var rig = plant([battery, stepped_engine(400.0)], each(5s, 20s, 60s), 0.0)
+  rig.place(2, 650.0)
+  _ = rig.run(tick * each(1, 3, 10))
+
+  // The feedback alone may send the battery further, for the part of the move that has shown.
+  lowest = min(rig.command(0), -rig.reading * F64(rig.lag / rig.response))
+  rig.load = 500.0
+  while rig.clock < 5m {
+    rig.step()
+    expect rig.command(0) >= lowest and rig.command(1) >= 100.0
+  }
+}
+
+test "a report is offset as soon as the load that it went toward has gone" {
+  var rig = plant([battery], 20s, 50.0)
+  rig.step()
+  rig.place(1, 250.0)
+  _ = rig.run(5s)
+  expect rig.command(0).abs() < 0.1
+
+  // Most of the move is still to show, and so hasn't reached the feedback.
+  rig.load = 0.0
+  _ = rig.run(300ms)
+  expect rig.command(0) < -35.0
+}
+
+test "a move that a late reading doesn't show yet is still offset at once, beyond any shortfall" {
+  (load, position, left) = each((0.0, 215.0, -15.0), (190.0, 305.0, 85.0), (800.0, 800.0, 100.0))
+  var rig = Rig { ..plant([battery], each(0s, 500ms, 1s), load), delay: 3 }
+  _ = rig.run(2m)
+  rig.place(1, position)
+  rig.step()
+
+  // The feedback answers the late reading too, by about a tenth of what it fails to show.
+  expect left - 1e-6 <= rig.command(0) <= left + (position - 200.0) / 10.0
+}
+
+test "under noise, a report still goes toward a shortfall that the readings show" {
+  clean = plant([stepped_engine(200.0)], each(0s, 500ms, 2s, 20s), each(250.0, 800.0))
+  var rig = Rig { ..clean, noise_shape: each(Shape.all), noise: 12.0 }
+  _ = rig.run(5m)
+  rig.place(1, rig.load + 50.0)
+  expect rig.count_moves(0, 5m) == 0 and rig.command(0) == 200.0
+}
+
+test "under noise, small reported moves are still offset" {
+  clean = plant([battery], each(0s, 500ms, 2s), 0.0)
+  var rig = Rig { ..clean, noise_shape: each(Shape.uniform, :normal, :alternating), noise: 1.0 }
+  _ = rig.run(1m)
+
+  var twin = copy rig, shift = 0.0
+  for _ in 0..400 {
+    rig.place(1, rig.positions[1] + 0.2)
+    rig.step()
+    twin.step()
+    shift += (rig.reading - twin.reading) / 400.0
+  }
+
+  expect shift <= 0.3
 }
