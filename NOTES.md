@@ -25,6 +25,7 @@
 19. With clean readings and a rightly given lag, a lone overload that's briefer than ten response times is never hurried, and a lasting one is.
 20. With fine steps and no rest, effort is handed down about as quickly as with no steps. README.md gives the limits.
 21. With clean readings and a rightly given lag, a report never makes the chain take away effort that the load still needs. The open question above has the one exception.
+22. A change of setpoint is never taken for the meter's noise, so it doesn't make the chain aim off. README.md gives the limit.
 
 ## Other rules that a user would notice
 - "The quicker one" is the nearest actuator before it that's in automatic, judged by its last command. A step that's already ordered carries on to its end, unless its own actuator is put in manual.
@@ -54,6 +55,7 @@
 - If noise is more than the quickest actuator can follow, the shift that this would cause in the measurement is trimmed away, with a time constant of 20 response times. Clean readings get no trim.
 - Readings that swing quickly are averaged for handovers, whatever makes them swing and whatever the meter's stated error. That includes a load that cycles, and the ringing from readings that come late.
 - A quickly cycling load whose average is an overload is a lasting overload. Once it has turned six times, breaks of up to about two response times may not count as breaks, even if the meter's error is given as 0.
+- A setpoint that has turned six times, with under 12 response times between turns, is handed down by its average. That ends once it has been still for twice its longest pause, or for 12 response times. Any dip to what the quicker ones can hold is a break in an overload.
 - Readings go on being averaged for up to 100 response times after the noise has stopped.
 - An outage counts in full toward a stepped actuator's rest, and for where the actuators have got to. Otherwise it counts as one usual gap, and no more than the meter's `longest_gap`, so a meter that's often out slows the chain down.
 - The usual gap is the longest recent one, and fades with a time constant of a response time, or four readings if that's longer. Before the first reading, it's the response time. A gap that's longer than `longest_gap` goes into it as that long.

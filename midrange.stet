@@ -123,7 +123,7 @@ pub fn Chain.new(actuators: [Actuator], setpoint: F64, tuning: Tuning) -> Chain
     manual: List.filled(drives.size, none),
     meter: Meter {},
     cadence: Cadence.new(tuning.response),
-    feedback: Feedback.new(tuning, span_of(drives), total_effort(drives)),
+    feedback: Feedback.new(tuning, setpoint, span_of(drives), total_effort(drives)),
     planner: Planner.new(drives.size, tuning.response),
     drives,
     setpoint,
@@ -185,7 +185,7 @@ pub fn Chain.update(edit self, reading: F64, elapsed: Duration) -> Output fails 
   claim if succeeds and elapsed > 0s and not @drives.is_empty() {
     delivered = effort_after(old @drives, elapsed)
     timing = (old @cadence).timing(elapsed, @meter.longest_gap)
-    demand = (old @feedback).next_demand(@setpoint - reading, delivered, timing, @meter.error)
+    demand = (old @feedback).next_demand(@setpoint, reading, delivered, timing, @meter.error)
     effort = safe_effort(old @drives, demand, @feedback.tuning.lag, timing.horizon)
     makes_up(effort, @drives, (old @drives)[0], timing)
   }
@@ -198,7 +198,7 @@ pub fn Chain.update(edit self, reading: F64, elapsed: Duration) -> Output fails 
   @cadence.record(timing.gap)
 
   demand =
-    @feedback.demand(@setpoint - reading, effort_after(@drives, elapsed), timing, @meter.error)
+    @feedback.demand(@setpoint, reading, effort_after(@drives, elapsed), timing, @meter.error)
   targets = @planner.targets(@drives, demand, timing)
   if @has_manual() { hold_all(edit @manual, timing) }
   if @drives.is_empty() {

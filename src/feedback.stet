@@ -7,6 +7,7 @@ import ./cadence { Timing }
 import ./noise { Estimate, NoiseFilter, longest_glitch, time_scale }
 import ./offset { Offset }
 import ./present { PresentLoad }
+import ./setpoint { SetpointAverage }
 import ./span { Span }
 
 // The trim's time constant, in units of `time_scale`. With a shorter one, the errors that go
@@ -31,7 +32,7 @@ pub data Demand {
   needed: F64,
   raw_error: F64,
   // The effort that would hold the measurement at its setpoint, once it got there, with the
-  // meter's noise taken out.
+  // meter's noise taken out. If the setpoint swings, this is for its average.
   settled: Estimate,
   // The part of the doubt in that which doesn't pass as the load goes on.
   lasting_doubt: F64,
@@ -59,6 +60,8 @@ pub type Feedback {
   last_error: F64 = 0.0,
   // As much of it as the filter was given.
   believed: F64 = 0.0,
+  last_setpoint: F64,
+  setpoint_average: SetpointAverage,
   // How much of the delivered effort the measurement shows so far.
   felt: F64,
   offset: Offset,
@@ -77,10 +80,12 @@ pub type Feedback {
 }
 
 // The measurement is taken to have settled under the given effort.
-pub fn Feedback.new(tuning: Tuning, reach: F64, effort: F64) -> Feedback {
+pub fn Feedback.new(tuning: Tuning, setpoint: F64, reach: F64, effort: F64) -> Feedback {
   Feedback {
     tuning,
     reach,
+    last_setpoint: setpoint,
+    setpoint_average: SetpointAverage.new(setpoint),
     felt: effort,
     offset: Offset.new(),
     accepted: effort,
@@ -90,10 +95,11 @@ pub fn Feedback.new(tuning: Tuning, reach: F64, effort: F64) -> Feedback {
   }
 }
 
-// The error is the setpoint minus the reading, which was taken under the delivered effort.
+// The reading was taken under the delivered effort.
 pub fn Feedback.demand(
   edit self,
-  error: F64,
+  setpoint: F64,
+  reading: F64,
   delivered: F64,
   timing: Timing,
   meter_error: F64?,
@@ -111,6 +117,11 @@ pub fn Feedback.demand(
   @integral += shown * (@accepted - @integral)
   is_hurried = @tuning.lag >= @tuning.response
   @foresee(-@offset.advance(shown, is_hurried))
+
+  error = setpoint - reading
+  setpoint_change = setpoint - replace(edit @last_setpoint, setpoint)
+  @foresee(setpoint_change)
+  @present.move_setpoint(setpoint_change)
 
   // The last reading of a burst comes soon after the others, but its kick stays in force for a
   // whole gap. At the gain for frequent readings, each burst would overshoot more than the last.
@@ -151,11 +162,12 @@ pub fn Feedback.demand(
   held_back = @offset.hold_back(hidden + deferred, gain)
   canceled = @offset.canceled_part(hidden)
   settled = Estimate { ..smoothed, value: smoothed.value + canceled }
+  swing = @setpoint_average.follow(setpoint, setpoint_change, time)
   Demand {
     now: held_back.shifted(now).nearest(@accepted),
     needed: held_back.shifted(needed + @trim).nearest(@accepted),
     raw_error: load + @trim - @felt,
-    settled,
+    settled: Estimate { value: settled.value + swing.value, doubt: settled.doubt + swing.doubt },
     lasting_doubt: @filter.residue(),
     latest: Estimate { value: needed + canceled, doubt: min(noise, meter_error else noise) },
     present,
@@ -210,7 +222,8 @@ pub spec fn Feedback.aims_within(self, error: F64) -> Bool { not (@trim > error 
 // Returns what `demand` would. This is for claims, which can't make a call that edits.
 pub fn Feedback.next_demand(
   self,
-  error: F64,
+  setpoint: F64,
+  reading: F64,
   delivered: F64,
   timing: Timing,
   meter_error: F64?,
@@ -218,7 +231,7 @@ pub fn Feedback.next_demand(
   require timing.horizon > 0s, (meter_error else 0.0) >= 0.0
 
   var feedback = copy self
-  feedback.demand(error, delivered, timing, meter_error)
+  feedback.demand(setpoint, reading, delivered, timing, meter_error)
 }
 
 // This is about lag / response for frequent readings. It tends to 1 for rare ones, so a long gap

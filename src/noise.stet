@@ -12,7 +12,7 @@ const averaging_times = [0.5, 2.0, 10.0]
 
 // A signal is noisy once it has turned this many times with no lull. A brief load turns it twice.
 const noisy_turns = 6
-const lull = 12.0
+pub const lull = 12.0
 
 // A swing this short is a glitch. Those may be far apart, so they're remembered through a lull.
 pub const longest_glitch = 2

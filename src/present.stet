@@ -50,6 +50,12 @@ pub fn PresentLoad.report(edit self, change: F64) {
   @filter.shift(-change)
 }
 
+// Notes a change of setpoint, which the error shows at once.
+pub fn PresentLoad.move_setpoint(edit self, change: F64) {
+  @last_error += change
+  @shift(change)
+}
+
 // Allows for the load being counted from somewhere else.
 pub fn PresentLoad.shift(edit self, change: F64) {
   @last_load += change

@@ -3,6 +3,7 @@ import midrange { Actuator, Meter, Tuning }
 import random
 import ./chains { between, random_chain }
 import ./manual { generator }
+import ./meter { Shape }
 import ./rig { Rig, battery, tick }
 
 // Holds a setpoint for a while.
@@ -50,4 +51,58 @@ test "on clean readings, no run of setpoints or reports makes a random chain aim
 
     expect rigs[0].reading.is_near(rigs[1].reading, 1e-6)
   }
+}
+
+test "real noise is still made up for while the setpoint moves" {
+  slow_battery = Actuator { ..battery, speed: 5.0 }
+  tuning = Tuning { response: 1s, lag: 4s }
+  var clean = Rig { ..Rig.new([slow_battery], tuning), load: 40.0 }
+  var rig = Rig { ..clean, noise_shape: each(Shape.dips, :spikes), noise: 3.0 }
+
+  // This one is told not to make up for noise.
+  var untrimmed = Rig { ..rig, chain: Rig.new([slow_battery], tuning, Meter { error: 0.0 }).chain }
+  var shift = 0.0, whole_shift = 0.0
+  for count in 0..6000 {
+    setpoint = F64((count % 200 - 100).abs()) / 50.0
+    hold(edit rig, setpoint, tick)
+    hold(edit clean, setpoint, tick)
+    hold(edit untrimmed, setpoint, tick)
+    if count < 3000 { continue }
+    shift += (rig.reading - clean.reading) / 3000.0
+    whole_shift += (untrimmed.reading - clean.reading) / 3000.0
+  }
+
+  expect shift.abs() < 0.01 and whole_shift.abs() > 0.2
+}
+
+test "a setpoint that swings is handed down by its average" {
+  (high, low, position) = each((80.0, 20.0, 250.0), (-80.0, -20.0, 150.0))
+  var rig = Rig.new([battery, generator])
+  while rig.clock < 30m {
+    hold(edit rig, high, 1s)
+    hold(edit rig, low, 1s)
+    if rig.clock >= 10m { expect rig.command(1) == position }
+  }
+}
+
+test "a smooth generator doesn't chase a setpoint's swings" {
+  var rig = Rig.new([battery, Actuator { ..generator, steps: none }])
+  for count in 0..100 {
+    rig.chain.aim_at(if count % 2 == 0 { 60.0 } else { -60.0 })
+    moves = rig.count_moves(1, 3s)
+    if count >= 10 { expect moves == 0 }
+  }
+}
+
+test "once the setpoint has stopped swinging, a load is handed down as if it never had" {
+  var rig = Rig.new([battery, generator]), twin = copy rig
+  for _ in 0..20 {
+    hold(edit rig, 25.0, 1s)
+    hold(edit rig, 0.0, 1s)
+  }
+
+  _ = rig.run(5s)
+  rig.load = 45.0
+  twin.load = 45.0
+  expect rig.time_to_move(1, 1m) == twin.time_to_move(1, 1m)
 }
