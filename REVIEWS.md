@@ -1,5 +1,7 @@
 # Reviews
 
+The four bugs below and item 9 have since been fixed. The owner has chosen to keep the other items as built.
+
 ## 2027-01-08, of commit 59382a9
 One bug was found. The cases below use the battery, the engine, the generator and the process of TICKET.md's cases, with a response of 1 s and a clean reading every 0.1 s, unless they say otherwise.
 
