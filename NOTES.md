@@ -1,7 +1,7 @@
 # Notes
 
 ## Open questions about the spec
-- **Should a report be offset if the next reading shows no sign of it?** Here it is, since the reading or the report is probably late, and the owner has kept item 3 of REVIEWS.md as built. But a load that changes by exactly as much, between the same two readings, looks the same, and so is the exception in rule 21. Not offsetting would end both that exception and item 3, and late readings would then lose the offset.
+There are none.
 
 ## Rules that must always hold
 1. No actuator is told to leave its range.
@@ -24,7 +24,7 @@
 18. The chain counts an actuator in manual as being exactly where it was last reported, even between steps. A report within a millionth of a step counts as being on that step.
 19. With clean readings and a rightly given lag, a lone overload that's briefer than ten response times is never hurried, and a lasting one is.
 20. With fine steps and no rest, effort is handed down about as quickly as with no steps. README.md gives the limits.
-21. With clean readings and a rightly given lag, a report never makes the chain take away effort that the load still needs. The open question above has the one exception.
+21. With clean readings and a rightly given lag, a report never makes the chain take away effort that the load still needs. The one exception is that a report is offset even if the next reading shows no sign of it, as when the load has changed by just as much.
 22. A change of setpoint is never taken for the meter's noise, so it doesn't make the chain aim off. README.md gives the limit.
 
 ## Other rules that a user would notice
