@@ -2,28 +2,10 @@
 import midrange { Actuator, Span, Steps }
 import random { Rng }
 import ./chains { between }
-import ./rig { Rig, battery }
+import ./equipment { battery, engine, patient, slow_generator, stepped_engine }
+import ./rig { Rig }
 
-const engine = Actuator {
-  range: Span(0.0, 400.0),
-  speed: 10.0,
-  resting_point: 100.0,
-  comfort: Span(50.0, 150.0),
-}
-
-const stepped_engine = Actuator {
-  ..engine,
-  steps: Steps { size: 50.0, rest_time: 20s, still_for: 1000s },
-}
-
-const generator = Actuator {
-  range: Span(0.0, 1000.0),
-  speed: 0.5,
-  resting_point: 200.0,
-  steps: Steps { size: 100.0, rest_time: 120s, still_for: 1000s },
-}
-
-fn plant(middle: Actuator, load: F64, slowest: Actuator = generator) -> Rig {
+fn plant(middle: Actuator, load: F64, slowest: Actuator = slow_generator) -> Rig {
   Rig { ..Rig.new([battery, middle, slowest]), load }
 }
 
@@ -112,8 +94,8 @@ fn count_turns(take rig: Rig) -> Int {
 }
 
 test "the engine gives its cover back in one go, and keeps what it would be asked for again" {
-  slow = Actuator { ..engine, handover: 600s }
-  expect count_turns(plant(slow, 415.0, Actuator { ..generator, speed: 2.0 })) == 1
+  slow = patient(engine)
+  expect count_turns(plant(slow, 415.0, Actuator { ..slow_generator, speed: 2.0 })) == 1
   expect count_turns(Rig { ..plant(engine, 600.0), noise: 12.0 }) <= 3
 }
 
@@ -140,7 +122,7 @@ test "a stepped engine only covers with steps that it can give back in time" {
     handover: 1000h,
   }
 
-  var rig = plant(strained, 240.0, Actuator { ..generator, speed: 2.0 })
+  var rig = plant(strained, 240.0, Actuator { ..slow_generator, speed: 2.0 })
   _ = rig.run(11s)
   expect rig.command(1) == 500.0 + covered and rig.command(2) == 800.0
   expect rig.run(5m).high <= 1.0
@@ -154,7 +136,7 @@ test "a step that's only taken as cover is given back, so the generator isn't as
   }
 
   var rig = plant(coarse, 173.0, Actuator {
-    ..generator,
+    ..slow_generator,
     steps: Steps { size: 200.0, rest_time: 10s, still_for: 1h },
   })
 
@@ -172,23 +154,20 @@ test "a stepped engine doesn't back off for a step that has hardly begun" {
 }
 
 test "a stepped engine with a long handover gives way before the battery runs out of room" {
-  var rig = plant(Actuator { ..stepped_engine, handover: 600s }, 380.0, Actuator {
-    ..generator,
-    speed: 2.0,
-  })
+  var rig = plant(patient(stepped_engine), 380.0, Actuator { ..slow_generator, speed: 2.0 })
 
   _ = expect_held(edit rig, 40s)
 }
 
 test "an engine that's slower than the step starts to give way in time" {
   slow = Actuator { ..each(engine, stepped_engine), speed: 1.5, start: 400.0, handover: 600s }
-  var rig = plant(slow, 60.0, Actuator { ..generator, speed: 2.0 })
+  var rig = plant(slow, 60.0, Actuator { ..slow_generator, speed: 2.0 })
   expect rig.run(4m).high <= 1.0 and rig.positions[2] == 500.0
 }
 
 test "a slow stepped engine doesn't back off while the battery is still flat out" {
   slow = Actuator { ..stepped_engine, speed: 1.5, start: 400.0, handover: 600s }
-  var rig = plant(slow, each(150.0, 200.0), Actuator { ..generator, speed: 2.0 })
+  var rig = plant(slow, each(150.0, 200.0), Actuator { ..slow_generator, speed: 2.0 })
   while rig.command(1) == 400.0 { rig.step() }
   expect rig.reading >= -1.0
 }
@@ -200,7 +179,7 @@ test "an engine that gives way leaves room for a further step that comes during 
     handover: 600s,
   }
 
-  eager = Actuator { ..generator, speed: 2.0, steps: Steps { size: 50.0, still_for: 1h } }
+  eager = Actuator { ..slow_generator, speed: 2.0, steps: Steps { size: 50.0, still_for: 1h } }
   var rig = plant(fine, 500.0, eager)
   expect rig.run(30m).high <= 1.0
 }
@@ -208,7 +187,7 @@ test "an engine that gives way leaves room for a further step that comes during 
 test "a step that comes during an engine's rest shows, but only until the engine can move" {
   long_rest = Steps { size: 50.0, rest_time: 2m, still_for: 1h }
   var rig = plant(Actuator { ..engine, steps: long_rest, handover: 600s }, 380.0, Actuator {
-    ..generator,
+    ..slow_generator,
     speed: 5.0,
   })
 
@@ -227,7 +206,7 @@ test "a wild reading or a brief drop in the load doesn't make an engine give way
   _ = rig.run(5s)
 
   // A smooth one does offset the part of the step that arrives while the battery is at its limit.
-  expect rig.command(1) >= 400.0 - 5.0 * generator.speed and rig.command(2) == 500.0
+  expect rig.command(1) >= 400.0 - 5.0 * slow_generator.speed and rig.command(2) == 500.0
 }
 
 test "an engine gives way at once to the part of a step that came during an outage" {
@@ -375,8 +354,8 @@ test "a chain of four holds its load while two steps are on their way" {
     handover: 600s,
   }
 
-  quick = Actuator { ..each(engine, stepped_engine), handover: 600s }
-  rig = Rig { ..Rig.new([battery, quick, wide, generator]), load: each(500.0, 700.0, 900.0) }
+  quick = patient(each(engine, stepped_engine))
+  rig = Rig { ..Rig.new([battery, quick, wide, slow_generator]), load: each(500.0, 700.0, 900.0) }
   errors = errors_once_held(rig)
   expect errors.low >= -1.0 and errors.high <= 1.0
 }

@@ -2,8 +2,9 @@
 import midrange { Actuator, Chain, Command, Tuning }
 import random
 import ./chains { between, random_chain, random_report }
-import ./manual { engine, generator, no_room, plant }
-import ./rig { Rig, battery }
+import ./equipment { battery, engine, generator, smooth }
+import ./manual { no_room, plant }
+import ./rig { Rig }
 
 fn shown_generator(rig: Rig) -> Command { rig.chain.output().commands[2] }
 
@@ -42,7 +43,7 @@ test "a generator that's stopped partway to a step counts as being there" {
 
 test "the others steer as they would beside a smooth generator" {
   var rig = plant(90.0)
-  var twin = Rig { ..Rig.new([battery, engine, Actuator { ..generator, steps: none }]), load: 90.0 }
+  var twin = Rig { ..Rig.new([battery, engine, smooth(generator)]), load: 90.0 }
   rig.place(2, 225.0)
   twin.place(2, 225.0)
   while rig.clock < 900s {

@@ -1,5 +1,6 @@
-import midrange { Actuator, Chain, Meter, MeterError, Span, Tuning }
-import ./rig { Rig, small, tick }
+import midrange { Actuator, Chain, Meter, MeterError, Tuning }
+import ./equipment { small }
+import ./rig { Rig, tick }
 
 test "the quickest actuator answers an error in the same update" {
   var chain = Chain.new([small], 10.0, Tuning { response: 1s })

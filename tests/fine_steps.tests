@@ -2,14 +2,12 @@
 import midrange { Actuator, Span, Steps, Tuning }
 import random
 import ./chains { between, random_chain }
-import ./manual { generator }
-import ./rig { Rig, battery }
-
-const smooth_generator = Actuator { ..generator, steps: none }
+import ./equipment { battery, generator, large_valve, small_valve, smooth }
+import ./rig { Rig }
 
 test "fine steps on the battery don't slow its handover" {
   fine = Actuator { ..battery, steps: Steps { size: each(1.0, 0.1, 0.01, 0.001) } }
-  pair = Rig.new([fine, smooth_generator])
+  pair = Rig.new([fine, smooth(generator)])
   var rig = Rig { ..pair, load: each(90.0, -90.0), interval: each(100ms, 500ms) }
   while rig.clock < 900s {
     rig.step()
@@ -19,17 +17,8 @@ test "fine steps on the battery don't slow its handover" {
 }
 
 test "nor do those on the README's small valve" {
-  small_valve = Actuator {
-    range: Span(0.0, 100.0),
-    speed: 50.0,
-    resting_point: 50.0,
-    comfort: Span(35.0, 65.0),
-    effect: 0.1,
-    steps: Steps { size: each(0.1, 100.0 / 4096.0) },
-  }
-
-  large_valve = Actuator { range: Span(0.0, 100.0), speed: 1.0, resting_point: 20.0 }
-  valves = Rig.new([small_valve, large_valve], Tuning { response: 2s })
+  fine = Actuator { ..small_valve, steps: Steps { size: each(0.1, 100.0 / 4096.0) } }
+  valves = Rig.new([fine, smooth(large_valve)], Tuning { response: 2s })
   var rig = Rig { ..valves, load: 4.5, interval: 500ms }
   while rig.clock < 900s {
     rig.step()
@@ -53,11 +42,11 @@ fn fine_and_smooth(seed: Int) -> (Rig, Rig) {
 
   fine[0].start = fine[0].range.high
   tuning = Tuning { response: 1s * rng.between(1, 4), lag: 2s * rng.below(5) }
-  smooth = Rig.new(fine.map(actuator => Actuator { ..actuator, steps: none }), tuning)
-  room = smooth.chain.output().room
+  twin = Rig.new(fine.map(actuator => smooth(actuator)), tuning)
+  room = twin.chain.output().room
   load = between(edit rng, 0.0, 0.5) * if fine[0].effect > 0.0 { room.up } else { -room.down }
   interval = 100ms * rng.between(1, 10)
-  (Rig { ..Rig.new(fine, tuning), load, interval }, Rig { ..smooth, load, interval })
+  (Rig { ..Rig.new(fine, tuning), load, interval }, Rig { ..twin, load, interval })
 }
 
 // How long the quickest takes to reach its band, to a hundredth of its range, or else 10 minutes.
@@ -70,18 +59,18 @@ fn time_to_hand_down(take rig: Rig) -> Duration {
 
 test "a random chain hands effort down about as quickly with fine steps as with none" {
   seed = each(0..500)
-  (fine, smooth) = fine_and_smooth(seed)
+  (fine, twin) = fine_and_smooth(seed)
 
   // In three of these the quickest turns or pauses near its band, and only the twin's gets in. In
   // 258 a middle one gives back a cover, while the quickest still hurries a sluggish measurement.
-  allowance = if [232, 241, 258, 281].has(seed) { 25s } else { smooth.response * 2 }
-  expect time_to_hand_down(fine) <= time_to_hand_down(smooth) * 11 / 10 + allowance
+  allowance = if [232, 241, 258, 281].has(seed) { 25s } else { twin.response * 2 }
+  expect time_to_hand_down(fine) <= time_to_hand_down(twin) * 11 / 10 + allowance
 }
 
 test "a quick handover doesn't outrun a finely stepped actuator, even one that rests" {
   steps = Steps { size: 0.001, rest_time: each(0s, 50ms, 1s) }
   fine = Actuator { ..battery, speed: 5.0, steps, start: 90.0 }
-  var rig = Rig.new([fine, Actuator { ..smooth_generator, speed: 100.0, handover: 0s }])
+  var rig = Rig.new([fine, Actuator { ..generator, steps: none, speed: 100.0, handover: 0s }])
   seen = rig.run(3m)
   expect seen.low >= -0.002 and seen.high <= 0.002 and rig.command(0) <= 30.0
 }

@@ -1,7 +1,8 @@
 // An actuator that has been in manual is given back to the chain.
 import midrange { Actuator, Span, Steps, Tuning }
-import ./manual { engine, generator, no_room, plant }
-import ./rig { Rig, battery }
+import ./equipment { battery, engine, generator, patient }
+import ./manual { no_room, plant }
+import ./rig { Rig }
 
 test "a generator that was moved by hand rests, and then undoes that" {
   var rig = plant(50.0)
@@ -132,12 +133,8 @@ test "what a spell in manual left behind is undone, though the load hasn't chang
   expect 50.0 <= rig.command(1) <= 150.0
 }
 
-const patient_engine = Actuator { ..engine, handover: 600s }
-
-const patient_generator = Actuator { ..generator, handover: 600s }
-
 test "an engine that's given back in a lasting overload helps at once, within its speed" {
-  var rig = Rig { ..Rig.new([battery, patient_engine, generator]), load: 190.0 }
+  var rig = Rig { ..Rig.new([battery, patient(engine), generator]), load: 190.0 }
   rig.place(1, 100.0)
   rig.place(2, 200.0)
   while rig.clock < 900s {
@@ -152,7 +149,7 @@ test "an engine that's given back in a lasting overload helps at once, within it
 
 // The battery alone has been short of the load for this long, and the others are in manual.
 fn overloaded(time: Duration, load: F64 = 190.0) -> Rig {
-  var rig = Rig { ..Rig.new([battery, patient_engine, patient_generator]), load }
+  var rig = Rig { ..Rig.new([battery, patient(engine), patient(generator)]), load }
   rig.place(1, 100.0)
   rig.place(2, 200.0)
   _ = rig.run(time)
@@ -196,7 +193,7 @@ test "the overload runs on while all are in manual, whichever is given back firs
 }
 
 test "an engine that's given back covers at once for a step that's on its way" {
-  var rig = Rig { ..Rig.new([battery, patient_engine, generator]), load: 300.0 }
+  var rig = Rig { ..Rig.new([battery, patient(engine), generator]), load: 300.0 }
   rig.place(1, 100.0)
   _ = rig.run(15s)
   expect rig.command(2) == 500.0
@@ -211,7 +208,7 @@ test "an engine that's given back covers at once for a step that's on its way" {
 }
 
 test "taking the engine out doesn't start the battery's overload again" {
-  var rig = Rig { ..Rig.new([battery, patient_engine, patient_generator]), load: 190.0 }
+  var rig = Rig { ..Rig.new([battery, patient(engine), patient(generator)]), load: 190.0 }
   _ = rig.run(8s)
   rig.place(1, rig.positions[1])
   expect rig.time_to_move(2, 1m) == 2.1s
@@ -220,7 +217,7 @@ test "taking the engine out doesn't start the battery's overload again" {
 test "an engine's cover is unchanged by another actuator coming and going" {
   // The spare stays put, since the generator stays in its band.
   banded = Actuator { ..generator, comfort: Span(50.0, 950.0) }
-  var rig = Rig { ..Rig.new([battery, patient_engine, banded, engine]), load: 300.0 }
+  var rig = Rig { ..Rig.new([battery, patient(engine), banded, engine]), load: 300.0 }
   rig.place(3, 100.0)
 
   var twin = copy rig

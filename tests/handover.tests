@@ -1,7 +1,8 @@
 import midrange { Actuator, Chain, Span, Tuning }
 import random
 import ./chains { random_chain }
-import ./rig { Rig, large, small }
+import ./equipment { large, small, smooth }
+import ./rig { Rig }
 
 test "the large one stays put while the small one is comfortable" {
   var rig = Rig.new([small, large])
@@ -42,7 +43,7 @@ test "a handover doesn't show in the measurement, even if the small one is the b
 // They start anywhere in their ranges, so there's effort to hand down without any load.
 test "handovers along a random smooth chain don't show in the measurement" (seed: u32) {
   var rng = random.new(seed)
-  actuators = random_chain(edit rng).map(actuator => Actuator { ..actuator, steps: none })
+  actuators = random_chain(edit rng).map(actuator => smooth(actuator))
   var rig = Rig.new(actuators, Tuning { response: 1s * rng.between(1, 4), lag: 2s * rng.below(5) })
   seen = rig.run(3m)
   expect seen.low > -1e-9 and seen.high < 1e-9

@@ -1,6 +1,7 @@
 // Real processes are noisy, late, and not quite as they were described.
 import midrange { Actuator, Span, Steps, Tuning }
-import ./rig { Rig, large, small }
+import ./equipment { large, small }
+import ./rig { Rig }
 
 fn imperfect_rig(slow: Actuator) -> Rig {
   var rig = Rig.new([small, slow], Tuning { response: 2s, lag: each(0s, 4s) })

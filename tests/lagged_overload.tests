@@ -1,15 +1,14 @@
 // With a lag, the readings go on showing an overload after it has ended.
-import midrange { Actuator, Tuning }
+import midrange { Tuning }
 import random { Rng }
 import ./chains { between, random_sign }
-import ./manual { generator }
+import ./equipment { battery, generator, patient, unhurried }
 import ./meter { Shape }
-import ./overload { effort_taken, overloaded_pair, unhurried }
-import ./rig { Rig, battery, tick }
+import ./overload { effort_taken, overloaded_pair }
+import ./rig { Rig, tick }
 
 fn plant(lag: Duration, load: F64) -> Rig {
-  spared = Actuator { ..generator, handover: 10m }
-  Rig { ..Rig.new([battery, spared], Tuning { response: 1s, lag }), load }
+  Rig { ..Rig.new([battery, patient(generator)], Tuning { response: 1s, lag }), load }
 }
 
 test "a brief overload gets no step, whatever the lag" {

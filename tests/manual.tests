@@ -2,22 +2,9 @@
 import midrange { Actuator, ManualError, Room, Span, Steps, Tuning }
 import random
 import ./chains { between, random_chain }
+import ./equipment { battery, engine, generator, smooth }
 import ./meter { Spacing }
-import ./rig { Rig, battery }
-
-pub const engine = Actuator {
-  range: Span(0.0, 400.0),
-  speed: 10.0,
-  resting_point: 100.0,
-  comfort: Span(50.0, 150.0),
-}
-
-pub const generator = Actuator {
-  range: Span(0.0, 1000.0),
-  speed: 2.0,
-  resting_point: 200.0,
-  steps: Steps { size: 50.0, rest_time: 90s, still_for: 1000s },
-}
+import ./rig { Rig }
 
 pub const no_room = Room { down: 0.0, up: 0.0 }
 
@@ -302,7 +289,7 @@ test "switching smooth actuators in the middle of a handover doesn't show in the
   seed: u32,
 ) {
   var rng = random.new(seed)
-  actuators = random_chain(edit rng).map(actuator => Actuator { ..actuator, steps: none })
+  actuators = random_chain(edit rng).map(actuator => smooth(actuator))
   var rig = Rig.new(actuators, Tuning { response: 1s * rng.between(1, 4), lag: 2s * rng.below(5) })
   for _ in 0..20 {
     index = rng.below(actuators.size)

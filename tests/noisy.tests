@@ -1,13 +1,14 @@
 // Examples of chains with a noisy meter.
-import midrange { Actuator, Meter, Span, Steps, Tuning }
+import midrange { Actuator, Meter, Span, Tuning }
 import random
+import ./equipment { battery, large_valve, small_generator, small_valve, smooth }
 import ./meter { Shape }
-import ./rig { Rig, battery, generator }
+import ./rig { Rig }
 
 const fussy_battery = Actuator { ..battery, comfort: Span(-10.0, 10.0) }
 
 fn plant(load: F64, noise_shape: Shape, noise: F64, quick: Actuator = battery) -> Rig {
-  Rig { ..Rig.new([quick, generator]), load, noise_shape, noise }
+  Rig { ..Rig.new([quick, small_generator]), load, noise_shape, noise }
 }
 
 fn expect_one_step(edit rig: Rig, position: F64) {
@@ -31,7 +32,7 @@ test "alternating noise doesn't keep the generator from taking over" {
 }
 
 test "nor does it if the meter's error is given" {
-  described = Rig.new([battery, generator], meter: Meter { error: 12.0 })
+  described = Rig.new([battery, small_generator], meter: Meter { error: 12.0 })
   var rig = Rig { ..described, load: 40.0, noise_shape: :alternating, noise: 12.0 }
   expect rig.time_to_move(1, 600s) == 90s and rig.command(1) == 150.0
   expect rig.count_moves(1, 510s) == 0
@@ -54,7 +55,7 @@ test "noise doesn't keep the generator from stepping back once the load has fall
 }
 
 test "a step for a passing load is undone, though noise hid how large that load was" {
-  eager = Actuator { ..generator, handover: 0s }
+  eager = Actuator { ..small_generator, handover: 0s }
   var rig = Rig { ..Rig.new([fussy_battery, eager]), load: 15.0, noise_shape: :normal, noise: 8.0 }
   rig.rng = random.new(each(1..=5))
   expect rig.count_moves(1, 2m) == 0
@@ -90,14 +91,14 @@ test "noise doesn't rattle the generator under a load halfway between two steps"
 }
 
 test "noise doesn't rattle a generator that takes over at once" {
-  eager = Actuator { ..generator, handover: 0s }
+  eager = Actuator { ..small_generator, handover: 0s }
   var rig = Rig { ..Rig.new([fussy_battery, eager]), load: 25.0, noise_shape: :normal, noise: 12.0 }
   rig.rng = random.new(each(1..=5))
   expect rig.count_moves(1, 1h) <= 1
 }
 
 test "noise doesn't send a smooth generator back and forth, even if the battery has no band" {
-  pair = Rig.new([Actuator { ..battery, comfort: none }, Actuator { ..generator, steps: none }])
+  pair = Rig.new([Actuator { ..battery, comfort: none }, smooth(small_generator)])
   var rig = Rig { ..pair, load: 40.0, noise_shape: :normal, noise: 8.0 }
   _ = rig.run(10m)
   for _ in 0..6000 {
@@ -108,21 +109,6 @@ test "noise doesn't send a smooth generator back and forth, even if the battery 
 }
 
 test "noise doesn't keep the README's large valve from taking over" {
-  small_valve = Actuator {
-    range: Span(0.0, 100.0),
-    speed: 50.0,
-    resting_point: 50.0,
-    comfort: Span(35.0, 65.0),
-    effect: 0.1,
-  }
-
-  large_valve = Actuator {
-    range: Span(0.0, 100.0),
-    speed: 1.0,
-    resting_point: 20.0,
-    steps: Steps { size: 2.0, rest_time: 10s },
-  }
-
   valves = Rig.new([small_valve, large_valve], Tuning { response: 2s })
   var rig = Rig {
     ..valves,

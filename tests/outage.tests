@@ -2,13 +2,14 @@
 import midrange { Actuator, Meter, Span, Steps, Tuning }
 import random { Rng }
 import ./chains { between, random_actuator, random_chain }
+import ./equipment { battery, small_generator, smooth }
 import ./meter { Spacing }
-import ./rig { Rig, battery, generator, tick }
+import ./rig { Rig, tick }
 
 const strained_battery = Actuator { ..battery, start: 90.0 }
 
 test "a handover that's due after an outage doesn't show in the measurement" {
-  slow = each(generator, Actuator { ..generator, steps: none })
+  slow = each(small_generator, smooth(small_generator))
   var rig = Rig.new([strained_battery, slow])
   _ = rig.run(1s)
   rig.lose_meter(2m)
@@ -19,13 +20,13 @@ test "a handover that's due after an outage doesn't show in the measurement" {
 
 // The chain can't know yet how often readings will come.
 test "if the first reading is late, no more than a response time's handover shows" {
-  var rig = Rig.new([strained_battery, Actuator { ..generator, steps: none }])
+  var rig = Rig.new([strained_battery, smooth(small_generator)])
   rig.lose_meter(2m)
-  expect rig.run(5m).low > -generator.speed * rig.response.float_seconds()
+  expect rig.run(5m).low > -small_generator.speed * rig.response.float_seconds()
 }
 
 test "a step that went on through an outage is made up for just once" {
-  var rig = Rig.new([strained_battery, generator])
+  var rig = Rig.new([strained_battery, small_generator])
   expect rig.time_to_move(1, 5m) is not none
   rig.lose_meter(20s)
   expect rig.reading.is_near(40.0, 0.5)
@@ -41,7 +42,7 @@ test "a load that came during an outage is met without overshoot" {
 }
 
 test "outages with one reading between them don't show, if the longest normal gap is given" {
-  slow = each(generator, Actuator { ..generator, steps: none })
+  slow = each(small_generator, smooth(small_generator))
   var rig = Rig { ..Rig.new([battery, slow], meter: Meter { longest_gap: 100ms }), load: 90.0 }
   _ = rig.run(8s)
   for _ in 0..each(2, 5) {
@@ -59,7 +60,7 @@ test "outages with one reading between them don't show, if the longest normal ga
 }
 
 test "an outage still counts in full toward a rest, and for how far a step has got" {
-  var rig = Rig.new([strained_battery, generator], meter: Meter { longest_gap: tick })
+  var rig = Rig.new([strained_battery, small_generator], meter: Meter { longest_gap: tick })
   _ = rig.run(30s)
   rig.lose_meter(50s)
   expect rig.time_to_move(1, 1m) == 10s
@@ -82,7 +83,7 @@ fn run_with_outages(edit rig: Rig, edit rng: Rng) -> Span {
 
 test "no outage makes handovers along a random smooth chain show in the measurement" (seed: u32) {
   var rng = random.new(seed)
-  actuators = random_chain(edit rng).map(actuator => Actuator { ..actuator, steps: none })
+  actuators = random_chain(edit rng).map(actuator => smooth(actuator))
   var rig = Rig.new(actuators, Tuning { response: 1s * rng.between(1, 4), lag: 2s * rng.below(5) })
   seen = run_with_outages(edit rig, edit rng)
 
@@ -94,7 +95,7 @@ test "no outage makes handovers along a random smooth chain show in the measurem
 test "no outage makes a random step up leave the measurement low" (seed: u32) {
   var rng = random.new(seed)
   slow = Actuator {
-    ..generator,
+    ..small_generator,
     resting_point: 0.0,
     speed: between(edit rng, 0.1, 10.0),
     steps: Steps { size: 400.0 / F64(rng.between(8, 80)), rest_time: 1s * rng.below(20) },
@@ -132,7 +133,7 @@ fn run_with_failing_link(edit rig: Rig, edit rng: Rng) -> Span {
 
 test "given the gap, no run of outages makes a random smooth chain's handovers show" (seed: u32) {
   var rng = random.new(seed)
-  actuators = random_chain(edit rng).map(actuator => Actuator { ..actuator, steps: none })
+  actuators = random_chain(edit rng).map(actuator => smooth(actuator))
   tuning = Tuning { response: 1s * rng.between(1, 4), lag: 2s * rng.below(5) }
   var rig = Rig.new(actuators, tuning, Meter { longest_gap: tick })
   seen = run_with_failing_link(edit rig, edit rng)

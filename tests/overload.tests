@@ -2,21 +2,19 @@
 import midrange { Actuator, Meter, Span, Steps, Tuning }
 import random { Rng }
 import ./chains { between, random_actuator, random_chain }
+import ./equipment { battery, patient, small_generator, smooth, unhurried }
 import ./meter { Shape }
-import ./rig { Rig, battery, generator, tick }
-
-const smooth_generator = Actuator { ..generator, steps: none, handover: 600s }
+import ./rig { Rig, tick }
 
 const rested_generator = Actuator {
-  ..generator,
+  ..small_generator,
   steps: Steps { size: 50.0, rest_time: 90s, still_for: 90s },
-  handover: 600s,
 }
 
 fn plant(slow: Actuator, load: F64) -> Rig { Rig { ..Rig.new([battery, slow]), load } }
 
 test "a smooth generator hurries to end an overload, and takes the rest at its usual pace" {
-  var rig = plant(smooth_generator, 190.0)
+  var rig = plant(patient(smooth(small_generator)), 190.0)
   expect rig.run(60s).high <= 1.0 and rig.reading >= -1.0
   for _ in 0..100 {
     seen = rig.run(20s)
@@ -26,7 +24,7 @@ test "a smooth generator hurries to end an overload, and takes the rest at its u
 }
 
 test "a stepped generator takes the steps that end an overload after ten response times" {
-  var rig = plant(rested_generator, 190.0)
+  var rig = plant(patient(rested_generator), 190.0)
   expect rig.time_to_move(1, 13s) is some(time) and time >= 10s
   expect rig.command(1) == 200.0
   _ = rig.run(63s - rig.clock)
@@ -35,27 +33,22 @@ test "a stepped generator takes the steps that end an overload after ten respons
 }
 
 test "an overload waits for a rest to end, and no longer" {
-  var rig = plant(Actuator { ..generator, handover: 600s }, 190.0)
+  var rig = plant(patient(small_generator), 190.0)
   expect rig.time_to_move(1, 5m) == 90s and rig.command(1) >= 200.0
 }
 
 test "a brief overload gets no step" {
-  var rig = plant(rested_generator, 190.0)
+  var rig = plant(patient(rested_generator), 190.0)
   expect rig.count_moves(1, 5s) == 0
   rig.load = 0.0
   expect rig.count_moves(1, 30m) == 0
 }
 
 test "a load that the battery can hold is handed over at the usual pace" {
-  var rig = plant(smooth_generator, 90.0)
+  var rig = plant(patient(smooth(small_generator)), 90.0)
   _ = rig.run(80s)
   expect 111.0 <= rig.command(1) <= 112.0
 }
-
-// With this handover, only an overload moves an actuator.
-const ages = 100_000_000h
-
-pub fn unhurried(actuator: Actuator) -> Actuator { Actuator { ..actuator, handover: ages } }
 
 test "no handover keeps a random chain from meeting a load that's within its reach" (seed: u32) {
   var rng = random.new(seed)
@@ -163,7 +156,7 @@ test "noise doesn't make an overload of a load that can be held, or hide a real 
 }
 
 test "under noise, a smooth generator takes all of the missing part" {
-  slow = unhurried(smooth_generator)
+  slow = unhurried(smooth(small_generator))
   var rig = Rig { ..plant(slow, 190.0), noise_shape: each(Shape.all), noise: 12.0 }
   _ = rig.run(1m)
   expect rig.command(1).is_near(190.0, 2.0)
@@ -171,7 +164,7 @@ test "under noise, a smooth generator takes all of the missing part" {
 
 // The pulses come first, and turn the generator down.
 test "pulses don't hide an overload beneath them, if the meter's error is given" {
-  slow = Actuator { ..smooth_generator, handover: 1h }
+  slow = Actuator { ..small_generator, steps: none, handover: 1h }
   var rig = Rig.new([battery, slow], meter: Meter { error: 0.0 })
   for base_load in [-90.0, 120.0] {
     for _ in 0..6 {
@@ -186,7 +179,7 @@ test "pulses don't hide an overload beneath them, if the meter's error is given"
 }
 
 test "an overload that's only left in the average doesn't push the battery further the other way" {
-  var rig = plant(unhurried(smooth_generator), 0.0)
+  var rig = plant(unhurried(smooth(small_generator)), 0.0)
   for _ in 0..6 {
     rig.load = 0.0
     _ = rig.run(2s)
@@ -230,17 +223,17 @@ test "an outage counts toward the ten response times as one usual gap" {
   expect rig.time_to_move(1, 1m) == 5s
 }
 
-const middle = Actuator { ..battery, speed: 10.0, handover: ages }
+const middle = unhurried(Actuator { ..battery, speed: 10.0 })
 
 test "the last of three hurries as soon as the middle one is outside its band" {
-  var rig = Rig { ..Rig.new([battery, middle, unhurried(smooth_generator)]), load: 220.0 }
+  var rig = Rig { ..Rig.new([battery, middle, unhurried(smooth(small_generator))]), load: 220.0 }
   _ = rig.run(24s)
   expect rig.command(1) == 100.0 and rig.command(2).is_near(120.0, 1e-3)
 }
 
 test "it doesn't wait for a middle one that's still outside its band on the other side" {
   late = Actuator { ..middle, speed: 1.0, start: -100.0 }
-  var rig = Rig { ..Rig.new([battery, late, unhurried(smooth_generator)]), load: 320.0 }
+  var rig = Rig { ..Rig.new([battery, late, unhurried(smooth(small_generator))]), load: 320.0 }
   _ = rig.run(21s)
   expect rig.command(1) < -30.0 and rig.command(2).is_near(120.0, 1e-3)
 }
@@ -249,7 +242,7 @@ test "a step that's on its way isn't an overload yet, for the middle one to offs
   steps = Steps { size: 50.0, still_for: 1h }
   strained = Actuator { ..middle, range: Span(-400.0, 400.0), speed: 50.0, steps, start: 400.0 }
   coarse = Actuator {
-    ..generator,
+    ..small_generator,
     resting_point: 0.0,
     steps: Steps { ..steps, size: 400.0 },
     handover: 0s,

@@ -2,12 +2,13 @@
 import midrange { Actuator, Meter, Tuning }
 import random
 import ./chains { between }
+import ./equipment { battery, small_generator }
 import ./meter { Shape }
-import ./rig { Rig, battery, generator, tick }
+import ./rig { Rig, tick }
 
 test "a welder's pulses leave no more of an offset than the meter's stated error" {
   error = each(0.0, 2.0)
-  var rig = Rig.new([battery, generator], meter: Meter { error })
+  var rig = Rig.new([battery, small_generator], meter: Meter { error })
   for pulse in 1..=12 {
     expect rig.reading.abs() <= error + 1.0
     rig.load = 300.0
@@ -49,7 +50,7 @@ test "real noise is still made up for, if it's within the stated error" {
 }
 
 test "pulses are handed down by their average, whatever the stated error" {
-  var rig = Rig.new([battery, generator], meter: Meter { error: each(0.0, 2.0) })
+  var rig = Rig.new([battery, small_generator], meter: Meter { error: each(0.0, 2.0) })
   for _ in 0..300 {
     rig.load = 80.0
     _ = rig.run(1s)

@@ -1,38 +1,9 @@
 // A simulated process for the tests to steer. It uses only what the package's users can.
-import midrange { Actuator, Chain, Meter, Span, Steps, Tuning }
+import midrange { Actuator, Chain, Meter, Span, Tuning }
 import random { Rng }
 import ./meter { Shape, Spacing }
 
 pub const tick = 100ms
-
-pub const small = Actuator {
-  range: Span(0.0, 100.0),
-  speed: 200.0,
-  resting_point: 50.0,
-  comfort: Span(40.0, 60.0),
-}
-
-pub const large = Actuator {
-  range: Span(0.0, 100.0),
-  speed: 1.0,
-  resting_point: 50.0,
-  effect: 10.0,
-}
-
-pub const battery = Actuator {
-  range: Span(-100.0, 100.0),
-  speed: 200.0,
-  resting_point: 0.0,
-  comfort: Span(-30.0, 30.0),
-}
-
-pub const generator = Actuator {
-  range: Span(0.0, 400.0),
-  speed: 2.0,
-  resting_point: 100.0,
-  steps: Steps { size: 50.0, rest_time: 90s },
-  handover: 30s,
-}
 
 // The measurement follows the actuators' effort, minus the load.
 pub data Rig {

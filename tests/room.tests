@@ -1,5 +1,6 @@
 import midrange { Actuator, Room, Steps }
-import ./rig { Rig, large, small }
+import ./equipment { large, small }
+import ./rig { Rig }
 
 test "an actuator's room is in its own unit, and the chain's is in the measurement's" {
   cooler = Actuator { ..large, start: 20.0, effect: -10.0 }

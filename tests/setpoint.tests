@@ -2,9 +2,9 @@
 import midrange { Actuator, Meter, Tuning }
 import random
 import ./chains { between, random_chain }
-import ./manual { generator }
+import ./equipment { battery, generator, smooth }
 import ./meter { Shape }
-import ./rig { Rig, battery, tick }
+import ./rig { Rig, tick }
 
 // Holds a setpoint for a while.
 fn hold(edit rig: Rig, setpoint: F64, time: Duration) {
@@ -13,7 +13,7 @@ fn hold(edit rig: Rig, setpoint: F64, time: Duration) {
 }
 
 test "a setpoint that has pulsed leaves no offset" {
-  var rig = Rig.new([battery, Actuator { ..generator, steps: none }])
+  var rig = Rig.new([battery, smooth(generator)])
   peak = each(300.0, -300.0)
   for _ in 0..30 {
     hold(edit rig, peak, 1s)
@@ -86,7 +86,7 @@ test "a setpoint that swings is handed down by its average" {
 }
 
 test "a smooth generator doesn't chase a setpoint's swings" {
-  var rig = Rig.new([battery, Actuator { ..generator, steps: none }])
+  var rig = Rig.new([battery, smooth(generator)])
   for count in 0..100 {
     rig.chain.aim_at(if count % 2 == 0 { 60.0 } else { -60.0 })
     moves = rig.count_moves(1, 3s)

@@ -2,11 +2,12 @@
 import midrange { Actuator, Span, Tuning }
 import random { Rng }
 import ./chains { between, random_actuator, random_sign }
-import ./manual { engine, generator }
+import ./equipment { battery, engine, generator }
 import ./meter { Shape, Spacing }
-import ./rig { Rig, battery, tick }
+import ./rig { Rig, tick }
 
-fn stepped_engine(top: F64) -> Actuator {
+// It has the generator's steps and its long rest.
+fn resting_engine(top: F64) -> Actuator {
   Actuator { ..engine, range: Span(0.0, top), steps: generator.steps }
 }
 
@@ -21,8 +22,8 @@ fn plant(automatic: [Actuator], lag: Duration, load: F64, direction: F64 = 1.0) 
 test "an actuator stays flat out if a report makes up only part of a large shortfall" {
   direction = each(1.0, -1.0)
   (quickest, lag, load, time) = each(
-    (stepped_engine(200.0), 0s, 800.0, 300s),
-    (stepped_engine(200.0), 2s, 800.0, 300s),
+    (resting_engine(200.0), 0s, 800.0, 300s),
+    (resting_engine(200.0), 2s, 800.0, 300s),
     (battery, 1s, 700.0, 100s),
   )
 
@@ -38,7 +39,7 @@ test "an actuator stays flat out if a report makes up only part of a large short
 }
 
 test "it backs off by just what's over, if a report makes up more than a large shortfall" {
-  var rig = plant([stepped_engine(200.0)], 0s, 800.0, each(1.0, -1.0))
+  var rig = plant([resting_engine(200.0)], 0s, 800.0, each(1.0, -1.0))
   _ = rig.run(300s)
   rig.place(1, 950.0)
   while rig.clock < 900s {
@@ -50,7 +51,7 @@ test "it backs off by just what's over, if a report makes up more than a large s
 
 test "a report that helps with a load that hardly shows yet gets no step the wrong way" {
   (lag, load, position) = each((20s, 500.0, 650.0), (60s, 300.0, 450.0))
-  var rig = plant([battery, stepped_engine(400.0)], lag, load, each(1.0, -1.0))
+  var rig = plant([battery, resting_engine(400.0)], lag, load, each(1.0, -1.0))
   while rig.clock < 900s {
     if rig.clock == 5s { rig.place(2, position) }
     rig.step()
@@ -114,7 +115,7 @@ test "no report takes away effort that the load still needs" {
 }
 
 test "an offset goes no further once a load has come that needs the reported effort" {
-  var rig = plant([battery, stepped_engine(400.0)], each(5s, 20s, 60s), 0.0)
+  var rig = plant([battery, resting_engine(400.0)], each(5s, 20s, 60s), 0.0)
   rig.place(2, 650.0)
   _ = rig.run(tick * each(1, 3, 10))
 
@@ -152,7 +153,7 @@ test "a move that a late reading doesn't show yet is still offset at once, beyon
 }
 
 test "under noise, a report still goes toward a shortfall that the readings show" {
-  clean = plant([stepped_engine(200.0)], each(0s, 500ms, 2s, 20s), each(250.0, 800.0))
+  clean = plant([resting_engine(200.0)], each(0s, 500ms, 2s, 20s), each(250.0, 800.0))
   var rig = Rig { ..clean, noise_shape: each(Shape.all), noise: 12.0 }
   _ = rig.run(5m)
   rig.place(1, rig.load + 50.0)

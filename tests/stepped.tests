@@ -1,23 +1,14 @@
 import midrange { Actuator, Span, Steps, Tuning }
 import random
 import ./chains { between, random_actuator }
-import ./rig { Rig, large, small }
-
-fn generator(size: F64, rest_time: Duration = 1m) -> Actuator {
-  Actuator {
-    range: Span(0.0, 10.0 * size),
-    speed: 5.0,
-    resting_point: 5.0 * size,
-    steps: Steps { size, rest_time, still_for: 1h },
-    handover: 20s,
-  }
-}
+import ./equipment { bank, large, small }
+import ./rig { Rig }
 
 fn step_of(rig: Rig, index: Int) -> Int? { rig.chain.output().commands[index].step }
 
 test "a lasting load is handed over in a step, and the measurement doesn't show it" {
   effect = each(1.0, -1.0)
-  var rig = Rig.new([small, Actuator { ..generator(30.0), effect }])
+  var rig = Rig.new([small, Actuator { ..bank(30.0), effect }])
   rig.load = 25.0 * effect
   _ = rig.run(20s)
   expect step_of(rig, 0) is none and step_of(rig, 1) == 5
@@ -28,7 +19,7 @@ test "a lasting load is handed over in a step, and the measurement doesn't show 
 }
 
 test "brief loads don't add up to a step" {
-  var rig = Rig.new([small, generator(30.0)])
+  var rig = Rig.new([small, bank(30.0)])
   for _ in 0..20 {
     rig.load = 40.0
     expect rig.count_moves(1, 8s) == 0
@@ -38,28 +29,28 @@ test "brief loads don't add up to a step" {
 }
 
 test "an actuator with a long rest takes all the steps that it needs at once" {
-  var rig = Rig.new([small, generator(30.0, 10m)])
+  var rig = Rig.new([small, bank(30.0, 10m)])
   rig.load = 120.0
   expect rig.count_moves(1, 2m) == 1
   expect step_of(rig, 1) == 9 and rig.reading.is_near(0.0, 1e-6)
 }
 
 test "fine steps with no rest are handed over as gradually as smooth motion" {
-  fine = Actuator { ..generator(0.5, 0s), range: Span(0.0, 100.0) }
+  fine = Actuator { ..bank(0.5, 0s), range: Span(0.0, 100.0) }
   var rig = Rig.new([Actuator { ..small, start: 90.0 }, fine])
   _ = rig.run(20s)
   expect rig.command(0).is_near(50.0 + 40.0 / 2.718, 0.5)
 }
 
 test "a load halfway between two steps doesn't cause hunting" {
-  var rig = Rig.new([small, generator(60.0, 5s)])
+  var rig = Rig.new([small, bank(60.0, 5s)])
   rig.load = each(29.0, 30.0, 31.0)
   expect rig.count_moves(1, 10m) == 0
 }
 
 test "a step is taken to hold the measurement, even if it leaves the quick one less comfortable" {
   low = Actuator { ..small, resting_point: 10.0, comfort: Span(5.0, 15.0) }
-  var rig = Rig.new([low, generator(90.0)])
+  var rig = Rig.new([low, bank(90.0)])
   rig.load = -15.0
   expect rig.count_moves(1, 20m) == 1
   expect rig.command(0).is_near(85.0, 1e-6) and rig.reading.is_near(0.0, 1e-6)
@@ -67,7 +58,7 @@ test "a step is taken to hold the measurement, even if it leaves the quick one l
 
 test "a load in a gap between steps gets the closest effort that can be held" {
   (load, step, reading) = each((70.0, 5, -20.0), (130.0, 6, 20.0))
-  var rig = Rig.new([small, generator(200.0)])
+  var rig = Rig.new([small, bank(200.0)])
   rig.load = load
   expect rig.count_moves(1, 20m) == step - 5
   expect rig.reading.is_near(reading, 1e-6)
@@ -75,7 +66,7 @@ test "a load in a gap between steps gets the closest effort that can be held" {
 
 test "the middle one helps to offset a step that's too large for the quickest" {
   middle = Actuator { ..small, speed: 5.0, effect: 4.0, start: 90.0, handover: 10m }
-  var rig = Rig.new([small, middle, generator(160.0)])
+  var rig = Rig.new([small, middle, bank(160.0)])
   seen = rig.run(5m)
   expect step_of(rig, 2) == 6
   expect seen.low > -1e-6 and seen.high < 1e-6

@@ -2,12 +2,13 @@
 import midrange { Actuator, Span, Steps, Tuning }
 import random { Rng }
 import ./chains { between, random_chain }
-import ./rig { Rig, battery, generator }
+import ./equipment { battery, small_generator, smooth }
+import ./rig { Rig }
 
 const largest_code = 32767.0
 
 test "a moment of wild readings doesn't send the generator to the end of its range" {
-  var rig = Rig.new([battery, generator])
+  var rig = Rig.new([battery, small_generator])
   _ = rig.run(2m)
   rig.load = 31.0
   _ = rig.run(10s)
@@ -16,7 +17,7 @@ test "a moment of wild readings doesn't send the generator to the end of its ran
 }
 
 test "a few wild readings don't hold the measurement off once they've stopped" {
-  var rig = Rig.new([battery, Actuator { ..generator, steps: none }])
+  var rig = Rig.new([battery, smooth(small_generator)])
   for _ in 0..3 {
     _ = rig.run(1s)
     rig.misread(largest_code)
@@ -75,7 +76,12 @@ test "however wild a reading is, it does no more than one that no actuator could
 // Readings that swing are averaged as noise, so these may shift the measurement their own way.
 test "wild readings never push the measurement the opposite way to their average" (seed: u32) {
   var rng = random.new(seed)
-  slow = Actuator { ..generator, range: Span(0.0, between(edit rng, 400.0, 40_000.0)), steps: none }
+  slow = Actuator {
+    ..small_generator,
+    range: Span(0.0, between(edit rng, 400.0, 40_000.0)),
+    steps: none,
+  }
+
   var rig = Rig.new([battery, slow])
   error = wild_error(edit rng)
   for _ in 0..rng.between(1, 10) {
