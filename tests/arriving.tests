@@ -3,11 +3,9 @@ import midrange { Actuator, Span, Steps }
 import random { Rng }
 import ./chains { between }
 import ./equipment { battery, engine, patient, slow_generator, stepped_engine }
-import ./rig { Rig }
+import ./rig { Rig, plant }
 
-fn plant(middle: Actuator, load: F64, slowest: Actuator = slow_generator) -> Rig {
-  Rig { ..Rig.new([battery, middle, slowest]), load }
-}
+const brisk_generator = Actuator { ..slow_generator, speed: 2.0 }
 
 // Runs until the clock shows 30 minutes, and returns the generator's moves. From `held_from` on,
 // the measurement has to be within `error` of its setpoint. The generator never turns back, and
@@ -30,15 +28,15 @@ fn expect_held(edit rig: Rig, held_from: Duration, error: F64 = 1.0) -> List<F64
 }
 
 test "the engine covers for the generator's step, which gets no extra one" {
-  var rig = plant(engine, 300.0), twin = copy rig
+  var rig = plant([battery, engine, slow_generator], 300.0), twin = copy rig
   expect expect_held(edit rig, 25s) == [500.0]
   expect twin.run(25s).high <= 1.0
 }
 
 test "it does the same with every effect and the load reversed" {
-  var rig = plant(engine, 300.0)
+  var rig = plant([battery, engine, slow_generator], 300.0)
   reversed = rig.actuators.map(actuator => Actuator { ..actuator, effect: -1.0 })
-  var twin = Rig { ..Rig.new(reversed), load: -300.0 }
+  var twin = plant(reversed, -300.0)
   while rig.clock < 30m {
     rig.step()
     twin.step()
@@ -47,21 +45,27 @@ test "it does the same with every effect and the load reversed" {
 }
 
 test "the engine covers as far as its range goes" {
-  var rig = plant(engine, 450.0)
+  var rig = plant([battery, engine, slow_generator], 450.0)
   _ = rig.run(40s)
   expect rig.command(1) == 400.0
   _ = expect_held(edit rig, 115s)
 }
 
 test "the engine covers for a load that rises while the step is on its way" {
-  var rig = plant(engine, 200.0)
+  var rig = plant([battery, engine, slow_generator], 200.0)
   _ = rig.run(100s)
   rig.load = 350.0
   _ = expect_held(edit rig, 130s)
 }
 
 test "the engine covers under noise, and then stops" {
-  var rig = Rig { ..plant(engine, 300.0), noise: 12.0, noise_shape: :alternating }, twin = copy rig
+  var rig = Rig {
+    ..plant([battery, engine, slow_generator], 300.0),
+    noise: 12.0,
+    noise_shape: :alternating,
+  }
+
+  var twin = copy rig
   _ = expect_held(edit rig, 60s, error: 12.0)
   _ = twin.run(20m)
   expect twin.command(1) == rig.command(1) and twin.command(2) == rig.command(2)
@@ -69,7 +73,8 @@ test "the engine covers under noise, and then stops" {
 }
 
 test "the engine only covers once the overload has lasted ten response times" {
-  var rig = plant(Actuator { ..each(engine, stepped_engine), handover: 1000h }, 300.0)
+  spared = Actuator { ..each(engine, stepped_engine), handover: 1000h }
+  var rig = plant([battery, spared, slow_generator], 300.0)
   _ = rig.run(100s)
   before = rig.command(1)
   rig.load = 350.0
@@ -94,13 +99,13 @@ fn count_turns(take rig: Rig) -> Int {
 }
 
 test "the engine gives its cover back in one go, and keeps what it would be asked for again" {
-  slow = patient(engine)
-  expect count_turns(plant(slow, 415.0, Actuator { ..slow_generator, speed: 2.0 })) == 1
-  expect count_turns(Rig { ..plant(engine, 600.0), noise: 12.0 }) <= 3
+  expect count_turns(plant([battery, patient(engine), brisk_generator], 415.0)) == 1
+  expect count_turns(Rig { ..plant([battery, engine, slow_generator], 600.0), noise: 12.0 }) <= 3
 }
 
 test "a dip in the load isn't taken for the step arriving" {
-  var rig = plant(Actuator { ..engine, handover: 1000h }, 300.0)
+  spared = Actuator { ..engine, handover: 1000h }
+  var rig = plant([battery, spared, slow_generator], 300.0)
   _ = rig.run(1m)
   rig.load = 200.0
   _ = rig.run(8s)
@@ -122,7 +127,7 @@ test "a stepped engine only covers with steps that it can give back in time" {
     handover: 1000h,
   }
 
-  var rig = plant(strained, 240.0, Actuator { ..slow_generator, speed: 2.0 })
+  var rig = plant([battery, strained, brisk_generator], 240.0)
   _ = rig.run(11s)
   expect rig.command(1) == 500.0 + covered and rig.command(2) == 800.0
   expect rig.run(5m).high <= 1.0
@@ -135,11 +140,8 @@ test "a step that's only taken as cover is given back, so the generator isn't as
     handover: 600s,
   }
 
-  var rig = plant(coarse, 173.0, Actuator {
-    ..slow_generator,
-    steps: Steps { size: 200.0, rest_time: 10s, still_for: 1h },
-  })
-
+  steps = Steps { size: 200.0, rest_time: 10s, still_for: 1h }
+  var rig = plant([battery, coarse, Actuator { ..slow_generator, steps }], 173.0)
   _ = rig.run(139s)
   rig.load = 347.0
   _ = rig.run(25s)
@@ -149,25 +151,25 @@ test "a step that's only taken as cover is given back, so the generator isn't as
 }
 
 test "a stepped engine doesn't back off for a step that has hardly begun" {
-  var rig = plant(stepped_engine, 300.0)
+  var rig = plant([battery, stepped_engine, slow_generator], 300.0)
   expect expect_held(edit rig, 25s) == [500.0]
 }
 
 test "a stepped engine with a long handover gives way before the battery runs out of room" {
-  var rig = plant(patient(stepped_engine), 380.0, Actuator { ..slow_generator, speed: 2.0 })
+  var rig = plant([battery, patient(stepped_engine), brisk_generator], 380.0)
 
   _ = expect_held(edit rig, 40s)
 }
 
 test "an engine that's slower than the step starts to give way in time" {
   slow = Actuator { ..each(engine, stepped_engine), speed: 1.5, start: 400.0, handover: 600s }
-  var rig = plant(slow, 60.0, Actuator { ..slow_generator, speed: 2.0 })
+  var rig = plant([battery, slow, brisk_generator], 60.0)
   expect rig.run(4m).high <= 1.0 and rig.positions[2] == 500.0
 }
 
 test "a slow stepped engine doesn't back off while the battery is still flat out" {
   slow = Actuator { ..stepped_engine, speed: 1.5, start: 400.0, handover: 600s }
-  var rig = plant(slow, each(150.0, 200.0), Actuator { ..slow_generator, speed: 2.0 })
+  var rig = plant([battery, slow, brisk_generator], each(150.0, 200.0))
   while rig.command(1) == 400.0 { rig.step() }
   expect rig.reading >= -1.0
 }
@@ -180,17 +182,14 @@ test "an engine that gives way leaves room for a further step that comes during 
   }
 
   eager = Actuator { ..slow_generator, speed: 2.0, steps: Steps { size: 50.0, still_for: 1h } }
-  var rig = plant(fine, 500.0, eager)
+  var rig = plant([battery, fine, eager], 500.0)
   expect rig.run(30m).high <= 1.0
 }
 
 test "a step that comes during an engine's rest shows, but only until the engine can move" {
   long_rest = Steps { size: 50.0, rest_time: 2m, still_for: 1h }
-  var rig = plant(Actuator { ..engine, steps: long_rest, handover: 600s }, 380.0, Actuator {
-    ..slow_generator,
-    speed: 5.0,
-  })
-
+  resting = Actuator { ..engine, steps: long_rest, handover: 600s }
+  var rig = plant([battery, resting, Actuator { ..slow_generator, speed: 5.0 }], 380.0)
   expect rig.time_to_move(1, 1m) is not none
   expect rig.time_to_move(1, 5m) == 30s + 2m and rig.reading > 100.0
   _ = rig.run(20s)
@@ -198,7 +197,8 @@ test "a step that comes during an engine's rest shows, but only until the engine
 }
 
 test "a wild reading or a brief drop in the load doesn't make an engine give way" {
-  var rig = plant(Actuator { ..each(engine, stepped_engine), start: 400.0, handover: 1000h }, 60.0)
+  spared = Actuator { ..each(engine, stepped_engine), start: 400.0, handover: 1000h }
+  var rig = plant([battery, spared, slow_generator], 60.0)
   _ = rig.run(30s)
   rig.misread(32767.0)
   _ = rig.run(20s)
@@ -210,7 +210,8 @@ test "a wild reading or a brief drop in the load doesn't make an engine give way
 }
 
 test "an engine gives way at once to the part of a step that came during an outage" {
-  var rig = plant(Actuator { ..each(engine, stepped_engine), start: 400.0, handover: 1000h }, 60.0)
+  spared = Actuator { ..each(engine, stepped_engine), start: 400.0, handover: 1000h }
+  var rig = plant([battery, spared, slow_generator], 60.0)
   _ = rig.run(1m)
   rig.lose_meter(330s)
   expect rig.reading > 30.0
@@ -219,7 +220,7 @@ test "an engine gives way at once to the part of a step that came during an outa
 }
 
 test "a load that's no overload is handed down the chain at the usual pace" {
-  var rig = plant(engine, 90.0), twin = copy rig
+  var rig = plant([battery, engine, slow_generator], 90.0), twin = copy rig
   expect expect_held(edit rig, 5s) == [300.0]
   expect twin.time_to_move(2, 1m) == 25.5s
   while twin.clock < 30m {
@@ -262,7 +263,7 @@ fn random_engine(edit rng: Rng, speed: F64, is_stepped: Bool) -> Actuator {
 // The battery, some engines with this handover, and a slow generator. The load goes either way,
 // and is too much for the battery alone. Each engine is slower than the last, and only one has
 // steps, since one that's resting couldn't keep up with another's.
-fn random_plant(edit rng: Rng, engines: Int, handover: Duration?) -> Rig {
+fn random_station(edit rng: Rng, engines: Int, handover: Duration?) -> Rig {
   var actuators: List<Actuator> = [battery]
   var speed = between(edit rng, 16.0, 20.0)
   stepped = rng.below(engines + 1)
@@ -299,7 +300,7 @@ fn errors_once_held(take rig: Rig) -> Span {
 test "a random plant that has met its load never falls short of it again" (seed: u32) {
   var rng = random.new(seed)
   engines = rng.between(1, 3)
-  expect errors_once_held(random_plant(edit rng, engines, none)).low >= -1.0
+  expect errors_once_held(random_station(edit rng, engines, none)).low >= -1.0
 }
 
 test "whatever the handover, no step takes a random plant beyond its load" (seed: u32) {
@@ -308,7 +309,7 @@ test "whatever the handover, no step takes a random plant beyond its load" (seed
 
   // With a short handover, a second engine can take over more than a resting first one can give up.
   handover = 1s * 10.pow(rng.between(if engines == 1 { 0 } else { 2 }, 6))
-  expect errors_once_held(random_plant(edit rng, engines, handover)).high <= 1.0
+  expect errors_once_held(random_station(edit rng, engines, handover)).high <= 1.0
 }
 
 // Whether an actuator has been sent as far as it can go toward the load.
@@ -321,7 +322,7 @@ fn expect_no_needless_shortfall(seed: u32) {
   var rng = random.new(seed)
   engines = rng.between(1, 3)
   handover = 1s * 10.pow(rng.between(1, 6))
-  var rig = random_plant(edit rng, engines, handover)
+  var rig = random_station(edit rng, engines, handover)
 
   // This is enough for each engine to wait out the overload, finish a rest and cross its range.
   _ = rig.run(2m)
@@ -355,14 +356,14 @@ test "a chain of four holds its load while two steps are on their way" {
   }
 
   quick = patient(each(engine, stepped_engine))
-  rig = Rig { ..Rig.new([battery, quick, wide, slow_generator]), load: each(500.0, 700.0, 900.0) }
+  rig = plant([battery, quick, wide, slow_generator], each(500.0, 700.0, 900.0))
   errors = errors_once_held(rig)
   expect errors.low >= -1.0 and errors.high <= 1.0
 }
 
 // One of its engines has been in manual from the start, and has just been given back.
-fn plant_with_engine_back(edit rng: Rng, engines: Int, handover: Duration?) -> Rig {
-  var rig = random_plant(edit rng, engines, handover)
+fn station_with_engine_back(edit rng: Rng, engines: Int, handover: Duration?) -> Rig {
+  var rig = random_station(edit rng, engines, handover)
   out = rng.between(1, engines)
   rig.place(out, rig.positions[out])
   _ = rig.run(1s * rng.below(200))
@@ -373,12 +374,12 @@ fn plant_with_engine_back(edit rng: Rng, engines: Int, handover: Duration?) -> R
 test "an engine that's given back while a step is on its way keeps the load held" (seed: u32) {
   var rng = random.new(seed)
   engines = rng.between(1, 3)
-  expect errors_once_held(plant_with_engine_back(edit rng, engines, none)).low >= -1.0
+  expect errors_once_held(station_with_engine_back(edit rng, engines, none)).low >= -1.0
 }
 
 test "whatever its handover, an engine that's given back gives way to a step in time" (seed: u32) {
   var rng = random.new(seed)
   engines = rng.between(1, 3)
   handover = 1s * 10.pow(rng.between(if engines == 1 { 0 } else { 2 }, 6))
-  expect errors_once_held(plant_with_engine_back(edit rng, engines, handover)).high <= 1.0
+  expect errors_once_held(station_with_engine_back(edit rng, engines, handover)).high <= 1.0
 }

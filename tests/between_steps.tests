@@ -2,14 +2,13 @@
 import midrange { Actuator, Chain, Command, Tuning }
 import random
 import ./chains { between, random_chain, random_report }
-import ./equipment { battery, engine, generator, smooth }
-import ./manual { no_room, plant }
-import ./rig { Rig }
+import ./equipment { battery, engine, generator, smooth, station }
+import ./rig { Rig, no_room, plant }
 
 fn shown_generator(rig: Rig) -> Command { rig.chain.output().commands[2] }
 
 test "a generator that's ramped through its steps hardly moves the measurement" {
-  var rig = plant(0.0)
+  var rig = plant(station, 0.0)
   rig.place(2, 200.0)
   while rig.clock < 900s {
     if rig.clock >= 100s and rig.positions[2] < 300.0 {
@@ -24,7 +23,7 @@ test "a generator that's ramped through its steps hardly moves the measurement" 
 }
 
 test "a generator that's stopped partway to a step counts as being there" {
-  var rig = plant(190.0)
+  var rig = plant(station, 190.0)
   expect rig.time_to_move(2, 1m) == 8.5s and rig.command(2) == 350.0
   while rig.clock < 900s {
     if rig.clock == 25s { rig.place(2, 233.0) }
@@ -42,8 +41,8 @@ test "a generator that's stopped partway to a step counts as being there" {
 }
 
 test "the others steer as they would beside a smooth generator" {
-  var rig = plant(90.0)
-  var twin = Rig { ..Rig.new([battery, engine, smooth(generator)]), load: 90.0 }
+  var rig = plant(station, 90.0)
+  var twin = plant([battery, engine, smooth(generator)], 90.0)
   rig.place(2, 225.0)
   twin.place(2, 225.0)
   while rig.clock < 900s {
@@ -54,7 +53,7 @@ test "the others steer as they would beside a smooth generator" {
 }
 
 test "a move of part of a step is offset at the next reading, however small it is" {
-  var rig = plant(0.0)
+  var rig = plant(station, 0.0)
   rig.place(2, 200.0)
   _ = rig.run(100s)
 
@@ -72,7 +71,7 @@ test "a move of part of a step is offset at the next reading, however small it i
 }
 
 test "it has a step number only within a millionth of a step" {
-  var rig = plant(0.0)
+  var rig = plant(station, 0.0)
   reports: List<(F64, F64, Int?)> = [
     (250.00001, 250.0, 5),
     (250.001, 250.001, none),
@@ -90,7 +89,7 @@ test "it has a step number only within a millionth of a step" {
 }
 
 test "a generator that's brought to a step and given back rests from that report" {
-  var rig = plant(0.0)
+  var rig = plant(station, 0.0)
   while rig.clock < 900s {
     if rig.clock == 100s { rig.place(2, 225.0) }
     if rig.clock == 110s { rig.place(2, 300.0) }
@@ -105,7 +104,7 @@ test "a generator that's brought to a step and given back rests from that report
 }
 
 test "it can't be given back between steps, and trying to changes nothing" {
-  var rig = plant(190.0)
+  var rig = plant(station, 190.0)
   _ = rig.run(25s)
   rig.place(2, each(233.0, 250.001))
 

@@ -85,6 +85,9 @@ pub fn bank(size: F64, rest_time: Duration = 1m) -> Actuator {
   }
 }
 
+// The chain that most tests of manual use.
+pub const station: List<Actuator> = [battery, engine, generator]
+
 pub fn smooth(actuator: Actuator) -> Actuator { Actuator { ..actuator, steps: none } }
 
 // Its handover takes ten minutes.

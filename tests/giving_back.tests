@@ -1,11 +1,10 @@
 // An actuator that has been in manual is given back to the chain.
 import midrange { Actuator, Span, Steps, Tuning }
-import ./equipment { battery, engine, generator, patient }
-import ./manual { no_room, plant }
-import ./rig { Rig }
+import ./equipment { battery, engine, generator, patient, station }
+import ./rig { Rig, no_room, plant }
 
 test "a generator that was moved by hand rests, and then undoes that" {
-  var rig = plant(50.0)
+  var rig = plant(station, 50.0)
   rig.place(1, 100.0)
   expect rig.time_to_move(2, 1m) == 11.1s and rig.command(2) == 250.0
   expect rig.count_moves(2, 300s - rig.clock) == 0
@@ -20,7 +19,7 @@ test "a generator that was moved by hand rests, and then undoes that" {
 }
 
 test "with all in manual, nothing moves and nothing builds up" {
-  var rig = plant(50.0)
+  var rig = plant(station, 50.0)
   for i, actuator in copy rig.actuators { rig.place(i, actuator.resting_point) }
 
   idle = rig.chain.output()
@@ -53,7 +52,7 @@ test "moves that are made by hand while all are in manual aren't paid back eithe
 }
 
 test "one that's put where the load needs it, and given back at once, stays there" {
-  var rig = Rig { ..Rig.new([battery]), load: 50.0 }
+  var rig = plant([battery], 50.0)
   rig.place(0, 0.0)
   _ = rig.run(1m)
   rig.place(0, 50.0)
@@ -63,7 +62,7 @@ test "one that's put where the load needs it, and given back at once, stays ther
 }
 
 test "giving one back changes no position, and the chain has its room again" {
-  var rig = plant(190.0)
+  var rig = plant(station, 190.0)
   _ = rig.run(5s)
 
   out = each(0, 1, 2)
@@ -83,7 +82,7 @@ test "giving one back changes no position, and the chain has its room again" {
 }
 
 test "a spell in manual counts toward a rest, which only a change of position starts again" {
-  var rig = plant(50.0)
+  var rig = plant(station, 50.0)
   rig.place(1, 100.0)
   expect rig.time_to_move(2, 1m) == 11.1s
   _ = rig.run(30s)
@@ -101,7 +100,7 @@ test "a spell in manual counts toward a rest, which only a change of position st
 }
 
 test "a rest is whole even if the report came in a long gap, and it was given back at once" {
-  var rig = plant(0.0)
+  var rig = plant(station, 0.0)
   rig.place(1, 100.0)
   rig.place(2, 400.0)
   rig.chain.set_automatic(2)
@@ -111,7 +110,7 @@ test "a rest is whole even if the report came in a long gap, and it was given ba
 }
 
 test "the wait for a step starts afresh" {
-  var rig = Rig { ..Rig.new([battery, generator]), load: 50.0 }
+  var rig = plant([battery, generator], 50.0)
   _ = rig.run(10s)
   rig.place(1, 200.0)
   _ = rig.run(each(0s, 1m))
@@ -121,7 +120,7 @@ test "the wait for a step starts afresh" {
 
 test "what a spell in manual left behind is undone, though the load hasn't changed" {
   middle = each(engine, Actuator { ..engine, steps: Steps { size: 10.0, rest_time: 5s } })
-  var rig = Rig { ..Rig.new([battery, middle, generator]), load: 250.0 }
+  var rig = plant([battery, middle, generator], 250.0)
   _ = rig.run(10m)
 
   (out, position) = each((0, 100.0), (0, -100.0), (1, 0.0), (1, 400.0), (2, 200.0), (2, 700.0))
@@ -134,7 +133,7 @@ test "what a spell in manual left behind is undone, though the load hasn't chang
 }
 
 test "an engine that's given back in a lasting overload helps at once, within its speed" {
-  var rig = Rig { ..Rig.new([battery, patient(engine), generator]), load: 190.0 }
+  var rig = plant([battery, patient(engine), generator], 190.0)
   rig.place(1, 100.0)
   rig.place(2, 200.0)
   while rig.clock < 900s {
@@ -149,7 +148,7 @@ test "an engine that's given back in a lasting overload helps at once, within it
 
 // The battery alone has been short of the load for this long, and the others are in manual.
 fn overloaded(time: Duration, load: F64 = 190.0) -> Rig {
-  var rig = Rig { ..Rig.new([battery, patient(engine), patient(generator)]), load }
+  var rig = plant([battery, patient(engine), patient(generator)], load)
   rig.place(1, 100.0)
   rig.place(2, 200.0)
   _ = rig.run(time)
@@ -193,7 +192,7 @@ test "the overload runs on while all are in manual, whichever is given back firs
 }
 
 test "an engine that's given back covers at once for a step that's on its way" {
-  var rig = Rig { ..Rig.new([battery, patient(engine), generator]), load: 300.0 }
+  var rig = plant([battery, patient(engine), generator], 300.0)
   rig.place(1, 100.0)
   _ = rig.run(15s)
   expect rig.command(2) == 500.0
@@ -208,7 +207,7 @@ test "an engine that's given back covers at once for a step that's on its way" {
 }
 
 test "taking the engine out doesn't start the battery's overload again" {
-  var rig = Rig { ..Rig.new([battery, patient(engine), patient(generator)]), load: 190.0 }
+  var rig = plant([battery, patient(engine), patient(generator)], 190.0)
   _ = rig.run(8s)
   rig.place(1, rig.positions[1])
   expect rig.time_to_move(2, 1m) == 2.1s
@@ -217,7 +216,7 @@ test "taking the engine out doesn't start the battery's overload again" {
 test "an engine's cover is unchanged by another actuator coming and going" {
   // The spare stays put, since the generator stays in its band.
   banded = Actuator { ..generator, comfort: Span(50.0, 950.0) }
-  var rig = Rig { ..Rig.new([battery, patient(engine), banded, engine]), load: 300.0 }
+  var rig = plant([battery, patient(engine), banded, engine], 300.0)
   rig.place(3, 100.0)
 
   var twin = copy rig

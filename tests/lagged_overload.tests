@@ -1,19 +1,17 @@
 // With a lag, the readings go on showing an overload after it has ended.
-import midrange { Tuning }
+import midrange { Actuator, Tuning }
 import random { Rng }
 import ./chains { between, random_sign }
 import ./equipment { battery, generator, patient, unhurried }
 import ./meter { Shape }
-import ./overload { effort_taken, overloaded_pair }
-import ./rig { Rig, tick }
+import ./pairs { effort_taken, overloaded_pair }
+import ./rig { Rig, plant, tick }
 
-fn plant(lag: Duration, load: F64) -> Rig {
-  Rig { ..Rig.new([battery, patient(generator)], Tuning { response: 1s, lag }), load }
-}
+const patient_pair: List<Actuator> = [battery, patient(generator)]
 
 test "a brief overload gets no step, whatever the lag" {
   (load, time) = each((1000.0, 8s), (700.0, 9s))
-  var rig = plant(each(0s, 2s, 5s, 20s), load * each(1.0, -1.0))
+  var rig = plant(patient_pair, load * each(1.0, -1.0), lag: each(0s, 2s, 5s, 20s))
   expect rig.count_moves(1, time) == 0
   rig.load = 0.0
   expect rig.count_moves(1, 900s - time) == 0
@@ -21,7 +19,7 @@ test "a brief overload gets no step, whatever the lag" {
 
 test "a lasting overload is hurried once the readings have shown it for ten response times" {
   (lag, latest, settled) = each((2s, 13s, 125s), (5s, 13s, 125s), (20s, 20s, 285s))
-  var rig = plant(lag, 300.0)
+  var rig = plant(patient_pair, 300.0, lag)
   expect rig.time_to_move(1, latest) is some(time) and time >= 10s and rig.command(1) > 200.0
   while rig.clock < 900s {
     rig.step()
@@ -84,7 +82,7 @@ test "with a lag, noise doesn't break a lasting overload" {
 }
 
 test "with a lag, a lone spike that doesn't hide an overload changes nothing but by a reading" {
-  var rig = plant(5s, 300.0), twin = copy rig
+  var rig = plant(patient_pair, 300.0, lag: 5s), twin = copy rig
   time = twin.time_to_move(1, 1m) else panic("the overload lasts")
   _ = rig.run(time - tick * each(1, 2, 3, 50))
   rig.misread(each(-10.0, -3.0, 3.0, 10.0))
@@ -93,6 +91,6 @@ test "with a lag, a lone spike that doesn't hide an overload changes nothing but
 }
 
 test "a lasting overload is hurried despite a wrong lag and late readings" {
-  var rig = Rig { ..plant(5s, 300.0), lag: each(2.5s, 7.5s), delay: each(0, 5) }
+  var rig = Rig { ..plant(patient_pair, 300.0, lag: 5s), lag: each(2.5s, 7.5s), delay: each(0, 5) }
   expect rig.time_to_move(1, 15s) is not none
 }

@@ -2,13 +2,9 @@
 import midrange { Actuator, ManualError, Room, Span, Steps, Tuning }
 import random
 import ./chains { between, random_chain }
-import ./equipment { battery, engine, generator, smooth }
+import ./equipment { battery, engine, generator, smooth, station }
 import ./meter { Spacing }
-import ./rig { Rig }
-
-pub const no_room = Room { down: 0.0, up: 0.0 }
-
-pub fn plant(load: F64) -> Rig { Rig { ..Rig.new([battery, engine, generator]), load } }
+import ./rig { Rig, no_room, plant }
 
 // Runs until the clock shows 900 s, beside a chain of only the two actuators that are in automatic,
 // and returns when and where the generator was sent.
@@ -33,7 +29,7 @@ fn expect_steers_as_pair(edit rig: Rig, manual: Int, quicker: Int) -> List<(Dura
 }
 
 test "with the engine in manual, the generator relieves the battery" {
-  var rig = plant(190.0)
+  var rig = plant(station, 190.0)
   rig.place(1, 100.0)
   expect rig.chain.output().room == Room { down: 300.0, up: 900.0 }
   expect expect_steers_as_pair(edit rig, manual: 1, quicker: 0) == [(2.9s, 400.0)]
@@ -41,14 +37,14 @@ test "with the engine in manual, the generator relieves the battery" {
 }
 
 test "with the battery in manual, the engine takes its job" {
-  var rig = plant(90.0)
+  var rig = plant(station, 90.0)
   rig.place(0, 0.0)
   expect expect_steers_as_pair(edit rig, manual: 0, quicker: 1) == [(10.7s, 250.0)]
   expect rig.command(1).is_near(140.0, 1e-6)
 }
 
 test "a step carries on when another actuator is put in manual, and so does its rest" {
-  var rig = plant(300.0)
+  var rig = plant(station, 300.0)
   expect rig.time_to_move(2, 1m) is not none
   travel = 1s * ((rig.command(2) - 200.0) / generator.speed).to_int_clamped()
   _ = rig.run(10s)
@@ -60,7 +56,7 @@ test "a step carries on when another actuator is put in manual, and so does its 
 }
 
 test "an actuator whose step was on its way counts as being where it's reported" {
-  var rig = plant(300.0)
+  var rig = plant(station, 300.0)
   _ = rig.run(30s)
   expect 200.0 < rig.positions[2] < 300.0 < rig.command(2)
 
@@ -70,7 +66,7 @@ test "an actuator whose step was on its way counts as being where it's reported"
 }
 
 test "a report changes no other command until the next reading" {
-  var rig = plant(190.0)
+  var rig = plant(station, 190.0)
   _ = rig.run(5s)
   before = rig.chain.output().commands
 
@@ -102,7 +98,7 @@ test "a position that floats can't hold exactly is still on its step" {
 }
 
 test "nothing is changed by a refusal, or by giving back one that's in automatic" {
-  var rig = plant(190.0), twin = copy rig
+  var rig = plant(station, 190.0), twin = copy rig
   while rig.clock < 900s {
     if rig.clock == 50s {
       expect rig.chain.set_manual(3, 0.0) fails :bad_index(3)
@@ -146,7 +142,7 @@ fn raise_engine(edit rig: Rig, is_reported: Bool) -> F64 {
 }
 
 test "the battery offsets the engine's reported moves at the next reading" {
-  var rig = plant(0.0)
+  var rig = plant(station, 0.0)
   rig.place(1, 100.0)
   _ = rig.run(100s)
 
@@ -169,7 +165,7 @@ test "the battery offsets the engine's reported moves at the next reading" {
 }
 
 test "the others make up for a generator that trips" {
-  var rig = plant(0.0)
+  var rig = plant(station, 0.0)
   _ = rig.run(100s)
   rig.place(2, 0.0)
   while rig.clock < 900s {
@@ -200,7 +196,7 @@ test "a sluggish measurement doesn't delay the offset, and what showed fades in 
 
 test "what the quickest can't offset at once fades without an overshoot" {
   tuning = Tuning { response: 1s, lag: each(0s, 500ms, 5s) }
-  var rig = Rig.new([battery, engine, generator], tuning)
+  var rig = Rig.new(station, tuning)
   rig.place(0, 0.0)
   rig.place(0, -10.0)
   expect rig.run(30s).high <= 1e-6
@@ -225,7 +221,7 @@ test "a battery that's flat out only backs off for the part of a report that isn
 
 // Noise would have the load averaged, and so change when the step comes.
 test "reports that go to and fro aren't taken for noise" {
-  var rig = Rig.new([battery, engine, generator], Tuning { response: 1s, lag: each(0s, 200ms) })
+  var rig = Rig.new(station, Tuning { response: 1s, lag: each(0s, 200ms) })
   rig.place(1, 100.0)
 
   var twin = copy rig

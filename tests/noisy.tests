@@ -3,12 +3,12 @@ import midrange { Actuator, Meter, Span, Tuning }
 import random
 import ./equipment { battery, large_valve, small_generator, small_valve, smooth }
 import ./meter { Shape }
-import ./rig { Rig }
+import ./rig { Rig, plant }
 
 const fussy_battery = Actuator { ..battery, comfort: Span(-10.0, 10.0) }
 
-fn plant(load: F64, noise_shape: Shape, noise: F64, quick: Actuator = battery) -> Rig {
-  Rig { ..Rig.new([quick, small_generator]), load, noise_shape, noise }
+fn noisy_pair(load: F64, noise_shape: Shape, noise: F64, quick: Actuator = battery) -> Rig {
+  Rig { ..plant([quick, small_generator], load), noise_shape, noise }
 }
 
 fn expect_one_step(edit rig: Rig, position: F64) {
@@ -18,7 +18,7 @@ fn expect_one_step(edit rig: Rig, position: F64) {
 }
 
 test "on clean readings, the generator takes over as soon as it has rested" {
-  var rig = plant(40.0, :uniform, 0.0)
+  var rig = noisy_pair(40.0, :uniform, 0.0)
   expect rig.time_to_move(1, 180s) == 90s and rig.command(1) == 150.0
   expect rig.count_moves(1, 1h) == 0
   expect rig.command(0).is_near(-10.0, 1e-6)
@@ -26,7 +26,7 @@ test "on clean readings, the generator takes over as soon as it has rested" {
 
 test "alternating noise doesn't keep the generator from taking over" {
   direction = each(1.0, -1.0)
-  var rig = plant(40.0 * direction, :alternating, 12.0)
+  var rig = noisy_pair(40.0 * direction, :alternating, 12.0)
   expect_one_step(edit rig, 100.0 + 50.0 * direction)
   expect rig.command(0).is_near(-10.0 * direction, 1.0)
 }
@@ -39,13 +39,13 @@ test "nor does it if the meter's error is given" {
 }
 
 test "random noise doesn't keep the generator from taking over" {
-  var rig = plant(40.0, :normal, 8.0)
+  var rig = noisy_pair(40.0, :normal, 8.0)
   rig.rng = random.new(each(1..=5))
   expect_one_step(edit rig, 150.0)
 }
 
 test "noise doesn't keep the generator from stepping back once the load has fallen" {
-  var rig = plant(40.0, each(Shape.all), 8.0)
+  var rig = noisy_pair(40.0, each(Shape.all), 8.0)
   _ = rig.run(5m)
   expect rig.command(1) == 150.0
 
@@ -66,7 +66,7 @@ test "a step for a passing load is undone, though noise hid how large that load 
 }
 
 test "noise doesn't move the generator while the battery is comfortable" {
-  var rig = plant(20.0, :alternating, 12.0)
+  var rig = noisy_pair(20.0, :alternating, 12.0)
   for _ in 0..36_000 {
     rig.step()
     expect rig.command(0).abs() <= 30.0 and rig.command(1) == 100.0
@@ -75,7 +75,7 @@ test "noise doesn't move the generator while the battery is comfortable" {
 
 test "brief loads don't add up under noise, even if the battery is never comfortable" {
   (quick, base_load) = each((battery, 0.0), (fussy_battery, 25.0))
-  var rig = plant(0.0, :alternating, 12.0, quick)
+  var rig = noisy_pair(0.0, :alternating, 12.0, quick)
   for _ in 0..60 {
     rig.load = 40.0
     expect rig.count_moves(1, 5s) == 0
@@ -85,7 +85,7 @@ test "brief loads don't add up under noise, even if the battery is never comfort
 }
 
 test "noise doesn't rattle the generator under a load halfway between two steps" {
-  var rig = plant(25.0, :normal, 8.0, fussy_battery)
+  var rig = noisy_pair(25.0, :normal, 8.0, fussy_battery)
   rig.rng = random.new(each(1..=5))
   expect rig.count_moves(1, 1h) <= 1
 }

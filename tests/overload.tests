@@ -1,20 +1,19 @@
 // The load is more than the quicker actuators can hold, so a slower one has to hurry.
 import midrange { Actuator, Meter, Span, Steps, Tuning }
-import random { Rng }
-import ./chains { between, random_actuator, random_chain }
+import random
+import ./chains { between, random_chain }
 import ./equipment { battery, patient, small_generator, smooth, unhurried }
 import ./meter { Shape }
-import ./rig { Rig, tick }
+import ./pairs { effort_taken, overloaded_pair }
+import ./rig { Rig, plant, tick }
 
 const rested_generator = Actuator {
   ..small_generator,
   steps: Steps { size: 50.0, rest_time: 90s, still_for: 90s },
 }
 
-fn plant(slow: Actuator, load: F64) -> Rig { Rig { ..Rig.new([battery, slow]), load } }
-
 test "a smooth generator hurries to end an overload, and takes the rest at its usual pace" {
-  var rig = plant(patient(smooth(small_generator)), 190.0)
+  var rig = plant([battery, patient(smooth(small_generator))], 190.0)
   expect rig.run(60s).high <= 1.0 and rig.reading >= -1.0
   for _ in 0..100 {
     seen = rig.run(20s)
@@ -24,7 +23,7 @@ test "a smooth generator hurries to end an overload, and takes the rest at its u
 }
 
 test "a stepped generator takes the steps that end an overload after ten response times" {
-  var rig = plant(patient(rested_generator), 190.0)
+  var rig = plant([battery, patient(rested_generator)], 190.0)
   expect rig.time_to_move(1, 13s) is some(time) and time >= 10s
   expect rig.command(1) == 200.0
   _ = rig.run(63s - rig.clock)
@@ -33,19 +32,19 @@ test "a stepped generator takes the steps that end an overload after ten respons
 }
 
 test "an overload waits for a rest to end, and no longer" {
-  var rig = plant(patient(small_generator), 190.0)
+  var rig = plant([battery, patient(small_generator)], 190.0)
   expect rig.time_to_move(1, 5m) == 90s and rig.command(1) >= 200.0
 }
 
 test "a brief overload gets no step" {
-  var rig = plant(patient(rested_generator), 190.0)
+  var rig = plant([battery, patient(rested_generator)], 190.0)
   expect rig.count_moves(1, 5s) == 0
   rig.load = 0.0
   expect rig.count_moves(1, 30m) == 0
 }
 
 test "a load that the battery can hold is handed over at the usual pace" {
-  var rig = plant(patient(smooth(small_generator)), 90.0)
+  var rig = plant([battery, patient(smooth(small_generator))], 90.0)
   _ = rig.run(80s)
   expect 111.0 <= rig.command(1) <= 112.0
 }
@@ -61,21 +60,6 @@ test "no handover keeps a random chain from meeting a load that's within its rea
 
   quickest = actuators[0]
   expect rig.reading.abs() <= 0.6 * (quickest.steps?.size else 0.0) * quickest.effect.abs() + 1e-3
-}
-
-// The battery beside a random actuator, with a load that's `missing` more than the battery holds.
-pub fn overloaded_pair(edit rng: Rng, is_stepped: Bool) -> (Rig, F64) {
-  drawn = random_actuator(edit rng, 400.0, rng.between(5, 40), is_stepped)
-  steps = drawn.steps.map(steps => Steps { ..steps, still_for: 1h })
-  slow = unhurried(Actuator { ..drawn, steps, start: none })
-  rig = Rig.new([battery, slow], Tuning { response: 1s * rng.between(1, 4) })
-  room = rig.chain.output().room
-  missing = between(edit rng, 100.0 - room.down, room.up - 100.0)
-  (Rig { ..rig, load: missing + (100.0).copysign(missing) }, missing)
-}
-
-pub fn effort_taken(rig: Rig) -> F64 {
-  (rig.command(1) - rig.actuators[1].resting_point) * rig.actuators[1].effect
 }
 
 test "a random smooth actuator takes just the missing part, at full speed" (seed: u32) {
@@ -120,7 +104,7 @@ test "overloads with breaks between them don't add up" (seed: u32) {
 
 test "a load that cycles is an overload only if its breaks are too short to show in its average" {
   (pause, position) = each((500ms, 200.0), (1s, 100.0), (3s, 100.0), (15s, 100.0))
-  var rig = plant(unhurried(rested_generator), 0.0)
+  var rig = plant([battery, unhurried(rested_generator)], 0.0)
   for _ in 0..60 {
     rig.load = 190.0
     _ = rig.run(9s)
@@ -149,7 +133,7 @@ test "rounding isn't an overload, and doesn't get an extra step" {
 
 test "noise doesn't make an overload of a load that can be held, or hide a real one" {
   slow = unhurried(rested_generator)
-  var rig = Rig { ..plant(slow, 99.0), noise_shape: each(Shape.all), noise: 12.0 }
+  var rig = Rig { ..plant([battery, slow], 99.0), noise_shape: each(Shape.all), noise: 12.0 }
   expect rig.count_moves(1, 10m) == 0
   rig.load = 112.0
   expect rig.time_to_move(1, 20s) is not none and rig.command(1) == 150.0
@@ -157,7 +141,7 @@ test "noise doesn't make an overload of a load that can be held, or hide a real 
 
 test "under noise, a smooth generator takes all of the missing part" {
   slow = unhurried(smooth(small_generator))
-  var rig = Rig { ..plant(slow, 190.0), noise_shape: each(Shape.all), noise: 12.0 }
+  var rig = Rig { ..plant([battery, slow], 190.0), noise_shape: each(Shape.all), noise: 12.0 }
   _ = rig.run(1m)
   expect rig.command(1).is_near(190.0, 2.0)
 }
@@ -179,7 +163,7 @@ test "pulses don't hide an overload beneath them, if the meter's error is given"
 }
 
 test "an overload that's only left in the average doesn't push the battery further the other way" {
-  var rig = plant(unhurried(smooth(small_generator)), 0.0)
+  var rig = plant([battery, unhurried(smooth(small_generator))], 0.0)
   for _ in 0..6 {
     rig.load = 0.0
     _ = rig.run(2s)
@@ -198,7 +182,7 @@ test "an overload that's only left in the average doesn't push the battery furth
 
 test "a lone wild reading doesn't change the steps that an overload gets" {
   slow = unhurried(Actuator { ..rested_generator, range: Span(0.0, 600.0), speed: 10.0 })
-  var rig = plant(slow, 420.0)
+  var rig = plant([battery, slow], 420.0)
   _ = rig.run(10s)
   rig.misread(each(-32767.0, -60.0, 120.0))
   _ = rig.run(1s)
@@ -207,7 +191,7 @@ test "a lone wild reading doesn't change the steps that an overload gets" {
 
 test "a load that keeps growing gets its steps too" {
   fine = Actuator { ..rested_generator, steps: Steps { size: 0.5, rest_time: 1m, still_for: 1h } }
-  var rig = plant(unhurried(fine), 110.0)
+  var rig = plant([battery, unhurried(fine)], 110.0)
   for _ in 0..101 {
     rig.load += 1.0
     rig.step()
@@ -217,7 +201,7 @@ test "a load that keeps growing gets its steps too" {
 }
 
 test "an outage counts toward the ten response times as one usual gap" {
-  var rig = plant(unhurried(rested_generator), 190.0)
+  var rig = plant([battery, unhurried(rested_generator)], 190.0)
   _ = rig.run(5s)
   rig.lose_meter(2m)
   expect rig.time_to_move(1, 1m) == 5s
@@ -226,14 +210,14 @@ test "an outage counts toward the ten response times as one usual gap" {
 const middle = unhurried(Actuator { ..battery, speed: 10.0 })
 
 test "the last of three hurries as soon as the middle one is outside its band" {
-  var rig = Rig { ..Rig.new([battery, middle, unhurried(smooth(small_generator))]), load: 220.0 }
+  var rig = plant([battery, middle, unhurried(smooth(small_generator))], 220.0)
   _ = rig.run(24s)
   expect rig.command(1) == 100.0 and rig.command(2).is_near(120.0, 1e-3)
 }
 
 test "it doesn't wait for a middle one that's still outside its band on the other side" {
   late = Actuator { ..middle, speed: 1.0, start: -100.0 }
-  var rig = Rig { ..Rig.new([battery, late, unhurried(smooth(small_generator))]), load: 320.0 }
+  var rig = plant([battery, late, unhurried(smooth(small_generator))], 320.0)
   _ = rig.run(21s)
   expect rig.command(1) < -30.0 and rig.command(2).is_near(120.0, 1e-3)
 }

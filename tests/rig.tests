@@ -1,9 +1,11 @@
 // A simulated process for the tests to steer. It uses only what the package's users can.
-import midrange { Actuator, Chain, Meter, Span, Tuning }
+import midrange { Actuator, Chain, Meter, Room, Span, Tuning }
 import random { Rng }
 import ./meter { Shape, Spacing }
 
 pub const tick = 100ms
+
+pub const no_room = Room { down: 0.0, up: 0.0 }
 
 // The measurement follows the actuators' effort, minus the load.
 pub data Rig {
@@ -49,6 +51,11 @@ pub fn Rig.new(
     lag: tuning.lag,
     idle_effort,
   }
+}
+
+// A rig with a response time of a second, whose load has just begun.
+pub fn plant(actuators: [Actuator], load: F64, lag: Duration = 0s) -> Rig {
+  Rig { ..Rig.new(actuators, Tuning { response: 1s, lag }), load }
 }
 
 pub fn Rig.command(self, index: Int) -> F64 { @chain.output().commands[index].position }

@@ -4,7 +4,7 @@ import random { Rng }
 import ./chains { between, random_actuator, random_sign }
 import ./equipment { battery, engine, generator }
 import ./meter { Shape, Spacing }
-import ./rig { Rig, tick }
+import ./rig { Rig, plant, tick }
 
 // It has the generator's steps and its long rest.
 fn resting_engine(top: F64) -> Actuator {
@@ -12,9 +12,9 @@ fn resting_engine(top: F64) -> Actuator {
 }
 
 // The generator comes last, in manual. A direction of -1 negates the load and every effect.
-fn plant(automatic: [Actuator], lag: Duration, load: F64, direction: F64 = 1.0) -> Rig {
+fn beside_generator(automatic: [Actuator], lag: Duration, load: F64, direction: F64 = 1.0) -> Rig {
   actuators = (automatic + [generator]).map(actuator => Actuator { ..actuator, effect: direction })
-  var rig = Rig { ..Rig.new(actuators, Tuning { response: 1s, lag }), load: load * direction }
+  var rig = plant(actuators, load * direction, lag)
   rig.place(automatic.size, 200.0)
   rig
 }
@@ -27,7 +27,7 @@ test "an actuator stays flat out if a report makes up only part of a large short
     (battery, 1s, 700.0, 100s),
   )
 
-  var rig = plant([quickest], lag, load, direction)
+  var rig = beside_generator([quickest], lag, load, direction)
   _ = rig.run(time)
   rig.place(1, load)
   while rig.clock < 900s {
@@ -39,7 +39,7 @@ test "an actuator stays flat out if a report makes up only part of a large short
 }
 
 test "it backs off by just what's over, if a report makes up more than a large shortfall" {
-  var rig = plant([resting_engine(200.0)], 0s, 800.0, each(1.0, -1.0))
+  var rig = beside_generator([resting_engine(200.0)], 0s, 800.0, each(1.0, -1.0))
   _ = rig.run(300s)
   rig.place(1, 950.0)
   while rig.clock < 900s {
@@ -51,7 +51,7 @@ test "it backs off by just what's over, if a report makes up more than a large s
 
 test "a report that helps with a load that hardly shows yet gets no step the wrong way" {
   (lag, load, position) = each((20s, 500.0, 650.0), (60s, 300.0, 450.0))
-  var rig = plant([battery, resting_engine(400.0)], lag, load, each(1.0, -1.0))
+  var rig = beside_generator([battery, resting_engine(400.0)], lag, load, each(1.0, -1.0))
   while rig.clock < 900s {
     if rig.clock == 5s { rig.place(2, position) }
     rig.step()
@@ -61,7 +61,7 @@ test "a report that helps with a load that hardly shows yet gets no step the wro
 }
 
 // One to three random actuators at their resting points, and then a huge one that's in manual.
-fn random_plant(edit rng: Rng) -> Rig {
+fn random_rig_with_manual(edit rng: Rng) -> Rig {
   var actuators = List<Actuator>()
   for _ in 0..rng.between(1, 3) {
     drawn = random_actuator(edit rng, 200.0, rng.between(4, 40), rng.chance(0.5))
@@ -86,7 +86,7 @@ fn efforts_of(rig: Rig) -> List<F64> {
 
 test "no report takes away effort that the load still needs" {
   var rng = random.new(each(0..1000))
-  var rig = random_plant(edit rng)
+  var rig = random_rig_with_manual(edit rng)
   manual = rig.actuators.size - 1
   rig.load = random_sign(edit rng) * (10.0).pow(between(edit rng, 1.0, 4.0))
   _ = rig.run(tick * rng.below([3, 100, 3000][rng.below(3)]))
@@ -115,7 +115,7 @@ test "no report takes away effort that the load still needs" {
 }
 
 test "an offset goes no further once a load has come that needs the reported effort" {
-  var rig = plant([battery, resting_engine(400.0)], each(5s, 20s, 60s), 0.0)
+  var rig = beside_generator([battery, resting_engine(400.0)], each(5s, 20s, 60s), 0.0)
   rig.place(2, 650.0)
   _ = rig.run(tick * each(1, 3, 10))
 
@@ -129,7 +129,7 @@ test "an offset goes no further once a load has come that needs the reported eff
 }
 
 test "a report is offset as soon as the load that it went toward has gone" {
-  var rig = plant([battery], 20s, 50.0)
+  var rig = beside_generator([battery], 20s, 50.0)
   rig.step()
   rig.place(1, 250.0)
   _ = rig.run(5s)
@@ -143,7 +143,7 @@ test "a report is offset as soon as the load that it went toward has gone" {
 
 test "a move that a late reading doesn't show yet is still offset at once, beyond any shortfall" {
   (load, position, left) = each((0.0, 215.0, -15.0), (190.0, 305.0, 85.0), (800.0, 800.0, 100.0))
-  var rig = Rig { ..plant([battery], each(0s, 500ms, 1s), load), delay: 3 }
+  var rig = Rig { ..beside_generator([battery], each(0s, 500ms, 1s), load), delay: 3 }
   _ = rig.run(2m)
   rig.place(1, position)
   rig.step()
@@ -153,7 +153,7 @@ test "a move that a late reading doesn't show yet is still offset at once, beyon
 }
 
 test "under noise, a report still goes toward a shortfall that the readings show" {
-  clean = plant([resting_engine(200.0)], each(0s, 500ms, 2s, 20s), each(250.0, 800.0))
+  clean = beside_generator([resting_engine(200.0)], each(0s, 500ms, 2s, 20s), each(250.0, 800.0))
   var rig = Rig { ..clean, noise_shape: each(Shape.all), noise: 12.0 }
   _ = rig.run(5m)
   rig.place(1, rig.load + 50.0)
@@ -161,7 +161,7 @@ test "under noise, a report still goes toward a shortfall that the readings show
 }
 
 test "under noise, small reported moves are still offset" {
-  clean = plant([battery], each(0s, 500ms, 2s), 0.0)
+  clean = beside_generator([battery], each(0s, 500ms, 2s), 0.0)
   var rig = Rig { ..clean, noise_shape: each(Shape.uniform, :normal, :alternating), noise: 1.0 }
   _ = rig.run(1m)
 
