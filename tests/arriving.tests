@@ -1,7 +1,7 @@
 // A slow actuator's step is on its way, and the ones before it have to hold the load meanwhile.
 import midrange { Actuator, Span, Steps }
 import random { Rng }
-import ./chains { between }
+import ./chains { between, random_sign }
 import ./equipment { battery, engine, patient, slow_generator, stepped_engine }
 import ./rig { Rig, plant }
 
@@ -231,7 +231,7 @@ test "a load that's no overload is handed down the chain at the usual pace" {
 
 // Returns the same actuator in a random unit, which may run the other way.
 fn in_random_unit(actuator: Actuator, edit rng: Rng) -> Actuator {
-  effect = between(edit rng, 0.1, 10.0) * if rng.chance(0.5) { 1.0 } else { -1.0 }
+  effect = between(edit rng, 0.1, 10.0) * random_sign(edit rng)
   Actuator {
     ..actuator,
     range: divided(actuator.range, effect),
@@ -281,7 +281,7 @@ fn random_station(edit rng: Rng, engines: Int, handover: Duration?) -> Rig {
   })
 
   reach = 150.0 + 250.0 * F64(engines)
-  load = between(edit rng, 120.0, reach) * if rng.chance(0.5) { 1.0 } else { -1.0 }
+  load = between(edit rng, 120.0, reach) * random_sign(edit rng)
   Rig { ..Rig.new(actuators.map(actuator => in_random_unit(actuator, edit rng))), load }
 }
 

@@ -1,7 +1,7 @@
 // A stepped actuator that's driven by hand is reported where it really is, even between its steps.
 import midrange { Actuator, Chain, Command, Tuning }
 import random
-import ./chains { between, random_chain, random_report }
+import ./chains { between, random_chain, random_report, random_tuning }
 import ./equipment { battery, engine, generator, smooth, station }
 import ./rig { Rig, no_room, plant }
 
@@ -142,7 +142,7 @@ test "in a random chain, a stepped actuator that's driven by hand counts as a sm
   var smoothed = copy actuators
   smoothed[out].steps = none
 
-  tuning = Tuning { response: 1s * rng.between(1, 4), lag: 2s * rng.below(3) }
+  tuning = random_tuning(edit rng, longest_lag: 4s)
   load = between(edit rng, -100.0, 100.0)
   noise = if rng.chance(0.5) { 5.0 } else { 0.0 }
   var rig = Rig { ..Rig.new(actuators, tuning), load, noise }

@@ -1,6 +1,8 @@
-// Random chains for the tests.
-import midrange { Actuator, Span, Steps }
+// Random chains for the tests. Some tests record seeds, so a change to what these draw, or to the
+// order of the draws, would give those tests other chains.
+import midrange { Actuator, Span, Steps, Tuning }
 import random { Rng }
+import ./equipment { smooth }
 
 pub fn between(edit rng: Rng, low: F64, high: F64) -> F64 { low + rng.float() * (high - low) }
 
@@ -45,6 +47,14 @@ pub fn random_chain(edit rng: Rng) -> List<Actuator> {
   }
 
   actuators
+}
+
+pub fn random_smooth_chain(edit rng: Rng) -> List<Actuator> {
+  random_chain(edit rng).map(actuator => smooth(actuator))
+}
+
+pub fn random_tuning(edit rng: Rng, longest_lag: Duration = 8s) -> Tuning {
+  Tuning { response: 1s * rng.between(1, 4), lag: 2s * rng.below(longest_lag / 2s + 1) }
 }
 
 // Anywhere in its range, and on a step if it has them.

@@ -95,3 +95,8 @@ pub fn patient(actuator: Actuator) -> Actuator { Actuator { ..actuator, handover
 
 // Its handover is so long that only an overload moves it.
 pub fn unhurried(actuator: Actuator) -> Actuator { Actuator { ..actuator, handover: 100_000_000h } }
+
+// How far one step moves the measurement, which is 0 for a smooth actuator.
+pub fn step_effort(actuator: Actuator) -> F64 {
+  (actuator.steps?.size else 0.0) * actuator.effect.abs()
+}

@@ -1,7 +1,7 @@
 // An actuator with fine steps and no rest, as any digital output has, is as good as a smooth one.
 import midrange { Actuator, Span, Steps, Tuning }
 import random
-import ./chains { between, random_chain }
+import ./chains { between, random_chain, random_tuning }
 import ./equipment { battery, generator, large_valve, small_valve, smooth }
 import ./rig { Rig }
 
@@ -41,7 +41,7 @@ fn fine_and_smooth(seed: Int) -> (Rig, Rig) {
   }
 
   fine[0].start = fine[0].range.high
-  tuning = Tuning { response: 1s * rng.between(1, 4), lag: 2s * rng.below(5) }
+  tuning = random_tuning(edit rng)
   twin = Rig.new(fine.map(actuator => smooth(actuator)), tuning)
   room = twin.chain.output().room
   load = between(edit rng, 0.0, 0.5) * if fine[0].effect > 0.0 { room.up } else { -room.down }

@@ -1,7 +1,7 @@
 import midrange { Actuator, Chain, Span, Tuning }
 import random
-import ./chains { random_chain }
-import ./equipment { large, small, smooth }
+import ./chains { random_smooth_chain, random_tuning }
+import ./equipment { large, small }
 import ./rig { Rig }
 
 test "the large one stays put while the small one is comfortable" {
@@ -43,8 +43,8 @@ test "a handover doesn't show in the measurement, even if the small one is the b
 // They start anywhere in their ranges, so there's effort to hand down without any load.
 test "handovers along a random smooth chain don't show in the measurement" (seed: u32) {
   var rng = random.new(seed)
-  actuators = random_chain(edit rng).map(actuator => smooth(actuator))
-  var rig = Rig.new(actuators, Tuning { response: 1s * rng.between(1, 4), lag: 2s * rng.below(5) })
+  actuators = random_smooth_chain(edit rng)
+  var rig = Rig.new(actuators, random_tuning(edit rng))
   seen = rig.run(3m)
   expect seen.low > -1e-9 and seen.high < 1e-9
 }

@@ -2,7 +2,7 @@
 import midrange { Actuator, Tuning }
 import random { Rng }
 import ./chains { between, random_sign }
-import ./equipment { battery, generator, patient, unhurried }
+import ./equipment { battery, generator, patient, step_effort, unhurried }
 import ./meter { Shape }
 import ./pairs { effort_taken, overloaded_pair }
 import ./rig { Rig, plant, tick }
@@ -62,7 +62,7 @@ test "a lasting overload is hurried, by no more than is left of it" (seed: u32) 
   rig.load = lasting
 
   missing = lasting.abs() - 100.0
-  step = (rig.actuators[1].steps?.size else 0.0) * rig.actuators[1].effect.abs()
+  step = step_effort(rig.actuators[1])
   while rig.clock < 3m + rig.lag * 15 {
     rig.step()
     expect effort_taken(rig).abs() < missing + step + 1e-3

@@ -1,8 +1,8 @@
 // An actuator is taken out of the chain's hands, and the others carry on.
 import midrange { Actuator, ManualError, Room, Span, Steps, Tuning }
 import random
-import ./chains { between, random_chain }
-import ./equipment { battery, engine, generator, smooth, station }
+import ./chains { between, random_chain, random_smooth_chain, random_tuning }
+import ./equipment { battery, engine, generator, station }
 import ./meter { Spacing }
 import ./rig { Rig, no_room, plant }
 
@@ -256,7 +256,7 @@ test "whichever are in manual, the others steer as a chain of their own" {
   set_time_limit(120s)
   var rng = random.new(each(0..200))
   actuators = random_chain(edit rng)
-  tuning = Tuning { response: 1s * rng.between(1, 4), lag: 2s * rng.below(3) }
+  tuning = random_tuning(edit rng, longest_lag: 4s)
   spacing = Spacing.all[rng.below(Spacing.all.size)]
   noise = if rng.chance(0.5) { 5.0 } else { 0.0 }
 
@@ -285,8 +285,8 @@ test "switching smooth actuators in the middle of a handover doesn't show in the
   seed: u32,
 ) {
   var rng = random.new(seed)
-  actuators = random_chain(edit rng).map(actuator => smooth(actuator))
-  var rig = Rig.new(actuators, Tuning { response: 1s * rng.between(1, 4), lag: 2s * rng.below(5) })
+  actuators = random_smooth_chain(edit rng)
+  var rig = Rig.new(actuators, random_tuning(edit rng))
   for _ in 0..20 {
     index = rng.below(actuators.size)
     if rng.chance(0.5) {

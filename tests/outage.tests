@@ -1,7 +1,7 @@
 // The meter stops for a while, and then its readings come as often as before.
 import midrange { Actuator, Meter, Span, Steps, Tuning }
 import random { Rng }
-import ./chains { between, random_actuator, random_chain }
+import ./chains { between, random_actuator, random_chain, random_smooth_chain, random_tuning }
 import ./equipment { battery, small_generator, smooth }
 import ./meter { Spacing }
 import ./rig { Rig, tick }
@@ -83,8 +83,8 @@ fn run_with_outages(edit rig: Rig, edit rng: Rng) -> Span {
 
 test "no outage makes handovers along a random smooth chain show in the measurement" (seed: u32) {
   var rng = random.new(seed)
-  actuators = random_chain(edit rng).map(actuator => smooth(actuator))
-  var rig = Rig.new(actuators, Tuning { response: 1s * rng.between(1, 4), lag: 2s * rng.below(5) })
+  actuators = random_smooth_chain(edit rng)
+  var rig = Rig.new(actuators, random_tuning(edit rng))
   seen = run_with_outages(edit rig, edit rng)
 
   // Rounding adds up while the quickest is at the end of its range, and can pass 1e-9.
@@ -133,8 +133,8 @@ fn run_with_failing_link(edit rig: Rig, edit rng: Rng) -> Span {
 
 test "given the gap, no run of outages makes a random smooth chain's handovers show" (seed: u32) {
   var rng = random.new(seed)
-  actuators = random_chain(edit rng).map(actuator => smooth(actuator))
-  tuning = Tuning { response: 1s * rng.between(1, 4), lag: 2s * rng.below(5) }
+  actuators = random_smooth_chain(edit rng)
+  tuning = random_tuning(edit rng)
   var rig = Rig.new(actuators, tuning, Meter { longest_gap: tick })
   seen = run_with_failing_link(edit rig, edit rng)
   expect seen.low > -1e-7 and seen.high < 1e-7

@@ -1,8 +1,8 @@
 // The load is more than the quicker actuators can hold, so a slower one has to hurry.
 import midrange { Actuator, Meter, Span, Steps, Tuning }
 import random
-import ./chains { between, random_chain }
-import ./equipment { battery, patient, small_generator, smooth, unhurried }
+import ./chains { between, random_chain, random_tuning }
+import ./equipment { battery, patient, small_generator, smooth, step_effort, unhurried }
 import ./meter { Shape }
 import ./pairs { effort_taken, overloaded_pair }
 import ./rig { Rig, plant, tick }
@@ -52,14 +52,13 @@ test "a load that the battery can hold is handed over at the usual pace" {
 test "no handover keeps a random chain from meeting a load that's within its reach" (seed: u32) {
   var rng = random.new(seed)
   actuators = random_chain(edit rng).map(actuator => unhurried(actuator))
-  tuning = Tuning { response: 1s * rng.between(1, 4), lag: 2s * rng.below(5) }
+  tuning = random_tuning(edit rng)
   var rig = Rig { ..Rig.new(actuators, tuning), interval: 500ms }
   room = rig.chain.output().room
   rig.load = between(edit rng, -room.down, room.up)
   _ = rig.run(10m)
 
-  quickest = actuators[0]
-  expect rig.reading.abs() <= 0.6 * (quickest.steps?.size else 0.0) * quickest.effect.abs() + 1e-3
+  expect rig.reading.abs() <= 0.6 * step_effort(actuators[0]) + 1e-3
 }
 
 test "a random smooth actuator takes just the missing part, at full speed" (seed: u32) {
@@ -81,7 +80,7 @@ test "a random stepped actuator takes the fewest steps that end an overload" (se
   var rig = start
   expect rig.time_to_move(1, 1m) == rig.response * 10 + tick
 
-  step = (rig.actuators[1].steps?.size else 0.0) * rig.actuators[1].effect.abs()
+  step = step_effort(rig.actuators[1])
   expect -1e-6 <= (effort_taken(rig) - missing) * missing.sign() < step
   expect rig.count_moves(1, 5m) == 0
 }

@@ -1,7 +1,7 @@
 // The setpoint is known exactly, so its changes aren't noise.
 import midrange { Actuator, Meter, Tuning }
 import random
-import ./chains { between, random_chain }
+import ./chains { between, random_chain, random_tuning }
 import ./equipment { battery, generator, smooth }
 import ./meter { Shape }
 import ./rig { Rig, tick }
@@ -31,7 +31,7 @@ test "on clean readings, no run of setpoints or reports makes a random chain aim
   var rng = random.new(seed)
   by_hand = Actuator { ..battery, effect: 100.0 }
   actuators = random_chain(edit rng) + [by_hand]
-  tuning = Tuning { response: 1s * rng.between(1, 4), lag: 2s * rng.below(5) }
+  tuning = random_tuning(edit rng)
   load = between(edit rng, -100.0, 100.0)
   var rigs = [Meter {}, Meter { error: 0.0 }].map(meter => {
     Rig { ..Rig.new(actuators, tuning, meter), load }

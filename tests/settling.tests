@@ -1,7 +1,8 @@
 // Under a steady load, the measurement reaches its setpoint and the actuators stop hunting.
-import midrange { Actuator, Span, Tuning }
+import midrange { Actuator, Span }
 import random
-import ./chains { between, random_chain, random_position }
+import ./chains { between, random_chain, random_position, random_tuning }
+import ./equipment { step_effort }
 import ./meter { Shape, Spacing }
 import ./rig { Rig }
 
@@ -9,7 +10,7 @@ import ./rig { Rig }
 fn loaded_rig(seed: Int) -> Rig {
   var rng = random.new(seed)
   actuators = random_chain(edit rng)
-  rig = Rig.new(actuators, Tuning { response: 1s * rng.between(1, 4), lag: 2s * rng.below(5) })
+  rig = Rig.new(actuators, random_tuning(edit rng))
   room = rig.chain.output().room
   load = between(edit rng, -room.down, room.up)
   Rig { ..rig, load, interval: 500ms, rng }
@@ -31,9 +32,7 @@ fn settled(take rig: Rig) -> Rig {
 }
 
 // A stepped quickest actuator leaves up to 0.6 of a step.
-fn tolerance_of(quickest: Actuator) -> F64 {
-  0.6 * (quickest.steps?.size else 0.0) * quickest.effect.abs() + 1e-3
-}
+fn tolerance_of(quickest: Actuator) -> F64 { 0.6 * step_effort(quickest) + 1e-3 }
 
 // A narrow band can leave an actuator creeping one way for hours, so this looks for one that turns.
 fn holds_steady(take rig: Rig) -> Bool {

@@ -2,7 +2,7 @@
 import midrange { Actuator, Span, Tuning }
 import random { Rng }
 import ./chains { between, random_actuator, random_sign }
-import ./equipment { battery, engine, generator }
+import ./equipment { battery, engine, generator, step_effort }
 import ./meter { Shape, Spacing }
 import ./rig { Rig, plant, tick }
 
@@ -97,8 +97,7 @@ test "no report takes away effort that the load still needs" {
   parts = if rng.chance(0.5) { 1 } else { rng.between(2, 30) }
 
   // One that's alone keeps what's needed. Uneven readings make it waver, even with no report.
-  quickest = rig.actuators[0]
-  slack = 0.6 * (quickest.steps?.size else 0.0) * quickest.effect.abs()
+  slack = 0.6 * step_effort(rig.actuators[0])
   least = min(efforts_of(rig)[0], left - slack)
   for count in 1..=1000 {
     if count <= parts { rig.place(manual, position * F64(count) / F64(parts)) }

@@ -1,7 +1,7 @@
 // A few readings are absurd, as when a meter sends its largest number in place of a value.
-import midrange { Actuator, Span, Steps, Tuning }
+import midrange { Actuator, Span, Steps }
 import random { Rng }
-import ./chains { between, random_chain }
+import ./chains { between, random_chain, random_tuning }
 import ./equipment { battery, small_generator, smooth }
 import ./rig { Rig }
 
@@ -58,7 +58,7 @@ test "however wild a reading is, it does no more than one that no actuator could
   seed: u32,
 ) {
   var rng = random.new(seed)
-  tuning = Tuning { response: 1s * rng.between(1, 4), lag: 2s * rng.below(5) }
+  tuning = random_tuning(edit rng)
   var rig = Rig.new(random_chain(edit rng), tuning), twin = copy rig
   room = rig.chain.output().room
   for _ in 0..10 {
