@@ -4,6 +4,7 @@ import random { Rng }
 import ./chains { between, random_sign }
 import ./equipment { battery, engine, patient, slow_generator, stepped_engine }
 import ./rig { Rig, plant }
+import ./turns { Turns }
 
 const brisk_generator = Actuator { ..slow_generator, speed: 2.0 }
 
@@ -85,22 +86,19 @@ test "the engine only covers once the overload has lasted ten response times" {
 }
 
 // Returns how many times the engine turns back in half an hour.
-fn count_turns(take rig: Rig) -> Int {
-  var direction = 0.0, turns = 0
+fn engine_turns(take rig: Rig) -> Int {
+  var turns = Turns.new(rig.commands(), least_move: 0.0)
   while rig.clock < 30m {
-    before = rig.command(1)
     rig.step()
-    change = rig.command(1) - before
-    if change * direction < 0.0 { turns += 1 }
-    if change != 0.0 { direction = change }
+    turns.see(rig.commands())
   }
 
-  turns
+  turns.counts[1]
 }
 
 test "the engine gives its cover back in one go, and keeps what it would be asked for again" {
-  expect count_turns(plant([battery, patient(engine), brisk_generator], 415.0)) == 1
-  expect count_turns(Rig { ..plant([battery, engine, slow_generator], 600.0), noise: 12.0 }) <= 3
+  expect engine_turns(plant([battery, patient(engine), brisk_generator], 415.0)) == 1
+  expect engine_turns(Rig { ..plant([battery, engine, slow_generator], 600.0), noise: 12.0 }) <= 3
 }
 
 test "a dip in the load isn't taken for the step arriving" {

@@ -60,6 +60,8 @@ pub fn plant(actuators: [Actuator], load: F64, lag: Duration = 0s) -> Rig {
 
 pub fn Rig.command(self, index: Int) -> F64 { @chain.output().commands[index].position }
 
+pub fn Rig.commands(self) -> List<F64> { @chain.output().commands.map(command => command.position) }
+
 // Moves an actuator by hand, and reports that.
 pub fn Rig.place(edit self, index: Int, position: F64) {
   @chain.set_manual(index, position)

@@ -5,6 +5,7 @@ import ./chains { between, random_chain, random_position, random_tuning }
 import ./equipment { step_effort }
 import ./meter { Shape, Spacing }
 import ./rig { Rig }
+import ./turns { Turns }
 
 // Returns a random chain that has just been given a load that it can meet.
 fn loaded_rig(seed: Int) -> Rig {
@@ -36,21 +37,14 @@ fn tolerance_of(quickest: Actuator) -> F64 { 0.6 * step_effort(quickest) + 1e-3 
 
 // A narrow band can leave an actuator creeping one way for hours, so this looks for one that turns.
 fn holds_steady(take rig: Rig) -> Bool {
-  var directions = List.filled(rig.actuators.size, 0.0)
+  var turns = Turns.new(rig.commands(), least_move: 1e-9)
   for _ in 0..readings_to_watch {
-    before = rig.chain.output().commands
     rig.step()
     if rig.reading.abs() > tolerance_of(rig.actuators[0]) { return false }
-
-    for i, command in rig.chain.output().commands {
-      change = command.position - before[i].position
-      if change.abs() < 1e-9 { continue }
-      if change.sign() == -directions[i] { return false }
-      directions[i] = change.sign()
-    }
+    turns.see(rig.commands())
   }
 
-  true
+  turns.counts.sum() == 0
 }
 
 // Whether each actuator is in its band, unless the next one has no room left.
@@ -150,19 +144,13 @@ test "with effects that are 30% off, only the chains that were recorded hunt" {
 
 // The quickest always follows the noise, so this only watches the others.
 fn slower_one_turns(take rig: Rig) -> Bool {
-  var directions = List.filled(rig.actuators.size, 0.0)
+  var turns = Turns.new(rig.positions, least_move: 1e-9)
   for _ in 0..readings_to_watch {
-    before = rig.positions
     rig.step()
-    for i in 1..before.size {
-      change = rig.positions[i] - before[i]
-      if change.abs() < 1e-9 { continue }
-      if change.sign() == -directions[i] { return true }
-      directions[i] = change.sign()
-    }
+    turns.see(rig.positions)
   }
 
-  false
+  turns.counts[1..].sum() > 0
 }
 
 test "noise doesn't keep a random chain hunting" {
