@@ -35,7 +35,7 @@ test "a stepped actuator goes to the nearest step in its range" {
   expect Drive.new(bank).toward(-500.0, after(1s)).command == 0.0
 }
 
-test "its position follows its command at its speed" {
+test "a stepped actuator's position follows its command at its speed" {
   moved = Drive.new(bank).toward(80.0, after(1s))
   expect moved.reached == 40.0 and moved.position == 50.0
 
@@ -44,13 +44,13 @@ test "its position follows its command at its speed" {
   expect moved.held(after(1m)).position == 80.0
 }
 
-test "its rest starts when it arrives" {
+test "a stepped actuator's rest starts when it arrives" {
   moved = Drive.new(bank).toward(80.0, after(1s))
   expect moved.held(after(1m)).toward(0.0, after(4s - 1us)).command == 80.0
   expect moved.held(after(1m)).toward(0.0, after(4s)).command == 0.0
 }
 
-test "it starts with a rest, unless it's known to have had one" {
+test "a stepped actuator starts with a rest, unless it's known to have had one" {
   drive = Drive.new(Actuator { ..bank, steps: Steps { size: 20.0, rest_time: 1m } })
   expect drive.toward(0.0, after(59s)).command == 40.0
     and drive.toward(0.0, after(1m)).command == 0.0

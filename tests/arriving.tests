@@ -34,7 +34,7 @@ test "the engine covers for the generator's step, which gets no extra one" {
   expect twin.run(25s).high <= 1.0
 }
 
-test "it does the same with every effect and the load reversed" {
+test "the engine covers in the same way with every effect and the load reversed" {
   var rig = plant([battery, engine, slow_generator], 300.0)
   reversed = rig.actuators.map(actuator => Actuator { ..actuator, effect: -1.0 })
   var twin = plant(reversed, -300.0)

@@ -70,7 +70,7 @@ test "a move of part of a step is offset at the next reading, however small it i
   expect rig.command(0).is_near(-change, 1e-9)
 }
 
-test "it has a step number only within a millionth of a step" {
+test "a reported generator has a step number only within a millionth of a step" {
   var rig = plant(station, 0.0)
   reports: List<(F64, F64, Int?)> = [
     (250.00001, 250.0, 5),
@@ -103,7 +103,7 @@ test "a generator that's brought to a step and given back rests from that report
   }
 }
 
-test "it can't be given back between steps, and trying to changes nothing" {
+test "a generator can't be given back between steps, and trying to changes nothing" {
   var rig = plant(station, 190.0)
   _ = rig.run(25s)
   rig.place(2, each(233.0, 250.001))

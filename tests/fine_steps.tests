@@ -16,7 +16,7 @@ test "fine steps on the battery don't slow its handover" {
   }
 }
 
-test "nor do those on the README's small valve" {
+test "fine steps on the README's small valve don't slow its handover" {
   fine = Actuator { ..small_valve, steps: Steps { size: each(0.1, 100.0 / 4096.0) } }
   valves = Rig.new([fine, smooth(large_valve)], Tuning { response: 2s })
   var rig = Rig { ..valves, load: 4.5, interval: 500ms }

@@ -51,7 +51,7 @@ test "moves that are made by hand while all are in manual aren't paid back eithe
   expect seen.low >= -1e-6 and seen.high <= 1e-6
 }
 
-test "one that's put where the load needs it, and given back at once, stays there" {
+test "an actuator that's put where the load needs it, and given back at once, stays there" {
   var rig = plant([battery], 50.0)
   rig.place(0, 0.0)
   _ = rig.run(1m)
@@ -61,7 +61,7 @@ test "one that's put where the load needs it, and given back at once, stays ther
   expect seen.low >= -1e-6 and seen.high <= 1e-6
 }
 
-test "giving one back changes no position, and the chain has its room again" {
+test "giving an actuator back changes no position, and the chain has its room again" {
   var rig = plant(station, 190.0)
   _ = rig.run(5s)
 
@@ -109,7 +109,7 @@ test "a rest is whole even if the report came in a long gap, and it was given ba
   expect rig.command(2) == 400.0 and rig.time_to_move(2, 5m) == 90s
 }
 
-test "the wait for a step starts afresh" {
+test "the wait for a step starts afresh once an actuator is given back" {
   var rig = plant([battery, generator], 50.0)
   _ = rig.run(10s)
   rig.place(1, 200.0)
@@ -163,7 +163,7 @@ test "a generator that's given back waits only for what's left of the ten respon
   expect rig.time_to_move(2, 1m) == wait
 }
 
-test "a wild reading just after it's given back gets no step beyond the load" {
+test "a wild reading just after a generator is given back gets no step beyond the load" {
   var rig = overloaded(1m), twin = copy rig
   rig.chain.set_automatic(2)
   twin.chain.set_automatic(2)
@@ -173,7 +173,7 @@ test "a wild reading just after it's given back gets no step beyond the load" {
   expect rig.command(2) == twin.command(2) > 200.0
 }
 
-test "an overload that ended while it was out has to last again" {
+test "an overload that ended while the generator was in manual has to last again" {
   var rig = overloaded(1m)
   rig.load = 50.0
   _ = rig.run(10s)

@@ -146,7 +146,7 @@ test "no readings make a chain break a limit" (seed: u32) {
   watch_wild_run(random_chain(edit rng), tuning, chance_of_switch: 0.0, edit rng)
 }
 
-test "nor does taking actuators out and giving them back" (seed: u32) {
+test "taking actuators out and giving them back never makes a chain break a limit" (seed: u32) {
   var rng = random.new(seed)
   tuning = Tuning { response: pick(edit rng, [1us, 1s, 1h]), lag: pick(edit rng, [0s, 5s, 1h]) }
   watch_wild_run(random_chain(edit rng), tuning, each(0.05, 0.5), edit rng)

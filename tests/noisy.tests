@@ -31,7 +31,7 @@ test "alternating noise doesn't keep the generator from taking over" {
   expect rig.command(0).is_near(-10.0 * direction, 1.0)
 }
 
-test "nor does it if the meter's error is given" {
+test "alternating noise doesn't keep the generator from taking over if the meter's error is given" {
   described = Rig.new([battery, small_generator], meter: Meter { error: 12.0 })
   var rig = Rig { ..described, load: 40.0, noise_shape: :alternating, noise: 12.0 }
   expect rig.time_to_move(1, 600s) == 90s and rig.command(1) == 150.0

@@ -99,12 +99,12 @@ test "noise doesn't keep a lasting load from being handed down" {
   expect late_seeds(200, each(Shape.all), :even, tick) == []
 }
 
-test "nor does it if the readings are unevenly spaced" {
+test "noise on unevenly spaced readings doesn't keep a lasting load from being handed down" {
   set_time_limit(120s)
   expect late_seeds(100, each(Shape.all), each(Spacing.jittery, :bursts, :dropouts), tick) == []
 }
 
-test "nor does it if there are fewer than four readings in a response time" {
+test "noise on under four readings in a response time doesn't keep a load from being handed down" {
   set_time_limit(120s)
   shape = each(Shape.all)
   spacing = each(Spacing.all)

@@ -214,7 +214,7 @@ test "the last of three hurries as soon as the middle one is outside its band" {
   expect rig.command(1) == 100.0 and rig.command(2).is_near(120.0, 1e-3)
 }
 
-test "it doesn't wait for a middle one that's still outside its band on the other side" {
+test "the last of three doesn't wait for a middle one that's outside its band on the other side" {
   late = Actuator { ..middle, speed: 1.0, start: -100.0 }
   var rig = plant([battery, late, unhurried(smooth(small_generator))], 320.0)
   _ = rig.run(21s)

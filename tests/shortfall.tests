@@ -38,7 +38,7 @@ test "an actuator stays flat out if a report makes up only part of a large short
   expect rig.reading.is_near(-100.0 * direction, 1e-6)
 }
 
-test "it backs off by just what's over, if a report makes up more than a large shortfall" {
+test "an actuator backs off by just what's over, if a report makes up more than a large shortfall" {
   var rig = beside_generator([resting_engine(200.0)], 0s, 800.0, each(1.0, -1.0))
   _ = rig.run(300s)
   rig.place(1, 950.0)
