@@ -1,6 +1,6 @@
 // An actuator that has been in manual is given back to the chain.
 import midrange { Actuator, Span, Steps, Tuning }
-import ./equipment { battery, engine, generator, patient, station }
+import ./equipment { battery, engine, generator, patient, smooth, station }
 import ./rig { Rig, no_room, plant }
 
 test "a generator that was moved by hand rests, and then undoes that" {
@@ -228,5 +228,22 @@ test "an engine's cover is unchanged by another actuator coming and going" {
     rig.step()
     twin.step()
     expect rig.command(1).is_near(twin.command(1), 1e-6)
+  }
+}
+
+test "a setpoint that was changed while all were in manual is met without overshoot" {
+  var rig = Rig.new([battery, smooth(generator)])
+  rig.place(0, 0.0)
+  rig.place(1, 200.0)
+  while rig.clock < 1000s {
+    if rig.clock == 10s { rig.chain.aim_at(20.0) }
+    if rig.clock == 100s {
+      expect rig.command(0) == 0.0 and rig.reading == 0.0
+      for index in 0..2 { rig.chain.set_automatic(index) }
+    }
+
+    rig.step()
+    expect rig.reading <= 20.0 + 1e-9 and rig.command(1) == 200.0
+    if rig.clock >= 104s { expect rig.reading >= 19.0 }
   }
 }
