@@ -9,7 +9,7 @@ must only panic explicitly
 
 import ./src/actuator { is_usable }
 import ./src/cadence { Cadence, Timing }
-import ./src/drive { Drive, effort_after, total_effort, overflowed }
+import ./src/drive { Drive, delivered_effort, total_effort, overflowed }
 import ./src/feedback { Feedback }
 import ./src/handover { Planner, accepted_effort, quickest_target }
 import ./src/kick { safe_effort }
@@ -123,7 +123,7 @@ pub fn Chain.new(actuators: [Actuator], setpoint: F64, tuning: Tuning) -> Chain
     manual: List.filled(drives.size, none),
     meter: Meter {},
     cadence: Cadence.new(tuning.response),
-    feedback: Feedback.new(tuning, setpoint, span_of(drives), total_effort(drives)),
+    feedback: Feedback.new(tuning, setpoint, reach_of(drives), total_effort(drives)),
     planner: Planner.new(drives.size, tuning.response),
     drives,
     setpoint,
@@ -183,7 +183,7 @@ pub fn Chain.update(edit self, reading: F64, elapsed: Duration) -> Output fails 
   }
 
   claim if succeeds and elapsed > 0s and not @drives.is_empty() {
-    delivered = effort_after(old @drives, elapsed)
+    delivered = delivered_effort(old @drives, elapsed)
     timing = (old @cadence).timing(elapsed, @meter.longest_gap)
     demand = (old @feedback).next_demand(@setpoint, reading, delivered, timing, @meter.error)
     effort = safe_effort(old @drives, demand, @feedback.tuning.lag, timing.horizon)
@@ -198,7 +198,7 @@ pub fn Chain.update(edit self, reading: F64, elapsed: Duration) -> Output fails 
   @cadence.record(timing.gap)
 
   demand =
-    @feedback.demand(@setpoint, reading, effort_after(@drives, elapsed), timing, @meter.error)
+    @feedback.demand(@setpoint, reading, delivered_effort(@drives, elapsed), timing, @meter.error)
   targets = @planner.targets(@drives, demand, timing)
   if @has_manual() { hold_all(edit @manual, timing) }
   if @drives.is_empty() {
@@ -272,8 +272,9 @@ pub fn Chain.output(self) -> Output {
   Output { commands, room: room_of(@drives) }
 }
 
-// How far the drives together can move the measurement, from one extreme to the other.
-fn span_of(drives: [Drive]) -> F64 {
+// The chain's reach is how far its drives together can move the measurement, from one extreme to
+// the other.
+fn reach_of(drives: [Drive]) -> F64 {
   room = room_of(drives)
   room.down + room.up
 }

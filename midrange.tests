@@ -20,7 +20,7 @@ fn widest_actuator(effect: F64, is_stepped: Bool) -> Actuator {
 
 fn expect_safe_working(take chain: Chain, reading: F64, elapsed: Duration) {
   timing = chain.cadence.timing(elapsed, none)
-  delivered = effort_after(chain.drives, elapsed)
+  delivered = delivered_effort(chain.drives, elapsed)
   demand = chain.feedback.demand(chain.setpoint, reading, delivered, timing, none)
   targets = chain.planner.targets(chain.drives, demand, timing)
   working = [

@@ -110,6 +110,11 @@ pub fn Actuator.effort_range(self) -> Span { @range.times(@effect) }
 
 internal fn Actuator.effort_speed(self) -> F64 { @speed * @effect.abs() }
 
+// How far a step, or this share of one, moves the measurement. It's 0 for a smooth actuator.
+internal fn Actuator.step_effort(self, share: F64 = 1.0) -> F64 {
+  share * (@steps?.size else 0.0) * @effect.abs()
+}
+
 // The rest is written from README.md and NOTES.md, apart from the code that it judges.
 
 // Whether a chain has to accept this description, for its slowest actuator at least.

@@ -13,11 +13,11 @@ type Ramp { amount: F64 = 0.0, total_speed: F64 = 0.0, least_speed: F64 = F64.in
 pub fn Arrivals.new() -> Arrivals { Arrivals { rising: Ramp {}, falling: Ramp {} } }
 
 pub fn Arrivals.add(edit self, drive: Drive) {
-  to_come = drive.commanded_effort() - drive.arrived_effort()
-  if to_come == 0.0 { return }
+  on_its_way = drive.effort_on_its_way()
+  if on_its_way == 0.0 { return }
 
-  edit ramp = if to_come > 0.0 { @rising } else { @falling }
-  ramp.amount += to_come.abs()
+  edit ramp = if on_its_way > 0.0 { @rising } else { @falling }
+  ramp.amount += on_its_way.abs()
   ramp.total_speed += drive.actuator.effort_speed()
   ramp.least_speed = min(ramp.least_speed, drive.actuator.effort_speed())
 }

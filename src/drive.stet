@@ -84,7 +84,7 @@ pub fn Drive.toward(self, target: F64, timing: Timing) -> Drive {
   if target.is_nan() { overflowed() }
   if @actuator.steps is some(steps) { return @stepped_toward(steps, target, timing) }
   command = @travel(@command, target, timing.horizon)
-  proof reaches_further(@command, @actuator.speed, timing.horizon, timing.elapsed)
+  proof travels_further(@command, @actuator.speed, timing.horizon, timing.elapsed)
   Drive { ..self, command, reached: @reached_after(timing.elapsed), position: command }
 }
 
@@ -178,28 +178,30 @@ fn Drive.travel(self, from: F64, target: F64, time: Duration) -> F64 {
   proved require @actuator.range.has(from), not target.is_nan(), time >= 0s
 
   spec range = @actuator.range
-  spec reach = @actuator.speed * time.float_seconds()
+  spec distance = @actuator.speed * time.float_seconds()
 
   claim range.low <= result <= range.high
-  claim from - reach <= result <= from + reach
-  claim is_toward(from, target.clamp(range.low, range.high), reach, result)
+  claim from - distance <= result <= from + distance
+  claim is_toward(from, target.clamp(range.low, range.high), distance, result)
 
-  proof clamps_toward(range, from, reach, target)
+  proof clamps_toward(range, from, distance, target)
   @positions_within(from, time).nearest(target)
 }
 
-proof fn clamps_toward(range: Span, from: F64, reach: F64, target: F64) {
-  require range.low <= from <= range.high, from - reach <= from <= from + reach, not target.is_nan()
+proof fn clamps_toward(range: Span, from: F64, distance: F64, target: F64) {
+  require range.low <= from <= range.high,
+    from - distance <= from <= from + distance,
+    not target.is_nan()
 
   spec at = target.clamp(
-    (from - reach).clamp(range.low, range.high),
-    (from + reach).clamp(range.low, range.high),
+    (from - distance).clamp(range.low, range.high),
+    (from + distance).clamp(range.low, range.high),
   )
 
-  claim is_toward(from, target.clamp(range.low, range.high), reach, at)
+  claim is_toward(from, target.clamp(range.low, range.high), distance, at)
 }
 
-proof fn reaches_further(from: F64, speed: F64, short: Duration, long: Duration) {
+proof fn travels_further(from: F64, speed: F64, short: Duration, long: Duration) {
   require -1e30 <= from <= 1e30, 1e-30 <= speed <= 1e30, 0s <= short <= long
 
   spec near = speed * short.float_seconds()
@@ -209,17 +211,19 @@ proof fn reaches_further(from: F64, speed: F64, short: Duration, long: Duration)
 }
 
 fn Drive.positions_within(self, from: F64, time: Duration) -> Span {
-  reach = @actuator.speed * time.float_seconds()
-  Span(@actuator.range.nearest(from - reach), @actuator.range.nearest(from + reach))
+  distance = @actuator.speed * time.float_seconds()
+  Span(@actuator.range.nearest(from - distance), @actuator.range.nearest(from + distance))
 }
 
-// The efforts that it could move on to in this time.
-pub fn Drive.effort_within(self, time: Duration) -> Span {
+// The efforts that it could be delivering after this much more travel, if its speed were the only
+// limit.
+pub fn Drive.efforts_after_travel(self, time: Duration) -> Span {
   @positions_within(@position, time).times(@actuator.effect)
 }
 
-// The efforts that it could set out for at this reading. A stepped one that's resting has just one.
-pub fn Drive.efforts_in_reach(self, timing: Timing) -> Span {
+// The efforts that it could be sent to at this reading, however long it would take to get there. A
+// stepped one that's resting has just one.
+pub fn Drive.orderable_efforts(self, timing: Timing) -> Span {
   range = @actuator.range
   if @actuator.steps is none { return @actuator.effort_range() }
   Span(@toward(range.low, timing).command, @toward(range.high, timing).command)
@@ -233,13 +237,16 @@ pub fn Drive.arrived_effort(self) -> F64 {
 }
 
 // The effort that it's expected to deliver at the next reading.
-pub fn Drive.effort(self) -> F64 { @position * @actuator.effect }
+pub fn Drive.expected_effort(self) -> F64 { @position * @actuator.effect }
 
 // The effort that it will deliver once it has arrived.
 pub fn Drive.commanded_effort(self) -> F64 { @command * @actuator.effect }
 
-// The part of that which it isn't expected to deliver by the next reading.
-pub fn Drive.effort_to_come(self) -> F64 { @commanded_effort() - @effort() }
+// The part of the commanded effort that hadn't arrived by the last reading.
+pub fn Drive.effort_on_its_way(self) -> F64 { @commanded_effort() - @arrived_effort() }
+
+// The part of that which won't have arrived by the next reading either.
+pub fn Drive.effort_due_later(self) -> F64 { @commanded_effort() - @expected_effort() }
 
 // How much further it could raise the measurement, from where it's expected to be.
 pub fn Drive.effort_to_raise(self) -> F64 {
@@ -270,11 +277,11 @@ spec fn Drive.effort_to(self, end: F64) -> F64 {
 pub fn total_effort(drives: [Drive]) -> F64 {
   claim identical(result, drives.sum(drive => drive.position * drive.actuator.effect))
 
-  drives.sum(drive => drive.effort())
+  drives.sum(drive => drive.expected_effort())
 }
 
 // The effort that the drives are delivering, this long after the last reading.
-pub fn effort_after(drives: [Drive], elapsed: Duration) -> F64 {
+pub fn delivered_effort(drives: [Drive], elapsed: Duration) -> F64 {
   require elapsed >= 0s
 
   drives.sum(drive => drive.reached_after(elapsed) * drive.actuator.effect)
@@ -345,8 +352,8 @@ pub spec fn Drive.is_report_of(self, before: Drive, position: F64) -> Bool {
 pub spec fn Drive.may_follow(self, before: Drive, elapsed: Duration) -> Bool {
   identical(@actuator, before.actuator) and match @actuator.steps {
     none => {
-      reach = @actuator.speed * elapsed.float_seconds()
-      before.command - reach <= @command <= before.command + reach
+      distance = @actuator.speed * elapsed.float_seconds()
+      before.command - distance <= @command <= before.command + distance
     }
     some(steps) => @has_waited(before, elapsed) or @has_stepped(before, steps, elapsed)
   }
@@ -384,8 +391,8 @@ spec fn Drive.has_stepped(self, before: Drive, steps: Steps, elapsed: Duration) 
 pub spec fn Drive.heads_for(self, before: Drive, target: F64, timing: Timing) -> Bool {
   actuator = before.actuator
   goal = target.clamp(actuator.range.low, actuator.range.high)
-  reach = actuator.speed * timing.horizon.float_seconds()
-  steps = actuator.steps else return is_toward(before.command, goal, reach, @command)
+  distance = actuator.speed * timing.horizon.float_seconds()
+  steps = actuator.steps else return is_toward(before.command, goal, distance, @command)
 
   wanted = steps.number_at(actuator.range, goal)
   waited = before.time_waited(timing.elapsed)
@@ -413,9 +420,9 @@ pub spec fn Drive.has_traveled(self, before: Drive, timing: Timing) -> Bool {
 // Whether it's counted on to move no further than it can in this time. A stepped actuator is sent a
 // whole step, so there this is the part of it that the others make up for.
 pub spec fn Drive.plans_within(self, before: Drive, time: Duration) -> Bool {
-  reach = @actuator.speed * time.float_seconds()
+  distance = @actuator.speed * time.float_seconds()
   from = if @actuator.steps is none { before.command } else { @reached }
-  from - reach <= @position <= from + reach
+  from - distance <= @position <= from + distance
 }
 
 pub proof fn Drive.plans_within_longer(self, before: Drive, short: Duration, long: Duration) {
@@ -423,17 +430,17 @@ pub proof fn Drive.plans_within_longer(self, before: Drive, short: Duration, lon
 
   claim @plans_within(before, long)
 
-  reaches_further(before.command, @actuator.speed, short, long)
-  reaches_further(@reached, @actuator.speed, short, long)
+  travels_further(before.command, @actuator.speed, short, long)
+  travels_further(@reached, @actuator.speed, short, long)
 }
 
-// Whether `at` is the goal, or else is as near to it as a move of `reach` from `from` gets.
-spec fn is_toward(from: F64, goal: F64, reach: F64, at: F64) -> Bool {
+// Whether `at` is the goal, or else is as near to it as a move of `distance` from `from` gets.
+spec fn is_toward(from: F64, goal: F64, distance: F64, at: F64) -> Bool {
   at
-    == if goal > from + reach {
-      from + reach
-    } else if goal < from - reach {
-      from - reach
+    == if goal > from + distance {
+      from + distance
+    } else if goal < from - distance {
+      from - distance
     } else {
       goal
     }

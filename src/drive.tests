@@ -5,7 +5,7 @@ fn after(elapsed: Duration) -> Timing { Timing { elapsed, gap: elapsed, horizon:
 expect Drive.new(valve).command == 50.0
 expect Drive.new(Actuator { ..valve, start: 20.0 }).command == 20.0
 
-test "a target within reach is met exactly" {
+test "a target that's near enough is met exactly" {
   expect Drive.new(valve).toward(53.3, after(1s)).command == 53.3
 }
 
@@ -76,7 +76,7 @@ test "steps that floats can't hold still reach the end of the range, and count a
 
 test "a report may jump, and the drive carries on from there at its speed" {
   reported = Drive.new(valve).reported_at(5.0)
-  expect reported.command == 5.0 and effort_after([reported], 0s) == 5.0
+  expect reported.command == 5.0 and delivered_effort([reported], 0s) == 5.0
   expect reported.toward(90.0, after(1s)).command == 15.0
 }
 
@@ -100,7 +100,7 @@ test "a report of where it's standing neither starts a rest nor ends one" {
 test "a report ends a step that's on its way, and a whole rest follows" {
   position = each(40.0, 60.0, 80.0)
   resting = Drive.new(bank).toward(80.0, after(1s)).reported_at(position).held(after(1s))
-  expect resting.effort() == position and resting.effort_to_come() == 0.0
+  expect resting.expected_effort() == position and resting.effort_due_later() == 0.0
   expect resting.toward(0.0, after(1m - 1us)).command == position
   expect resting.toward(0.0, after(1m)).command == 0.0
 }
@@ -110,7 +110,7 @@ test "a report between steps is taken exactly, and the drive stays there" {
   reported = Drive.new(bank).toward(each(40.0, 80.0), after(1s)).reported_at(position)
   for drive in [reported, reported.held(after(1h))] {
     expect drive.is_between_steps and drive.command == position
-    expect drive.effort() == position and effort_after([drive], 1s) == position
+    expect drive.expected_effort() == position and delivered_effort([drive], 1s) == position
   }
 }
 

@@ -133,8 +133,9 @@ pub fn Planner.targets(edit self, drives: [Drive], demand: Demand, timing: Timin
 
   // The slower ones may move as far as the quickest can make up for in this same update. If it's
   // already short of the demand, they may help it, but not add to the shortfall.
-  reach = reach_of(drives[0], timing)
-  allowed = Span(demand.now - reach.high, demand.now - reach.low).stretched_to(slower_effort)
+  dependable = dependable_efforts(drives[0], timing)
+  allowed =
+    Span(demand.now - dependable.high, demand.now - dependable.low).stretched_to(slower_effort)
 
   // The stepped ones go first, since a step can't be slowed down once it's ordered. The slowest
   // leads, so that each knows of all the steps that are on their way to it.
@@ -163,7 +164,7 @@ pub fn Planner.targets(edit self, drives: [Drive], demand: Demand, timing: Timin
 
     moved = drive.toward(targets[i], timing)
     @debts[i].owed -= moved.commanded_effort() - drive.commanded_effort()
-    slower_effort += moved.effort() - drive.effort()
+    slower_effort += moved.expected_effort() - drive.expected_effort()
     survey.pass_stepped(moved)
   }
 
@@ -176,7 +177,7 @@ pub fn Planner.targets(edit self, drives: [Drive], demand: Demand, timing: Timin
     useful = Span.from_zero(strain?.relief else 0.0).stretched_to(revised[i] else 0.0)
     change = allowed.nearest(slower_effort + due) - slower_effort
     targets[i] += useful.nearest(change) / drive.actuator.effect
-    slower_effort += drive.toward(targets[i], timing).effort() - drive.effort()
+    slower_effort += drive.toward(targets[i], timing).expected_effort() - drive.expected_effort()
   }
 
   targets
@@ -204,21 +205,21 @@ fn Planner.follow_overloads(edit self, drives: [Drive], demand: Demand, horizon:
   @vacancies[0].follow(capacity.shifted(delivered), 0.0, demand, horizon, @response)
   if drives.is_empty() { return }
 
-  var to_come = drives[1..].sum(drive => drive.effort_to_come())
+  var due_later = drives[1..].sum(drive => drive.effort_due_later())
   for i, drive in drives {
     capacity = capacity.plus(drive.actuator.effort_range())
-    delivered -= drive.effort()
+    delivered -= drive.expected_effort()
     ordered -= drive.commanded_effort()
-    @vacancies[i + 1].follow(capacity.shifted(delivered), to_come, demand, horizon, @response)
+    @vacancies[i + 1].follow(capacity.shifted(delivered), due_later, demand, horizon, @response)
 
     // The slowest has nobody to call on.
     next = drives.get(i + 1) else break
-    to_come -= next.effort_to_come()
+    due_later -= next.effort_due_later()
 
     // The next one's own step ends an overload once it's ordered, but only causes one as it's
     // taken. The steps of those beyond it only count as far as they've arrived.
-    slower = Span(delivered, delivered).stretched_to(ordered - to_come)
-    @overloads[i].follow(capacity.plus(slower), to_come, demand, horizon, @response)
+    slower = Span(delivered, delivered).stretched_to(ordered - due_later)
+    @overloads[i].follow(capacity.plus(slower), due_later, demand, horizon, @response)
   }
 }
 
@@ -230,16 +231,19 @@ fn larger(a: F64, b: F64) -> F64 {
 // The efforts that the quickest drive can be counted on for by the next reading. If it's stepped,
 // that includes the next step each way, even while it rests, since the slower ones have to move
 // first to make a step due.
-fn reach_of(quickest: Drive, timing: Timing) -> Span {
-  steps = quickest.actuator.steps else return quickest.effort_within(timing.horizon)
-  step = steps.size * quickest.actuator.effect.abs()
+fn dependable_efforts(quickest: Drive, timing: Timing) -> Span {
+  steps = quickest.actuator.steps else return quickest.efforts_after_travel(timing.horizon)
+  step = quickest.actuator.step_effort()
   range = quickest.actuator.effort_range()
 
   // A move that ran past the next reading by part of a step would hold up the one after it.
   stride = step * (quickest.actuator.speed * timing.horizon.float_seconds() / steps.size).floor()
-  in_time = Span(-stride, stride).shifted(quickest.effort())
-  free = quickest.efforts_in_reach(timing)
-  Span(range.nearest(quickest.effort() - step), range.nearest(quickest.effort() + step))
+  in_time = Span(-stride, stride).shifted(quickest.expected_effort())
+  free = quickest.orderable_efforts(timing)
+  Span(
+    range.nearest(quickest.expected_effort() - step),
+    range.nearest(quickest.expected_effort() + step),
+  )
     .stretched_to(in_time.nearest(free.low))
     .stretched_to(in_time.nearest(free.high))
 }
@@ -285,7 +289,7 @@ fn Planner.steps_due(
 ) -> F64 {
   require 0 <= index < @debts.size
 
-  step = steps.size * drive.actuator.effect.abs()
+  step = drive.actuator.step_effort()
   best = strain?.best_relief(step) else 0.0
   excess = strain?.excess else 0.0
   missing = strain?.missing else 0.0

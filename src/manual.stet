@@ -22,12 +22,12 @@ pub fn Chain.set_manual(edit self, index: Int, position: F64) fails ManualError 
   if @manual[index] is none {
     rank = @rank_of(index)
     @drives.remove(rank)
-    shift = @feedback.switch(-drive.effort(), span_of(@drives))
+    shift = @feedback.switch(-drive.expected_effort(), reach_of(@drives))
     @planner.remove(rank, shift)
   }
 
   reported = drive.reported_at(position)
-  change = reported.effort() - drive.effort()
+  change = reported.expected_effort() - drive.expected_effort()
   @manual[index] = reported
   @feedback.report(change)
   @planner.report(-change)
@@ -57,7 +57,7 @@ pub fn Chain.set_automatic(edit self, index: Int) fails ManualError {
   rank = @rank_of(index)
   @manual[index] = none
   @drives.insert(rank, drive)
-  shift = @feedback.switch(drive.effort(), span_of(@drives))
+  shift = @feedback.switch(drive.expected_effort(), reach_of(@drives))
   @planner.insert(rank, shift)
 }
 

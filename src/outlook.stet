@@ -15,8 +15,8 @@ const step_rounding = 1e-4
 
 pub data Outlook {
   drive: Drive,
-  // The changes that it could set out on at this reading.
-  in_reach: Span,
+  // The changes that it could be sent on at this reading.
+  orderable: Span,
   // These are of the quicker ones, and of the slower ones.
   support: Support,
   arrivals: Arrivals,
@@ -74,9 +74,9 @@ pub fn Outlook.backed_off(self, change: F64, may_wait: Bool) -> F64 {
   direction = change.sign()
   steps = @drive.actuator.steps else return direction * @safe_part(direction, change.abs())
 
-  reach = @reach(direction)
-  too_little = @most_steps(steps, reach, amount => not @lasts(steps, direction, amount))
-  enough = min(too_little + @step_of(steps), reach)
+  largest = @largest_order(direction)
+  too_little = @most_steps(largest, amount => not @lasts(steps, direction, amount))
+  enough = min(too_little + @drive.actuator.step_effort(), largest)
 
   // The fewest steps would leave the quicker ones at their limit, and another step may be ordered
   // during the rest. So a drive that has to move goes on toward where they'll be comfortable.
@@ -100,7 +100,7 @@ fn Outlook.safe_part(self, direction: F64, amount: F64) -> F64 {
   steps = @drive.actuator.steps
     else return min(amount, max(room_for(direction, @support.firm, @least_burden(direction)), 0.0))
 
-  @most_steps(steps, min(amount, @reach(direction)), part => @can_hold(steps, direction, part))
+  @most_steps(min(amount, @largest_order(direction)), part => @can_hold(steps, direction, part))
 }
 
 // Whether a move of this size keeps ahead of the arriving steps until the drive can move again.
@@ -152,7 +152,7 @@ fn Outlook.move_to_hold(self, direction: F64, limits: Span, burden: F64) -> F64 
   // A smooth drive goes a hair further, and a stepped one takes no step for the sake of rounding.
   rounding = rounding_in(@support.capacity)
   change = match @drive.actuator.steps {
-    some(steps) => steps_to_hold(limits.widened(rounding), burden, @step_of(steps))
+    some(_) => steps_to_hold(limits.widened(rounding), burden, @drive.actuator.step_effort())
     none => limits.excess_of(burden + direction * rounding)
   }
 
@@ -174,16 +174,15 @@ fn Outlook.final_burden(self, direction: F64) -> F64 {
   @least_burden(direction) - @arrivals.total()
 }
 
-fn Outlook.reach(self, direction: F64) -> F64 {
-  if direction > 0.0 { @in_reach.high } else { -@in_reach.low }
+// The furthest that it could be sent this way at this reading.
+fn Outlook.largest_order(self, direction: F64) -> F64 {
+  if direction > 0.0 { @orderable.high } else { -@orderable.low }
 }
-
-fn Outlook.step_of(self, steps: Steps) -> F64 { steps.size * @drive.actuator.effect.abs() }
 
 // Returns the largest move in whole steps that's within a limit and passes, or 0. The moves that
 // pass have to be the smallest ones.
-fn Outlook.most_steps(self, steps: Steps, limit: F64, passes: fn(F64) -> Bool) -> F64 {
-  step = @step_of(steps)
+fn Outlook.most_steps(self, limit: F64, passes: fn(F64) -> Bool) -> F64 {
+  step = @drive.actuator.step_effort()
   var low = 0, high = (limit / step + step_rounding).to_int_clamped(0, 1 << 32)
   while low < high {
     middle = high - (high - low) / 2

@@ -21,11 +21,11 @@ pub type Overload {
 pub fn Overload.new() -> Overload { Overload {} }
 
 // Moves on by one reading. `holdable` is the efforts that the chain could deliver by moving just
-// those actuators, and `to_come` is what steps will add to that.
+// those actuators, and `due_later` is what steps will add to that after the next reading.
 pub fn Overload.follow(
   edit self,
   holdable: Span,
-  to_come: F64,
+  due_later: F64,
   demand: Demand,
   horizon: Duration,
   response: Duration,
@@ -62,7 +62,7 @@ pub fn Overload.follow(
   lasted = if direction * @direction > 0.0 { @lasted + horizon } else { 0s }
   is_due = lasted >= response * patience and 0.0 < size <= 2.0 * most
   overdue = if is_due { size * direction } else { 0.0 }
-  remaining = Span.from_zero(overdue).nearest(overdue - to_come)
+  remaining = Span.from_zero(overdue).nearest(overdue - due_later)
   self = Overload { direction, lasted, missing: overdue, remaining }
 }
 

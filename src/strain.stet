@@ -161,8 +161,7 @@ spec fn Course.must_help(self, strain: Strain, doubt: F64) -> Bool {
 
 fn Strain.plainly_needs(self, drive: Drive, doubt: F64) -> Bool {
   if @comfort.distance_to(@excess) < plain_need * doubt { return false }
-  steps = drive.actuator.steps else return true
-  @best_relief(steps.size * drive.actuator.effect.abs()) != 0.0
+  drive.actuator.steps is none or @best_relief(drive.actuator.step_effort()) != 0.0
 }
 
 // Returns the effort that's best taken over in whole steps of this size, or 0 if no step is worth

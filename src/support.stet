@@ -36,14 +36,14 @@ pub fn supports_of(drives: [Drive], timing: Timing) -> List<Support> {
 
   var supports: List<Support> = [support]
   for drive in drives[1..] {
-    support.add(drive.held(timing), drive.efforts_in_reach(timing))
+    support.add(drive.held(timing), drive.orderable_efforts(timing))
     supports.push(support)
   }
 
   supports
 }
 
-fn Support.add(edit self, drive: Drive, in_reach: Span) {
+fn Support.add(edit self, drive: Drive, orderable: Span) {
   comfort = drive.actuator.comfortable_effort()
   @capacity = @capacity.plus(drive.actuator.effort_range())
   @comfort = @comfort.plus(comfort)
@@ -55,8 +55,8 @@ fn Support.add(edit self, drive: Drive, in_reach: Span) {
   staying = Span(travel.high, travel.low)
   @firm = @firm.plus(staying)
 
-  is_free = in_reach.low < in_reach.high
-  @ready = @ready.plus(if is_free { in_reach } else { staying })
+  is_free = orderable.low < orderable.high
+  @ready = @ready.plus(if is_free { orderable } else { staying })
   if is_free {
     @ready_speed = min(@ready_speed, drive.actuator.effort_speed())
   }

@@ -35,7 +35,7 @@ pub fn Survey.outlook_of(edit self, drives: [Drive], index: Int, missing: F64) -
   drive = drives[index]
   Outlook {
     drive,
-    in_reach: drive.efforts_in_reach(@timing).shifted(-drive.commanded_effort()),
+    orderable: drive.orderable_efforts(@timing).shifted(-drive.commanded_effort()),
     support: @supports[index - 1],
     arrivals: @arrivals,
     loads: @loads,
@@ -54,9 +54,9 @@ pub fn Survey.pass_stepped(edit self, drive: Drive) {
 
 // If the drive is about to start on a change, the quicker ones have to allow for that.
 pub fn Survey.pass_smooth(edit self, drive: Drive, change: F64?) {
-  var effort = drive.effort()
+  var effort = drive.expected_effort()
   if change is some(amount) {
-    effort = drive.effort_within(@timing.horizon).nearest(effort + amount)
+    effort = drive.efforts_after_travel(@timing.horizon).nearest(effort + amount)
   }
 
   @arrived += effort

@@ -14,7 +14,7 @@ pub fn unanswered_error(drives: [Drive], demand: Demand) -> F64 {
 
   // A stepped actuator isn't expected to answer the last part of a step.
   quickest = drives[0].actuator
-  slack = stepping_point * (quickest.steps?.size else 0.0) * quickest.effect.abs()
+  slack = quickest.step_effort(share: stepping_point)
 
   // A larger error than noise could cause is a change of load, and counting that would lead to an
   // overshoot. A stepped actuator holds a kick through its rest, so there the gain magnifies it.
