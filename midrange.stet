@@ -90,7 +90,7 @@ pub type Chain {
 }
   claim @manual.size >= 1
   claim @manual.count(drive => drive is none) == @drives.size
-  claim every drive in @drives { not drive.is_between_steps }
+  claim every drive in @drives { drive.actuator.steps is none or drive.step is not none }
   claim every place in @manual {
     if place is some(drive) { drive.is_standing() }
   }
@@ -299,7 +299,7 @@ fn command_for(drive: Drive) -> Command {
   range = drive.actuator.range
   Command {
     position: drive.command,
-    step: if drive.actuator.steps is none or drive.is_between_steps { none } else { drive.step },
+    step: drive.step,
     room: Room { down: drive.command - range.low, up: range.high - drive.command },
   }
 }
@@ -372,11 +372,7 @@ spec fn is_room_of(room: Room, drives: [Drive]) -> Bool {
 spec fn describes(command: Command, drive: Drive, is_manual: Bool) -> Bool {
   range = drive.actuator.range
   command.position == drive.command
-    and (if drive.actuator.steps is none or drive.is_between_steps {
-      command.step is none
-    } else {
-      command.step == drive.step
-    })
+    and command.step == drive.step
     and command.is_manual() == is_manual
     and identical(command.room.down, if is_manual { 0.0 } else { drive.command - range.low })
     and identical(command.room.up, if is_manual { 0.0 } else { range.high - drive.command })

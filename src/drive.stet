@@ -13,25 +13,27 @@ pub type Drive {
   // Where it's expected to be at the next. A stepped actuator's command jumps, so this can trail
   // it.
   position: F64,
-  // The rest are for a stepped actuator: the number of the step that it's been sent to, how many
-  // steps that move was, and how long ago it was ordered.
-  pub readonly step: Size = 0,
+  // The number of the step that its command is on. It's none for a smooth actuator, and for one
+  // that's been reported between two steps.
+  pub readonly step: Size? = none,
+  // The rest are for a stepped actuator: how many steps its last move was, and how long ago that
+  // was ordered.
   last_move: Int = 0,
   pub readonly since_move: Duration = 0s,
   // Whether it's been reported to have moved since the last reading. That could have been at any
   // time, so its rest only starts at the next.
   was_moved: Bool = false,
-  // Whether it's been reported to be between two steps. If so, `step` is only the nearer one.
-  pub readonly is_between_steps: Bool = false,
 }
   claim @actuator.is_sound()
   claim @actuator.range.low <= @command <= @actuator.range.high
   claim @actuator.range.low <= @reached <= @actuator.range.high
   claim @actuator.range.low <= @position <= @actuator.range.high
-  claim if @actuator.steps is some(steps) { steps.has_step(@actuator.range, @step) }
-  claim if @actuator.steps is none { @position == @command and not @is_between_steps }
-  claim if @actuator.steps is some(steps) {
-    @is_between_steps or steps.is_position_of(@actuator.range, @step, @command)
+  claim if @actuator.steps is none { @position == @command and @step is none }
+  claim if @actuator.steps is some(steps) and @step is some(step) {
+    steps.has_step(@actuator.range, step)
+  }
+  claim if @actuator.steps is some(steps) and @step is some(step) {
+    steps.is_position_of(@actuator.range, step, @command)
   }
 
 pub fn Drive.new(actuator: Actuator) -> Drive {
@@ -63,17 +65,20 @@ pub fn Drive.reported_at(self, position: F64) -> Drive {
 
   steps = @actuator.steps
     else return Drive { ..self, command: position, reached: position, position }
-  step = steps.nearest(@actuator.range, position)
-  is_between_steps = not steps.lands_on(@actuator.range, position)
-  command = if is_between_steps { position } else { steps.position_of(@actuator.range, step) }
-  prove if not is_between_steps { command.is_near(position, 1e-5 * steps.size) } by {
-    steps.starts_close(@actuator.range, @actuator.resting_point, position, step, command)
+  placed = if steps.lands_on(@actuator.range, position) {
+    step = steps.nearest(@actuator.range, position)
+    command = steps.position_of(@actuator.range, step)
+    proof steps.starts_close(@actuator.range, @actuator.resting_point, position, step, command)
+    Drive { ..self, command, reached: command, position: command, step }
+  } else {
+    Drive { ..self, command: position, reached: position, position, step: none }
   }
 
-  placed = Drive { ..self, command, reached: command, position: command, step, is_between_steps }
-  if command == @command and @reached == @command { return placed }
+  if placed.command == @command and @reached == @command { return placed }
   Drive { ..placed, last_move: 0, since_move: 0s, was_moved: true }
 }
+
+pub fn Drive.is_between_steps(self) -> Bool { @actuator.steps is not none and @step is none }
 
 // Returns the drive as it is at the next reading, having gone as far toward `target` as it may.
 pub fn Drive.toward(self, target: F64, timing: Timing) -> Drive {
@@ -122,17 +127,20 @@ fn Drive.stepped_toward(self, steps: Steps, target: F64, timing: Timing) -> Driv
   claim result.heads_for(self, target, timing)
   claim result.has_traveled(self, timing) and result.plans_within(self, timing.horizon)
 
+  // One that's between steps is in manual, and only a report can move it.
+  from = @step else return @held(timing)
+
   waited = @wait_after(timing.elapsed)
   has_rested =
     waited >= steps.rest_time and @steps_in(steps, waited - steps.rest_time) >= F64(@last_move)
   if not has_rested { return @held(timing) }
 
   wanted = steps.nearest(@actuator.range, target)
-  count = whole_steps(@steps_in(steps, waited), (wanted - @step).abs())
+  count = whole_steps(@steps_in(steps, waited), (wanted - from).abs())
   if count == 0 { return @held(timing) }
 
-  step = if wanted > @step { @step + count } else { @step - count }
-  prove if wanted > @step { F64(step) <= F64(wanted) } else { F64(step) >= F64(wanted) }
+  step = if wanted > from { from + count } else { from - count }
+  prove if wanted > from { F64(step) <= F64(wanted) } else { F64(step) >= F64(wanted) }
   command = steps.position_of(@actuator.range, step)
   reached = @reached_after(timing.elapsed)
   position = @travel(reached, command, timing.horizon)
@@ -145,7 +153,6 @@ fn Drive.stepped_toward(self, steps: Steps, target: F64, timing: Timing) -> Driv
     last_move: count,
     since_move: 0s,
     was_moved: false,
-    is_between_steps: false,
   }
 }
 
@@ -314,15 +321,16 @@ pub spec fn Drive.starts_as(self, actuator: Actuator) -> Bool {
   identical(@actuator, actuator) and @is_standing() and match actuator.steps {
     none => @command == start
     some(steps) => {
-      F64(@step) == steps.number_at(actuator.range, start)
+      @is_on_step(steps.number_at(actuator.range, start))
         and @command.is_near(start, 1e-5 * steps.size)
         and @since_move == steps.still_for
         and @last_move == 0
         and not @was_moved
-        and not @is_between_steps
     }
   }
 }
+
+spec fn Drive.is_on_step(self, number: F64) -> Bool { @step is some(step) and F64(step) == number }
 
 // Whether it counts as being at its command, both at the last reading and at the next.
 pub spec fn Drive.is_standing(self) -> Bool { @reached == @position == @command }
@@ -333,10 +341,14 @@ pub spec fn Drive.is_report_of(self, before: Drive, position: F64) -> Bool {
   identical(@actuator, before.actuator) and @is_standing() and match @actuator.steps {
     none => @command == position
     some(steps) => {
-      F64(@step) == steps.number_at(@actuator.range, position)
-        and @is_between_steps == not steps.has_step_at(@actuator.range, position)
-        and (if @is_between_steps { @command == position })
-        and (if not @is_between_steps { @command.is_near(position, 1e-5 * steps.size) })
+      is_placed = if steps.has_step_at(@actuator.range, position) {
+        @is_on_step(steps.number_at(@actuator.range, position))
+          and @command.is_near(position, 1e-5 * steps.size)
+      } else {
+        @step is none and @command == position
+      }
+
+      is_placed
         and if before.reached == before.command == @command {
           @since_move == before.since_move
             and @last_move == before.last_move
@@ -362,7 +374,6 @@ pub spec fn Drive.may_follow(self, before: Drive, elapsed: Duration) -> Bool {
 spec fn Drive.has_waited(self, before: Drive, elapsed: Duration) -> Bool {
   @command == before.command
     and @step == before.step
-    and @is_between_steps == before.is_between_steps
     and @last_move == before.last_move
     and @since_move == before.time_waited(elapsed)
     and not @was_moved
@@ -375,35 +386,39 @@ spec fn Drive.time_waited(self, elapsed: Duration) -> Duration {
 
 // A move waits for the last one's travel and rest, and is no longer than that wait allows.
 spec fn Drive.has_stepped(self, before: Drive, steps: Steps, elapsed: Duration) -> Bool {
+  from = before.step else return false
+  step = @step else return false
   waited = before.time_waited(elapsed)
   travel_time = waited - steps.rest_time
   travel_time >= 0s
     and F64(before.last_move) <= @actuator.speed * travel_time.float_seconds() / steps.size
-    and @last_move == (@step - before.step).abs()
+    and @last_move == (step - from).abs()
     and F64(@last_move) <= @actuator.speed * waited.float_seconds() / steps.size
     and @since_move == 0s
     and not @was_moved
-    and not @is_between_steps
 }
 
 // Whether it has gone as far toward the target as its range, speed and rest allow, and no further.
-// An actuator that never moved would meet `may_follow`, but not this.
+// An actuator that never moved would meet `may_follow`, but not this. One that's between steps has
+// to stay there.
 pub spec fn Drive.heads_for(self, before: Drive, target: F64, timing: Timing) -> Bool {
   actuator = before.actuator
   goal = target.clamp(actuator.range.low, actuator.range.high)
   distance = actuator.speed * timing.horizon.float_seconds()
   steps = actuator.steps else return is_toward(before.command, goal, distance, @command)
 
+  from = before.step else return @command == before.command
+  step = @step else return false
   wanted = steps.number_at(actuator.range, goal)
   waited = before.time_waited(timing.elapsed)
   travel_time = waited - steps.rest_time
   has_rested = travel_time >= 0s
     and F64(before.last_move) <= actuator.speed * travel_time.float_seconds() / steps.size
   could_go_further =
-    F64((@step - before.step).abs() + 1) <= actuator.speed * waited.float_seconds() / steps.size
-  (if @step > before.step { F64(@step) <= wanted })
-    and (if @step < before.step { F64(@step) >= wanted })
-    and (F64(@step) == wanted or not has_rested or not could_go_further)
+    F64((step - from).abs() + 1) <= actuator.speed * waited.float_seconds() / steps.size
+  (if step > from { F64(step) <= wanted })
+    and (if step < from { F64(step) >= wanted })
+    and (F64(step) == wanted or not has_rested or not could_go_further)
 }
 
 // Whether it's taken to have followed its last command at full speed, and to follow this one so.

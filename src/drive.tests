@@ -108,8 +108,9 @@ test "a report ends a step that's on its way, and a whole rest follows" {
 test "a report between steps is taken exactly, and the drive stays there" {
   position = each(0.001, 39.999, 50.0, 99.999)
   reported = Drive.new(bank).toward(each(40.0, 80.0), after(1s)).reported_at(position)
-  for drive in [reported, reported.held(after(1h))] {
-    expect drive.is_between_steps and drive.command == position
+  held = reported.held(after(1h))
+  for drive in [reported, held, held.toward(0.0, after(1h))] {
+    expect drive.is_between_steps() and drive.command == position
     expect drive.expected_effort() == position and delivered_effort([drive], 1s) == position
   }
 }
@@ -117,7 +118,7 @@ test "a report between steps is taken exactly, and the drive stays there" {
 test "a move of part of a step starts a rest, even if the nearest step is the same" {
   stopped = Drive.new(bank).reported_at(41.0).held(after(1s)).held(after(1h))
   resting = stopped.reported_at(40.0).held(after(1s))
-  expect not resting.is_between_steps and resting.step == 2
+  expect not resting.is_between_steps() and resting.step == 2
   expect resting.toward(0.0, after(1m - 1us)).command == 40.0
   expect resting.toward(0.0, after(1m)).command == 0.0
 }

@@ -40,7 +40,7 @@ pub fn Chain.set_manual(edit self, index: Int, position: F64) fails ManualError 
 pub fn Chain.set_automatic(edit self, index: Int) fails ManualError {
   claim never panics
   claim succeeds
-    == (0 <= index < old @manual.size and not (old self).drive_at(index).is_between_steps)
+    == (0 <= index < old @manual.size and not (old self).drive_at(index).is_between_steps())
   claim if fails or (old @manual)[index] is none { identical(self, old self) }
   claim @differs_only_at(index, old self)
 
@@ -52,7 +52,7 @@ pub fn Chain.set_automatic(edit self, index: Int) fails ManualError {
   if not (0 <= index < @manual.size) { fail :bad_index(index) }
 
   drive = @manual[index] else return
-  if drive.is_between_steps { fail :between_steps }
+  if drive.is_between_steps() { fail :between_steps }
 
   rank = @rank_of(index)
   @manual[index] = none
