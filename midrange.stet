@@ -11,9 +11,10 @@ import ./src/actuator { is_usable }
 import ./src/cadence { Cadence, Timing }
 import ./src/drive { Drive, delivered_effort, total_effort, overflowed }
 import ./src/feedback { Feedback }
-import ./src/handover { Planner, accepted_effort, quickest_target }
+import ./src/handover { Planner }
 import ./src/kick { safe_effort }
 import ./src/meter
+import ./src/quickest { accepted_effort, quickest_target }
 import ./src/report { flaw_in_report }
 import ./src/span
 import ./src/steps

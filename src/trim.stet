@@ -3,7 +3,7 @@
 // average to zero. So the feedback adds a trim to each error: the average that went unanswered.
 import ./drive { Drive, total_effort }
 import ./feedback { Demand }
-import ./handover { accepted_effort, stepping_point }
+import ./quickest { accepted_effort, stepping_point }
 import ./span { Span }
 
 // Returns the part of the error that noise kept the drives from answering in their last move.
