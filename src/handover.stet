@@ -1,14 +1,15 @@
 // Decides how the effort is shared along the chain. It only proposes targets: the drives enforce
 // the limits. It works in effort and not in positions, so that units and directions drop out.
 import ./cadence { Timing }
+import ./debt { Debt }
 import ./drive { Drive, total_effort }
-import ./feedback { Demand, share_done }
+import ./feedback { Demand }
 import ./overload { Overload }
 import ./quickest { dependable_efforts }
+import ./round { Request, Round }
 import ./span { Span }
-import ./steps { Steps }
 import ./stopgap { Stopgap }
-import ./strain { Course, Strain, strains_of }
+import ./strain { Course, Tally }
 import ./survey { Survey }
 
 pub type Planner {
@@ -28,20 +29,10 @@ pub type Planner {
   claim @debts.size == @courses.size == @stopgaps.size == @overloads.size
   claim @vacancies.size == @overloads.size + 1
 
-// The effort that a stepped drive would have taken over by now if it moved smoothly, how long it's
-// been since a step would have helped, and the quicker one's excess at the last reading, with
-// whether that had changed by over a step. That excess isn't known just after the drives change.
-type Debt {
-  owed: F64 = 0.0,
-  unneeded_for: Duration = 0s,
-  excess: F64? = 0.0,
-  has_jumped: Bool = false,
-}
-
 pub fn Planner.new(drive_count: Size, response: Duration) -> Planner {
   Planner {
     response,
-    debts: List.filled(drive_count, Debt {}),
+    debts: List.filled(drive_count, Debt.new()),
     courses: List.filled(drive_count, Course.new()),
     stopgaps: List.filled(drive_count, Stopgap.new()),
     overloads: List.filled(drive_count, Overload.new()),
@@ -77,7 +68,7 @@ pub fn Planner.insert(edit self, index: Int, shift: F64) {
 
   claim @drive_count() == (old self).drive_count() + 1
 
-  @debts.insert(index, Debt {})
+  @debts.insert(index, Debt.new())
   @courses.insert(index, Course.new())
   @stopgaps.insert(index, Stopgap.new())
 
@@ -92,7 +83,7 @@ pub fn Planner.insert(edit self, index: Int, shift: F64) {
 fn Planner.regroup(edit self, shift: F64) {
   if @last_load is some(load) {
     @last_load = load + shift
-    for edit debt in @debts { debt.excess = none }
+    for edit debt in @debts { debt.forget_excess() }
   }
 
   for edit stopgap in @stopgaps { stopgap.shift(shift) }
@@ -100,7 +91,7 @@ fn Planner.regroup(edit self, shift: F64) {
 
   // The quickest takes nothing over, so these would be out of date if it ever did again.
   if not @debts.is_empty() {
-    @debts[0] = Debt {}
+    @debts[0] = Debt.new()
     @stopgaps[0] = Stopgap.new()
   }
 }
@@ -114,15 +105,25 @@ pub fn Planner.targets(edit self, drives: [Drive], demand: Demand, timing: Timin
 
   last_load = replace(edit @last_load, demand.settled.value)
   reported = replace(edit @reported, 0.0)
-  surprise = demand.settled.value - reported - (last_load else 0.0)
+  round = Round {
+    timing,
+    response: @response,
+    load: demand.settled.value,
+    last_load,
+    surprise: demand.settled.value - reported - (last_load else 0.0),
+    glitch_time: demand.glitch_time,
+  }
+
   @follow_overloads(drives, demand, timing.horizon)
   if drives.is_empty() { return [] }
 
-  var strains = strains_of(drives, demand.settled, @overloads)
+  var requests = List.filled(drives.size, Request {})
+  var tally = Tally.new(drives, demand.settled)
   for i in 1..drives.size {
     @courses[i].report(reported)
-    strain = strains[i - 1] else continue
-    if not @courses[i].accepts(strain, drives[i], demand.settled.doubt) { strains[i - 1] = none }
+    requests[i].must_stay = drives[i - 1].is_comfortable()
+    strain = tally.strain_for(drives, i, @overloads[i - 1].remaining) else continue
+    if @courses[i].accepts(strain, drives[i], demand.settled.doubt) { requests[i].strain = strain }
   }
 
   var targets = drives.map(drive => drive.command)
@@ -136,31 +137,29 @@ pub fn Planner.targets(edit self, drives: [Drive], demand: Demand, timing: Timin
 
   // The stepped ones go first, since a step can't be slowed down once it's ordered. The slowest
   // leads, so that each knows of all the steps that are on their way to it.
-  var survey = Survey.new(demand.settled.value, last_load, timing, @response)
-  var revised: List<F64?> = List.filled(drives.size, none)
+  var survey = Survey.new(round)
   for i in reverse 1..drives.size {
     drive = drives[i]
     is_revised = survey.has_arrivals() or not @stopgaps[i].is_idle()
     steps = drive.actuator.steps else {
       if is_revised {
-        relief = Span.from_zero(strains[i - 1]?.relief else 0.0)
-        due = relief.nearest(@share_due(drive, strains[i - 1], timing))
-        revised[i] = @revise(drives, i, due, edit survey)
+        relief = Span.from_zero(requests[i].strain?.relief else 0.0)
+        due = relief.nearest(round.share_due(drive, requests[i]))
+        requests[i].revised = @revise(drives, i, due, edit survey)
       }
 
-      survey.pass_smooth(drive, revised[i])
+      survey.pass_smooth(drive, requests[i].revised)
       continue
     }
 
-    grace = if drives[i - 1].is_comfortable() { 0s } else { demand.glitch_time }
-    var change = @steps_due(i, drive, steps, strains[i - 1], surprise, grace, timing)
+    var change = @debts[i].steps_due(drive, steps, requests[i], round)
     if is_revised { change = @revise(drives, i, change, edit survey) }
     if allowed.nearest(slower_effort + change) != slower_effort {
       targets[i] += change / drive.actuator.effect
     }
 
     moved = drive.toward(targets[i], timing)
-    @debts[i].owed -= moved.commanded_effort() - drive.commanded_effort()
+    @debts[i].pay(moved.commanded_effort() - drive.commanded_effort())
     slower_effort += moved.expected_effort() - drive.expected_effort()
     survey.pass_stepped(moved)
   }
@@ -168,10 +167,13 @@ pub fn Planner.targets(edit self, drives: [Drive], demand: Demand, timing: Timin
   // If that's more than the quickest can make up for, these are hurried to make up the rest.
   for i in 1..drives.size {
     drive = drives[i]
-    strain = strains[i - 1]
-    if drive.actuator.steps is not none or (strain is none and revised[i] is none) { continue }
-    due = revised[i] else @share_due(drive, strain, timing)
-    useful = Span.from_zero(strain?.relief else 0.0).stretched_to(revised[i] else 0.0)
+    strain = requests[i].strain
+    if drive.actuator.steps is not none or (strain is none and requests[i].revised is none) {
+      continue
+    }
+
+    due = requests[i].revised else round.share_due(drive, requests[i])
+    useful = Span.from_zero(strain?.relief else 0.0).stretched_to(requests[i].revised else 0.0)
     change = allowed.nearest(slower_effort + due) - slower_effort
     targets[i] += useful.nearest(change) / drive.actuator.effect
     slower_effort += drive.toward(targets[i], timing).expected_effort() - drive.expected_effort()
@@ -218,68 +220,4 @@ fn Planner.follow_overloads(edit self, drives: [Drive], demand: Demand, horizon:
     slower = Span(delivered, delivered).stretched_to(ordered - due_later)
     @overloads[i].follow(capacity.plus(slower), due_later, demand, horizon, @response)
   }
-}
-
-// Returns whichever is further from zero.
-fn larger(a: F64, b: F64) -> F64 {
-  if b.abs() > a.abs() { b } else { a }
-}
-
-// Returns the effort that a smooth drive should take over now, if it can spare that much.
-fn Planner.share_due(self, drive: Drive, strain: Strain?, timing: Timing) -> F64 {
-  Strain { excess, missing, .. } = strain else return 0.0
-  larger(share_done(timing.horizon, @handover_of(drive)) * excess, missing)
-}
-
-// Returns the effort that a stepped drive should take over now, which is a whole number of steps.
-// It waits until it owes a step, so a brief strain passes without one and a heavy one gets it soon.
-// A lasting overload doesn't wait for that. `surprise` is the unreported change of load since the
-// last reading.
-fn Planner.steps_due(
-  edit self,
-  index: Int,
-  drive: Drive,
-  steps: Steps,
-  strain: Strain?,
-  surprise: F64,
-  grace: Duration,
-  timing: Timing,
-) -> F64 {
-  require 0 <= index < @debts.size
-
-  step = drive.actuator.step_effort()
-  best = strain?.best_relief(step) else 0.0
-  excess = strain?.excess else 0.0
-  missing = strain?.missing else 0.0
-  handover = @handover_of(drive)
-
-  edit debt = @debts[index]
-  last_excess = replace(edit debt.excess, excess) else (excess - surprise)
-  had_jumped = replace(edit debt.has_jumped, (excess - last_excess).abs() > step)
-
-  // What's owed lapses when a step that way would no longer help. But a glitch in the readings
-  // looks like that too, so it's kept for the time of grace.
-  debt.unneeded_for = if best == 0.0 { debt.unneeded_for + timing.gap } else { 0s }
-  if best == 0.0 and debt.unneeded_for <= grace { return 0.0 }
-
-  useful = Span.from_zero(best)
-  owed = useful.nearest(useful.nearest(debt.owed) + share_done(timing.horizon, handover) * excess)
-  debt.owed = owed
-  if owed.abs() < step and missing == 0.0 { return 0.0 }
-
-  // A step can't be taken back, so an excess that has just leaped needs a second reading.
-  if not Span.from_zero(2.0 * last_excess).has(excess) { return 0.0 }
-
-  // An overload is met in one move, so then any sudden change of over a step needs one too.
-  if missing != 0.0 and debt.has_jumped and not had_jumped { return 0.0 }
-
-  // It also takes the steps that would fall due while it rests.
-  ahead = share_done(steps.rest_time, handover) * excess
-  usual = ((owed + ahead) / step).trunc()
-  fewest = (missing.abs() / step).ceil().copysign(missing)
-  useful.nearest(larger(usual, fewest) * step)
-}
-
-fn Planner.handover_of(self, drive: Drive) -> Duration {
-  drive.actuator.handover else (@response * 10)
 }

@@ -4,7 +4,6 @@
 // a brief kick, or keep going while the ones before it catch up, and then have to come back.
 import ./drive { Drive }
 import ./noise { Estimate }
-import ./overload { Overload }
 import ./span { Span }
 
 // A step that doesn't end a problem must shrink it by this share of the step. Without that, noise
@@ -36,48 +35,51 @@ pub type Strain {
   capacity: Span,
 }
 
-// Returns each drive's strain, or none unless it's both outside its comfort band and set to stay
-// out on that side, or plainly in a lasting overload.
-pub fn strains_of(drives: [Drive], settled: Estimate, overloads: [Overload]) -> List<Strain?> {
-  require overloads.size == drives.size
+// Goes along the chain at one reading, from the quickest actuator toward the slowest.
+pub type Tally {
+  // How far noise may have put the load out.
+  doubt: F64,
+  // The effort that's left to the drives that it has passed, and what they can deliver together.
+  burden: F64,
+  capacity: Span,
+  // The part of that effort which they can't take within their bands.
+  passed_on: F64,
+}
 
-  claim result.size == drives.size
+pub fn Tally.new(drives: [Drive], load: Estimate) -> Tally {
+  burden = load.value - drives.sum(drive => drive.commanded_effort())
+  Tally { doubt: load.doubt, burden, capacity: Span(0.0, 0.0), passed_on: burden }
+}
 
-  var strains = List<Strain?>(), capacity = Span(0.0, 0.0)
-  var burden = settled.value - drives.sum(drive => drive.commanded_effort())
-  var passed_on = burden
-  for i, drive in drives {
-    resting = drive.actuator.resting_effort()
-    comfort = drive.actuator.comfortable_effort().shifted(-resting)
-    offset = drive.commanded_effort() - resting
-    excess = offset + passed_on
-    passed_on = excess - comfort.nearest(excess)
-    burden += drive.commanded_effort()
-    capacity = capacity.plus(drive.actuator.effort_range())
+// Moves on to the drive at this index, and returns the strain that it's asked to relieve. That's
+// none unless the quicker one is both outside its comfort band and set to stay out on that side, or
+// plainly in a lasting overload. `missing` is the part of such an overload that no step will end.
+pub fn Tally.strain_for(edit self, drives: [Drive], index: Int, missing: F64) -> Strain? {
+  require 1 <= index < drives.size
 
-    missing = overloads[i].remaining
-    cannot_wait = missing != 0.0 and not capacity.widened(settled.doubt).has(burden)
-    needs_help = not drive.is_comfortable()
-      and not comfort.has(excess)
-      and (excess.sign() == offset.sign() or cannot_wait)
+  quicker = drives[index - 1]
+  resting = quicker.actuator.resting_effort()
+  comfort = quicker.actuator.comfortable_effort().shifted(-resting)
+  offset = quicker.commanded_effort() - resting
+  excess = offset + @passed_on
+  @passed_on = excess - comfort.nearest(excess)
+  @burden += quicker.commanded_effort()
+  @capacity = @capacity.plus(quicker.actuator.effort_range())
 
-    // The slowest has nobody to call on, so its comfort costs nothing.
-    relief = if i + 2 < drives.size {
-      spare_effort(drives[i + 1]).stretched_to(passed_on).nearest(excess)
-    } else {
-      excess
-    }
+  cannot_wait = missing != 0.0 and not @capacity.widened(@doubt).has(@burden)
+  needs_help = not quicker.is_comfortable()
+    and not comfort.has(excess)
+    and (excess.sign() == offset.sign() or cannot_wait)
+  if not needs_help { return none }
 
-    strains.push(
-      if needs_help {
-        Strain { excess, relief, missing, comfort, burden, capacity }
-      } else {
-        none
-      }
-    )
+  // The slowest has nobody to call on, so its comfort costs nothing.
+  relief = if index + 1 < drives.size {
+    spare_effort(drives[index]).stretched_to(@passed_on).nearest(excess)
+  } else {
+    excess
   }
 
-  strains
+  Strain { excess, relief, missing, comfort, burden: @burden, capacity: @capacity }
 }
 
 // The changes of effort that would take a drive no further from its comfort band.

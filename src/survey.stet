@@ -5,6 +5,7 @@ import ./cadence { Timing }
 import ./drive { Drive }
 import ./noise { time_scale }
 import ./outlook { Outlook }
+import ./round { Round }
 import ./span { Span }
 import ./support { Support, supports_of }
 
@@ -19,7 +20,8 @@ pub type Survey {
   supports: List<Support> = [],
 }
 
-pub fn Survey.new(load: F64, last_load: F64?, timing: Timing, response: Duration) -> Survey {
+pub fn Survey.new(round: Round) -> Survey {
+  Round { load, last_load, timing, response, .. } = round
   loads = Span(load, load).stretched_to(last_load else load)
   Survey { timing, response, loads, arrivals: Arrivals.new() }
 }
