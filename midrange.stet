@@ -11,9 +11,9 @@ import ./src/actuator { is_usable }
 import ./src/cadence { Cadence, Timing }
 import ./src/drive { Drive, delivered_effort, total_effort, overflowed }
 import ./src/feedback { Feedback }
-import ./src/handover { Planner }
 import ./src/kick { safe_effort }
 import ./src/meter
+import ./src/planner { Planner }
 import ./src/quickest { accepted_effort, quickest_target }
 import ./src/report { flaw_in_report }
 import ./src/span

@@ -1,0 +1,211 @@
+// Decides how the effort is shared along the chain. It only proposes targets: the drives enforce
+// the limits. It works in effort and not in positions, so that units and directions drop out.
+import ./cadence { Timing }
+import ./debt { Debt }
+import ./drive { Drive, total_effort }
+import ./feedback { Demand }
+import ./handover { Handover }
+import ./overload { Overload }
+import ./quickest { dependable_efforts }
+import ./round { Request, Round }
+import ./span { Span }
+import ./stopgap { Stopgap }
+import ./strain { Course, Tally }
+import ./survey { Survey }
+
+pub type Planner {
+  response: Duration,
+  // There's one for each drive. The quickest takes nothing over, so only its vacancy is used.
+  handovers: List<Handover>,
+  // The overload that a drive would find if it joined the chain as the quickest.
+  first_vacancy: Overload,
+  // The effort that the last reading called for, once settled.
+  last_load: F64? = none,
+  // The change in that which has been reported since.
+  reported: F64 = 0.0,
+}
+
+pub fn Planner.new(drive_count: Size, response: Duration) -> Planner {
+  Planner {
+    response,
+    handovers: List.filled(drive_count, Handover.new(Overload.new())),
+    first_vacancy: Overload.new(),
+  }
+}
+
+pub spec fn Planner.drive_count(self) -> Int { @handovers.size }
+
+// Notes a change of load that's known from a report, and not just from the readings.
+pub fn Planner.report(edit self, change: F64) { @reported += change }
+
+// Forgets a drive that has left the chain. That has shifted the load on the others by this much.
+pub fn Planner.remove(edit self, index: Int, shift: F64) {
+  require 0 <= index < @handovers.size
+
+  claim @drive_count() == (old self).drive_count() - 1
+
+  @handovers.remove(index)
+
+  // The next one is now called on by those before the gap, however long they've been overloaded.
+  if index < @handovers.size { @handovers[index].overload = @vacancy_at(index) }
+  @regroup(shift)
+}
+
+// Makes a fresh start for a drive that has joined the chain, which has shifted the load as above.
+pub fn Planner.insert(edit self, index: Int, shift: F64) {
+  require 0 <= index <= @handovers.size
+
+  claim @drive_count() == (old self).drive_count() + 1
+
+  // The next one keeps its overload, unless it had none since it was the quickest.
+  if index == 0 and not @handovers.is_empty() { @handovers[0].overload = @first_vacancy }
+  @handovers.insert(index, Handover.new(@vacancy_at(index)))
+  @regroup(shift)
+}
+
+// The overload that a drive would find if it joined the chain at this index.
+fn Planner.vacancy_at(self, index: Int) -> Overload {
+  require 0 <= index <= @handovers.size
+
+  if index == 0 { @first_vacancy } else { @handovers[index - 1].vacancy }
+}
+
+// Carries on with a different set of drives. Undoing what the last set did isn't hunting.
+fn Planner.regroup(edit self, shift: F64) {
+  @last_load = @last_load.map(load => load + shift)
+  for edit handover in @handovers {
+    if @last_load is not none { handover.debt.forget_excess() }
+    handover.stopgap.shift(shift)
+    handover.course = Course.new()
+  }
+
+  // The quickest takes nothing over, so these would be out of date if it ever did again.
+  if not @handovers.is_empty() {
+    @handovers[0].debt = Debt.new()
+    @handovers[0].stopgap = Stopgap.new()
+  }
+}
+
+// Returns a target position for each drive. The quickest's is just its command, since that one
+// takes whatever is left once the others have moved.
+pub fn Planner.targets(edit self, drives: [Drive], demand: Demand, timing: Timing) -> List<F64> {
+  require drives.size == @handovers.size
+
+  claim result.size == drives.size == @drive_count()
+
+  last_load = replace(edit @last_load, demand.settled.value)
+  reported = replace(edit @reported, 0.0)
+  round = Round {
+    timing,
+    response: @response,
+    load: demand.settled.value,
+    last_load,
+    surprise: demand.settled.value - reported - (last_load else 0.0),
+    glitch_time: demand.glitch_time,
+  }
+
+  @follow_overloads(drives, demand, timing.horizon)
+  if drives.is_empty() { return [] }
+
+  var requests = List.filled(drives.size, Request {})
+  var tally = Tally.new(drives, demand.settled)
+  for i in 1..drives.size {
+    edit handover = @handovers[i]
+    handover.course.report(reported)
+    requests[i].must_stay = drives[i - 1].is_comfortable()
+    strain = tally.strain_for(drives, i, handover.overload.remaining) else continue
+    if handover.course.accepts(strain, drives[i], demand.settled.doubt) {
+      requests[i].strain = strain
+    }
+  }
+
+  var targets = drives.map(drive => drive.command)
+  var slower_effort = total_effort(drives[1..])
+
+  // The slower ones may move as far as the quickest can make up for in this same update. If it's
+  // already short of the demand, they may help it, but not add to the shortfall.
+  dependable = dependable_efforts(drives[0], timing)
+  allowed =
+    Span(demand.now - dependable.high, demand.now - dependable.low).stretched_to(slower_effort)
+
+  // The stepped ones go first, since a step can't be slowed down once it's ordered. The slowest
+  // leads, so that each knows of all the steps that are on their way to it.
+  var survey = Survey.new(round)
+  for i in reverse 1..drives.size {
+    drive = drives[i]
+    edit handover = @handovers[i]
+    is_revised = survey.has_arrivals() or not handover.stopgap.is_idle()
+    steps = drive.actuator.steps else {
+      if is_revised {
+        relief = Span.from_zero(requests[i].strain?.relief else 0.0)
+        due = relief.nearest(round.share_due(drive, requests[i]))
+        requests[i].revised =
+          handover.revise(due, requests[i], survey.outlook_of(drives, i, handover.overload.missing))
+      }
+
+      survey.pass_smooth(drive, requests[i].revised)
+      continue
+    }
+
+    var change = handover.debt.steps_due(drive, steps, requests[i], round)
+    if is_revised {
+      change = handover.revise(
+        change,
+        requests[i],
+        survey.outlook_of(drives, i, handover.overload.missing),
+      )
+    }
+
+    if allowed.nearest(slower_effort + change) != slower_effort {
+      targets[i] += change / drive.actuator.effect
+    }
+
+    moved = drive.toward(targets[i], timing)
+    handover.debt.pay(moved.commanded_effort() - drive.commanded_effort())
+    slower_effort += moved.expected_effort() - drive.expected_effort()
+    survey.pass_stepped(moved)
+  }
+
+  // If that's more than the quickest can make up for, these are hurried to make up the rest.
+  for i in 1..drives.size {
+    drive = drives[i]
+    strain = requests[i].strain
+    if drive.actuator.steps is not none or (strain is none and requests[i].revised is none) {
+      continue
+    }
+
+    due = requests[i].revised else round.share_due(drive, requests[i])
+    useful = Span.from_zero(strain?.relief else 0.0).stretched_to(requests[i].revised else 0.0)
+    change = allowed.nearest(slower_effort + due) - slower_effort
+    targets[i] += useful.nearest(change) / drive.actuator.effect
+    slower_effort += drive.toward(targets[i], timing).expected_effort() - drive.expected_effort()
+  }
+
+  targets
+}
+
+fn Planner.follow_overloads(edit self, drives: [Drive], demand: Demand, horizon: Duration) {
+  require drives.size == @handovers.size
+
+  var capacity = Span(0.0, 0.0)
+  var delivered = total_effort(drives), ordered = drives.sum(drive => drive.commanded_effort())
+  @first_vacancy.follow(capacity.shifted(delivered), 0.0, demand, horizon, @response)
+  if drives.is_empty() { return }
+
+  var due_later = drives[1..].sum(drive => drive.effort_due_later())
+  for i, drive in drives {
+    capacity = capacity.plus(drive.actuator.effort_range())
+    delivered -= drive.expected_effort()
+    ordered -= drive.commanded_effort()
+    @handovers[i].vacancy.follow(capacity.shifted(delivered), due_later, demand, horizon, @response)
+
+    // The slowest has nobody to call on.
+    next = drives.get(i + 1) else break
+    due_later -= next.effort_due_later()
+
+    // The next one's own step ends an overload once it's ordered, but only causes one as it's
+    // taken. The steps of those beyond it only count as far as they've arrived.
+    slower = Span(delivered, delivered).stretched_to(ordered - due_later)
+    @handovers[i + 1].overload.follow(capacity.plus(slower), due_later, demand, horizon, @response)
+  }
+}
