@@ -1,10 +1,12 @@
 // What the planner remembers of one drive, which takes effort over from the quicker ones.
 import ./debt { Debt }
+import ./drive { Drive }
 import ./outlook { Outlook }
 import ./overload { Overload }
 import ./round { Request }
 import ./stopgap { Stopgap }
 import ./strain { Course }
+import ./survey { Survey }
 
 pub data Handover {
   debt: Debt,
@@ -25,6 +27,14 @@ pub fn Handover.new(overload: Overload) -> Handover {
     overload,
     vacancy: overload,
   }
+}
+
+// Returns the drive's outlook, if it has slower drives' steps to allow for or to recover from.
+pub fn Handover.outlook(self, edit survey: Survey, drives: [Drive], index: Int) -> Outlook? {
+  require 1 <= index < drives.size
+
+  if not survey.has_arrivals() and @stopgap.is_idle() { return none }
+  survey.outlook_of(drives, index, @overload.missing)
 }
 
 // Returns the change to make in place of the one that's due, for the sake of slower drives' steps.

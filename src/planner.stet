@@ -5,8 +5,9 @@ import ./debt { Debt }
 import ./drive { Drive, total_effort }
 import ./feedback { Demand }
 import ./handover { Handover }
+import ./noise { Estimate }
 import ./overload { Overload }
-import ./quickest { dependable_efforts }
+import ./plan { Plan }
 import ./round { Request, Round }
 import ./span { Span }
 import ./stopgap { Stopgap }
@@ -107,81 +108,73 @@ pub fn Planner.targets(edit self, drives: [Drive], demand: Demand, timing: Timin
   @follow_overloads(drives, demand, timing.horizon)
   if drives.is_empty() { return [] }
 
+  var requests = @judge_strains(drives, demand.settled, reported)
+  var plan = Plan.new(drives, demand.now, timing)
+
+  // The stepped ones go first, since a step can't be slowed down once it's ordered.
+  @order_steps(edit plan, drives, edit requests, round)
+  plan.pace_smooth(drives, requests, round)
+  plan.targets
+}
+
+// Returns what's asked of each drive, which for the quickest is nothing.
+fn Planner.judge_strains(
+  edit self,
+  drives: [Drive],
+  load: Estimate,
+  reported: F64,
+) -> List<Request> {
+  require drives.size == @handovers.size
+
+  claim result.size == drives.size == @handovers.size
+
   var requests = List.filled(drives.size, Request {})
-  var tally = Tally.new(drives, demand.settled)
+  var tally = Tally.new(drives, load)
   for i in 1..drives.size {
     edit handover = @handovers[i]
     handover.course.report(reported)
     requests[i].must_stay = drives[i - 1].is_comfortable()
     strain = tally.strain_for(drives, i, handover.overload.remaining) else continue
-    if handover.course.accepts(strain, drives[i], demand.settled.doubt) {
-      requests[i].strain = strain
-    }
+    if handover.course.accepts(strain, drives[i], load.doubt) { requests[i].strain = strain }
   }
 
-  var targets = drives.map(drive => drive.command)
-  var slower_effort = total_effort(drives[1..])
+  requests
+}
 
-  // The slower ones may move as far as the quickest can make up for in this same update. If it's
-  // already short of the demand, they may help it, but not add to the shortfall.
-  dependable = dependable_efforts(drives[0], timing)
-  allowed =
-    Span(demand.now - dependable.high, demand.now - dependable.low).stretched_to(slower_effort)
+// Orders the steps that are due, and revises the requests of smooth drives that have to allow for
+// them. The slowest leads, so that each knows of all the steps that are on their way to it.
+fn Planner.order_steps(
+  edit self,
+  edit plan: Plan,
+  drives: [Drive],
+  edit requests: [Request],
+  round: Round,
+) {
+  require drives.size == @handovers.size == plan.targets.size == requests.size
 
-  // The stepped ones go first, since a step can't be slowed down once it's ordered. The slowest
-  // leads, so that each knows of all the steps that are on their way to it.
+  claim drives.size == @handovers.size == plan.targets.size
+
   var survey = Survey.new(round)
   for i in reverse 1..drives.size {
     drive = drives[i]
+    edit request = requests[i]
     edit handover = @handovers[i]
-    is_revised = survey.has_arrivals() or not handover.stopgap.is_idle()
-    steps = drive.actuator.steps else {
-      if is_revised {
-        relief = Span.from_zero(requests[i].strain?.relief else 0.0)
-        due = relief.nearest(round.share_due(drive, requests[i]))
-        requests[i].revised =
-          handover.revise(due, requests[i], survey.outlook_of(drives, i, handover.overload.missing))
+    outlook = handover.outlook(edit survey, drives, i)
+    if drive.actuator.steps is some(steps) {
+      due = handover.debt.steps_due(drive, steps, request, round)
+      change = if outlook is some(ahead) { handover.revise(due, request, ahead) } else { due }
+      moved = plan.order(i, drive, change, round.timing)
+      handover.debt.pay(moved.commanded_effort() - drive.commanded_effort())
+      survey.pass_stepped(moved)
+    } else {
+      if outlook is some(ahead) {
+        due = request.relief().nearest(round.share_due(drive, request))
+        request.revised = handover.revise(due, request, ahead)
       }
 
-      survey.pass_smooth(drive, requests[i].revised)
-      continue
+      survey.pass_smooth(drive, request.revised)
     }
-
-    var change = handover.debt.steps_due(drive, steps, requests[i], round)
-    if is_revised {
-      change = handover.revise(
-        change,
-        requests[i],
-        survey.outlook_of(drives, i, handover.overload.missing),
-      )
-    }
-
-    if allowed.nearest(slower_effort + change) != slower_effort {
-      targets[i] += change / drive.actuator.effect
-    }
-
-    moved = drive.toward(targets[i], timing)
-    handover.debt.pay(moved.commanded_effort() - drive.commanded_effort())
-    slower_effort += moved.expected_effort() - drive.expected_effort()
-    survey.pass_stepped(moved)
   }
-
-  // If that's more than the quickest can make up for, these are hurried to make up the rest.
-  for i in 1..drives.size {
-    drive = drives[i]
-    strain = requests[i].strain
-    if drive.actuator.steps is not none or (strain is none and requests[i].revised is none) {
-      continue
-    }
-
-    due = requests[i].revised else round.share_due(drive, requests[i])
-    useful = Span.from_zero(strain?.relief else 0.0).stretched_to(requests[i].revised else 0.0)
-    change = allowed.nearest(slower_effort + due) - slower_effort
-    targets[i] += useful.nearest(change) / drive.actuator.effect
-    slower_effort += drive.toward(targets[i], timing).expected_effort() - drive.expected_effort()
-  }
-
-  targets
 }
 
 fn Planner.follow_overloads(edit self, drives: [Drive], demand: Demand, horizon: Duration) {

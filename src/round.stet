@@ -2,6 +2,7 @@
 import ./cadence { Timing }
 import ./drive { Drive }
 import ./feedback { share_done }
+import ./span { Span }
 import ./strain { Strain }
 
 // This is the same for every drive.
@@ -26,6 +27,9 @@ pub data Request {
   // The change that a smooth drive should make in place of its share, for the sake of slower steps.
   revised: F64? = none,
 }
+
+// The changes that would relieve the quicker drive, as far as this one can spare them.
+pub fn Request.relief(self) -> Span { Span.from_zero(@strain?.relief else 0.0) }
 
 pub fn Round.handover_time(self, drive: Drive) -> Duration {
   drive.actuator.handover else (@response * 10)
