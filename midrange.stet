@@ -19,6 +19,7 @@ import ./src/report { flaw_in_report }
 import ./src/span
 import ./src/steps
 import ./src/trim { unanswered_error }
+import ./src/tuning
 
 pub type Actuator = actuator.Actuator
 pub type Flaw = actuator.Flaw
@@ -27,7 +28,7 @@ pub type Meter = meter.Meter
 pub type MeterError = meter.MeterError
 pub type Span = span.Span
 pub type Steps = steps.Steps
-pub type Tuning = feedback.Tuning
+pub type Tuning = tuning.Tuning
 
 // `bad_actuator` holds the actuator's index in the chain.
 pub type SetupError = no_actuators | bad_actuator(Int, Flaw) | bad_tuning

@@ -1,10 +1,10 @@
 // Decides when a stepped drive takes effort over. It waits until it owes a step, so a brief strain
 // passes without one and a heavy one gets it soon. A lasting overload doesn't wait for that.
 import ./drive { Drive }
-import ./feedback { share_done }
 import ./round { Request, Round, larger }
 import ./span { Span }
 import ./steps { Steps }
+import ./tuning { share_done }
 
 pub type Debt {
   // The effort that the drive would have taken over by now if it moved smoothly.

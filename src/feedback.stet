@@ -1,29 +1,14 @@
 // Turns the error in the measurement into a demand for effort. Effort is in the measurement's own
 // unit: it's the sum of each actuator's position times its effect.
-//
-// This is a PI controller whose integral is a lagged copy of the effort that the drives took on.
-// So it can't wind up while the actuators are at their limits.
 import ./cadence { Timing }
-import ./noise { Estimate, NoiseFilter, longest_glitch, time_scale }
+import ./controller { Controller }
+import ./noise { Estimate, NoiseFilter, longest_glitch }
 import ./offset { Offset }
 import ./present { PresentLoad }
 import ./setpoint { SetpointAverage }
 import ./span { Span }
-
-// The trim's time constant, in units of `time_scale`. With a shorter one, the errors that go
-// unanswered just after a change of load would cause an overshoot.
-const trim_time = 20.0
-
-pub data Tuning {
-  // How soon an error should fade, as a time constant. Make it at least twice any delay between a
-  // command and the first sign of it in the readings.
-  response: Duration,
-  // How slowly the measurement follows the actuators: the time that it takes to show 63% of a
-  // change.
-  lag: Duration = 0s,
-}
-
-pub fn Tuning.is_valid(self) -> Bool { @response > 0s and @lag >= 0s }
+import ./trim { Trim }
+import ./tuning { Tuning }
 
 pub data Demand {
   // The effort to deliver now, which may overdo it for a while to hurry the measurement along.
@@ -65,18 +50,10 @@ pub type Feedback {
   // How much of the delivered effort the measurement shows so far.
   felt: F64,
   offset: Offset,
-  // The effort that the drives last took on, as if the quickest had no steps, and how much of that
-  // the measurement would show. If the integral followed the steps, a correction of less than one
-  // would be forgotten at each reading, and never add up to one.
-  accepted: F64,
-  integral: F64,
+  controller: Controller,
   filter: NoiseFilter,
   present: PresentLoad,
-  // How long the next reading may take to come. A long gap is remembered for up to a lag.
-  expected_gap: Duration = 0s,
-  // The last error that noise left unanswered, and the average of those. See trim.stet.
-  unanswered: F64 = 0.0,
-  trim: F64 = 0.0,
+  trim: Trim,
 }
 
 // The measurement is taken to have settled under the given effort.
@@ -88,10 +65,10 @@ pub fn Feedback.new(tuning: Tuning, setpoint: F64, reach: F64, effort: F64) -> F
     setpoint_average: SetpointAverage.new(setpoint),
     felt: effort,
     offset: Offset.new(),
-    accepted: effort,
-    integral: effort,
+    controller: Controller.new(effort),
     filter: NoiseFilter.new(effort),
     present: PresentLoad.new(effort),
+    trim: Trim.new(),
   }
 }
 
@@ -110,72 +87,58 @@ pub fn Feedback.demand(
   claim if result.noise >= 0.0 { @aims_within(result.noise) }
   claim if meter_error is some(most) { @aims_within(most) }
 
-  Timing { elapsed, horizon, .. } = timing
-  shown = share_done(elapsed, @tuning.lag)
-  newly_felt = shown * (delivered - @felt)
+  pace = @tuning.pace(timing)
+  newly_felt = pace.shown * (delivered - @felt)
   @felt += newly_felt
-  @integral += shown * (@accepted - @integral)
-  is_hurried = @tuning.lag >= @tuning.response
-  @foresee(-@offset.advance(shown, is_hurried))
+  @controller.advance(@tuning, timing, pace.shown)
+  @foresee(-@offset.advance(pace.shown, pace.is_hurried))
 
   error = setpoint - reading
   setpoint_change = setpoint - replace(edit @last_setpoint, setpoint)
   @foresee(setpoint_change)
   @present.move_setpoint(setpoint_change)
 
-  // The last reading of a burst comes soon after the others, but its kick stays in force for a
-  // whole gap. At the gain for frequent readings, each burst would overshoot more than the last.
-  // So would each of a run of outages, which is why they count in full here.
-  @expected_gap = max(elapsed, min(@expected_gap, @tuning.lag) - elapsed)
-  gain = min(@tuning.gain_for(horizon), @tuning.gain_for(@expected_gap))
-
   // An error beyond the reach is believed as far as known changes explain it. If it were cut off,
   // they and the drives' own moves would look like a load that swings.
   @believed = Span(-@reach, @reach).stretched_to(@believed - newly_felt).nearest(error)
   @last_error = error
-  scale = time_scale(@tuning.response, horizon)
-  time = horizon.float_seconds() / scale.float_seconds()
-  averaged = @filter.estimate(@felt + @believed, time)
+  averaged = @filter.estimate(@felt + @believed, pace.time)
   previous = @present.expected()
-  present = @present.follow(error, delivered, shown, time)
+  present = @present.follow(error, delivered, pace.shown, pace.time)
   noise = @filter.noise()
-  @trim = (@trim + time / trim_time * (@unanswered - @trim)).clamp(-noise, noise)
-
-  // What looks like more noise than the meter can have is a load that swings.
-  if meter_error is some(most) { @trim = @trim.clamp(-most, most) }
+  @trim.advance(noise, meter_error, pace.time)
 
   // A reported change counts in full, whether or not the measurement shows it yet.
   load = @felt + @counted(error)
   needed = load - @offset.unfelt
   smoothed = Estimate { ..averaged, value: averaged.value + (needed - (@felt + @believed)) }
-  integral = @integral - @offset.lead
-  now = integral + gain * (needed + @trim - integral)
+  now = @controller.effort_toward(needed + @trim.amount, @offset.lead)
 
   // That falls short by any load that doesn't show yet, and by what a low gain leaves for later.
   hidden = present.excess_over(needed)
-  deferred = if is_hurried {
+  deferred = if pace.is_hurried {
     0.0
   } else {
     Span.from_zero(needed - now).nearest(smoothed.excess_over(now))
   }
 
-  held_back = @offset.hold_back(hidden + deferred, gain)
+  held_back = @offset.hold_back(hidden + deferred, @controller.gain)
   canceled = @offset.canceled_part(hidden)
   settled = Estimate { ..smoothed, value: smoothed.value + canceled }
-  swing = @setpoint_average.follow(setpoint, setpoint_change, time)
+  swing = @setpoint_average.follow(setpoint, setpoint_change, pace.time)
   Demand {
-    now: held_back.shifted(now).nearest(@accepted),
-    needed: held_back.shifted(needed + @trim).nearest(@accepted),
-    raw_error: load + @trim - @felt,
+    now: @controller.least_move(held_back.shifted(now)),
+    needed: @controller.least_move(held_back.shifted(needed + @trim.amount)),
+    raw_error: load + @trim.amount - @felt,
     settled: Estimate { value: settled.value + swing.value, doubt: settled.doubt + swing.doubt },
     lasting_doubt: @filter.residue(),
     latest: Estimate { value: needed + canceled, doubt: min(noise, meter_error else noise) },
     present,
     previous,
-    glitch_time: if @filter.has_glitches() { scale * longest_glitch } else { 0s },
+    glitch_time: if @filter.has_glitches() { pace.scale * longest_glitch } else { 0s },
     error: settled.value - @felt,
     noise,
-    gain,
+    gain: @controller.gain,
   }
 }
 
@@ -202,8 +165,7 @@ pub fn Feedback.report(edit self, change: F64) {
 // leaves. Returns how far that shifts the effort that the last reading called for.
 pub fn Feedback.switch(edit self, effort: F64, reach: F64) -> F64 {
   @felt += effort
-  @accepted += effort
-  @integral += effort
+  @controller.allow_for_switch(effort)
   @present.shift(effort)
 
   // With nothing to steer, it still has to follow the load and the noise.
@@ -217,7 +179,9 @@ pub fn Feedback.switch(edit self, effort: F64, reach: F64) -> F64 {
 }
 
 // Whether it's aiming no further than this from the setpoint.
-pub spec fn Feedback.aims_within(self, error: F64) -> Bool { not (@trim > error or @trim < -error) }
+pub spec fn Feedback.aims_within(self, error: F64) -> Bool {
+  not (@trim.amount > error or @trim.amount < -error)
+}
 
 // Returns what `demand` would. This is for claims, which can't make a call that edits.
 pub fn Feedback.next_demand(
@@ -234,20 +198,8 @@ pub fn Feedback.next_demand(
   feedback.demand(setpoint, reading, delivered, timing, meter_error)
 }
 
-// This is about lag / response for frequent readings. It tends to 1 for rare ones, so a long gap
-// doesn't cause an overshoot.
-fn Tuning.gain_for(self, gap: Duration) -> F64 {
-  share_done(gap, @response) / share_done(gap, @lag)
-}
-
 // Says what became of the last demand.
 pub fn Feedback.record(edit self, accepted: F64, unanswered: F64) {
-  @accepted = accepted
-  @unanswered = unanswered
-}
-
-// How much of a change with this time constant happens in `elapsed`, from 0 to 1.
-pub fn share_done(elapsed: Duration, time_constant: Duration) -> F64 {
-  if time_constant == 0s { return 1.0 }
-  -(-elapsed.float_seconds() / time_constant.float_seconds()).expm1()
+  @controller.record(accepted)
+  @trim.record(unanswered)
 }

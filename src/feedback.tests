@@ -1,3 +1,5 @@
+import ./tuning { share_done }
+
 test "a glitch may last two response times, or eight readings if that's longer" {
   (elapsed, glitch_time) = each((100ms, 2s), (5s, 40s))
   timing = Timing { elapsed, gap: elapsed, horizon: elapsed }

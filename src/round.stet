@@ -1,9 +1,9 @@
 // What the handovers go by at one reading. All amounts are efforts.
 import ./cadence { Timing }
 import ./drive { Drive }
-import ./feedback { share_done }
 import ./span { Span }
 import ./strain { Strain }
+import ./tuning { share_done }
 
 // This is the same for every drive.
 pub data Round {

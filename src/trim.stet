@@ -6,6 +6,28 @@ import ./feedback { Demand }
 import ./quickest { accepted_effort, stepping_point }
 import ./span { Span }
 
+// The trim's time constant, in units of `time_scale`. With a shorter one, the errors that go
+// unanswered just after a change of load would cause an overshoot.
+const trim_time = 20.0
+
+pub type Trim {
+  // The last error that noise left unanswered, and the average of those.
+  unanswered: F64 = 0.0,
+  pub readonly amount: F64 = 0.0,
+}
+
+pub fn Trim.new() -> Trim { Trim {} }
+
+// Moves on by one reading, which counts as this much `time`.
+pub fn Trim.advance(edit self, noise: F64, meter_error: F64?, time: F64) {
+  @amount = (@amount + time / trim_time * (@unanswered - @amount)).clamp(-noise, noise)
+
+  // What looks like more noise than the meter can have is a load that swings.
+  if meter_error is some(most) { @amount = @amount.clamp(-most, most) }
+}
+
+pub fn Trim.record(edit self, unanswered: F64) { @unanswered = unanswered }
+
 // Returns the part of the error that noise kept the drives from answering in their last move.
 pub fn unanswered_error(drives: [Drive], demand: Demand) -> F64 {
   require drives.size >= 1
