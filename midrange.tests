@@ -26,11 +26,11 @@ fn expect_safe_working(take chain: Chain, reading: F64, elapsed: Duration) {
   working = [
     demand.now,
     safe_effort(chain.drives, demand, chain.feedback.tuning.lag, timing.horizon),
-    demand.settled.value,
-    demand.settled.doubt,
-    demand.present.value,
-    demand.present.doubt,
-    demand.noise,
+    demand.load.settled.value,
+    demand.load.settled.doubt,
+    demand.load.present.value,
+    demand.load.present.doubt,
+    demand.load.noise,
     1.0 / demand.gain,
   ]
   expect working.all(number => number.abs() < safe_size)

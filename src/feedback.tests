@@ -4,9 +4,9 @@ test "a glitch may last two response times, or eight readings if that's longer" 
   (elapsed, glitch_time) = each((100ms, 2s), (5s, 40s))
   timing = Timing { elapsed, gap: elapsed, horizon: elapsed }
   var feedback = Feedback.new(Tuning { response: 1s }, 0.0, 100.0, 0.0)
-  expect feedback.demand(0.0, 0.0, 0.0, timing, none).glitch_time == 0s
+  expect feedback.demand(0.0, 0.0, 0.0, timing, none).load.glitch_time == 0s
   for error in [9.0, 0.0] { _ = feedback.demand(0.0, -error, 0.0, timing, none) }
-  expect feedback.demand(0.0, 0.0, 0.0, timing, none).glitch_time == glitch_time
+  expect feedback.demand(0.0, 0.0, 0.0, timing, none).load.glitch_time == glitch_time
 }
 
 test "reported changes are never noise, even if they or the load are beyond the chain's reach" {
@@ -24,7 +24,9 @@ test "reported changes are never noise, even if they or the load are beyond the 
 
     shown += share_done(100ms, lag) * (effort - shown)
     demand = feedback.demand(0.0, shown - load, 0.0, timing, none)
-    expect demand.noise == 0.0 and demand.glitch_time == 0s
-    if swing < load < 100.0 { expect demand.settled.value.is_near(load - effort, 1e-9) }
+    expect demand.load.noise == 0.0 and demand.load.glitch_time == 0s
+    if swing < load < 100.0 {
+      expect demand.load.settled.value.is_near(load - effort, 1e-9)
+    }
   }
 }

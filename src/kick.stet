@@ -18,12 +18,12 @@ pub fn safe_effort(drives: [Drive], demand: Demand, lag: Duration, horizon: Dura
 
   // With a larger kick than this, the travel alone would be enough to overshoot.
   speed = quickest.effort_speed()
-  kick = demand.now - demand.needed
+  kick = demand.now - demand.unhurried
   error = demand.raw_error.abs()
   largest = min(kick.abs(), (error * lag.float_seconds() * speed).sqrt())
 
-  travel = (demand.needed - total_effort(drives)).abs() + largest
+  travel = (demand.unhurried - total_effort(drives)).abs() + largest
   hold = travel / speed + (steps.rest_time + horizon).float_seconds()
   safe = min(largest, error / (hold / lag.float_seconds()).expm1())
-  demand.needed + Span.from_zero(safe.copysign(demand.raw_error)).nearest(kick)
+  demand.unhurried + Span.from_zero(safe.copysign(demand.raw_error)).nearest(kick)
 }

@@ -1,6 +1,6 @@
 // Notices when some actuators have been unable to hold the load for so long that the next slower
 // one has to hurry. It goes by the load, so a kick doesn't count, and nor does where they are now.
-import ./feedback { Demand }
+import ./load { Load }
 import ./noise { Estimate, rounding_share }
 import ./span { Span }
 
@@ -26,18 +26,17 @@ pub fn Overload.follow(
   edit self,
   holdable: Span,
   due_later: F64,
-  demand: Demand,
+  load: Load,
   horizon: Duration,
   response: Duration,
 ) {
-  if holdable.has(demand.settled.value) and holdable.has(demand.latest.value) {
+  if holdable.has(load.settled.value) and holdable.has(load.latest.value) {
     self = Overload {}
     return
   }
 
   limits = holdable.widened(rounding_in(holdable))
-  averaged = Estimate { value: demand.settled.value, doubt: demand.lasting_doubt }
-  missing = limits.excess_of(averaged.value)
+  missing = limits.excess_of(load.lasting.value)
 
   // Once it has lasted, all of it is made up, and not just the part that noise couldn't explain.
   // A load that pulses leaves its average in doubt, but a good meter can still show each reading
@@ -45,14 +44,14 @@ pub fn Overload.follow(
   direction = if missing * @missing > 0.0 {
     @direction
   } else {
-    side_of(limits, averaged) else side_of(limits, demand.latest) else 0.0
+    side_of(limits, load.lasting) else side_of(limits, load.latest) else 0.0
   }
 
   // With a lag, the readings go on showing a load that has gone, or shrunk. One edge of a spike
   // looks like that too, so it takes two readings to tell, and nothing is hurried between them.
   limit = if direction > 0.0 { limits.high } else { limits.low }
-  most = (demand.present.value - limit) * direction + demand.present.doubt
-  borne_out = max(most, (demand.previous - limit) * direction + demand.present.doubt)
+  most = (load.present.value - limit) * direction + load.present.doubt
+  borne_out = max(most, (load.previous - limit) * direction + load.present.doubt)
   if borne_out <= 0.0 {
     self = Overload {}
     return

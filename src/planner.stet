@@ -5,6 +5,7 @@ import ./debt { Debt }
 import ./drive { Drive, total_effort }
 import ./feedback { Demand }
 import ./handover { Handover }
+import ./load { Load }
 import ./noise { Estimate }
 import ./overload { Overload }
 import ./plan { Plan }
@@ -94,21 +95,22 @@ pub fn Planner.targets(edit self, drives: [Drive], demand: Demand, timing: Timin
 
   claim result.size == drives.size == @drive_count()
 
-  last_load = replace(edit @last_load, demand.settled.value)
+  load = demand.load
+  last_load = replace(edit @last_load, load.settled.value)
   reported = replace(edit @reported, 0.0)
   round = Round {
     timing,
     response: @response,
-    load: demand.settled.value,
+    load: load.settled.value,
     last_load,
-    surprise: demand.settled.value - reported - (last_load else 0.0),
-    glitch_time: demand.glitch_time,
+    surprise: load.settled.value - reported - (last_load else 0.0),
+    glitch_time: load.glitch_time,
   }
 
-  @follow_overloads(drives, demand, timing.horizon)
+  @follow_overloads(drives, load, timing.horizon)
   if drives.is_empty() { return [] }
 
-  var requests = @judge_strains(drives, demand.settled, reported)
+  var requests = @judge_strains(drives, load.settled, reported)
   var plan = Plan.new(drives, demand.now, timing)
 
   // The stepped ones go first, since a step can't be slowed down once it's ordered.
@@ -177,12 +179,12 @@ fn Planner.order_steps(
   }
 }
 
-fn Planner.follow_overloads(edit self, drives: [Drive], demand: Demand, horizon: Duration) {
+fn Planner.follow_overloads(edit self, drives: [Drive], load: Load, horizon: Duration) {
   require drives.size == @handovers.size
 
   var capacity = Span(0.0, 0.0)
   var delivered = total_effort(drives), ordered = drives.sum(drive => drive.commanded_effort())
-  @first_vacancy.follow(capacity.shifted(delivered), 0.0, demand, horizon, @response)
+  @first_vacancy.follow(capacity.shifted(delivered), 0.0, load, horizon, @response)
   if drives.is_empty() { return }
 
   var due_later = drives[1..].sum(drive => drive.effort_due_later())
@@ -190,7 +192,7 @@ fn Planner.follow_overloads(edit self, drives: [Drive], demand: Demand, horizon:
     capacity = capacity.plus(drive.actuator.effort_range())
     delivered -= drive.expected_effort()
     ordered -= drive.commanded_effort()
-    @handovers[i].vacancy.follow(capacity.shifted(delivered), due_later, demand, horizon, @response)
+    @handovers[i].vacancy.follow(capacity.shifted(delivered), due_later, load, horizon, @response)
 
     // The slowest has nobody to call on.
     next = drives.get(i + 1) else break
@@ -199,6 +201,6 @@ fn Planner.follow_overloads(edit self, drives: [Drive], demand: Demand, horizon:
     // The next one's own step ends an overload once it's ordered, but only causes one as it's
     // taken. The steps of those beyond it only count as far as they've arrived.
     slower = Span(delivered, delivered).stretched_to(ordered - due_later)
-    @handovers[i + 1].overload.follow(capacity.plus(slower), due_later, demand, horizon, @response)
+    @handovers[i + 1].overload.follow(capacity.plus(slower), due_later, load, horizon, @response)
   }
 }

@@ -32,7 +32,7 @@ pub fn Trim.record(edit self, unanswered: F64) { @unanswered = unanswered }
 pub fn unanswered_error(drives: [Drive], demand: Demand) -> F64 {
   require drives.size >= 1
 
-  if demand.noise == 0.0 { return 0.0 }
+  if demand.load.noise == 0.0 { return 0.0 }
 
   // A stepped actuator isn't expected to answer the last part of a step.
   quickest = drives[0].actuator
@@ -41,11 +41,11 @@ pub fn unanswered_error(drives: [Drive], demand: Demand) -> F64 {
   // A larger error than noise could cause is a change of load, and counting that would lead to an
   // overshoot. A stepped actuator holds a kick through its rest, so there the gain magnifies it.
   magnified = if quickest.steps is none { 1.0 } else { max(demand.gain, 1.0) }
-  if demand.error.abs() > slack + magnified * demand.noise { return 0.0 }
+  if demand.error.abs() > slack + magnified * demand.load.noise { return 0.0 }
 
   // Nor does a load that's beyond its range count, or that would delay the recovery.
   capacity = quickest.effort_range().shifted(total_effort(drives[1..]))
-  overload = capacity.excess_of(demand.settled.value)
+  overload = capacity.excess_of(demand.load.settled.value)
   if overload.abs() > capacity.high - capacity.low { return 0.0 }
 
   // Wild readings can make it seem overloaded long after they've stopped, so an overload may cancel
