@@ -15,7 +15,7 @@ import ./src/kick { safe_effort }
 import ./src/meter
 import ./src/planner { Planner }
 import ./src/quickest { accepted_effort, quickest_target }
-import ./src/report { flaw_in_report }
+import ./src/refusal { flaw_in_report }
 import ./src/span
 import ./src/steps
 import ./src/trim { unanswered_error }
@@ -23,7 +23,7 @@ import ./src/tuning
 
 pub type Actuator = actuator.Actuator
 pub type Flaw = actuator.Flaw
-pub type ManualError = report.ManualError
+pub type ManualError = refusal.ManualError
 pub type Meter = meter.Meter
 pub type MeterError = meter.MeterError
 pub type Span = span.Span

@@ -62,4 +62,5 @@ pub fn Debt.steps_due(
 // Notes the effort of the steps that the drive has been sent.
 pub fn Debt.pay(edit self, effort: F64) { @owed -= effort }
 
-pub fn Debt.forget_excess(edit self) { @excess = none }
+// The last excess was of another set of drives.
+pub fn Debt.allow_for_switch(edit self) { @excess = none }

@@ -83,12 +83,13 @@ pub fn Feedback.demand(
   }
 }
 
-// Offsets a change in the effort of an actuator that isn't being steered, from the next demand on.
-pub fn Feedback.report(edit self, change: F64) { @gauge.allow_for_report(change) }
+// Offsets the effort that an actuator in manual has added, from the next demand on. known.stet
+// tells how this and the other known changes are allowed for.
+pub fn Feedback.allow_for_report(edit self, effort: F64) { @gauge.allow_for_report(effort) }
 
 // Adds the effort of an actuator that joins those being steered, which is negative for one that
-// leaves. Returns how far that shifts the effort that the last reading called for.
-pub fn Feedback.switch(edit self, effort: F64, reach: F64) -> F64 {
+// leaves. Returns how far that shifts the load by the last reading.
+pub fn Feedback.allow_for_switch(edit self, effort: F64, reach: F64) -> F64 {
   @controller.allow_for_switch(effort)
   @gauge.allow_for_switch(effort, reach)
 }

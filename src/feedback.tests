@@ -18,7 +18,7 @@ test "reported changes are never noise, even if they or the load are beyond the 
   for count in 0..200 {
     if count % 5 == 4 {
       change = if effort == 0.0 { swing } else { -swing }
-      feedback.report(change)
+      feedback.allow_for_report(change)
       effort += change
     }
 

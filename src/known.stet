@@ -8,6 +8,10 @@
 // - A change of setpoint shows in both at the next reading.
 // - A switch puts an actuator in manual or gives it back, so its effort leaves or joins the drives'
 //   and their load. Nothing has really moved, so it's all counted afresh at once.
+//
+// The rest of the package learns of them from here. Reports and setpoints come in each reading's
+// `Load.known`, from which `Offset` offsets a report, and the planner tells it from a surprise. A
+// switch gives a shift, which the planner adds to the loads that it remembers.
 part of gauge
 
 // `effort` is what the actuator has added. It waits here, and nowhere else, for the next reading.

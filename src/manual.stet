@@ -22,15 +22,13 @@ pub fn Chain.set_manual(edit self, index: Int, position: F64) fails ManualError 
   if @manual[index] is none {
     rank = @rank_of(index)
     @drives.remove(rank)
-    shift = @feedback.switch(-drive.expected_effort(), reach_of(@drives))
+    shift = @feedback.allow_for_switch(-drive.expected_effort(), reach_of(@drives))
     @planner.remove(rank, shift)
   }
 
   reported = drive.reported_at(position)
-  change = reported.expected_effort() - drive.expected_effort()
   @manual[index] = reported
-  @feedback.report(change)
-  @planner.report(-change)
+  @feedback.allow_for_report(reported.expected_effort() - drive.expected_effort())
 }
 
 // Gives an actuator back to the chain, which carries on from where it was last reported. If it's in
@@ -57,7 +55,7 @@ pub fn Chain.set_automatic(edit self, index: Int) fails ManualError {
   rank = @rank_of(index)
   @manual[index] = none
   @drives.insert(rank, drive)
-  shift = @feedback.switch(drive.expected_effort(), reach_of(@drives))
+  shift = @feedback.allow_for_switch(drive.expected_effort(), reach_of(@drives))
   @planner.insert(rank, shift)
 }
 

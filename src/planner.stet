@@ -6,7 +6,6 @@ import ./drive { Drive, total_effort }
 import ./feedback { Demand }
 import ./handover { Handover }
 import ./load { Load }
-import ./noise { Estimate }
 import ./overload { Overload }
 import ./plan { Plan }
 import ./round { Request, Round }
@@ -23,8 +22,6 @@ pub type Planner {
   first_vacancy: Overload,
   // The effort that the last reading called for, once settled.
   last_load: F64? = none,
-  // The change in that which has been reported since.
-  reported: F64 = 0.0,
 }
 
 pub fn Planner.new(drive_count: Size, response: Duration) -> Planner {
@@ -37,9 +34,6 @@ pub fn Planner.new(drive_count: Size, response: Duration) -> Planner {
 
 pub spec fn Planner.drive_count(self) -> Int { @handovers.size }
 
-// Notes a change of load that's known from a report, and not just from the readings.
-pub fn Planner.report(edit self, change: F64) { @reported += change }
-
 // Forgets a drive that has left the chain. That has shifted the load on the others by this much.
 pub fn Planner.remove(edit self, index: Int, shift: F64) {
   require 0 <= index < @handovers.size
@@ -50,7 +44,7 @@ pub fn Planner.remove(edit self, index: Int, shift: F64) {
 
   // The next one is now called on by those before the gap, however long they've been overloaded.
   if index < @handovers.size { @handovers[index].overload = @vacancy_at(index) }
-  @regroup(shift)
+  @allow_for_switch(shift)
 }
 
 // Makes a fresh start for a drive that has joined the chain, which has shifted the load as above.
@@ -62,7 +56,7 @@ pub fn Planner.insert(edit self, index: Int, shift: F64) {
   // The next one keeps its overload, unless it had none since it was the quickest.
   if index == 0 and not @handovers.is_empty() { @handovers[0].overload = @first_vacancy }
   @handovers.insert(index, Handover.new(@vacancy_at(index)))
-  @regroup(shift)
+  @allow_for_switch(shift)
 }
 
 // The overload that a drive would find if it joined the chain at this index.
@@ -73,11 +67,11 @@ fn Planner.vacancy_at(self, index: Int) -> Overload {
 }
 
 // Carries on with a different set of drives. Undoing what the last set did isn't hunting.
-fn Planner.regroup(edit self, shift: F64) {
+fn Planner.allow_for_switch(edit self, shift: F64) {
   @last_load = @last_load.map(load => load + shift)
   for edit handover in @handovers {
-    if @last_load is not none { handover.debt.forget_excess() }
-    handover.stopgap.shift(shift)
+    if @last_load is not none { handover.debt.allow_for_switch() }
+    handover.stopgap.allow_for_switch(shift)
     handover.course = Course.new()
   }
 
@@ -97,20 +91,19 @@ pub fn Planner.targets(edit self, drives: [Drive], demand: Demand, timing: Timin
 
   load = demand.load
   last_load = replace(edit @last_load, load.settled.value)
-  reported = replace(edit @reported, 0.0)
   round = Round {
     timing,
     response: @response,
     load: load.settled.value,
     last_load,
-    surprise: load.settled.value - reported - (last_load else 0.0),
+    surprise: load.settled.value + load.known.reported - (last_load else 0.0),
     glitch_time: load.glitch_time,
   }
 
   @follow_overloads(drives, load, timing.horizon)
   if drives.is_empty() { return [] }
 
-  var requests = @judge_strains(drives, load.settled, reported)
+  var requests = @judge_strains(drives, load)
   var plan = Plan.new(drives, demand.now, timing)
 
   // The stepped ones go first, since a step can't be slowed down once it's ordered.
@@ -120,24 +113,21 @@ pub fn Planner.targets(edit self, drives: [Drive], demand: Demand, timing: Timin
 }
 
 // Returns what's asked of each drive, which for the quickest is nothing.
-fn Planner.judge_strains(
-  edit self,
-  drives: [Drive],
-  load: Estimate,
-  reported: F64,
-) -> List<Request> {
+fn Planner.judge_strains(edit self, drives: [Drive], load: Load) -> List<Request> {
   require drives.size == @handovers.size
 
   claim result.size == drives.size == @handovers.size
 
   var requests = List.filled(drives.size, Request {})
-  var tally = Tally.new(drives, load)
+  var tally = Tally.new(drives, load.settled)
   for i in 1..drives.size {
     edit handover = @handovers[i]
-    handover.course.report(reported)
+    handover.course.allow_for_report(load.known.reported)
     requests[i].must_stay = drives[i - 1].is_comfortable()
     strain = tally.strain_for(drives, i, handover.overload.remaining) else continue
-    if handover.course.accepts(strain, drives[i], load.doubt) { requests[i].strain = strain }
+    if handover.course.accepts(strain, drives[i], load.settled.doubt) {
+      requests[i].strain = strain
+    }
   }
 
   requests

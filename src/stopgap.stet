@@ -17,9 +17,9 @@ pub fn Stopgap.new() -> Stopgap { Stopgap {} }
 
 pub fn Stopgap.is_idle(self) -> Bool { @giving_way == 0.0 and @cover is none }
 
-// Allows for the load being counted from somewhere else.
-pub fn Stopgap.shift(edit self, change: F64) {
-  if edit @cover is some(cover) { cover.load += change }
+// A switch has shifted the load by this much.
+pub fn Stopgap.allow_for_switch(edit self, shift: F64) {
+  if edit @cover is some(cover) { cover.load += shift }
 }
 
 // Ends a cover whose steps have arrived, or that has been given back. If the handover asks for

@@ -97,13 +97,13 @@ pub type Course {
   direction: F64 = 0.0,
   load: F64 = 0.0,
   doubt: F64 = 0.0,
-  // The change in that load that has been reported since, which is in no doubt.
+  // The effort that all the reports since then have added, which has lowered that load for certain.
   reported: F64 = 0.0,
 }
 
 pub fn Course.new() -> Course { Course {} }
 
-pub fn Course.report(edit self, change: F64) { @reported += change }
+pub fn Course.allow_for_report(edit self, effort: F64) { @reported += effort }
 
 // Returns whether the drive should act on the strain, which noise may have put out by `doubt`.
 pub fn Course.accepts(edit self, strain: Strain, drive: Drive, doubt: F64) -> Bool {
@@ -127,7 +127,7 @@ pub fn Course.accepts(edit self, strain: Strain, drive: Drive, doubt: F64) -> Bo
     if change < enough { return false }
 
     // A passing load is gone before it's known well, so a plain need is enough to undo its move.
-    could_be_noise = change < @doubt + doubt and @reported * direction < enough
+    could_be_noise = change < @doubt + doubt and -@reported * direction < enough
     if could_be_noise and not strain.plainly_needs(drive, doubt) { return false }
   }
 
