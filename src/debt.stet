@@ -11,9 +11,8 @@ pub type Debt {
   owed: F64 = 0.0,
   // How long it's been since a step would have helped.
   unneeded_for: Duration = 0s,
-  // The quicker one's excess at the last reading, which isn't known just after the drives change,
-  // and whether that had changed by over a step.
-  excess: F64? = 0.0,
+  // The quicker one's excess at the last reading, and whether that had changed by over a step.
+  excess: F64 = 0.0,
   has_jumped: Bool = false,
 }
 
@@ -31,7 +30,10 @@ pub fn Debt.steps_due(
   best = request.strain?.best_relief(step) else 0.0
   excess = request.strain?.excess else 0.0
   missing = request.strain?.missing else 0.0
-  last_excess = replace(edit @excess, excess) else (excess - round.surprise)
+
+  // After a switch, the excess that it remembers is of another set of drives.
+  last_excess = if round.has_switched { excess - round.surprise } else { @excess }
+  @excess = excess
   had_jumped = replace(edit @has_jumped, (excess - last_excess).abs() > step)
 
   // What's owed lapses when a step that way would no longer help. But a glitch in the readings
@@ -61,6 +63,3 @@ pub fn Debt.steps_due(
 
 // Notes the effort of the steps that the drive has been sent.
 pub fn Debt.pay(edit self, effort: F64) { @owed -= effort }
-
-// The last excess was of another set of drives.
-pub fn Debt.allow_for_switch(edit self) { @excess = none }

@@ -2,7 +2,7 @@
 // the limits. It works in effort and not in positions, so that units and directions drop out.
 import ./cadence { Timing }
 import ./debt { Debt }
-import ./drive { Drive, total_effort }
+import ./drive { Drive }
 import ./feedback { Demand }
 import ./handover { Handover }
 import ./load { Load }
@@ -22,6 +22,16 @@ pub type Planner {
   first_vacancy: Overload,
   // The effort that the last reading called for, once settled.
   last_load: F64? = none,
+  // Whether a drive has joined or left since then.
+  has_switched: Bool = false,
+}
+
+// The efforts of all the drives, added up.
+data Totals {
+  expected: F64 = 0.0,
+  ordered: F64 = 0.0,
+  // This leaves out the quickest's.
+  due_later: F64 = 0.0,
 }
 
 pub fn Planner.new(drive_count: Size, response: Duration) -> Planner {
@@ -66,14 +76,14 @@ fn Planner.vacancy_at(self, index: Int) -> Overload {
   if index == 0 { @first_vacancy } else { @handovers[index - 1].vacancy }
 }
 
-// Carries on with a different set of drives. Undoing what the last set did isn't hunting.
+// Carries on with a different set of drives.
 fn Planner.allow_for_switch(edit self, shift: F64) {
-  @last_load = @last_load.map(load => load + shift)
-  for edit handover in @handovers {
-    if @last_load is not none { handover.debt.allow_for_switch() }
-    handover.stopgap.allow_for_switch(shift)
-    handover.course = Course.new()
+  if @last_load is some(load) {
+    @last_load = load + shift
+    @has_switched = true
   }
+
+  for edit handover in @handovers { handover.stopgap.allow_for_switch(shift) }
 
   // The quickest takes nothing over, so these would be out of date if it ever did again.
   if not @handovers.is_empty() {
@@ -98,12 +108,14 @@ pub fn Planner.targets(edit self, drives: [Drive], demand: Demand, timing: Timin
     last_load,
     surprise: load.settled.value + load.known.reported - (last_load else 0.0),
     glitch_time: load.glitch_time,
+    has_switched: replace(edit @has_switched, false),
   }
 
-  @follow_overloads(drives, load, timing.horizon)
+  totals = totals_of(drives)
+  @follow_overloads(drives, totals, load, timing.horizon)
   if drives.is_empty() { return [] }
 
-  var requests = @judge_strains(drives, load)
+  var requests = @judge_strains(drives, totals, load, round)
   var plan = Plan.new(drives, demand.now, timing)
 
   // The stepped ones go first, since a step can't be slowed down once it's ordered.
@@ -113,16 +125,26 @@ pub fn Planner.targets(edit self, drives: [Drive], demand: Demand, timing: Timin
 }
 
 // Returns what's asked of each drive, which for the quickest is nothing.
-fn Planner.judge_strains(edit self, drives: [Drive], load: Load) -> List<Request> {
+fn Planner.judge_strains(
+  edit self,
+  drives: [Drive],
+  totals: Totals,
+  load: Load,
+  round: Round,
+) -> List<Request> {
   require drives.size == @handovers.size
 
   claim result.size == drives.size == @handovers.size
 
   var requests = List.filled(drives.size, Request {})
-  var tally = Tally.new(drives, load.settled)
+  var tally = Tally.new(load.settled, totals.ordered)
   for i in 1..drives.size {
     edit handover = @handovers[i]
+
+    // Undoing what another set of drives did isn't hunting.
+    if round.has_switched { handover.course = Course.new() }
     handover.course.allow_for_report(load.known.reported)
+
     requests[i].must_stay = drives[i - 1].is_comfortable()
     strain = tally.strain_for(drives, i, handover.overload.remaining) else continue
     if handover.course.accepts(strain, drives[i], load.settled.doubt) {
@@ -169,15 +191,18 @@ fn Planner.order_steps(
   }
 }
 
-fn Planner.follow_overloads(edit self, drives: [Drive], load: Load, horizon: Duration) {
+fn Planner.follow_overloads(
+  edit self,
+  drives: [Drive],
+  totals: Totals,
+  load: Load,
+  horizon: Duration,
+) {
   require drives.size == @handovers.size
 
   var capacity = Span(0.0, 0.0)
-  var delivered = total_effort(drives), ordered = drives.sum(drive => drive.commanded_effort())
+  var delivered = totals.expected, ordered = totals.ordered, due_later = totals.due_later
   @first_vacancy.follow(capacity.shifted(delivered), 0.0, load, horizon, @response)
-  if drives.is_empty() { return }
-
-  var due_later = drives[1..].sum(drive => drive.effort_due_later())
   for i, drive in drives {
     capacity = capacity.plus(drive.actuator.effort_range())
     delivered -= drive.expected_effort()
@@ -193,4 +218,16 @@ fn Planner.follow_overloads(edit self, drives: [Drive], load: Load, horizon: Dur
     slower = Span(delivered, delivered).stretched_to(ordered - due_later)
     @handovers[i + 1].overload.follow(capacity.plus(slower), due_later, load, horizon, @response)
   }
+}
+
+// This takes just one pass, since in a long chain most of the time goes on fetching the drives.
+fn totals_of(drives: [Drive]) -> Totals {
+  var totals = Totals {}
+  for i, drive in drives {
+    totals.expected += drive.expected_effort()
+    totals.ordered += drive.commanded_effort()
+    if i > 0 { totals.due_later += drive.effort_due_later() }
+  }
+
+  totals
 }

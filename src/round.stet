@@ -16,6 +16,8 @@ pub data Round {
   surprise: F64,
   // How long a glitch in the readings could have put it out for.
   glitch_time: Duration,
+  // Whether a drive has joined or left since the last reading.
+  has_switched: Bool,
 }
 
 // What's asked of one drive.

@@ -46,8 +46,9 @@ pub type Tally {
   passed_on: F64,
 }
 
-pub fn Tally.new(drives: [Drive], load: Estimate) -> Tally {
-  burden = load.value - drives.sum(drive => drive.commanded_effort())
+// `ordered` is the effort that all the drives have been sent to.
+pub fn Tally.new(load: Estimate, ordered: F64) -> Tally {
+  burden = load.value - ordered
   Tally { doubt: load.doubt, burden, capacity: Span(0.0, 0.0), passed_on: burden }
 }
 
