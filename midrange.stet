@@ -92,7 +92,7 @@ pub type Chain {
 }
   claim @manual.size >= 1
   claim @manual.count(drive => drive is none) == @drives.size
-  claim every drive in @drives { drive.actuator.steps is none or drive.step is not none }
+  claim every drive in @drives { can_be_steered(drive) }
   claim every place in @manual {
     if place is some(drive) { drive.is_standing() }
   }

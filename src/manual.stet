@@ -37,8 +37,7 @@ pub fn Chain.set_manual(edit self, index: Int, position: F64) fails ManualError 
 // band.
 pub fn Chain.set_automatic(edit self, index: Int) fails ManualError {
   claim never panics
-  claim succeeds
-    == (0 <= index < old @manual.size and not (old self).drive_at(index).is_between_steps())
+  claim succeeds == (0 <= index < old @manual.size and can_be_steered((old self).drive_at(index)))
   claim if fails or (old @manual)[index] is none { identical(self, old self) }
   claim @differs_only_at(index, old self)
 
@@ -106,6 +105,10 @@ fn hold_all(edit manual: List<Drive?>, timing: Timing) {
 // The drive of the actuator that the user knows by this index.
 spec fn Chain.drive_at(self, index: Int) -> Drive {
   @manual[index] else @drives[automatic_before(@manual, index)]
+}
+
+spec fn can_be_steered(drive: Drive) -> Bool {
+  drive.actuator.steps is none or drive.step is not none
 }
 
 spec fn automatic_before(manual: [Drive?], index: Int) -> Int {
